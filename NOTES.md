@@ -1,0 +1,15 @@
+# Notes
+
+## Open questions
+- **What if two pages have the same fetch time?** Neither is newer, so neither deletes the other's items. If both list a key, the value that was supplied last is kept.
+- **What does "nearest" mean?** Keys have an order but no distance, so it's the number of rows, both items and holes, that the reader would scroll past. In a tie, the hole with the higher keys comes first.
+- **What if the clock was wrong?** Fetch times are believed. A page that's dated far in the future overrules every page until then, and the only cure is to combine the pages again without it.
+
+## Rules that must always hold
+1. An item is deleted only when a newer page covers its key and omits it.
+2. I see what the newest page that covers a key says. A late, older page never undoes an edit or brings back a deleted item.
+3. The holes are exactly the keys that no page covers.
+4. With distinct fetch times, the order in which I supply the pages makes no difference.
+5. The list is in key order, with each item once and each hole in its place.
+6. A proposed request asks only for what's missing, nearest first, and answering the requests fills every hole.
+7. A page that's refused changes nothing.
