@@ -1,0 +1,58 @@
+// Ranges of keys, whose ends may be inclusive, exclusive or unbounded.
+import ./keys { FeedKey }
+
+// A place between keys. It's never on a key, so two ranges that share an edge neither overlap nor
+// leave a gap.
+pub type Edge<K: FeedKey> = start | before(K) | after(K) | end
+
+// Whether the key is on the higher side of this edge.
+pub fn Edge.is_below(self, key: K) -> Bool {
+  match self {
+    :start => true
+    :before(own) => own <= key
+    :after(own) => own < key
+    :end => false
+  }
+}
+
+// Whether this edge is strictly lower than the other.
+pub fn Edge.precedes(self, other: Edge<K>) -> Bool {
+  match other {
+    :start => false
+    :before(key) => @is_below(key) and self != other
+    :after(key) => @is_below(key)
+    :end => self is not :end
+  }
+}
+
+// The keys between a lower edge and a higher one.
+pub data Range<K: FeedKey> { from: Edge<K>, to: Edge<K> }
+
+pub fn Range.all() -> Range<K> { Range { from: :start, to: :end } }
+
+// The keys from `first` to `last`, including both.
+pub fn Range.inclusive(take first: K, take last: K) -> Range<K> {
+  Range { from: :before(first), to: :after(last) }
+}
+
+pub fn Range.has(self, key: K) -> Bool { @from.is_below(key) and not @to.is_below(key) }
+
+// Whether there's no room for a key between the edges.
+pub fn Range.is_empty(self) -> Bool {
+  if not @from.precedes(@to) { return true }
+
+  match @to {
+    :before(high) if @from is :start => high.is_lowest()
+    :before(high) => @from is :after(low) and low.is_just_before(high)
+    :end => @from is :after(low) and low.is_highest()
+    :start | :after(_) => false
+  }
+}
+
+// The keys that are in both ranges.
+internal fn Range.intersection(self, other: Range<K>) -> Range<K> {
+  Range {
+    from: if @from.precedes(other.from) { other.from } else { @from },
+    to: if @to.precedes(other.to) { @to } else { other.to },
+  }
+}
