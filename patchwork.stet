@@ -1,10 +1,19 @@
 // Combines pages that were fetched at different times from one ordered source, such as a message
-// feed, into one list of items and holes.
+// feed, into one list of items and holes. Start with `Feed`.
 
 pub module
 
+import ./src/feed
 import ./src/keys
+import ./src/page
 import ./src/range
+
+pub type Feed<K: FeedKey, V: Owned> = feed.Feed<K, V>
+pub type Status = feed.Status
+
+pub type Page<K: FeedKey, V: Owned> = page.Page<K, V>
+pub type Item<K: FeedKey, V: Owned> = page.Item<K, V>
+pub type PageError = page.PageError
 
 pub trait FeedKey = keys.FeedKey
 pub type Edge<K: FeedKey> = range.Edge<K>

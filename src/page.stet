@@ -1,0 +1,36 @@
+// What one fetch found, and the checks that it has to pass.
+import ./keys { FeedKey }
+import ./range { Range }
+
+pub data Item<K: FeedKey, V: Owned> { key: K, value: V }
+
+// Says that at one time, these were all of the source's items in a range. They may be in any order.
+pub data Page<K: FeedKey, V: Owned> { range: Range<K>, fetched_at: Moment, items: List<Item<K, V>> }
+
+// Each number is an index into the page's items.
+pub type PageError = backward_range | outside_range(Int) | repeated_key(Int)
+
+pub PageError is Shown {
+  fn text(self) -> Text {
+    match self {
+      :backward_range => "the page's range ends before it begins"
+      :outside_range(index) => "item {index} is outside the page's range"
+      :repeated_key(index) => "item {index} has the same key as an earlier item"
+    }
+  }
+}
+
+// Returns the keys that the page lists, or fails if it contradicts itself. A page's range decides
+// what gets deleted, so one that's plainly wrong is refused and not repaired.
+internal fn Page.checked_keys(self) -> Set<K> fails PageError {
+  if @range.to.precedes(@range.from) { fail :backward_range }
+
+  var listed = Set<K>()
+  for index, item in @items {
+    if not @range.has(item.key) { fail :outside_range(index) }
+    if listed.has(item.key) { fail :repeated_key(index) }
+    listed.add(item.key)
+  }
+
+  listed
+}
