@@ -9,6 +9,7 @@ import ./src/page
 import ./src/range
 
 pub type Feed<K: FeedKey, V: Owned> = feed.Feed<K, V>
+pub type Row<K: FeedKey, V: Owned> = feed.Row<K, V>
 pub type Status = feed.Status
 
 pub type Page<K: FeedKey, V: Owned> = page.Page<K, V>

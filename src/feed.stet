@@ -12,6 +12,8 @@ pub type Status =
   | absent   // It's covered, and no page has ever listed it.
   | unknown  // It's in a hole.
 
+pub type Row<K: FeedKey, V: Owned> = item(Item<K, V>) | hole(Range<K>)
+
 // All that's known about one source, from the pages that have been added so far.
 pub type Feed<K: FeedKey, V: Owned> {
   items: SortedMap<K, V>,
@@ -106,4 +108,25 @@ pub fn Feed.deleted_keys(self) -> List<K> {
 // The ranges that no page covers, in key order and cut to fit the window.
 pub fn Feed.holes(self, window: Range<K> = Range.all()) -> List<Range<K>> {
   @coverage.holes(window)
+}
+
+// The items and holes of a window as one list, in key order. The items are copies, so ask a large
+// feed only for the part that's shown.
+pub fn Feed.rows<K: FeedKey, V: Owned + Copy>(
+  self,
+  window: Range<K> = Range.all(),
+) -> List<Row<K, V>> {
+  holes = @holes(window)
+  var rows = List<Row<K, V>>(), next_hole = 0
+  for entry in @entries_in(window) {
+    while next_hole < holes.size and holes[next_hole].to.is_below(entry.key) {
+      rows.push(:hole(holes[next_hole]))
+      next_hole += 1
+    }
+
+    rows.push(:item(Item { key: entry.key, value: entry.value }))
+  }
+
+  for hole in holes[next_hole..] { rows.push(:hole(hole)) }
+  rows
 }

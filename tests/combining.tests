@@ -1,4 +1,4 @@
-import patchwork { Feed, Page, Range }
+import patchwork { Feed, Item, Page, Range }
 import ./helpers { at, page }
 
 fn in_either_order(a: Page<Int, Text>, b: Page<Int, Text>, is_swapped: Bool) -> Feed<Int, Text> {
@@ -53,4 +53,15 @@ test "a page that contradicts itself is refused, and changes nothing" {
   expect feed.add(page(1, 9, [2, 10], time: 20)) fails :outside_range(1)
   expect feed.add(page(1, 9, [2, 4, 2], time: 20)) fails :repeated_key(2)
   expect [2, 3, 9].map(key => feed.status(key)) == [:absent, :present, :unknown]
+}
+
+test "rows put each hole between the items around it" {
+  feed = Feed.of([page(8, 9, [9], time: 20), page(1, 3, [2], time: 10)])
+  expect feed.rows() == [
+    :hole(Range { from: :start, to: :before(1) }),
+    :item(Item { key: 2, value: "2 at 10" }),
+    :hole(Range { from: :after(3), to: :before(8) }),
+    :item(Item { key: 9, value: "9 at 20" }),
+    :hole(Range { from: :after(9), to: :end }),
+  ]
 }
