@@ -7,6 +7,7 @@ import ./src/feed
 import ./src/keys
 import ./src/page
 import ./src/range
+import ./src/request
 
 pub type Feed<K: FeedKey, V: Owned> = feed.Feed<K, V>
 pub type Row<K: FeedKey, V: Owned> = feed.Row<K, V>
@@ -15,6 +16,9 @@ pub type Status = feed.Status
 pub type Page<K: FeedKey, V: Owned> = page.Page<K, V>
 pub type Item<K: FeedKey, V: Owned> = page.Item<K, V>
 pub type PageError = page.PageError
+
+pub type Request<K: FeedKey> = request.Request<K>
+pub type Direction = request.Direction
 
 pub trait FeedKey = keys.FeedKey
 pub type Edge<K: FeedKey> = range.Edge<K>

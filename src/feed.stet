@@ -3,7 +3,8 @@ import sorted { Iter, SortedMap }
 import ./coverage { Coverage }
 import ./keys { FeedKey }
 import ./page { Item, Page, PageError }
-import ./range { Range }
+import ./range { Edge, Range }
+import ./request { Request }
 
 // What the pages say about a key.
 pub type Status =
@@ -130,3 +131,32 @@ pub fn Feed.rows<K: FeedKey, V: Owned + Copy>(
   for hole in holes[next_hole..] { rows.push(:hole(hole)) }
   rows
 }
+
+// Proposes up to `count` requests for the holes nearest a reading position, nearest first. Each
+// begins at its hole's edge on the reader's side. A hole that the reader is inside gets one request
+// in each direction.
+//
+// A hole's distance is the number of rows on the way to it, and in a tie the higher one is first.
+pub fn Feed.next_requests(self, position: Edge<K>, count: Size = 1) -> List<Request<K>> {
+  above = @holes(Range { from: position, to: :end })
+  below = @holes(Range { from: :start, to: position }).reversed()
+
+  var candidates = List<Candidate<K>>()
+  for holes_passed, hole in above.first_items(count) {
+    distance = holes_passed + @entries_in(Range { from: position, to: hole.from }).count()
+    candidates.push(Candidate { distance, request: Request { range: hole, direction: :ascending } })
+  }
+
+  for holes_passed, hole in below.first_items(count) {
+    distance = holes_passed + @entries_in(Range { from: hole.to, to: position }).count()
+    candidates.push(Candidate {
+      distance,
+      request: Request { range: hole, direction: :descending },
+    })
+  }
+
+  candidates.sort_by(candidate => candidate.distance)
+  candidates.first_items(count).map(candidate => candidate.request)
+}
+
+type Candidate<K: FeedKey> { distance: Int, request: Request<K> }

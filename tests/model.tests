@@ -1,5 +1,5 @@
 // Compares the package with a slow model, which keeps every page and looks at one key at a time.
-import patchwork { Edge, Feed, Item, Page, Range, Row, Status }
+import patchwork { Direction, Edge, Feed, Item, Page, Range, Row, Status }
 import random
 import ./helpers { at }
 
@@ -50,6 +50,19 @@ fn model_rows(fetches: [Fetch], window: Span) -> List<PlainRow> {
   }
 
   rows
+}
+
+// Walks away from the reader, one row up and then one row down, noting each hole that it meets.
+fn model_requests(fetches: [Fetch], position: Mark) -> List<(List<Int>, Direction)> {
+  above = model_rows(fetches, Span { a: position, b: 17 })
+  below = model_rows(fetches, Span { a: 0, b: position }).reversed()
+  var requests = List<(List<Int>, Direction)>()
+  for step in 0..max(above.size, below.size) {
+    if above.get(step) is some(:hole(keys)) { requests.push((keys, :ascending)) }
+    if below.get(step) is some(:hole(keys)) { requests.push((keys, :descending)) }
+  }
+
+  requests
 }
 
 // These convert between the model's terms and the package's.
@@ -118,4 +131,17 @@ test "with distinct times, any order gives the same feed" (fetches: List<Fetch>,
   rng.shuffle(edit pages)
   shuffled = Feed.of(pages)
   expect shuffled.rows() == in_order.rows() and shuffled.deleted_keys() == in_order.deleted_keys()
+}
+
+test "requests agree with the model" (fetches: List<Fetch>, position: Mark) {
+  var feed = Feed<Int, Int>.new()
+  for index, page in pages_of(fetches) {
+    feed.add(page)
+    expected = model_requests(fetches[..index + 1], position)
+    for count in 0..=expected.size + 1 {
+      requests = feed.next_requests(edge_of(position), count)
+      expect requests.map(request => (keys_in(request.range), request.direction))
+        == expected.first_items(count)
+    }
+  }
 }
