@@ -19,6 +19,7 @@ pub type PageError = page.PageError
 
 pub type Request<K: FeedKey> = request.Request<K>
 pub type Direction = request.Direction
+pub type NoProgress = request.NoProgress
 
 pub trait FeedKey = keys.FeedKey
 pub type Edge<K: FeedKey> = range.Edge<K>

@@ -1,5 +1,6 @@
-// What to ask the source for.
+// What to ask the source for, and what its answer covers.
 import ./keys { FeedKey }
+import ./page { Item, Page, PageError }
 import ./range { Range }
 
 pub type Direction = ascending | descending
@@ -7,3 +8,46 @@ pub type Direction = ascending | descending
 // Asks for the items in a range, beginning at `range.from` if it's ascending, and at `range.to` if
 // it's descending. How many to fetch at once is up to the caller.
 pub data Request<K: FeedKey> { range: Range<K>, direction: Direction }
+
+// The source said that it had more items, but gave none, so the same request would come up forever.
+pub data NoProgress {}
+
+pub NoProgress is Shown {
+  fn text(self) -> Text { "the source has more items, but returned none" }
+}
+
+// Makes a page from the source's answer, which has to be an unbroken run of its items from where
+// the request begins. They may be in any order, and may go on past the far edge.
+//
+// If `has_more` is true, the page covers only as far as its farthest item. Pass false only when the
+// source has no more items in the range, because any that are left out then count as deleted.
+pub fn Request.page<K: FeedKey, V: Owned>(
+  self,
+  take items: List<Item<K, V>>,
+  fetched_at: Moment,
+  has_more: Bool,
+) -> Page<K, V> fails PageError | NoProgress {
+  if has_more and items.is_empty() { fail NoProgress {} }
+
+  var covered = if has_more { @beginning() } else { @range }
+  for index, item in items {
+    if @direction == :ascending and covered.to.is_below(item.key) { covered.to = :after(item.key) }
+    if @direction == :descending and not covered.from.is_below(item.key) {
+      covered.from = :before(item.key)
+    }
+
+    // An item from behind the beginning, such as a pinned post, says nothing about the keys
+    // between. Stretching the range back to it would delete them.
+    if not covered.has(item.key) { fail PageError.outside_range(index) }
+  }
+
+  Page { range: covered, fetched_at, items }
+}
+
+// The empty range at the edge where the request begins.
+fn Request.beginning(self) -> Range<K> {
+  match @direction {
+    :ascending => Range { from: @range.from, to: @range.from }
+    :descending => Range { from: @range.to, to: @range.to }
+  }
+}

@@ -1,5 +1,5 @@
-import patchwork { Edge, Feed, Range, Request }
-import ./helpers { page }
+import patchwork { Edge, Feed, FeedKey, Item, NoProgress, PageError, Range, Request }
+import ./helpers { at, page }
 
 fn ascending(from: Edge<Int>, to: Edge<Int>) -> Request<Int> {
   Request { range: Range { from, to }, direction: :ascending }
@@ -38,4 +38,83 @@ test "holes on both sides take turns, with the higher one first" {
 test "a feed with no holes needs no requests" {
   feed = Feed.of([page(Int.min_value(), Int.max_value(), [3])])
   expect feed.next_requests(each(:start, :before(3), :end), 9).is_empty()
+}
+
+fn items_of<K: FeedKey>(keys: [K]) -> List<Item<K, Text>> {
+  keys.map(key => Item<K, Text> { key, value: "" })
+}
+
+fn covered(request: Request<Int>, keys: [Int], has_more: Bool) -> Range<Int> {
+  request.page(items_of(keys), at(0), has_more).range
+}
+
+test "an answer that was cut short covers only as far as its farthest item" {
+  expect covered(ascending(:after(10), :before(20)), [15, 12], has_more: true)
+    == Range { from: :after(10), to: :after(15) }
+  expect covered(descending(:after(10), :before(20)), [15, 12], has_more: true)
+    == Range { from: :before(12), to: :before(20) }
+}
+
+test "a complete answer covers the whole request" {
+  request = each(ascending(:after(10), :before(20)), descending(:start, :end))
+  expect covered(request, [12], has_more: false) == request.range
+  expect covered(request, [], has_more: false) == request.range
+}
+
+test "an answer may go on past the far edge" {
+  has_more = each(false, true)
+  expect covered(ascending(:after(10), :before(20)), [12, 25], has_more).to == :after(25)
+  expect covered(descending(:after(10), :before(20)), [12, 5], has_more).from == :before(5)
+}
+
+test "an answer can't have an item from behind its beginning" {
+  expect covered(ascending(:after(10), :end), [12, 3], true) fails PageError.outside_range(1)
+  expect covered(descending(:start, :before(20)), [20], false) fails PageError.outside_range(0)
+}
+
+test "an empty answer that promises more is refused" {
+  expect covered(ascending(:start, :end), [], has_more: true) fails NoProgress {}
+}
+
+type Limit = Int where 1 <= it <= 4
+
+// Answers one request after another from a source with these keys, until none is proposed.
+fn expect_holes_to_fill<K: FeedKey>(keys: [K], position: Edge<K>, limit: Limit) {
+  source = Set.of(keys).keys().sorted()
+  var feed = Feed<K, Text>.new(), fetch_count = 0
+  while feed.next_requests(position) is [request] {
+    var found = source.filter(key => request.range.has(key))
+    if request.direction == :descending { found.reverse() }
+    items = items_of(found.first_items(limit))
+    expect feed.add(request.page(items, at(fetch_count), has_more: found.size > limit)).is_empty()
+
+    // Only the last page on each side of the reader can be short.
+    fetch_count += 1
+    expect fetch_count <= source.size / limit + 2
+  }
+
+  expect feed.holes().is_empty() and feed.item_count() == source.size
+}
+
+test "answering the requests fills every hole" (
+  keys: List<Int>,
+  position: Edge<Int>,
+  limit: Limit,
+) {
+  expect_holes_to_fill(keys, position, limit)
+}
+
+test "it does for text keys too" (keys: List<Text>, position: Edge<Text>, limit: Limit) {
+  expect_holes_to_fill(keys, position, limit)
+}
+
+data Ticket { desk: Bool, number: u8 }
+Ticket is Ordered, FeedKey
+
+test "it does for a user's own keys too" (
+  keys: List<Ticket>,
+  position: Edge<Ticket>,
+  limit: Limit,
+) {
+  expect_holes_to_fill(keys, position, limit)
 }
