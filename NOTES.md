@@ -3,6 +3,7 @@
 ## Open questions
 - **What if two pages have the same fetch time?** Neither is newer, so neither deletes the other's items. If both list a key, the value that was supplied last is kept.
 - **What does "nearest" mean?** Keys have an order but no distance, so it's the number of rows, both items and holes, that the reader would scroll past. In a tie, the hole with the higher keys comes first.
+- **Does last week's latest page cover the messages that came after it?** It does if its range says so, and then they're in no hole. So for a source that can grow, a page made from a request stops at its highest item, and there's always a hole at the end. Any bounded range is believed, even one that's beyond the source's newest key.
 - **What if the clock was wrong?** Fetch times are believed. A page that's dated far in the future overrules every page until then, and the only cure is to combine the pages again without it.
 
 ## Rules that must always hold

@@ -137,9 +137,15 @@ pub fn Feed.rows<K: FeedKey, V: Owned + Copy>(
 // in each direction.
 //
 // A hole's distance is the number of rows on the way to it, and in a tie the higher one is first.
-pub fn Feed.next_requests(self, position: Edge<K>, count: Size = 1) -> List<Request<K>> {
-  above = @holes(Range { from: position, to: :end })
-  below = @holes(Range { from: :start, to: position }).reversed()
+// Holes are cut to fit the window, which can leave out the lasting hole at a growing source's end.
+pub fn Feed.next_requests(
+  self,
+  position: Edge<K>,
+  count: Size = 1,
+  window: Range<K> = Range.all(),
+) -> List<Request<K>> {
+  above = @holes(Range { from: position, to: :end }.intersection(window))
+  below = @holes(Range { from: :start, to: position }.intersection(window)).reversed()
 
   var candidates = List<Candidate<K>>()
   for holes_passed, hole in above.first_items(count) {

@@ -21,11 +21,15 @@ pub NoProgress is Shown {
 //
 // If `has_more` is true, the page covers only as far as its farthest item. Pass false only when the
 // source has no more items in the range, because any that are left out then count as deleted.
+//
+// `can_grow` says that new items arrive at the source's end, as in a message feed. A page that
+// would reach `:end` then stops at its highest item, so that later arrivals fall in a hole.
 pub fn Request.page<K: FeedKey, V: Owned>(
   self,
   take items: List<Item<K, V>>,
   fetched_at: Moment,
   has_more: Bool,
+  can_grow: Bool,
 ) -> Page<K, V> fails PageError | NoProgress {
   if has_more and items.is_empty() { fail NoProgress {} }
 
@@ -39,6 +43,14 @@ pub fn Request.page<K: FeedKey, V: Owned>(
     // An item from behind the beginning, such as a pinned post, says nothing about the keys
     // between. Stretching the range back to it would delete them.
     if not covered.has(item.key) { fail PageError.outside_range(index) }
+  }
+
+  if can_grow and covered.to is :end {
+    covered.to = if items.max_by(item => item.key) is some(last) {
+      :after(last.key)
+    } else {
+      covered.from
+    }
   }
 
   Page { range: covered, fetched_at, items }

@@ -14,6 +14,8 @@ type Time = Int where 0 <= it <= 4
 data Span { a: Mark, b: Mark }
 data Fetch { span: Span, time: Time, exists: [Bool; 8] }
 
+const everything = Span { a: 0, b: 17 }
+
 fn is_below(mark: Mark, key: Int) -> Bool { mark == 0 or (mark < 2 * key and mark != 17) }
 
 fn Span.covers(self, key: Int) -> Bool { is_below(@a, key) != is_below(@b, key) }
@@ -53,9 +55,11 @@ fn model_rows(fetches: [Fetch], window: Span) -> List<PlainRow> {
 }
 
 // Walks away from the reader, one row up and then one row down, noting each hole that it meets.
-fn model_requests(fetches: [Fetch], position: Mark) -> List<(List<Int>, Direction)> {
-  above = model_rows(fetches, Span { a: position, b: 17 })
-  below = model_rows(fetches, Span { a: 0, b: position }).reversed()
+fn model_requests(fetches: [Fetch], position: Mark, window: Span) -> List<(List<Int>, Direction)> {
+  (low, high) = (min(window.a, window.b), max(window.a, window.b))
+  nearest = position.clamp(low, high)
+  above = model_rows(fetches, Span { a: nearest, b: high })
+  below = model_rows(fetches, Span { a: low, b: nearest }).reversed()
   var requests = List<(List<Int>, Direction)>()
   for step in 0..max(above.size, below.size) {
     if above.get(step) is some(:hole(keys)) { requests.push((keys, :ascending)) }
@@ -120,7 +124,7 @@ test "a window's rows agree with the model" (fetches: List<Fetch>, window: Span)
     feed.add(page)
     so_far = fetches[..index + 1]
     expect feed.rows(window.range()).map(plain_row) == model_rows(so_far, window)
-    expect feed.rows().map(plain_row) == model_rows(so_far, Span { a: 0, b: 17 })
+    expect feed.rows().map(plain_row) == model_rows(so_far, everything)
   }
 }
 
@@ -133,13 +137,14 @@ test "with distinct times, any order gives the same feed" (fetches: List<Fetch>,
   expect shuffled.rows() == in_order.rows() and shuffled.deleted_keys() == in_order.deleted_keys()
 }
 
-test "requests agree with the model" (fetches: List<Fetch>, position: Mark) {
+test "requests agree with the model" (fetches: List<Fetch>, position: Mark, span: Span) {
+  window = each(span, everything)
   var feed = Feed<Int, Int>.new()
   for index, page in pages_of(fetches) {
     feed.add(page)
-    expected = model_requests(fetches[..index + 1], position)
+    expected = model_requests(fetches[..index + 1], position, window)
     for count in 0..=expected.size + 1 {
-      requests = feed.next_requests(edge_of(position), count)
+      requests = feed.next_requests(edge_of(position), count, window.range())
       expect requests.map(request => (keys_in(request.range), request.direction))
         == expected.first_items(count)
     }

@@ -44,8 +44,13 @@ fn items_of<K: FeedKey>(keys: [K]) -> List<Item<K, Text>> {
   keys.map(key => Item<K, Text> { key, value: "" })
 }
 
-fn covered(request: Request<Int>, keys: [Int], has_more: Bool) -> Range<Int> {
-  request.page(items_of(keys), at(0), has_more).range
+fn covered(
+  request: Request<Int>,
+  keys: [Int],
+  has_more: Bool,
+  can_grow: Bool = false,
+) -> Range<Int> {
+  request.page(items_of(keys), at(0), has_more, can_grow).range
 }
 
 test "an answer that was cut short covers only as far as its farthest item" {
@@ -76,6 +81,25 @@ test "an empty answer that promises more is refused" {
   expect covered(ascending(:start, :end), [], has_more: true) fails NoProgress {}
 }
 
+test "a growing source's page stops at its highest item, in place of the end" {
+  newer = ascending(:after(10), :end)
+  expect covered(newer, [15, 12], has_more: false, can_grow: true).to == :after(15)
+  expect covered(newer, [], has_more: false, can_grow: true).is_empty()
+
+  bounded = ascending(:after(10), :before(20))
+  expect covered(bounded, [12], has_more: false, can_grow: true) == bounded.range
+}
+
+test "the latest pages from a week apart have a hole between them" {
+  latest = descending(:start, :end)
+  stale = latest.page(items_of([30, 20, 10]), at(0), has_more: false, can_grow: true)
+  fresh = latest.page(items_of([100, 90, 80]), at(604_800), has_more: true, can_grow: true)
+  feed = Feed.of([stale, fresh])
+  missed = descending(:after(30), :before(80))
+  expect feed.next_requests(:after(100), 9) == [ascending(:after(100), :end), missed]
+  expect feed.next_requests(:after(100), 9, Range { from: :start, to: fresh.range.to }) == [missed]
+}
+
 type Limit = Int where 1 <= it <= 4
 
 // Answers one request after another from a source with these keys, until none is proposed.
@@ -86,7 +110,8 @@ fn expect_holes_to_fill<K: FeedKey>(keys: [K], position: Edge<K>, limit: Limit) 
     var found = source.filter(key => request.range.has(key))
     if request.direction == :descending { found.reverse() }
     items = items_of(found.first_items(limit))
-    expect feed.add(request.page(items, at(fetch_count), has_more: found.size > limit)).is_empty()
+    answer = request.page(items, at(fetch_count), has_more: found.size > limit, can_grow: false)
+    expect feed.add(answer).is_empty()
 
     // Only the last page on each side of the reader can be short.
     fetch_count += 1
