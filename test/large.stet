@@ -1,0 +1,48 @@
+// Runs a million items through a feed: scattered pages, then filling every hole, then a refresh
+// that deletes half of them.
+import patchwork { Feed, Item, Page, Range }
+
+const page_size = 50
+const page_count = 20_000
+const item_count = page_size * page_count
+
+fn items_from(first: Int, count: Int, step: Int = 1) -> List<Item<Int, Text>> {
+  List.filled_by(count, index => Item<Int, Text> {
+    key: first + index * step,
+    value: "item {index}",
+  })
+}
+
+fn finish_stage(name: Str, is_right: Bool, edit began: MonotonicTime) {
+  if not is_right { panic("wrong result after {name}") }
+  Console.print("{name}: {Clock.monotonic() - began}")
+  began = Clock.monotonic()
+}
+
+fn main() {
+  now = Clock.now()
+  var feed = Feed<Int, Text>.new(), began = Clock.monotonic()
+
+  // Each page goes in at the front, which is the slowest place.
+  for pair in reverse 0..page_count / 2 {
+    first = 2 * pair * page_size
+    range = Range.inclusive(first, first + page_size - 1)
+    feed.add(Page { range, fetched_at: now, items: items_from(first, page_size) })
+  }
+
+  finish_stage("adding every other page", feed.holes().size == page_count / 2 + 1, edit began)
+
+  window = Range.inclusive(0, item_count - 1)
+  while feed.next_requests(:start, window: window) is [request] {
+    :after(last) = request.range.from else panic("each hole follows a page")
+    feed.add(request.page(items_from(last + 1, page_size), now, has_more: false, can_grow: true))
+  }
+
+  finish_stage("filling the holes", feed.item_count() == item_count, edit began)
+  finish_stage("listing the rows", feed.rows().size == item_count + 2, edit began)
+
+  items = items_from(0, item_count / 2, step: 2)
+  removed = feed.add(Page { range: window, fetched_at: now + 1s, items })
+  finish_stage("deleting half", removed.size == item_count / 2, edit began)
+  finish_stage("listing the deleted keys", feed.deleted_keys() == removed, edit began)
+}
