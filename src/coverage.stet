@@ -9,30 +9,70 @@ type Segment<K: FeedKey> { from: Edge<K>, fetched_at: Moment? }
 // Every edge but the first came from a page, and so has covered keys on one side. That's why two
 // holes are never neighbors, though segments are never joined.
 pub type Coverage<K: FeedKey> { segments: List<Segment<K>> }
+  claim @segments.size > 0 and @segments[0].from is :start
+  claim every i in 0..@segments.size {
+    every j in 0..i { @segments[j].from.precedes(@segments[i].from) }
+  }
 
 pub fn Coverage.new() -> Coverage<K> {
+  claim every key: K { result.fetched_at(key) is none }
+
   Coverage { segments: [Segment { from: :start, fetched_at: none }] }
 }
 
 // The time of the newest page that covers the key, or none if no page does.
-pub fn Coverage.fetched_at(self, key: K) -> Moment? {
-  @segments[@segments.partition_point(segment => segment.from.is_below(key)) - 1].fetched_at
+pub fn Coverage.fetched_at(self, key: K) -> Moment? { @segments[@index_of(key)].fetched_at }
+
+fn Coverage.index_of(self, key: K) -> Int {
+  claim 0 <= result < @segments.size
+  claim every index in 0..@segments.size {
+    @segments[index].from.is_below(key) == (index <= result)
+  }
+
+  @segments.partition_point(segment => segment.from.is_below(key)) - 1
 }
 
 // Records that a range was fetched at a time. Keys that were fetched more recently keep their time.
 pub fn Coverage.add(edit self, range: Range<K>, time: Moment) {
+  claim every key: K {
+    before = (old self).fetched_at(key)
+    @fetched_at(key) == if range.has(key) { some(max(before else time, time)) } else { before }
+  }
+
   // Its edges would cut a hole in two, with nothing between the halves.
   if range.is_empty() { return }
 
   first = @split_at(range.from)
   end = @split_at(range.to)
+  spec split = self
   for index in first..end {
+    invariant @segments.size == split.segments.size
+    invariant every at, segment in split.segments {
+      @segments[at].from == segment.from
+        and @segments[at].fetched_at
+          == if first <= at < index {
+            some(max(segment.fetched_at else time, time))
+          } else {
+            segment.fetched_at
+          }
+    }
+
     @segments[index].fetched_at = max(@segments[index].fetched_at else time, time)
   }
+
+  prove every key: K { @index_of(key) == split.index_of(key) }
+  prove every key: K { range.has(key) == (first <= split.index_of(key) < end) }
 }
 
 // Makes sure that a segment begins at the edge, and returns its index.
 fn Coverage.split_at(edit self, edge: Edge<K>) -> Int {
+  claim 0 <= result < @segments.size and @segments[result].from == edge
+  claim every index, segment in old @segments {
+    if segment.from.precedes(edge) { index < result and @segments[index] == segment }
+  }
+
+  claim every key: K { @fetched_at(key) == (old self).fetched_at(key) }
+
   index = @segments.partition_point(segment => segment.from.precedes(edge))
   if index == @segments.size or @segments[index].from != edge {
     @segments.insert(index, Segment { from: edge, fetched_at: @segments[index - 1].fetched_at })
@@ -43,8 +83,17 @@ fn Coverage.split_at(edit self, edge: Edge<K>) -> Int {
 
 // The parts of a window that no page covers, in key order.
 pub fn Coverage.holes(self, window: Range<K>) -> List<Range<K>> {
+  claim every key: K {
+    result.any(hole => hole.has(key)) == (window.has(key) and @fetched_at(key) is none)
+  }
+
   var holes = List<Range<K>>()
   for index, segment in @segments {
+    invariant every key: K {
+      holes.any(hole => hole.has(key))
+        == (window.has(key) and @fetched_at(key) is none and @index_of(key) < index)
+    }
+
     if segment.fetched_at is not none { continue }
     hole = @segment_range(index).intersection(window)
     if not hole.is_empty() { holes.push(hole) }

@@ -6,9 +6,29 @@
 // hole between them. The defaults are always safe: at worst, one request finds such a gap empty.
 pub trait FeedKey: Key + Ordered + Copy + Owned {
   // Whether `next` is greater than this key, with no key between them.
-  is_just_before(self, next: Self) -> Bool uses nothing { false }
-  is_lowest(self) -> Bool uses nothing { false }
-  is_highest(self) -> Bool uses nothing { false }
+  is_just_before(self, next: Self) -> Bool uses nothing {
+    claim if result {
+      every key: Self { not (self < key < next) }
+    }
+
+    false
+  }
+
+  is_lowest(self) -> Bool uses nothing {
+    claim if result {
+      every key: Self { self <= key }
+    }
+
+    false
+  }
+
+  is_highest(self) -> Bool uses nothing {
+    claim if result {
+      every key: Self { key <= self }
+    }
+
+    false
+  }
 }
 
 pub Int is FeedKey {
@@ -24,8 +44,29 @@ pub u64 is FeedKey {
 }
 
 pub Text is FeedKey {
-  fn is_just_before(self, next: Text) -> Bool { next.strip_prefix(self) == "\0" }
+  fn is_just_before(self, next: Text) -> Bool {
+    if next.size != @size + 1 or not next.starts_with(self) or next[@size] != 0 { return false }
+    prove every key: Text { not (self < key < next) } by { no_text_between(self, key, next) }
+    true
+  }
+
   fn is_lowest(self) -> Bool { @is_empty() }
+}
+
+// Nothing comes between a text and the same text with a zero byte added.
+proof fn no_text_between(low: [u8], key: [u8], high: [u8]) {
+  require high.size == low.size + 1, high[..low.size] == low, high[low.size] == 0
+  claim not (low.less(key) and key.less(high))
+
+  common = min(low.size, key.size)
+  if low[..common] != key[..common] {
+    less_before(low, key, common)
+    less_before(key, high, common)
+  } else {
+    less_past(low, key, common)
+    less_past(key, high, common)
+    if key.size > common and key[common] == 0 { less_past(key, high, common + 1) }
+  }
 }
 
 pub Moment is FeedKey {

@@ -39,6 +39,10 @@ pub fn Range.has(self, key: K) -> Bool { @from.is_below(key) and not @to.is_belo
 
 // Whether there's no room for a key between the edges.
 pub fn Range.is_empty(self) -> Bool {
+  claim if result {
+    every key: K { not @has(key) }
+  }
+
   if not @from.precedes(@to) { return true }
 
   match @to {
@@ -51,6 +55,8 @@ pub fn Range.is_empty(self) -> Bool {
 
 // The keys that are in both ranges.
 internal fn Range.intersection(self, other: Range<K>) -> Range<K> {
+  claim every key: K { result.has(key) == (@has(key) and other.has(key)) }
+
   Range {
     from: if @from.precedes(other.from) { other.from } else { @from },
     to: if @to.precedes(other.to) { @to } else { other.to },
