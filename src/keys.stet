@@ -45,9 +45,13 @@ pub u64 is FeedKey {
 
 pub Text is FeedKey {
   fn is_just_before(self, next: Text) -> Bool {
-    if next.size != @size + 1 or not next.starts_with(self) or next[@size] != 0 { return false }
-    prove every key: Text { not (self < key < next) } by { no_text_between(self, key, next) }
-    true
+    claim if result {
+      every key: Text { not (self < key < next) }
+    } by {
+      prove every key: Text { not (self < key < next) } by { no_text_between(self, key, next) }
+    }
+
+    next.size == @size + 1 and next.starts_with(self) and next[@size] == 0
   }
 
   fn is_lowest(self) -> Bool { @is_empty() }

@@ -23,14 +23,38 @@ pub PageError is Shown {
 // Returns the keys that the page lists, or fails if it contradicts itself. A page's range decides
 // what gets deleted, so one that's plainly wrong is refused and not repaired.
 internal fn Page.checked_keys(self) -> Set<K> fails PageError {
+  claim succeeds == @is_consistent()
+  claim if succeeds {
+    every key: K { result.has(key) == @lists(key) }
+  }
+
   if @range.to.precedes(@range.from) { fail :backward_range }
 
   var listed = Set<K>()
   for index, item in @items {
+    invariant every key: K {
+      listed.has(key) == any at in 0..index { @items[at].key == key }
+    }
+
+    invariant every i in 0..index {
+      @range.has(@items[i].key) and every j in 0..i { @items[j].key != @items[i].key }
+    }
+
     if not @range.has(item.key) { fail :outside_range(index) }
     if listed.has(item.key) { fail :repeated_key(index) }
     listed.add(item.key)
   }
 
   listed
+}
+
+pub spec fn Page.lists(self, key: K) -> Bool {
+  any item in @items { item.key == key }
+}
+
+// Whether a feed accepts the page.
+pub spec fn Page.is_consistent(self) -> Bool {
+  not @range.to.precedes(@range.from) and every i in 0..@items.size {
+    @range.has(@items[i].key) and every j in 0..i { @items[j].key != @items[i].key }
+  }
 }
