@@ -39,9 +39,55 @@ pub fn Feed.new() -> Feed<K, V> {
 
 // Combines pages, which may be in any order. It fails if `add` would refuse any of them.
 pub fn Feed.of<K: FeedKey, V: Owned + Copy>(pages: [Page<K, V>]) -> Feed<K, V> fails PageError {
+  claim succeeds == every page in pages { page.is_consistent() }
+  claim if succeeds {
+    every key: K { result.reflects(pages, key) }
+  }
+
   var feed = Feed<K, V>.new()
-  for page in pages { feed.add(page) }
+  for index, page in pages {
+    invariant every done in pages[..index] { done.is_consistent() }
+    invariant every key: K { feed.reflects(pages[..index], key) }
+
+    spec before = feed
+    feed.add(page)
+    prove every key: K { feed.reflects(pages[..index + 1], key) } by {
+      reflects_one_more(before, feed, pages, index, key)
+    }
+  }
+
   feed
+}
+
+// Whether the feed says of a key what the newest pages that cover it do.
+pub spec fn Feed.reflects(self, pages: [Page<K, V>], key: K) -> Bool {
+  newest = @fetched_at(key) else return not any page in pages { page.range.has(key) }
+  has_right_value = if @get(key) is some(value) {
+    any page in pages { page.fetched_at == newest and page.gives(key, value) }
+  } else {
+    not any page in pages { page.fetched_at == newest and page.lists(key) }
+  }
+
+  has_right_value
+    and (any page in pages { page.range.has(key) and page.fetched_at == newest })
+    and (not any page in pages { page.range.has(key) and page.fetched_at > newest })
+    and @seen.has(key) == any page in pages { page.lists(key) }
+}
+
+proof fn reflects_one_more<K: FeedKey, V: Owned>(
+  before: Feed<K, V>,
+  after: Feed<K, V>,
+  pages: [Page<K, V>],
+  index: Int,
+  key: K,
+) {
+  require 0 <= index < pages.size, every page in pages[..index + 1] { page.is_consistent() }
+  require before.reflects(pages[..index], key), follows_page(before, after, pages[index], key)
+  claim after.reflects(pages[..index + 1], key)
+
+  prove every page in pages[..index + 1] {
+    if page.lists(key) { page.range.has(key) }
+  }
 }
 
 // Adds a page, however old it is, and returns the keys of the items that this removed from the

@@ -52,6 +52,10 @@ pub spec fn Page.lists(self, key: K) -> Bool {
   any item in @items { item.key == key }
 }
 
+pub spec fn Page.gives(self, key: K, value: V) -> Bool {
+  any item in @items { item.key == key and identical(item.value, value) }
+}
+
 // Whether a feed accepts the page.
 pub spec fn Page.is_consistent(self) -> Bool {
   not @range.to.precedes(@range.from) and every i in 0..@items.size {

@@ -1,0 +1,44 @@
+// The rules in SPEC.md, as laws about any list of pages. Users cannot import this file.
+import ./patchwork { Feed, FeedKey, Page }
+
+pub proof fn only_a_newer_page_deletes<K: FeedKey, V: Owned + Copy>(
+  pages: [Page<K, V>],
+  index: Int,
+  key: K,
+) {
+  require 0 <= index < pages.size, pages[index].lists(key)
+  claim if Feed.of(pages) returns feed {
+    feed.status(key) == :present
+      or (feed.status(key) == :deleted and any page in pages {
+        page.fetched_at > pages[index].fetched_at and page.range.has(key) and not page.lists(key)
+      })
+  }
+}
+
+pub proof fn holes_are_what_no_page_covers<K: FeedKey, V: Owned + Copy>(
+  pages: [Page<K, V>],
+  key: K,
+) {
+  claim if Feed.of(pages) returns feed {
+    feed.holes().any(hole => hole.has(key)) == not pages.any(page => page.range.has(key))
+  }
+}
+
+pub proof fn order_makes_no_difference<K: FeedKey, V: Owned + Copy>(
+  pages: [Page<K, V>],
+  shuffled: [Page<K, V>],
+  key: K,
+) {
+  require is_permutation(pages, shuffled)
+  require every i in 0..pages.size {
+    every j in 0..i { pages[i].fetched_at != pages[j].fetched_at }
+  }
+
+  claim if Feed.of(pages) returns feed {
+    if Feed.of(shuffled) returns other {
+      feed.status(key) == other.status(key)
+        and feed.fetched_at(key) == other.fetched_at(key)
+        and identical(feed.get(key), other.get(key))
+    }
+  }
+}
