@@ -332,16 +332,37 @@ pub fn Feed.next_requests(
   count: Size = 1,
   window: Range<K> = Range.all(),
 ) -> List<Request<K>> {
+  claim result.size <= count
+
+  // Nothing that's covered is fetched again, and no hole is overlooked.
+  claim every request in result {
+    every key: K {
+      if request.range.has(key) { window.has(key) and @status(key) == :unknown }
+    }
+  }
+
+  claim if count > 0 and result.is_empty() {
+    every key: K {
+      if window.has(key) { @status(key) != :unknown }
+    }
+  }
+
   above = @holes(Range { from: position, to: :end }.intersection(window))
   below = @holes(Range { from: :start, to: position }.intersection(window)).reversed()
+  prove every hole in above { @lacks(hole, window) }
+  prove every hole in below { @lacks(hole, window) }
 
   var candidates = List<Candidate<K>>()
   for holes_passed, hole in above.first_items(count) {
+    invariant every candidate in candidates { @lacks(candidate.request.range, window) }
+
     distance = holes_passed + @entries_in(Range { from: position, to: hole.from }).count()
     candidates.push(Candidate { distance, request: Request { range: hole, direction: :ascending } })
   }
 
   for holes_passed, hole in below.first_items(count) {
+    invariant every candidate in candidates { @lacks(candidate.request.range, window) }
+
     distance = holes_passed + @entries_in(Range { from: hole.to, to: position }).count()
     candidates.push(Candidate {
       distance,
@@ -354,3 +375,10 @@ pub fn Feed.next_requests(
 }
 
 type Candidate<K: FeedKey> { distance: Int, request: Request<K> }
+
+// Whether all of a range's keys are in the window, and in a hole.
+pub spec fn Feed.lacks(self, range: Range<K>, window: Range<K>) -> Bool {
+  every key: K {
+    if range.has(key) { window.has(key) and @status(key) == :unknown }
+  }
+}

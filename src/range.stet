@@ -32,6 +32,8 @@ pub fn Range.all() -> Range<K> { Range { from: :start, to: :end } }
 
 // The keys from `first` to `last`, including both.
 pub fn Range.inclusive(take first: K, take last: K) -> Range<K> {
+  claim every key: K { result.has(key) == (old first <= key <= old last) }
+
   Range { from: :before(first), to: :after(last) }
 }
 

@@ -31,10 +31,36 @@ pub fn Request.page<K: FeedKey, V: Owned>(
   has_more: Bool,
   can_grow: Bool,
 ) -> Page<K, V> fails PageError | NoProgress {
+  claim if succeeds {
+    identical(result.items, old items) and result.fetched_at == fetched_at
+  }
+
+  claim if succeeds {
+    every item in result.items { result.range.has(item.key) }
+  }
+
+  // The page can't delete an item, or hide a hole, that the answer didn't get to.
+  claim if succeeds {
+    every key: K {
+      if result.range.has(key) { @answer_reaches(key, old items, has_more) }
+    }
+  }
+
   if has_more and items.is_empty() { fail NoProgress {} }
 
   var covered = if has_more { @beginning() } else { @range }
   for index, item in items {
+    invariant every done in items[..index] { covered.has(done.key) }
+    invariant if @direction == :ascending {
+      covered.from == @range.from
+    } else {
+      covered.to == @range.to
+    }
+
+    invariant every key: K {
+      if covered.has(key) { @answer_reaches(key, items, has_more) }
+    }
+
     if @direction == :ascending and covered.to.is_below(item.key) { covered.to = :after(item.key) }
     if @direction == :descending and not covered.from.is_below(item.key) {
       covered.from = :before(item.key)
@@ -61,5 +87,21 @@ fn Request.beginning(self) -> Range<K> {
   match @direction {
     :ascending => Range { from: @range.from, to: @range.from }
     :descending => Range { from: @range.to, to: @range.to }
+  }
+}
+
+// Whether a key is between the request's beginning and one of the items, or anywhere in a request
+// that was answered in full.
+pub spec fn Request.answer_reaches<K: FeedKey, V: Owned>(
+  self,
+  key: K,
+  items: [Item<K, V>],
+  has_more: Bool,
+) -> Bool {
+  if not has_more and @range.has(key) { return true }
+
+  match @direction {
+    :ascending => @range.from.is_below(key) and any item in items { key <= item.key }
+    :descending => not @range.to.is_below(key) and any item in items { item.key <= key }
   }
 }
