@@ -3,6 +3,9 @@
 
 pub module
 
+// Pages come from a server, so no page may make an index or a sum fail.
+must only panic explicitly
+
 import ./src/feed
 import ./src/keys
 import ./src/page
