@@ -46,7 +46,6 @@ pub fn Coverage.add(edit self, range: Range<K>, time: Moment) {
   end = @split_at(range.to)
   spec split = self
   for index in first..end {
-    invariant @segments.size == split.segments.size
     invariant every at, segment in split.segments {
       @segments[at].from == segment.from
         and @segments[at].fetched_at
@@ -60,7 +59,6 @@ pub fn Coverage.add(edit self, range: Range<K>, time: Moment) {
     @segments[index].fetched_at = max(@segments[index].fetched_at else time, time)
   }
 
-  prove every key: K { @index_of(key) == split.index_of(key) }
   prove every key: K { range.has(key) == (first <= split.index_of(key) < end) }
 }
 

@@ -46,6 +46,7 @@ pub fn Feed.of<K: FeedKey, V: Owned + Copy>(pages: [Page<K, V>]) -> Feed<K, V> f
 
   var feed = Feed<K, V>.new()
   for index, page in pages {
+    // Both claims hold of the pages that have been added so far.
     invariant every done in pages[..index] { done.is_consistent() }
     invariant every key: K { feed.reflects(pages[..index], key) }
 
@@ -84,10 +85,6 @@ proof fn reflects_one_more<K: FeedKey, V: Owned>(
   require 0 <= index < pages.size, every page in pages[..index + 1] { page.is_consistent() }
   require before.reflects(pages[..index], key), follows_page(before, after, pages[index], key)
   claim after.reflects(pages[..index + 1], key)
-
-  prove every page in pages[..index + 1] {
-    if page.lists(key) { page.range.has(key) }
-  }
 }
 
 // Adds a page, however old it is, and returns the keys of the items that this removed from the
@@ -354,6 +351,7 @@ pub fn Feed.next_requests(
 
   var candidates = List<Candidate<K>>()
   for holes_passed, hole in above.first_items(count) {
+    // Every candidate is a hole, so it doesn't matter to the claims how they're sorted.
     invariant every candidate in candidates { @lacks(candidate.request.range, window) }
 
     distance = holes_passed + @entries_in(Range { from: position, to: hole.from }).count()

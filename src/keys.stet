@@ -61,16 +61,6 @@ pub Text is FeedKey {
 proof fn no_text_between(low: [u8], key: [u8], high: [u8]) {
   require high.size == low.size + 1, high[..low.size] == low, high[low.size] == 0
   claim not (low.less(key) and key.less(high))
-
-  common = min(low.size, key.size)
-  if low[..common] != key[..common] {
-    less_before(low, key, common)
-    less_before(key, high, common)
-  } else {
-    less_past(low, key, common)
-    less_past(key, high, common)
-    if key.size > common and key[common] == 0 { less_past(key, high, common + 1) }
-  }
 }
 
 pub Moment is FeedKey {

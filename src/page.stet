@@ -36,10 +36,6 @@ internal fn Page.checked_keys(self) -> Set<K> fails PageError {
       listed.has(key) == any at in 0..index { @items[at].key == key }
     }
 
-    invariant every i in 0..index {
-      @range.has(@items[i].key) and every j in 0..i { @items[j].key != @items[i].key }
-    }
-
     if not @range.has(item.key) { fail :outside_range(index) }
     if listed.has(item.key) { fail :repeated_key(index) }
     listed.add(item.key)

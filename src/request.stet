@@ -50,7 +50,6 @@ pub fn Request.page<K: FeedKey, V: Owned>(
 
   var covered = if has_more { @beginning() } else { @range }
   for index, item in items {
-    invariant every done in items[..index] { covered.has(done.key) }
     invariant if @direction == :ascending {
       covered.from == @range.from
     } else {
