@@ -1,4 +1,6 @@
-// Combines pages, letting newer ones overrule older ones.
+// A feed's state, and the ways to read it.
+part combining, planning
+
 import sorted { Iter, SortedMap }
 import ./coverage { Coverage }
 import ./keys { FeedKey }
@@ -35,213 +37,6 @@ pub fn Feed.new() -> Feed<K, V> {
   claim every key: K { result.status(key) == :unknown }
 
   Feed { items: SortedMap.new(), seen: Set(), coverage: Coverage.new() }
-}
-
-// Combines pages, which may be in any order. It fails if `add` would refuse any of them.
-pub fn Feed.of<K: FeedKey, V: Owned + Copy>(pages: [Page<K, V>]) -> Feed<K, V> fails PageError {
-  claim succeeds == every page in pages { page.is_consistent() }
-  claim if succeeds {
-    every key: K { result.reflects(pages, key) }
-  }
-
-  var feed = Feed<K, V>.new()
-  for index, page in pages {
-    // Both claims hold of the pages that have been added so far.
-    invariant every done in pages[..index] { done.is_consistent() }
-    invariant every key: K { feed.reflects(pages[..index], key) }
-
-    spec before = feed
-    feed.add(page)
-    prove every key: K { feed.reflects(pages[..index + 1], key) } by {
-      reflects_one_more(before, feed, pages, index, key)
-    }
-  }
-
-  feed
-}
-
-// Whether the feed says of a key what the newest pages that cover it do.
-pub spec fn Feed.reflects(self, pages: [Page<K, V>], key: K) -> Bool {
-  newest = @fetched_at(key) else return not any page in pages { page.range.has(key) }
-  has_right_value = if @get(key) is some(value) {
-    any page in pages { page.fetched_at == newest and page.gives(key, value) }
-  } else {
-    not any page in pages { page.fetched_at == newest and page.lists(key) }
-  }
-
-  has_right_value
-    and (any page in pages { page.range.has(key) and page.fetched_at == newest })
-    and (not any page in pages { page.range.has(key) and page.fetched_at > newest })
-    and @seen.has(key) == any page in pages { page.lists(key) }
-}
-
-proof fn reflects_one_more<K: FeedKey, V: Owned>(
-  before: Feed<K, V>,
-  after: Feed<K, V>,
-  pages: [Page<K, V>],
-  index: Int,
-  key: K,
-) {
-  require 0 <= index < pages.size, every page in pages[..index + 1] { page.is_consistent() }
-  require before.reflects(pages[..index], key), follows_page(before, after, pages[index], key)
-  claim after.reflects(pages[..index + 1], key)
-}
-
-// Adds a page, however old it is, and returns the keys of the items that this removed from the
-// feed, in order. A page that's refused changes nothing.
-pub fn Feed.add(edit self, take page: Page<K, V>) -> ignorable List<K> fails PageError {
-  claim succeeds == (old page).is_consistent()
-  claim if fails { identical(self, old self) }
-  claim if succeeds {
-    every key: K { follows_page(old self, self, old page, key) }
-  }
-
-  // No item goes without being reported, or without a newer page that covers it and omits it.
-  claim if succeeds {
-    every key: K {
-      result.has(key) == ((old self).status(key) == :present and @status(key) != :present)
-    }
-  }
-
-  claim if succeeds {
-    every key in result {
-      (old page).range.has(key)
-        and not (old page).lists(key)
-        and (old self).fetched_at(key) is some(previous)
-        and previous < (old page).fetched_at
-    }
-  }
-
-  listed = page.checked_keys()
-  Page { range, fetched_at, items } = take page
-
-  removed = @outdated_keys(range, fetched_at, listed)
-  remove_keys(edit @items, removed)
-  put_current(edit @items, items, fetched_at, @coverage)
-  @seen.add_all(listed)
-  @coverage.add(range, fetched_at)
-  removed
-}
-
-// What adding a page does to one key.
-pub spec fn follows_page<K: FeedKey, V: Owned>(
-  before: Feed<K, V>,
-  after: Feed<K, V>,
-  page: Page<K, V>,
-  key: K,
-) -> Bool {
-  time = page.fetched_at
-  previous = before.fetched_at(key) else time
-  has_right_value = if page.lists(key) and time >= previous {
-    every item in page.items {
-      if item.key == key { identical(after.get(key), some(item.value)) }
-    }
-  } else if page.range.has(key) and time > previous {
-    after.get(key) is none
-  } else {
-    identical(after.get(key), before.get(key))
-  }
-
-  has_right_value
-    and after.seen.has(key) == (before.seen.has(key) or page.lists(key))
-    and after.fetched_at(key)
-      == if page.range.has(key) { some(max(previous, time)) } else { before.fetched_at(key) }
-}
-
-// The keys of the items in a range that were last fetched before a time, and aren't listed now.
-fn Feed.outdated_keys(self, range: Range<K>, time: Moment, listed: Set<K>) -> List<K> {
-  claim every key: K {
-    result.has(key)
-      == (@items.has(key) and range.has(key) and not listed.has(key) and @is_older(key, time))
-  }
-
-  var outdated = List<K>()
-  for entry in @entries_in(range) {
-    invariant every key: K {
-      (outdated.has(key)
-          or (_rest.entries().any(each => each.key == key)
-            and not listed.has(key)
-            and @is_older(key, time)))
-        == (@items.has(key) and range.has(key) and not listed.has(key) and @is_older(key, time))
-    }
-
-    if not listed.has(entry.key) and @is_older(entry.key, time) { outdated.push(entry.key) }
-  }
-
-  outdated
-}
-
-fn Feed.is_older(self, key: K, time: Moment) -> Bool {
-  @fetched_at(key) is some(newest) and newest < time
-}
-
-fn remove_keys<K: FeedKey, V: Owned>(edit present: SortedMap<K, V>, keys: [K]) {
-  proved require present.is_valid()
-  claim present.is_valid()
-  claim every key: K {
-    if keys.has(key) {
-      present.get(key) is none
-    } else {
-      identical(present.get(key), (old present).get(key))
-    }
-  }
-
-  for index, removed in keys {
-    invariant present.is_valid()
-    invariant every key: K {
-      if keys[..index].has(key) {
-        present.get(key) is none
-      } else {
-        identical(present.get(key), (old present).get(key))
-      }
-    }
-
-    _ = present.remove(removed)
-  }
-}
-
-// Stores the items that were fetched at a time, except where a newer page covers their keys.
-fn put_current<K: FeedKey, V: Owned>(
-  edit present: SortedMap<K, V>,
-  take items: List<Item<K, V>>,
-  time: Moment,
-  coverage: Coverage<K>,
-) {
-  proved require present.is_valid()
-  proved require every i in 0..items.size {
-    every j in 0..i { items[j].key != items[i].key }
-  }
-
-  claim present.is_valid()
-  claim every item in old items {
-    is_overruled(coverage, item.key, time) or identical(present.get(item.key), some(item.value))
-  }
-
-  claim every key: K {
-    if is_overruled(coverage, key, time) or every item in old items { item.key != key } {
-      identical(present.get(key), (old present).get(key))
-    }
-  }
-
-  for index, item in take items {
-    invariant present.is_valid()
-    invariant every done in (old items)[..index] {
-      is_overruled(coverage, done.key, time) or identical(present.get(done.key), some(done.value))
-    }
-
-    invariant every key: K {
-      if is_overruled(coverage, key, time)
-          or every done in (old items)[..index] { done.key != key } {
-        identical(present.get(key), (old present).get(key))
-      }
-    }
-
-    if not is_overruled(coverage, item.key, time) { _ = present.put(item.key, item.value) }
-  }
-}
-
-fn is_overruled<K: FeedKey>(coverage: Coverage<K>, key: K, time: Moment) -> Bool {
-  coverage.fetched_at(key) is some(newest) and newest > time
 }
 
 fn Feed.entries_in(self, range: Range<K>) -> Iter<K, V> {
@@ -315,68 +110,4 @@ pub fn Feed.rows<K: FeedKey, V: Owned + Copy>(
 
   for hole in holes[next_hole..] { rows.push(:hole(hole)) }
   rows
-}
-
-// Proposes up to `count` requests for the holes nearest a reading position, nearest first. Each
-// begins at its hole's edge on the reader's side. A hole that the reader is inside gets one request
-// in each direction.
-//
-// A hole's distance is the number of rows on the way to it, and in a tie the higher one is first.
-// Holes are cut to fit the window, which can leave out the lasting hole at a growing source's end.
-pub fn Feed.next_requests(
-  self,
-  position: Edge<K>,
-  count: Size = 1,
-  window: Range<K> = Range.all(),
-) -> List<Request<K>> {
-  claim result.size <= count
-
-  // Nothing that's covered is fetched again, and no hole is overlooked.
-  claim every request in result {
-    every key: K {
-      if request.range.has(key) { window.has(key) and @status(key) == :unknown }
-    }
-  }
-
-  claim if count > 0 and result.is_empty() {
-    every key: K {
-      if window.has(key) { @status(key) != :unknown }
-    }
-  }
-
-  above = @holes(Range { from: position, to: :end }.intersection(window))
-  below = @holes(Range { from: :start, to: position }.intersection(window)).reversed()
-  prove every hole in above { @lacks(hole, window) }
-  prove every hole in below { @lacks(hole, window) }
-
-  var candidates = List<Candidate<K>>()
-  for holes_passed, hole in above.first_items(count) {
-    // Every candidate is a hole, so it doesn't matter to the claims how they're sorted.
-    invariant every candidate in candidates { @lacks(candidate.request.range, window) }
-
-    distance = holes_passed + @entries_in(Range { from: position, to: hole.from }).count()
-    candidates.push(Candidate { distance, request: Request { range: hole, direction: :ascending } })
-  }
-
-  for holes_passed, hole in below.first_items(count) {
-    invariant every candidate in candidates { @lacks(candidate.request.range, window) }
-
-    distance = holes_passed + @entries_in(Range { from: hole.to, to: position }).count()
-    candidates.push(Candidate {
-      distance,
-      request: Request { range: hole, direction: :descending },
-    })
-  }
-
-  candidates.sort_by(candidate => candidate.distance)
-  candidates.first_items(count).map(candidate => candidate.request)
-}
-
-type Candidate<K: FeedKey> { distance: Int, request: Request<K> }
-
-// Whether all of a range's keys are in the window, and in a hole.
-pub spec fn Feed.lacks(self, range: Range<K>, window: Range<K>) -> Bool {
-  every key: K {
-    if range.has(key) { window.has(key) and @status(key) == :unknown }
-  }
 }
