@@ -14,3 +14,11 @@
 5. The list is in key order, with each item once and each hole in its place.
 6. A proposed request asks only for what's missing, nearest first, and answering the requests fills every hole.
 7. A page that's refused changes nothing.
+
+## Other rules
+- A gap with no room for a key, such as the one between pages of 1 to 50 and 51 to 100, isn't a hole. If the key type doesn't say that a gap has no room, it's a hole until a page covers it.
+- A page whose range has no keys is accepted, and changes nothing.
+- A deleted item comes back if a page lists it and no newer page covers it.
+- A deleted item's value is dropped, but its key is remembered for as long as the feed is.
+- Each request begins on the reader's side of its hole. A reader who's inside a hole gets one request in each direction.
+- The feed doesn't know which requests are under way, and proposes each until its page is added.

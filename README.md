@@ -1,3 +1,73 @@
 # patchwork
 
-A Stet package that combines pages, fetched at different times from one ordered source, into one list of items and holes.
+A Stet package that combines pages, fetched at different times from one ordered source, into one list of items and holes. Newer pages overrule older ones where they overlap, which is how edits and deletions are found. It also proposes the requests that would fill the holes nearest the reader. It does no fetching, and never reads the clock.
+
+Add it to a program with `stet add PATH/TO/THIS/FOLDER feeds/patchwork`.
+
+```stet
+import feeds/patchwork { Feed, Item, Page, Range }
+
+fn post(key: Int) -> Item<Int, Text> { Item { key, value: "post {key}" } }
+
+fn main() {
+  now = Clock.now()
+  last_week = now - 24h * 7
+  var feed = Feed<Int, Text>.new()
+  feed.add(Page { range: Range.inclusive(1, 5), fetched_at: last_week, items: [post(1), post(5)] })
+  feed.add(Page { range: Range.inclusive(90, 99), fetched_at: now, items: [post(99)] })
+
+  // The reader is at post 5, so this asks for the keys between 5 and 90, in ascending order.
+  for request in feed.next_requests(:after(5)) {
+    answer = [post(8), post(13)]  // Your call to the server goes here.
+    feed.add(request.page(answer, now, has_more: true, can_grow: true))
+  }
+
+  // This prints ..., post 1, post 5, post 8, post 13, ..., post 99 and ...
+  for row in feed.rows() {
+    match row {
+      :item(item) => Console.print(item.value)
+      :hole(_) => Console.print("...")
+    }
+  }
+}
+```
+
+demo/main.stet opens a feed after a week away, catches up, and finds a deleted message.
+
+## Calls
+| Call | What it does |
+|-|-|
+| `Feed.new()`, `Feed.of(pages)` | Makes a feed from no pages, or from pages in any order. |
+| `feed.add(page)` | Adds a page of any age, and returns the keys that it removed. It fails on a backward range, an item outside the range, or a repeated key. |
+| `feed.rows(window)` | Lists the items and holes in key order. |
+| `feed.holes(window)` | Lists just the holes. |
+| `feed.get(key)`, `feed.fetched_at(key)` | Give a key's value, and the time of the newest page that covers it. |
+| `feed.status(key)` | Returns `:present`, `:deleted`, `:absent` (covered, but never listed) or `:unknown` (in a hole). |
+| `feed.item_count()`, `feed.deleted_keys()` | Count what's present, and list what's deleted. |
+| `feed.next_requests(position, count, window)` | Proposes a range and a direction for each of the nearest `count` holes, which is 1 by default. Distance is counted in rows. |
+| `request.page(items, fetched_at, has_more, can_grow)` | Works out what the source's answer covers. It fails on an item from behind the request's beginning, and on an empty answer that has more. |
+
+A `window` is an optional Range. A Range lies between two edges, each of which is `:start`, `:before(key)`, `:after(key)` or `:end`. A reading position is an edge too.
+
+A key can be an Int, a u64, a Text, a Moment, or a pair such as `(Moment, Int)`. For a record of your own, write `PostId is Ordered, FeedKey`. An item's key must never change. A feed lives in memory, so save its pages, which are plain data, and rebuild it with `Feed.of`.
+
+## Making a page
+- **A page has to list every item in its range.** So pass `has_more: false` only when the source says that there's no more. Some servers send short pages before the end.
+- **Pass `can_grow: true` if new items arrive at the source's end.** A page then stops at its highest item in place of `:end`, and what arrives later falls in a hole. That last hole never closes, and its request is how you poll. A loop that runs until there are no requests needs a window that leaves it out, as in the demo.
+- **Take all fetch times from one clock,** just before sending each request, so that a slow answer doesn't overrule a later one.
+
+## What's proved
+- An item that a page lists is present, unless a newer page covers its key and omits it. Its value comes from a newest page that covers the key, and if none of those lists it, it's deleted.
+- A key is in a hole exactly when no page covers it.
+- With distinct fetch times, the pages' order makes no difference to any key's status, value or fetch time.
+- `add` returns exactly the keys that it removed. It refuses only the pages described above, and then changes nothing.
+- A proposed request has only keys that are in a hole and in the window. If there's such a key, and `count` isn't 0, some request is proposed.
+- A page made from an answer covers only keys from the request's beginning to the farthest item, and the rest of the request if `has_more` is false.
+
+The proofs hold for any key type whose `FeedKey` line keeps that trait's claims, as the defaults do. They take the meaning of "covers" and "backward" from `Range.has` and `Edge.precedes`, which are tested.
+
+## What's only tested
+- Against a slow model: `rows`, `deleted_keys` and `item_count`, that lists are in key order, that no hole is empty or split in two, and the requests' order and direction.
+- That answering the requests fills every hole, and where `can_grow` stops a page.
+- That pages can be saved as JSON and read back.
+- Size: test/large.stet takes a million items, in 20,000 pages, through adding, filling and deleting. It took 2 seconds and 160 MB.
