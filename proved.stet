@@ -1,5 +1,5 @@
 // The rules in SPEC.md, as laws about any list of pages. Users cannot import this file.
-import ./patchwork { Feed, FeedKey, Page }
+import ./patchwork { Feed, FeedKey, Item, Page, Request }
 
 pub proof fn only_a_newer_page_deletes<K: FeedKey, V: Owned + Copy>(
   pages: [Page<K, V>],
@@ -39,6 +39,29 @@ pub proof fn order_makes_no_difference<K: FeedKey, V: Owned + Copy>(
       feed.status(key) == other.status(key)
         and feed.fetched_at(key) == other.fetched_at(key)
         and identical(feed.get(key), other.get(key))
+    }
+  }
+}
+
+// Once an answer has gone past a key without listing it, no older page's item is shown there. That
+// includes the keys above its highest item, if it reached the source's end.
+pub proof fn an_omitted_item_is_not_shown<K: FeedKey, V: Owned + Copy>(
+  request: Request<K>,
+  items: List<Item<K, V>>,
+  time: Moment,
+  has_more: Bool,
+  can_grow: Bool,
+  pages: [Page<K, V>],
+  key: K,
+) {
+  require request.answer_reaches(key, items, has_more)
+  require every page in pages {
+    if page.lists(key) { page.fetched_at < time }
+  }
+
+  claim if request.page(items, time, has_more, can_grow) returns answer {
+    if (any page in pages { identical(page, answer) }) and Feed.of(pages) returns feed {
+      feed.status(key) != :present
     }
   }
 }
