@@ -49,25 +49,34 @@ demo/main.stet opens a feed after a week away, catches up, and finds a deleted m
 
 A `window` is an optional Range. A Range lies between two edges, each of which is `:start`, `:before(key)`, `:after(key)` or `:end`. A reading position is an edge too.
 
-A key can be an Int, a u64, a Text, a Moment, or a pair such as `(Moment, Int)`. For a record of your own, write `PostId is Ordered, FeedKey`. An item's key must never change. A feed lives in memory, so save its pages, which are plain data, and rebuild it with `Feed.of`.
+A key can be an Int, a u64, a Text, a Moment, or a pair such as `(Moment, Int)`. For a record of your own, write `PostId is Ordered, FeedKey`. An item's key must never change. A feed lives in memory, so save its pages, which are plain data, whole and including the empty ones, and rebuild it with `Feed.of`.
 
 ## Making a page
 - **A page has to list every item in its range.** So pass `has_more: false` only when the source says that there's no more. Some servers send short pages before the end.
 - **Pass `can_grow: true` if new items arrive at the source's end.** A page then stops at its highest item in place of `:end`, and what arrives later falls in a hole. That last hole never closes, and its request is how you poll. A loop that runs until there are no requests needs a window that leaves it out, as in the demo.
-- **Take all fetch times from one clock,** just before sending each request, so that a slow answer doesn't overrule a later one.
+- **Take all fetch times from one clock,** just before sending each request, so that a slow answer doesn't overrule a later one. Send requests for a growing source's end one at a time, or use the time at which the source answered. Otherwise one that's sent first and answered last may bring a new message, which the other would delete.
+
+## When the last item is deleted
+An answer from a growing source *reached the end* if its request runs to `:end`, and it's either descending, or ascending with no more to come. That includes an empty answer. `request.page` then sets the page's `reached_end`, which is false by default and in pages that were saved without it.
+
+Such a page covers its range and, from there upward, every key that an older page covers, whichever of them is added first. It omits those keys, so their items are deleted, and their fetch time is this page's. It covers no others, so it closes no hole above its range, and it doesn't overrule a page with the same time or a later one.
+
+So if the latest page had 10, 20 and 30, and now has 10 and 20, then 30 is removed, and the last hole still begins after 30. A poll of that hole says nothing about 30, so to notice such deletions, fetch the latest page again.
 
 ## What's proved
 - An item that a page lists is present, unless a newer page covers its key and omits it. Its value comes from a newest page that covers the key, and if none of those lists it, it's deleted.
-- A key is in a hole exactly when no page covers it.
+- A key is in a hole exactly when no page covers it. Otherwise its fetch time is that of the newest page that does.
 - With distinct fetch times, the pages' order makes no difference to any key's status, value or fetch time.
 - `add` returns exactly the keys that it removed. It refuses only the pages described above, and then changes nothing.
 - A proposed request has only keys that are in a hole and in the window. If there's such a key, and `count` isn't 0, some request is proposed.
-- A page made from an answer covers only keys from the request's beginning to the farthest item, and the rest of the request if `has_more` is false.
+- An answer reaches the keys from the request's beginning to the farthest item, and the rest of the request if `has_more` is false. Its page covers no others. Once that page is added, no item is shown at such a key if only older pages list it, even above a growing source's highest item.
+- With `can_grow`, the range of a page whose request runs to `:end` has no key above its highest item, so the page closes no hole there.
 
 The proofs hold for any key type whose `FeedKey` line keeps that trait's claims, as the defaults do. They take the meaning of "covers" and "backward" from `Range.has` and `Edge.precedes`, which are tested.
 
 ## What's only tested
 - Against a slow model: `rows`, `deleted_keys` and `item_count`, that lists are in key order, that no hole is empty or split in two, and the requests' order and direction.
-- That answering the requests fills every hole, and where `can_grow` stops a page.
-- That pages can be saved as JSON and read back.
-- Size: test/large.stet takes a million items, in 20,000 pages, through adding, filling and deleting. It took 2 seconds and 160 MB.
+- That answering the requests fills every hole, and that `request.page` refuses only the answers described above.
+- That a reader of a conversation, in which people post and delete, sees the right messages and has the rest in holes.
+- That pages can be saved as JSON and read back, and that those saved without `reached_end` keep their meaning.
+- Size: test/large.stet takes a million items, in 20,000 pages, through adding, filling and deleting, and as many through polls of a growing source. It took 2 seconds and 160 MB.

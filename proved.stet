@@ -10,7 +10,9 @@ pub proof fn only_a_newer_page_deletes<K: FeedKey, V: Owned + Copy>(
   claim if Feed.of(pages) returns feed {
     feed.status(key) == :present
       or (feed.status(key) == :deleted and any page in pages {
-        page.fetched_at > pages[index].fetched_at and page.range.has(key) and not page.lists(key)
+        page.fetched_at > pages[index].fetched_at
+          and page.covers(key, pages)
+          and not page.lists(key)
       })
   }
 }
@@ -21,6 +23,20 @@ pub proof fn holes_are_what_no_page_covers<K: FeedKey, V: Owned + Copy>(
 ) {
   claim if Feed.of(pages) returns feed {
     feed.holes().any(hole => hole.has(key)) == not pages.any(page => page.range.has(key))
+  }
+}
+
+pub proof fn a_key_has_the_time_of_its_newest_page<K: FeedKey, V: Owned + Copy>(
+  pages: [Page<K, V>],
+  key: K,
+) {
+  claim if Feed.of(pages) returns feed {
+    if feed.fetched_at(key) is some(newest) {
+      (any page in pages { page.covers(key, pages) and page.fetched_at == newest })
+        and not any page in pages { page.covers(key, pages) and page.fetched_at > newest }
+    } else {
+      not any page in pages { page.covers(key, pages) }
+    }
   }
 }
 

@@ -26,16 +26,31 @@ pub fn Feed.of<K: FeedKey, V: Owned + Copy>(pages: [Page<K, V>]) -> Feed<K, V> f
 
 // Whether the feed says of a key what the newest pages that cover it do.
 pub spec fn Feed.reflects(self, pages: [Page<K, V>], key: K) -> Bool {
-  newest = @fetched_at(key) else return not any page in pages { page.range.has(key) }
-  has_right_value = if @get(key) is some(value) {
-    any page in pages { page.fetched_at == newest and page.gives(key, value) }
+  has_right_range_time = if @coverage.fetched_at(key) is some(time) {
+    (any page in pages { page.range.has(key) and page.fetched_at == time })
+      and not any page in pages { page.range.has(key) and page.fetched_at > time }
   } else {
-    not any page in pages { page.fetched_at == newest and page.lists(key) }
+    not any page in pages { page.range.has(key) }
   }
 
-  has_right_value
-    and (any page in pages { page.range.has(key) and page.fetched_at == newest })
-    and (not any page in pages { page.range.has(key) and page.fetched_at > newest })
+  has_right_end_time = if @beyond_end.fetched_at(key) is some(time) {
+    (any page in pages { page.ends_below(key) and page.fetched_at == time })
+      and not any page in pages { page.ends_below(key) and page.fetched_at > time }
+  } else {
+    not any page in pages { page.ends_below(key) }
+  }
+
+  has_right_value = if @get(key) is some(value) {
+    any page in pages {
+      @fetched_at(key) == page.fetched_at and page.gives(key, value)
+    }
+  } else {
+    not any page in pages { @fetched_at(key) == page.fetched_at and page.lists(key) }
+  }
+
+  has_right_range_time
+    and has_right_end_time
+    and has_right_value
     and @seen.has(key) == any page in pages { page.lists(key) }
 }
 
@@ -69,7 +84,7 @@ pub fn Feed.add(edit self, take page: Page<K, V>) -> ignorable List<K> fails Pag
 
   claim if succeeds {
     every key in result {
-      (old page).range.has(key)
+      ((old page).range.has(key) or (old page).ends_below(key))
         and not (old page).lists(key)
         and (old self).fetched_at(key) is some(previous)
         and previous < (old page).fetched_at
@@ -77,13 +92,15 @@ pub fn Feed.add(edit self, take page: Page<K, V>) -> ignorable List<K> fails Pag
   }
 
   listed = page.checked_keys()
-  Page { range, fetched_at, items } = take page
+  beyond_end = page.beyond_end()
+  Page { range, fetched_at, items, .. } = take page
 
-  removed = @outdated_keys(range, fetched_at, listed)
+  removed = @outdated_keys(range, fetched_at, listed) + @keys_older_than(beyond_end, fetched_at)
   remove_keys(edit @items, removed)
-  put_current(edit @items, items, fetched_at, @coverage)
+  put_current(edit @items, items, fetched_at, @coverage, @beyond_end)
   @seen.add_all(listed)
   @coverage.add(range, fetched_at)
+  @beyond_end.add(beyond_end, fetched_at)
   removed
 }
 
@@ -95,12 +112,14 @@ pub spec fn follows_page<K: FeedKey, V: Owned>(
   key: K,
 ) -> Bool {
   time = page.fetched_at
-  previous = before.fetched_at(key) else time
+  in_range = before.coverage.fetched_at(key)
+  ended = before.beyond_end.fetched_at(key)
+  previous = before.fetched_at(key) else ended else time
   has_right_value = if page.lists(key) and time >= previous {
     every item in page.items {
       if item.key == key { identical(after.get(key), some(item.value)) }
     }
-  } else if page.range.has(key) and time > previous {
+  } else if (page.range.has(key) or page.ends_below(key)) and time > previous {
     after.get(key) is none
   } else {
     identical(after.get(key), before.get(key))
@@ -108,8 +127,10 @@ pub spec fn follows_page<K: FeedKey, V: Owned>(
 
   has_right_value
     and after.seen.has(key) == (before.seen.has(key) or page.lists(key))
-    and after.fetched_at(key)
-      == if page.range.has(key) { some(max(previous, time)) } else { before.fetched_at(key) }
+    and after.coverage.fetched_at(key)
+      == (if page.range.has(key) { some(max(in_range else time, time)) } else { in_range })
+    and after.beyond_end.fetched_at(key)
+      == (if page.ends_below(key) { some(max(ended else time, time)) } else { ended })
 }
 
 // The keys of the items in a range that were last fetched before a time, and aren't listed now.
@@ -133,6 +154,27 @@ fn Feed.outdated_keys(self, range: Range<K>, time: Moment, listed: Set<K>) -> Li
   }
 
   outdated
+}
+
+// The keys of the items in a range that were last fetched before a time. A late page may have most
+// of the feed beyond its end, so this skips the newer parts and doesn't visit their items.
+fn Feed.keys_older_than(self, range: Range<K>, time: Moment) -> List<K> {
+  claim every key: K {
+    result.has(key) == (@items.has(key) and range.has(key) and @is_older(key, time))
+  }
+
+  parts = @coverage.older_parts(range, time)
+  var older = List<K>()
+  for index, part in parts {
+    invariant every key: K {
+      older.has(key)
+        == (@items.has(key) and parts[..index].any(done => done.has(key)) and @is_older(key, time))
+    }
+
+    older.append(@outdated_keys(part, time, listed: Set()))
+  }
+
+  older
 }
 
 fn Feed.is_older(self, key: K, time: Moment) -> Bool {
@@ -170,6 +212,7 @@ fn put_current<K: FeedKey, V: Owned>(
   take items: List<Item<K, V>>,
   time: Moment,
   coverage: Coverage<K>,
+  beyond_end: Coverage<K>,
 ) {
   proved require present.is_valid()
   proved require every i in 0..items.size {
@@ -178,11 +221,13 @@ fn put_current<K: FeedKey, V: Owned>(
 
   claim present.is_valid()
   claim every item in old items {
-    is_overruled(coverage, item.key, time) or identical(present.get(item.key), some(item.value))
+    is_overruled(coverage, beyond_end, item.key, time)
+      or identical(present.get(item.key), some(item.value))
   }
 
   claim every key: K {
-    if is_overruled(coverage, key, time) or every item in old items { item.key != key } {
+    if is_overruled(coverage, beyond_end, key, time)
+        or every item in old items { item.key != key } {
       identical(present.get(key), (old present).get(key))
     }
   }
@@ -190,20 +235,29 @@ fn put_current<K: FeedKey, V: Owned>(
   for index, item in take items {
     invariant present.is_valid()
     invariant every done in (old items)[..index] {
-      is_overruled(coverage, done.key, time) or identical(present.get(done.key), some(done.value))
+      is_overruled(coverage, beyond_end, done.key, time)
+        or identical(present.get(done.key), some(done.value))
     }
 
     invariant every key: K {
-      if is_overruled(coverage, key, time)
+      if is_overruled(coverage, beyond_end, key, time)
           or every done in (old items)[..index] { done.key != key } {
         identical(present.get(key), (old present).get(key))
       }
     }
 
-    if not is_overruled(coverage, item.key, time) { _ = present.put(item.key, item.value) }
+    if not is_overruled(coverage, beyond_end, item.key, time) {
+      _ = present.put(item.key, item.value)
+    }
   }
 }
 
-fn is_overruled<K: FeedKey>(coverage: Coverage<K>, key: K, time: Moment) -> Bool {
-  coverage.fetched_at(key) is some(newest) and newest > time
+fn is_overruled<K: FeedKey>(
+  coverage: Coverage<K>,
+  beyond_end: Coverage<K>,
+  key: K,
+  time: Moment,
+) -> Bool {
+  (coverage.fetched_at(key) is some(newest) and newest > time)
+    or (beyond_end.fetched_at(key) is some(ended) and ended > time)
 }

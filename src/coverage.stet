@@ -100,6 +100,32 @@ pub fn Coverage.holes(self, window: Range<K>) -> List<Range<K>> {
   holes
 }
 
+// The parts of a window that were last fetched before a time, in key order.
+pub fn Coverage.older_parts(self, window: Range<K>, time: Moment) -> List<Range<K>> {
+  claim every key: K {
+    result.any(part => part.has(key))
+      == (window.has(key) and @fetched_at(key) is some(newest) and newest < time)
+  }
+
+  var parts = List<Range<K>>()
+  first = max(@segments.partition_point(segment => segment.from.precedes(window.from)) - 1, 0)
+  for index in first..@segments.size {
+    invariant every key: K {
+      parts.any(part => part.has(key))
+        == (window.has(key)
+          and @index_of(key) < index
+          and @fetched_at(key) is some(newest)
+          and newest < time)
+    }
+
+    if @segments[index].fetched_at is some(newest) and newest < time {
+      parts.push(@segment_range(index).intersection(window))
+    }
+  }
+
+  parts
+}
+
 fn Coverage.segment_range(self, index: Int) -> Range<K> {
   require 0 <= index < @segments.size
 

@@ -22,7 +22,11 @@ pub type Feed<K: FeedKey, V: Owned> {
   items: SortedMap<K, V>,
   // Every key that a page has listed. Those that aren't in `items` have been deleted.
   seen: Set<K>,
+  // The pages' ranges, which alone decide the holes.
   coverage: Coverage<K>,
+  // When each key was last found to lie beyond the source's end. That's kept for keys in holes too,
+  // since an older page that covers them may still be added.
+  beyond_end: Coverage<K>,
 }
   claim @items.is_valid()
   claim every key: K {
@@ -36,7 +40,7 @@ pub type Feed<K: FeedKey, V: Owned> {
 pub fn Feed.new() -> Feed<K, V> {
   claim every key: K { result.status(key) == :unknown }
 
-  Feed { items: SortedMap.new(), seen: Set(), coverage: Coverage.new() }
+  Feed { items: SortedMap.new(), seen: Set(), coverage: Coverage.new(), beyond_end: Coverage.new() }
 }
 
 fn Feed.entries_in(self, range: Range<K>) -> Iter<K, V> {
@@ -79,7 +83,10 @@ pub fn Feed.status(self, key: K) -> Status {
 }
 
 // The time of the newest page that covers the key, or none if it's in a hole.
-pub fn Feed.fetched_at(self, key: K) -> Moment? { @coverage.fetched_at(key) }
+pub fn Feed.fetched_at(self, key: K) -> Moment? {
+  in_range = try @coverage.fetched_at(key)
+  max(in_range, @beyond_end.fetched_at(key) else in_range)
+}
 
 // Every key whose status is `:deleted`, in order.
 pub fn Feed.deleted_keys(self) -> List<K> {

@@ -5,7 +5,14 @@ import ./range { Range }
 pub data Item<K: FeedKey, V: Owned> { key: K, value: V }
 
 // Says that at one time, these were all of the source's items in a range. They may be in any order.
-pub data Page<K: FeedKey, V: Owned> { range: Range<K>, fetched_at: Moment, items: List<Item<K, V>> }
+pub data Page<K: FeedKey, V: Owned> {
+  range: Range<K>,
+  fetched_at: Moment,
+  items: List<Item<K, V>>,
+  // Says that the source had nothing above the range, though more may arrive. The page then also
+  // covers the keys up there that an older page covers, and no others.
+  reached_end: Bool = false,
+}
 
 // Each number is an index into the page's items.
 pub type PageError = backward_range | outside_range(Int) | repeated_key(Int)
@@ -42,6 +49,22 @@ internal fn Page.checked_keys(self) -> Set<K> fails PageError {
   }
 
   listed
+}
+
+// The keys that lay beyond the source's end, as far as this page knows.
+internal fn Page.beyond_end(self) -> Range<K> {
+  claim every key: K { result.has(key) == @ends_below(key) }
+
+  Range { from: if @reached_end { @range.to } else { :end }, to: :end }
+}
+
+pub spec fn Page.ends_below(self, key: K) -> Bool { @reached_end and @range.to.is_below(key) }
+
+// Whether the page covers a key, when it's combined with these pages.
+pub spec fn Page.covers(self, key: K, pages: [Page<K, V>]) -> Bool {
+  @range.has(key)
+    or (@ends_below(key)
+      and any older in pages { older.fetched_at < @fetched_at and older.range.has(key) })
 }
 
 pub spec fn Page.lists(self, key: K) -> Bool {

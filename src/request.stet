@@ -23,7 +23,8 @@ pub NoProgress is Shown {
 // source has no more items in the range, because any that are left out then count as deleted.
 //
 // `can_grow` says that new items arrive at the source's end, as in a message feed. A page that
-// would reach `:end` then stops at its highest item, so that later arrivals fall in a hole.
+// would reach `:end` then stops at its highest item, so that later arrivals fall in a hole. It
+// has `reached_end` set, so that it still deletes the items that older pages list above that.
 pub fn Request.page<K: FeedKey, V: Owned>(
   self,
   take items: List<Item<K, V>>,
@@ -39,10 +40,19 @@ pub fn Request.page<K: FeedKey, V: Owned>(
     every item in result.items { result.range.has(item.key) }
   }
 
-  // The page can't delete an item, or hide a hole, that the answer didn't get to.
+  // The page speaks for every key that the answer got to, and for no other.
   claim if succeeds {
     every key: K {
-      if result.range.has(key) { @answer_reaches(key, old items, has_more) }
+      (result.range.has(key) or result.ends_below(key)) == @answer_reaches(key, old items, has_more)
+    }
+  }
+
+  // What arrives after a growing source's highest item is left in a hole.
+  claim if succeeds and can_grow and @range.to is :end {
+    every key: K {
+      if result.range.has(key) {
+        any item in result.items { key <= item.key }
+      }
     }
   }
 
@@ -57,7 +67,7 @@ pub fn Request.page<K: FeedKey, V: Owned>(
     }
 
     invariant every key: K {
-      if covered.has(key) { @answer_reaches(key, items, has_more) }
+      covered.has(key) == @answer_reaches(key, items[..index], has_more)
     }
 
     if @direction == :ascending and covered.to.is_below(item.key) { covered.to = :after(item.key) }
@@ -70,7 +80,8 @@ pub fn Request.page<K: FeedKey, V: Owned>(
     if not covered.has(item.key) { fail PageError.outside_range(index) }
   }
 
-  if can_grow and covered.to is :end {
+  reached_end = can_grow and covered.to is :end
+  if reached_end {
     covered.to = if items.max_by(item => item.key) is some(last) {
       :after(last.key)
     } else {
@@ -78,7 +89,7 @@ pub fn Request.page<K: FeedKey, V: Owned>(
     }
   }
 
-  Page { range: covered, fetched_at, items }
+  Page { range: covered, fetched_at, items, reached_end }
 }
 
 // The empty range at the edge where the request begins.

@@ -1,6 +1,6 @@
 // Runs a million items through a feed: scattered pages, then filling every hole, then a refresh
-// that deletes half of them.
-import patchwork { Feed, Item, Page, Range }
+// that deletes half of them. Then it runs as many through a growing source's polls.
+import patchwork { Feed, Item, Page, Range, Request }
 
 const page_size = 50
 const page_count = 20_000
@@ -19,7 +19,7 @@ fn finish_stage(name: Str, is_right: Bool, edit began: MonotonicTime) {
   began = Clock.monotonic()
 }
 
-fn main() {
+fn fill_and_refresh() {
   now = Clock.now()
   var feed = Feed<Int, Text>.new(), began = Clock.monotonic()
 
@@ -45,4 +45,29 @@ fn main() {
   removed = feed.add(Page { range: window, fetched_at: now + 1s, items })
   finish_stage("deleting half", removed.size == item_count / 2, edit began)
   finish_stage("listing the deleted keys", feed.deleted_keys() == removed, edit began)
+}
+
+// A poll that found a page of new items, and no more.
+fn poll(index: Int, began: Moment) -> Page<Int, Text> {
+  first = index * page_size
+  request = Request { range: Range { from: :after(first - 1), to: :end }, direction: :ascending }
+  request.page(items_from(first, page_size), began + 1s * index, has_more: false, can_grow: true)
+}
+
+fn poll_and_empty() {
+  now = Clock.now()
+  var feed = Feed<Int, Text>.new(), began = Clock.monotonic()
+
+  // The newest comes first, so each has the whole feed above its end.
+  for index in reverse 0..page_count { feed.add(poll(index, now)) }
+  finish_stage("adding polls", feed.item_count() == item_count, edit began)
+
+  latest = Request<Int> { range: Range.all(), direction: :descending }
+  empty = latest.page(List<Item<Int, Text>>(), now + 24h, has_more: false, can_grow: true)
+  finish_stage("emptying the source", feed.add(empty).size == item_count, edit began)
+}
+
+fn main() {
+  fill_and_refresh()
+  poll_and_empty()
 }

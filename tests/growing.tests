@@ -1,21 +1,111 @@
 // What an answer that reached the end of a growing source says about the keys above it.
-import patchwork { Feed, Item, Page, Range, Request }
+import json { Json }
+import patchwork { Feed, Item, Page, Range, Request, Row }
 import ./helpers { at }
 
 const latest = Request<Int> { range: Range.all(), direction: :descending }
 
+fn newer_than(key: Int) -> Request<Int> {
+  Request { range: Range { from: :after(key), to: :end }, direction: :ascending }
+}
+
+// Each value is the time of its answer.
 fn answer(request: Request<Int>, keys: [Int], time: Int, has_more: Bool = false) -> Page<Int, Int> {
   request.page(keys.map(key => Item { key, value: time }), at(time), has_more, can_grow: true)
 }
 
-test "a deleted last message is removed by the next latest page" {
-  var feed = Feed.of([answer(latest, [10, 20, 30], time: 1)])
-  expect feed.add(answer(latest, [10, 20], time: 2)) == [30]
-  expect feed.rows() == [
-    :item(Item { key: 10, value: 2 }),
-    :item(Item { key: 20, value: 2 }),
-    :hole(Range { from: :after(30), to: :end }),
-  ]
+fn first_page() -> Page<Int, Int> { answer(latest, [10, 20, 30], time: 1) }
+
+fn item(key: Int, time: Int) -> Row<Int, Int> { :item(Item { key, value: time }) }
+
+fn hole_after(key: Int) -> Row<Int, Int> { :hole(Range { from: :after(key), to: :end }) }
+
+fn expect_30_deleted_at_time_2(feed: Feed<Int, Int>) {
+  expect feed.rows() == [item(10, time: 2), item(20, time: 2), hole_after(30)]
   expect [25, 30, 31].map(key => feed.status(key)) == [:absent, :deleted, :unknown]
   expect [25, 30, 31].map(key => feed.fetched_at(key)) == [at(2), at(2), none]
+}
+
+test "a deleted last message is removed by the next latest page" {
+  var feed = Feed.of([first_page()])
+  expect feed.add(answer(latest, [10, 20], time: 2)) == [30]
+  expect_30_deleted_at_time_2(feed)
+}
+
+test "it's never shown if the older page comes second" {
+  var feed = Feed<Int, Int>.new()
+  expect feed.add(answer(latest, [10, 20], time: 2)).is_empty()
+  expect feed.add(first_page()).is_empty()
+  expect_30_deleted_at_time_2(feed)
+}
+
+data Saved is Json { pages: List<Page<Int, Int>> }
+
+test "it stays deleted when the pages are saved and read back" {
+  var saved = Saved { pages: [first_page(), answer(latest, [10, 20], time: 2)] }
+  if each(false, true) { saved.pages.reverse() }
+  expect_30_deleted_at_time_2(Feed.of(json.decode<Saved>(json.encode(saved)).pages))
+}
+
+test "an empty latest page removes everything" {
+  var feed = Feed.of([first_page()])
+  expect feed.add(answer(latest, [], time: 2)) == [10, 20, 30]
+  expect feed.rows() == [hole_after(30)]
+}
+
+test "an ascending answer reaches the end only if there's no more" {
+  var feed = Feed.of([first_page()])
+  expect feed.add(answer(newer_than(10), [20], time: 2, has_more: true)).is_empty()
+  expect feed.add(answer(newer_than(10), [20], time: 2)) == [30]
+}
+
+test "an empty poll removes only what's after its beginning" {
+  var feed = Feed.of([first_page()])
+  expect feed.add(answer(newer_than(30), [], time: 2)).is_empty()
+  expect feed.add(answer(newer_than(20), [], time: 3)) == [30]
+}
+
+test "an answer to a bounded request doesn't reach the end" {
+  var feed = Feed.of([first_page()])
+  request = Request { range: Range.inclusive(10, 25), direction: each(:ascending, :descending) }
+  expect feed.add(answer(request, [10, 20], time: 2)).is_empty()
+}
+
+test "a slow answer leaves later messages and the holes alone" {
+  var feed = Feed.of([first_page(), answer(latest, [80, 90], time: 9, has_more: true)])
+  expect feed.add(answer(latest, [10, 20], time: 5)) == [30]
+  expect feed.rows() == [
+    item(10, time: 5),
+    item(20, time: 5),
+    :hole(Range { from: :after(30), to: :before(80) }),
+    item(80, time: 9),
+    item(90, time: 9),
+    hole_after(90),
+  ]
+}
+
+test "a latest page with the same time removes nothing" {
+  var feed = Feed.of([first_page()])
+  expect feed.add(answer(latest, [10, 20], time: 1)).is_empty()
+  expect feed.status(30) == :present
+}
+
+test "a latest page with more removes what's above it, and not what's below" {
+  var feed = Feed.of([first_page()])
+  expect feed.add(answer(latest, [20], time: 2, has_more: true)) == [30]
+  expect feed.status(10) == :present and feed.fetched_at(10) == at(1)
+}
+
+test "a message that arrives after the deletion is found by polling" {
+  var feed = Feed.of([first_page(), answer(latest, [10, 20], time: 2)])
+  expect feed.next_requests(:after(20)) == [newer_than(30)]
+  feed.add(answer(newer_than(30), [40], time: 3))
+  expect feed.rows() == [item(10, time: 2), item(20, time: 2), item(40, time: 3), hole_after(40)]
+  expect feed.status(30) == :deleted
+}
+
+test "a latest page from far in the future is believed about later messages too" {
+  feed =
+    Feed.of([answer(latest, [10], time: 500_000_000_000), answer(newer_than(10), [20], time: 2)])
+  expect feed.status(20) == :deleted
 }

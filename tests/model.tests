@@ -12,7 +12,7 @@ type Mark = Int where 0 <= it <= 17
 type Time = Int where 0 <= it <= 4
 
 data Span { a: Mark, b: Mark }
-data Fetch { span: Span, time: Time, exists: [Bool; 8] }
+data Fetch { span: Span, time: Time, exists: [Bool; 8], reached_end: Bool }
 
 const everything = Span { a: 0, b: 17 }
 
@@ -22,16 +22,25 @@ fn Span.covers(self, key: Int) -> Bool { is_below(@a, key) != is_below(@b, key) 
 
 fn Fetch.lists(self, key: Int) -> Bool { 1 <= key <= 8 and @span.covers(key) and @exists[key - 1] }
 
+// A fetch that reached the end also covers the keys above its span that an older fetch covers.
+fn Fetch.covers(self, key: Int, fetches: [Fetch]) -> Bool {
+  if @span.covers(key) { return true }
+
+  @reached_end
+    and is_below(max(@span.a, @span.b), key)
+    and fetches.any(other => other.time < @time and other.covers(key, fetches))
+}
+
 // An item's value is the index of the fetch that it came from.
 fn model_value(fetches: [Fetch], key: Int) -> Int? {
   fetches.find_last_where(fetch => {
     fetch.lists(key)
-      and not fetches.any(other => other.time > fetch.time and other.span.covers(key))
+      and not fetches.any(other => other.time > fetch.time and other.covers(key, fetches))
   })
 }
 
 fn model_status(fetches: [Fetch], key: Int) -> Status {
-  if not fetches.any(fetch => fetch.span.covers(key)) { return :unknown }
+  if not fetches.any(fetch => fetch.covers(key, fetches)) { return :unknown }
   if not fetches.any(fetch => fetch.lists(key)) { return :absent }
   if model_value(fetches, key) is none { :deleted } else { :present }
 }
@@ -83,7 +92,7 @@ fn Span.range(self) -> Range<Int> {
 
 fn Fetch.page(self, value: Int) -> Page<Int, Int> {
   items = every_key.filter(key => @lists(key)).map(key => Item { key, value })
-  Page { range: @span.range(), fetched_at: at(@time), items }
+  Page { range: @span.range(), fetched_at: at(@time), items, reached_end: @reached_end }
 }
 
 fn pages_of(fetches: [Fetch]) -> List<Page<Int, Int>> {
@@ -107,7 +116,7 @@ test "each key agrees with the model after each page" (fetches: List<Fetch>) {
     for key in every_key {
       expect feed.status(key) == model_status(so_far, key)
       expect feed.get(key) == model_value(so_far, key)
-      covering = so_far.filter(fetch => fetch.span.covers(key))
+      covering = so_far.filter(fetch => fetch.covers(key, so_far))
       expect feed.fetched_at(key) == covering.map(fetch => at(fetch.time)).max()
     }
 
