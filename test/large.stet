@@ -1,5 +1,6 @@
 // Runs a million items through a feed: scattered pages, then filling every hole, then a refresh
-// that deletes half of them. Then it runs as many through a growing source's polls.
+// that deletes half of them. Then it runs as many through a growing source's polls, and rebuilds a
+// feed from those.
 import patchwork { Feed, Item, Page, Range, Request }
 
 const page_size = 50
@@ -67,7 +68,17 @@ fn poll_and_empty() {
   finish_stage("emptying the source", feed.add(empty).size == item_count, edit began)
 }
 
+// `stet prove` reports on each program in turn. If this one didn't call `Feed.of`, it would list
+// that function's steps as not proved here, though proved.stet proves them.
+fn rebuild() {
+  now = Clock.now()
+  saved = List.filled_by(page_count, index => poll(index, now))
+  var began = Clock.monotonic()
+  finish_stage("rebuilding from saved pages", Feed.of(saved).item_count() == item_count, edit began)
+}
+
 fn main() {
   fill_and_refresh()
   poll_and_empty()
+  rebuild()
 }
