@@ -17,6 +17,14 @@ pub fn Edge.is_below(self, key: K) -> Bool {
 
 // Whether this edge is strictly lower than the other.
 pub fn Edge.precedes(self, other: Edge<K>) -> Bool {
+  // Edges are ordered by key, and then by side.
+  claim result == match (self, other) {
+    (:end, _) | (_, :start) => false
+    (:start, _) | (_, :end) => true
+    (:before(low), :after(high)) => low <= high
+    (:before(low), :before(high)) | (:after(low), :before(high) | :after(high)) => low < high
+  }
+
   match other {
     :start => false
     :before(key) => @is_below(key) and self != other
@@ -37,7 +45,18 @@ pub fn Range.inclusive(take first: K, take last: K) -> Range<K> {
   Range { from: :before(first), to: :after(last) }
 }
 
-pub fn Range.has(self, key: K) -> Bool { @from.is_below(key) and not @to.is_below(key) }
+pub fn Range.has(self, key: K) -> Bool {
+  // This is what "covers" means in every other claim, so it's stated by the keys' own order.
+  claim result
+    == ((@from is :start
+        or (@from is :before(first) and first <= key)
+        or (@from is :after(low) and low < key))
+      and (@to is :end
+        or (@to is :after(last) and key <= last)
+        or (@to is :before(high) and key < high)))
+
+  @from.is_below(key) and not @to.is_below(key)
+}
 
 // Whether there's no room for a key between the edges.
 pub fn Range.is_empty(self) -> Bool {
