@@ -63,6 +63,31 @@ pub proof fn a_key_has_the_time_of_its_newest_page<K: FeedKey, V: Owned + Copy>(
   }
 }
 
+// What a reader sees at a key, in terms of the pages alone.
+pub proof fn rows_show_what_the_newest_pages_say<K: FeedKey, V: Owned + Copy>(
+  pages: [Page<K, V>],
+  window: Range<K>,
+  key: K,
+) {
+  claim if Feed.of(pages) returns feed and feed.rows(window) returns rows {
+    (any row in rows { row is :item(item) and item.key == key })
+      == (window.has(key) and any page in pages { page.lists(key) and page.is_newest(key, pages) })
+  }
+
+  claim if Feed.of(pages) returns feed and feed.rows(window) returns rows {
+    every row in rows {
+      if row is :item(item) and item.key == key {
+        any page in pages { page.gives(key, item.value) and page.is_newest(key, pages) }
+      }
+    }
+  }
+
+  claim if Feed.of(pages) returns feed and feed.rows(window) returns rows {
+    (any row in rows { row is :hole(hole) and hole.has(key) })
+      == (window.has(key) and not any page in pages { page.range.has(key) })
+  }
+}
+
 pub proof fn order_makes_no_difference<K: FeedKey, V: Owned + Copy>(
   pages: [Page<K, V>],
   shuffled: [Page<K, V>],

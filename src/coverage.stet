@@ -85,8 +85,20 @@ pub fn Coverage.holes(self, window: Range<K>) -> List<Range<K>> {
     result.any(hole => hole.has(key)) == (window.has(key) and @fetched_at(key) is none)
   }
 
+  claim every i, hole in result {
+    not hole.is_empty() and every j in 0..i { result[j].comes_before(hole) }
+  }
+
   var holes = List<Range<K>>()
   for index, segment in @segments {
+    invariant every i, hole in holes {
+      not hole.is_empty() and every j in 0..i { holes[j].comes_before(hole) }
+    }
+
+    invariant every hole in holes {
+      index == @segments.size or not @segments[index].from.precedes(hole.to)
+    }
+
     invariant every key: K {
       holes.any(hole => hole.has(key))
         == (window.has(key) and @fetched_at(key) is none and @index_of(key) < index)

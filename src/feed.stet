@@ -1,7 +1,7 @@
 // A feed's state, and the ways to read it.
-part combining, planning
+part combining, planning, rows
 
-import sorted { Iter, SortedMap }
+import sorted { Entry, Iter, SortedMap }
 import ./coverage { Coverage }
 import ./keys { FeedKey }
 import ./page { Item, Page, PageError }
@@ -50,6 +50,8 @@ fn Feed.entries_in(self, range: Range<K>) -> Iter<K, V> {
     result.entries().any(entry => entry.key == key) == (@items.has(key) and range.has(key))
   }
 
+  claim every entry in result.entries() { identical(@get(entry.key), some(entry.value)) }
+
   all = @items.iter()
   above = match range.from {
     :start => all
@@ -96,25 +98,4 @@ pub fn Feed.deleted_keys(self) -> List<K> {
 // The ranges that no page covers, in key order and cut to fit the window.
 pub fn Feed.holes(self, window: Range<K> = Range.all()) -> List<Range<K>> {
   @coverage.holes(window)
-}
-
-// The items and holes of a window as one list, in key order. The items are copies, so ask a large
-// feed only for the part that's shown.
-pub fn Feed.rows<K: FeedKey, V: Owned + Copy>(
-  self,
-  window: Range<K> = Range.all(),
-) -> List<Row<K, V>> {
-  holes = @holes(window)
-  var rows = List<Row<K, V>>(), next_hole = 0
-  for entry in @entries_in(window) {
-    while next_hole < holes.size and holes[next_hole].to.is_below(entry.key) {
-      rows.push(:hole(holes[next_hole]))
-      next_hole += 1
-    }
-
-    rows.push(:item(Item { key: entry.key, value: entry.value }))
-  }
-
-  for hole in holes[next_hole..] { rows.push(:hole(hole)) }
-  rows
 }

@@ -67,6 +67,11 @@ pub spec fn Page.covers(self, key: K, pages: [Page<K, V>]) -> Bool {
       and any older in pages { older.fetched_at < @fetched_at and older.range.has(key) })
 }
 
+// Whether no newer page covers the key.
+pub spec fn Page.is_newest(self, key: K, pages: [Page<K, V>]) -> Bool {
+  not any newer in pages { newer.fetched_at > @fetched_at and newer.covers(key, pages) }
+}
+
 pub spec fn Page.lists(self, key: K) -> Bool {
   any item in @items { item.key == key }
 }

@@ -74,6 +74,9 @@ pub fn Range.is_empty(self) -> Bool {
   }
 }
 
+// Whether this range ends where the other begins, or earlier.
+pub spec fn Range.comes_before(self, other: Range<K>) -> Bool { not other.from.precedes(@to) }
+
 // The keys that are in both ranges.
 internal fn Range.intersection(self, other: Range<K>) -> Range<K> {
   claim every key: K { result.has(key) == (@has(key) and other.has(key)) }
