@@ -1,5 +1,6 @@
 // The rules in SPEC.md, as laws about any list of pages. Users cannot import this file.
 import ./patchwork { Edge, Feed, FeedKey, Item, Page, Range, Request }
+import ./src/feed as feeds { same_rows }
 
 // Pages that meet at an edge neither share a key nor miss one.
 pub proof fn an_edge_divides_the_keys<K: FeedKey>(edge: Edge<K>, key: K) {
@@ -104,6 +105,32 @@ pub proof fn order_makes_no_difference<K: FeedKey, V: Owned + Copy>(
         and feed.fetched_at(key) == other.fetched_at(key)
         and identical(feed.get(key), other.get(key))
     }
+  }
+}
+
+// The two lists are the same row for row, down to the edges of their holes.
+pub proof fn order_makes_no_difference_to_the_rows<K: FeedKey, V: Owned + Copy>(
+  pages: [Page<K, V>],
+  shuffled: [Page<K, V>],
+  window: Range<K>,
+) {
+  require is_permutation(pages, shuffled)
+  require every i in 0..pages.size {
+    every j in 0..i { pages[i].fetched_at != pages[j].fetched_at }
+  }
+
+  claim if Feed.of(pages) returns feed and Feed.of(shuffled) returns other {
+    if feed.rows(window) returns rows and other.rows(window) returns other_rows {
+      identical(rows, other_rows)
+    }
+  }
+
+  if Feed.of(pages) returns feed and Feed.of(shuffled) returns other {
+    prove every key: K { identical(feed.get(key), other.get(key)) } by {
+      order_makes_no_difference(pages, shuffled, key)
+    }
+
+    same_rows(feed, other, window)
   }
 }
 

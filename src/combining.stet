@@ -8,11 +8,14 @@ pub fn Feed.of<K: FeedKey, V: Owned + Copy>(pages: [Page<K, V>]) -> Feed<K, V> f
     every key: K { result.reflects(pages, key) }
   }
 
+  claim if succeeds { result.has_edges_of(pages) }
+
   var feed = Feed<K, V>.new()
   for index, page in pages {
-    // Both claims hold of the pages that have been added so far.
+    // The claims hold of the pages that have been added so far.
     invariant every done in pages[..index] { done.is_consistent() }
     invariant every key: K { feed.reflects(pages[..index], key) }
+    invariant feed.has_edges_of(pages[..index])
 
     spec before = feed
     feed.add(page)
@@ -54,6 +57,13 @@ pub spec fn Feed.reflects(self, pages: [Page<K, V>], key: K) -> Bool {
     and @seen.has(key) == any page in pages { page.lists(key) }
 }
 
+// Whether the feed's covered parts begin and end just where the pages' ranges do.
+pub spec fn Feed.has_edges_of(self, pages: [Page<K, V>]) -> Bool {
+  every edge: Edge<K> {
+    @coverage.spans(edge) == any page in pages { page.range.spans(edge) }
+  }
+}
+
 proof fn reflects_one_more<K: FeedKey, V: Owned>(
   before: Feed<K, V>,
   after: Feed<K, V>,
@@ -73,6 +83,12 @@ pub fn Feed.add(edit self, take page: Page<K, V>) -> ignorable List<K> fails Pag
   claim if fails { identical(self, old self) }
   claim if succeeds {
     every key: K { follows_page(old self, self, old page, key) }
+  }
+
+  claim if succeeds {
+    every edge: Edge<K> {
+      @coverage.spans(edge) == ((old @coverage).spans(edge) or (old page).range.spans(edge))
+    }
   }
 
   // No item goes without being reported, or without a newer page that covers it and omits it.

@@ -1,4 +1,6 @@
 // Records which keys have been fetched, and how recently.
+part proofs/same_holes
+
 import ./keys { FeedKey }
 import ./range { Edge, Range }
 
@@ -6,16 +8,46 @@ import ./range { Edge, Range }
 // them. A segment with no time is a hole.
 type Segment<K: FeedKey> { from: Edge<K>, fetched_at: Moment? }
 
-// Every edge but the first came from a page, and so has covered keys on one side. That's why two
-// holes are never neighbors, though segments are never joined.
 pub type Coverage<K: FeedKey> { segments: List<Segment<K>> }
   claim @segments.size > 0 and @segments[0].from is :start
   claim every i in 0..@segments.size {
     every j in 0..i { @segments[j].from.precedes(@segments[i].from) }
   }
 
+// Every edge but the first came from a page, and so has covered keys on one side. That's why two
+// holes are never neighbors, though segments are never joined. It's false partway through `add`.
+pub spec fn Coverage.has_whole_holes(self) -> Bool {
+  every i in 1..@segments.size {
+    @segments[i - 1].fetched_at is not none or @segments[i].fetched_at is not none
+  }
+}
+
+spec fn Coverage.divides_hole(self, edge: Edge<K>) -> Bool {
+  any i in 1..@segments.size {
+    @segments[i].from == edge
+      and @segments[i - 1].fetched_at is none
+      and @segments[i].fetched_at is none
+  }
+}
+
+// Whether the place just above an edge is covered. Two edges may have no key between them, so the
+// covered keys aren't enough to say where a hole begins and ends.
+pub spec fn Coverage.spans(self, edge: Edge<K>) -> Bool {
+  @segments[@index_above(edge)].fetched_at is not none
+}
+
+spec fn Coverage.index_above(self, edge: Edge<K>) -> Int {
+  claim 0 <= result < @segments.size
+  claim every index in 0..@segments.size {
+    edge.precedes(@segments[index].from) == (index > result)
+  }
+
+  (@segments.find_where(segment => edge.precedes(segment.from)) else @segments.size) - 1
+}
+
 pub fn Coverage.new() -> Coverage<K> {
   claim every key: K { result.fetched_at(key) is none }
+  claim result.has_whole_holes() and every edge: Edge<K> { not result.spans(edge) }
 
   Coverage { segments: [Segment { from: :start, fetched_at: none }] }
 }
@@ -39,12 +71,27 @@ pub fn Coverage.add(edit self, range: Range<K>, time: Moment) {
     @fetched_at(key) == if range.has(key) { some(max(before else time, time)) } else { before }
   }
 
+  claim every edge: Edge<K> {
+    @spans(edge) == ((old self).spans(edge) or range.spans(edge))
+  }
+
+  claim if (old self).has_whole_holes() { @has_whole_holes() }
+
   // Its edges would cut a hole in two, with nothing between the halves.
   if range.is_empty() { return }
 
   first = @split_at(range.from)
   end = @split_at(range.to)
   spec split = self
+  prove if (old self).has_whole_holes() {
+    every i in 1..split.segments.size {
+      i == first
+        or i == end
+        or split.segments[i - 1].fetched_at is not none
+        or split.segments[i].fetched_at is not none
+    }
+  }
+
   for index in first..end {
     invariant every at, segment in split.segments {
       @segments[at].from == segment.from
@@ -60,6 +107,11 @@ pub fn Coverage.add(edit self, range: Range<K>, time: Moment) {
   }
 
   prove every key: K { range.has(key) == (first <= split.index_of(key) < end) }
+  prove every edge: Edge<K> {
+    range.spans(edge) == (first <= split.index_above(edge) < end)
+  }
+
+  prove every edge: Edge<K> { @index_above(edge) == split.index_above(edge) }
 }
 
 // Makes sure that a segment begins at the edge, and returns its index.
@@ -70,6 +122,10 @@ fn Coverage.split_at(edit self, edge: Edge<K>) -> Int {
   }
 
   claim every key: K { @fetched_at(key) == (old self).fetched_at(key) }
+  claim every other: Edge<K> { @spans(other) == (old self).spans(other) }
+  claim every other: Edge<K> {
+    if @divides_hole(other) { other == edge or (old self).divides_hole(other) }
+  }
 
   index = @segments.partition_point(segment => segment.from.precedes(edge))
   if index == @segments.size or @segments[index].from != edge {
@@ -81,12 +137,18 @@ fn Coverage.split_at(edit self, edge: Edge<K>) -> Int {
 
 // The parts of a window that no page covers, in key order.
 pub fn Coverage.holes(self, window: Range<K>) -> List<Range<K>> {
+  proved require @has_whole_holes()
   claim every key: K {
     result.any(hole => hole.has(key)) == (window.has(key) and @fetched_at(key) is none)
   }
 
+  // No hole is empty, and none is split in two.
   claim every i, hole in result {
     not hole.is_empty() and every j in 0..i { result[j].comes_before(hole) }
+  }
+
+  claim every hole: Range<K> {
+    result.has(hole) == any index in 0..@segments.size { @gives_hole(index, window, hole) }
   }
 
   var holes = List<Range<K>>()
@@ -96,7 +158,13 @@ pub fn Coverage.holes(self, window: Range<K>) -> List<Range<K>> {
     }
 
     invariant every hole in holes {
-      index == @segments.size or not @segments[index].from.precedes(hole.to)
+      index == @segments.size
+        or hole.to.precedes(@segments[index].from)
+        or (hole.to == @segments[index].from and @segments[index].fetched_at is not none)
+    }
+
+    invariant every hole: Range<K> {
+      holes.has(hole) == any done in 0..index { @gives_hole(done, window, hole) }
     }
 
     invariant every key: K {
@@ -110,6 +178,14 @@ pub fn Coverage.holes(self, window: Range<K>) -> List<Range<K>> {
   }
 
   holes
+}
+
+// Whether a hole is what the window leaves of the segment at an index.
+spec fn Coverage.gives_hole(self, index: Int, window: Range<K>, hole: Range<K>) -> Bool {
+  0 <= index < @segments.size
+    and @segments[index].fetched_at is none
+    and hole == @segment_range(index).intersection(window)
+    and not hole.is_empty()
 }
 
 // The parts of a window that were last fetched before a time, in key order.

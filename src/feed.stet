@@ -1,8 +1,8 @@
 // A feed's state, and the ways to read it.
-part combining, planning, rows
+part combining, planning, rows, proofs/same_rows
 
 import sorted { Entry, Iter, SortedMap }
-import ./coverage { Coverage }
+import ./coverage { Coverage, same_holes }
 import ./keys { FeedKey }
 import ./page { Item, Page, PageError }
 import ./range { Edge, Range }
@@ -29,6 +29,7 @@ pub type Feed<K: FeedKey, V: Owned> {
   beyond_end: Coverage<K>,
 }
   claim @items.is_valid()
+  claim @coverage.has_whole_holes()
   claim every key: K {
     if @items.has(key) { @seen.has(key) }
   }

@@ -74,8 +74,13 @@ pub fn Range.is_empty(self) -> Bool {
   }
 }
 
-// Whether this range ends where the other begins, or earlier.
-pub spec fn Range.comes_before(self, other: Range<K>) -> Bool { not other.from.precedes(@to) }
+// Whether this range ends before the other begins, without touching it.
+pub spec fn Range.comes_before(self, other: Range<K>) -> Bool { @to.precedes(other.from) }
+
+// Whether the range includes the place just above an edge, even if no key is there.
+pub spec fn Range.spans(self, edge: Edge<K>) -> Bool {
+  not @is_empty() and not edge.precedes(@from) and edge.precedes(@to)
+}
 
 // The keys that are in both ranges.
 internal fn Range.intersection(self, other: Range<K>) -> Range<K> {
