@@ -142,7 +142,6 @@ pub fn Coverage.holes(self, window: Range<K>) -> List<Range<K>> {
     result.any(hole => hole.has(key)) == (window.has(key) and @fetched_at(key) is none)
   }
 
-  // No hole is empty, and none is split in two.
   claim every i, hole in result {
     not hole.is_empty() and every j in 0..i { result[j].comes_before(hole) }
   }

@@ -1,12 +1,12 @@
 // A feed's state, and the ways to read it.
-part combining, planning, rows, proofs/same_rows
+part combining, planning, rows, proofs/nearest, proofs/same_rows
 
 import sorted { Entry, Iter, SortedMap }
 import ./coverage { Coverage, same_holes }
 import ./keys { FeedKey }
 import ./page { Item, Page, PageError }
 import ./range { Edge, Range }
-import ./request { Request }
+import ./request { Direction, Request }
 
 // What the pages say about a key.
 pub type Status =
@@ -98,5 +98,14 @@ pub fn Feed.deleted_keys(self) -> List<K> {
 
 // The ranges that no page covers, in key order and cut to fit the window.
 pub fn Feed.holes(self, window: Range<K> = Range.all()) -> List<Range<K>> {
+  claim every key: K {
+    result.any(hole => hole.has(key)) == (window.has(key) and @status(key) == :unknown)
+  }
+
+  // No hole is empty, and none is split in two.
+  claim every i, hole in result {
+    not hole.is_empty() and every j in 0..i { result[j].comes_before(hole) }
+  }
+
   @coverage.holes(window)
 }

@@ -28,39 +28,222 @@ pub fn Feed.next_requests(
     }
   }
 
-  above = @holes(Range { from: position, to: :end }.intersection(window))
-  below = @holes(Range { from: :start, to: position }.intersection(window)).reversed()
-  prove every hole in above { @lacks(hole, window) }
-  prove every hole in below { @lacks(hole, window) }
+  // Each asks for all of a hole on one side of the reader, going away from them.
+  claim every request in result { @is_wanted(request, position, window) }
 
+  // They're nearest first, and a hole is left out only if `count` others are nearer.
+  claim every i, request in result {
+    every j in 0..i { @is_nearer(result[j], request, position, window) }
+  }
+
+  claim every other: Request<K> {
+    if @is_wanted(other, position, window) and not result.has(other) {
+      result.size == count
+        and every request in result { @is_nearer(request, other, position, window) }
+    }
+  }
+
+  above = @candidates(position, :ascending, count, window)
+  below = @candidates(position, :descending, count, window)
+  chosen = nearest(above, below, count)
+  requests = chosen.map(candidate => candidate.request)
+  prove every candidate in chosen {
+    @is_measured(candidate, position, window) and requests.has(candidate.request)
+  }
+
+  prove every request in requests { @is_wanted(request, position, window) }
+  prove every key: K {
+    if window.has(key) and @status(key) == :unknown {
+      side_of(position, :ascending, window).has(key)
+        or side_of(position, :descending, window).has(key)
+    }
+  }
+
+  prove every other: Request<K> {
+    if @is_wanted(other, position, window) and not requests.has(other) {
+      chosen.size == count
+        and every candidate in chosen { @is_nearer(candidate.request, other, position, window) }
+    }
+  } by {
+    cases other.direction
+  }
+
+  requests
+}
+
+// The first `count` holes in one direction from the reader, with their distances.
+fn Feed.candidates(
+  self,
+  position: Edge<K>,
+  direction: Direction,
+  count: Size,
+  window: Range<K>,
+) -> List<Candidate<K>> {
+  claim is_one_side(result, direction)
+  claim result.size == min(count, @holes(side_of(position, direction, window)).size)
+  claim every candidate in result { @is_measured(candidate, position, window) }
+  claim every other: Request<K> {
+    if other.direction == direction and @is_wanted(other, position, window) {
+      (any candidate in result { candidate.request == other })
+        or (result.size == count
+          and every candidate in result { candidate.distance < @distance(other, position, window) })
+    }
+  }
+
+  holes = @holes_from(position, direction, window)
   var candidates = List<Candidate<K>>()
-  for holes_passed, hole in above.first_items(count) {
-    // Every candidate is a hole, so it doesn't matter to the claims how they're sorted.
-    invariant every candidate in candidates { @lacks(candidate.request.range, window) }
+  for index, hole in holes.first_items(count) {
+    invariant candidates.size == index
+    invariant every at, candidate in candidates {
+      candidate.request == Request { range: holes[at], direction }
+        and @is_measured(candidate, position, window)
+    }
 
-    distance = holes_passed + @entries_in(Range { from: position, to: hole.from }).count()
-    candidates.push(Candidate { distance, request: Request { range: hole, direction: :ascending } })
+    request = Request { range: hole, direction }
+    distance = index + @entries_in(way_to(request, position)).count()
+    proof entries_are_counted(self, way_to(request, position))
+    candidates.push(Candidate { distance, request })
   }
 
-  for holes_passed, hole in below.first_items(count) {
-    invariant every candidate in candidates { @lacks(candidate.request.range, window) }
-
-    distance = holes_passed + @entries_in(Range { from: hole.to, to: position }).count()
-    candidates.push(Candidate {
-      distance,
-      request: Request { range: hole, direction: :descending },
-    })
+  prove every index, hole in holes {
+    request = Request { range: hole, direction }
+    if index < candidates.size {
+      candidates[index].request == request
+    } else {
+      every candidate in candidates { candidate.distance < @distance(request, position, window) }
+    }
   }
 
-  candidates.sort_by(candidate => candidate.distance)
-  candidates.first_items(count).map(candidate => candidate.request)
+  candidates
+}
+
+// The holes in one direction from the reader, nearest first.
+fn Feed.holes_from(
+  self,
+  position: Edge<K>,
+  direction: Direction,
+  window: Range<K>,
+) -> List<Range<K>> {
+  spec in_order = @holes(side_of(position, direction, window))
+  claim result.size == in_order.size
+    and every hole: Range<K> { result.has(hole) == in_order.has(hole) }
+  claim every index, hole in result {
+    holes_passed(in_order, Request { range: hole, direction }) == index
+  }
+
+  claim every i, hole in result {
+    every j in 0..i {
+      @distance(Request { range: result[j], direction }, position, window)
+        < @distance(Request { range: hole, direction }, position, window)
+    }
+  }
+
+  var holes = @holes(side_of(position, direction, window))
+  if direction == :descending { holes.reverse() }
+  proof holes_get_farther(self, holes, position, direction, window)
+  holes
+}
+
+// The nearest `count` candidates from both sides. The sort is stable, so `above` wins a tie.
+fn nearest<K: FeedKey>(
+  above: [Candidate<K>],
+  below: [Candidate<K>],
+  count: Size,
+) -> List<Candidate<K>> {
+  proved require is_one_side(above, :ascending), is_one_side(below, :descending)
+  claim result.size == min(count, above.size + below.size)
+  claim every candidate in result { above.has(candidate) or below.has(candidate) }
+  claim every i, candidate in result {
+    every j in 0..i { result[j].beats(candidate) }
+  }
+
+  claim every other in above + below {
+    result.has(other) or every candidate in result { candidate.beats(other) }
+  }
+
+  // A side that has `count` candidates can fill the result, so its farther holes aren't needed.
+  claim if above.size == count {
+    every candidate in result { candidate.distance <= above[count - 1].distance }
+  }
+
+  claim if below.size == count {
+    every candidate in result { candidate.distance <= below[count - 1].distance }
+  }
+
+  var both = above + below
+  prove every i, candidate in both {
+    every j in 0..i {
+      both[j].distance != candidate.distance or both[j].beats(candidate)
+    }
+  }
+
+  both.sort_by(candidate => candidate.distance)
+  prove every i, candidate in both {
+    every j in 0..i { both[j].beats(candidate) }
+  }
+
+  proof a_side_limits_the_nearest(above, below, both)
+  both.truncate(count)
+  both
+}
+
+// The part of a window that's in one direction from the reader.
+fn side_of<K: FeedKey>(position: Edge<K>, direction: Direction, window: Range<K>) -> Range<K> {
+  claim every key: K {
+    result.has(key) == (window.has(key) and position.is_below(key) == (direction == :ascending))
+  }
+
+  match direction {
+    :ascending => Range { from: position, to: :end }.intersection(window)
+    :descending => Range { from: :start, to: position }.intersection(window)
+  }
+}
+
+// The keys between the reader and the beginning of a request.
+fn way_to<K: FeedKey>(request: Request<K>, position: Edge<K>) -> Range<K> {
+  match request.direction {
+    :ascending => Range { from: position, to: request.range.from }
+    :descending => Range { from: request.range.to, to: position }
+  }
 }
 
 type Candidate<K: FeedKey> { distance: Int, request: Request<K> }
 
-// Whether all of a range's keys are in the window, and in a hole.
-pub spec fn Feed.lacks(self, range: Range<K>, window: Range<K>) -> Bool {
-  every key: K {
-    if range.has(key) { window.has(key) and @status(key) == :unknown }
+// Whether a request is for one of the holes that lie in its direction from the reader.
+pub spec fn Feed.is_wanted(self, request: Request<K>, position: Edge<K>, window: Range<K>) -> Bool {
+  @holes(side_of(position, request.direction, window)).has(request.range)
+}
+
+// Whether `a` has fewer rows on the way to it than `b`, or as many and is the higher one.
+pub spec fn Feed.is_nearer(
+  self,
+  a: Request<K>,
+  b: Request<K>,
+  position: Edge<K>,
+  window: Range<K>,
+) -> Bool {
+  lead = @distance(b, position, window) - @distance(a, position, window)
+  lead > 0 or (lead == 0 and a.direction == :ascending and b.direction == :descending)
+}
+
+// The number of items and holes that the reader would scroll past to get to a request's hole.
+spec fn Feed.distance(self, request: Request<K>, position: Edge<K>, window: Range<K>) -> Int {
+  holes = @holes(side_of(position, request.direction, window))
+  holes_passed(holes, request) + match request.direction {
+    :ascending => @count_in(Range { from: position, to: request.range.from })
+    :descending => @count_in(Range { from: request.range.to, to: position })
   }
+}
+
+spec fn holes_passed<K: FeedKey>(holes: [Range<K>], request: Request<K>) -> Int {
+  opaque
+  match request.direction {
+    :ascending => holes.count(hole => hole.comes_before(request.range))
+    :descending => holes.count(hole => request.range.comes_before(hole))
+  }
+}
+
+spec fn Feed.count_in(self, range: Range<K>) -> Int {
+  opaque
+  @items.entries().count(entry => range.has(entry.key))
 }

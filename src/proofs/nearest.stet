@@ -1,0 +1,153 @@
+// The terms and lemmas for proving that requests are for the nearest holes.
+part of feed
+
+spec fn Feed.is_measured(
+  self,
+  candidate: Candidate<K>,
+  position: Edge<K>,
+  window: Range<K>,
+) -> Bool {
+  @is_wanted(candidate.request, position, window)
+    and candidate.distance == @distance(candidate.request, position, window)
+}
+
+// Whether the candidates all go one way, and each is farther than the last.
+spec fn is_one_side<K: FeedKey>(candidates: [Candidate<K>], direction: Direction) -> Bool {
+  every i, candidate in candidates {
+    candidate.request.direction == direction
+      and every j in 0..i { candidates[j].distance < candidate.distance }
+  }
+}
+
+spec fn Candidate.beats(self, other: Candidate<K>) -> Bool {
+  @distance < other.distance
+    or (@distance == other.distance
+      and @request.direction == :ascending
+      and other.request.direction == :descending)
+}
+
+proof fn holes_get_farther<K: FeedKey, V: Owned>(
+  feed: Feed<K, V>,
+  holes: [Range<K>],
+  position: Edge<K>,
+  direction: Direction,
+  window: Range<K>,
+) {
+  spec in_order = feed.holes(side_of(position, direction, window))
+
+  require feed.holes(side_of(position, direction, window)) returns _
+  require holes == if direction == :ascending { in_order } else { in_order.reversed() }
+
+  claim every index, hole in holes {
+    holes_passed(in_order, Request { range: hole, direction }) == index
+  } by {
+    holes_passed_is_index(
+      in_order,
+      if direction == :ascending { index } else { holes.size - 1 - index },
+      hole,
+    )
+  }
+
+  claim every i, hole in holes {
+    every j in 0..i {
+      feed.distance(Request { range: holes[j], direction }, position, window)
+        < feed.distance(Request { range: hole, direction }, position, window)
+    }
+  } by {
+    wider_has_more(
+      feed,
+      way_to(Request { range: holes[j], direction }, position),
+      way_to(Request { range: hole, direction }, position),
+    )
+  }
+}
+
+proof fn holes_passed_is_index<K: FeedKey>(holes: [Range<K>], index: Int, range: Range<K>) {
+  require 0 <= index < holes.size, holes[index] == range
+  require every i, hole in holes {
+    not hole.is_empty() and every j in 0..i { holes[j].comes_before(hole) }
+  }
+
+  claim holes_passed(holes, Request { range, direction: :ascending }) == index
+  claim holes_passed(holes, Request { range, direction: :descending }) == holes.size - 1 - index
+
+  prove every hole in holes { hole.from.precedes(hole.to) }
+
+  count_of_run(holes, 0, index, hole => hole.comes_before(range))
+  count_of_run(holes, index + 1, holes.size, hole => range.comes_before(hole))
+}
+
+proof fn count_of_run<T: Exact>(items: [T], first: Int, end: Int, passes: fn(T) -> Bool) {
+  require 0 <= first <= end <= items.size
+  require every i, item in items { passes(item) == (first <= i < end) }
+  claim items.count(passes) == end - first
+
+  last = items.size - 1
+  if last >= 0 {
+    count_of_run(items[..last], min(first, last), min(end, last), passes)
+  }
+}
+
+proof fn wider_has_more<K: FeedKey, V: Owned>(feed: Feed<K, V>, narrow: Range<K>, wide: Range<K>) {
+  require every key: K {
+    if narrow.has(key) { wide.has(key) }
+  }
+
+  claim feed.count_in(narrow) <= feed.count_in(wide)
+}
+
+proof fn entries_are_counted<K: FeedKey, V: Owned>(feed: Feed<K, V>, range: Range<K>) {
+  claim feed.entries_in(range).entries().size == feed.count_in(range)
+
+  feed.items.is_ascending_when_valid()
+  feed.entries_in(range).is_ascending_when_valid()
+  same_members_sorted(
+    feed.entries_in(range).entries(),
+    feed.items.entries().filter(entry => range.has(entry.key)),
+    (low, high) => low.key < high.key,
+  )
+}
+
+proof fn a_side_limits_the_nearest<K: FeedKey>(
+  above: [Candidate<K>],
+  below: [Candidate<K>],
+  both: [Candidate<K>],
+) {
+  require is_one_side(above, :ascending), is_one_side(below, :descending)
+  require is_permutation(both, above + below)
+  require every i, candidate in both {
+    every j in 0..i { both[j].distance <= candidate.distance }
+  }
+
+  claim every i, candidate in both {
+    if i < above.size { candidate.distance <= above[above.size - 1].distance }
+  }
+
+  claim every i, candidate in both {
+    if i < below.size { candidate.distance <= below[below.size - 1].distance }
+  }
+
+  if above.last() is some(last) {
+    count_of_run(above, 0, above.size, candidate => candidate.distance <= last.distance)
+    near_ones_come_first(both, last.distance)
+  }
+
+  if below.last() is some(last) {
+    count_of_run(below, 0, below.size, candidate => candidate.distance <= last.distance)
+    near_ones_come_first(both, last.distance)
+  }
+}
+
+proof fn near_ones_come_first<K: FeedKey>(candidates: [Candidate<K>], limit: Int) {
+  require every i, candidate in candidates {
+    every j in 0..i { candidates[j].distance <= candidate.distance }
+  }
+
+  claim every i, candidate in candidates {
+    if i < candidates.count(each => each.distance <= limit) { candidate.distance <= limit }
+  }
+
+  if candidates.size > 0 {
+    near_ones_come_first(candidates[..candidates.size - 1], limit)
+  }
+}
