@@ -14,7 +14,7 @@
 3. The holes are exactly the keys that no page covers.
 4. With distinct fetch times, the order in which I supply the pages makes no difference.
 5. The list is in key order, with each item once and each hole in its place.
-6. A proposed request asks only for what's missing, nearest first, and answering the requests fills every hole.
+6. A proposed request asks only for what's missing, nearest first, and answering the requests fills every hole. Only a growing source's last hole stays, above its highest item, because rule 9 needs it.
 7. A page that's refused changes nothing.
 8. Once a newer answer has shown that the source ends below an item, I don't see that item.
 9. A message that arrives after a fetch is never deleted by that fetch, or hidden from the holes by it.

@@ -156,3 +156,44 @@ pub proof fn an_omitted_item_is_not_shown<K: FeedKey, V: Owned + Copy>(
     }
   }
 }
+
+// An answer to a proposed request is never refused, if its items are from the request's range.
+pub proof fn a_proper_answer_is_accepted<K: FeedKey, V: Owned + Copy>(
+  feed: Feed<K, V>,
+  position: Edge<K>,
+  count: Size,
+  window: Range<K>,
+  request: Request<K>,
+  items: List<Item<K, V>>,
+  time: Moment,
+  has_more: Bool,
+  can_grow: Bool,
+) {
+  require not (has_more and items.is_empty())
+  require every i, item in items {
+    request.range.has(item.key) and every j in 0..i { items[j].key != item.key }
+  }
+
+  claim if feed.next_requests(position, count, window) returns requests and requests.has(request) {
+    request.page(items, time, has_more, can_grow).is_consistent()
+  }
+}
+
+// The one exception is the hole above a growing source's highest item, where new ones will arrive.
+pub proof fn an_answer_fills_the_holes_that_it_reaches<K: FeedKey, V: Owned + Copy>(
+  request: Request<K>,
+  items: List<Item<K, V>>,
+  time: Moment,
+  has_more: Bool,
+  can_grow: Bool,
+  pages: [Page<K, V>],
+  key: K,
+) {
+  require request.answer_reaches(key, items, has_more)
+  require not (can_grow and request.range.to is :end and every item in items { item.key < key })
+  claim if request.page(items, time, has_more, can_grow) returns answer {
+    if (any page in pages { identical(page, answer) }) and Feed.of(pages) returns feed {
+      not feed.holes().any(hole => hole.has(key))
+    }
+  }
+}

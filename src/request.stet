@@ -32,6 +32,14 @@ pub fn Request.page<K: FeedKey, V: Owned>(
   has_more: Bool,
   can_grow: Bool,
 ) -> Page<K, V> fails PageError | NoProgress {
+  claim fails
+    == ((has_more and (old items).is_empty()) or any item in old items {
+      match @direction {
+        :ascending => not @range.from.is_below(item.key)
+        :descending => @range.to.is_below(item.key)
+      }
+    })
+
   claim if succeeds {
     identical(result.items, old items) and result.fetched_at == fetched_at
   }
@@ -56,6 +64,20 @@ pub fn Request.page<K: FeedKey, V: Owned>(
     }
   }
 
+  // That's the only part of the answer that its range leaves out.
+  claim if succeeds {
+    every key: K {
+      if result.ends_below(key) {
+        can_grow and @range.to is :end and every item in result.items { item.key < key }
+      }
+    }
+  }
+
+  // A feed would refuse a backward page.
+  claim if succeeds and not @range.to.precedes(@range.from) {
+    not result.range.to.precedes(result.range.from)
+  }
+
   if has_more and items.is_empty() { fail NoProgress {} }
 
   var covered = if has_more { @beginning() } else { @range }
@@ -66,6 +88,7 @@ pub fn Request.page<K: FeedKey, V: Owned>(
       covered.to == @range.to
     }
 
+    invariant covered.to is not :end or @range.to is :end or (has_more and index == 0)
     invariant every key: K {
       covered.has(key) == @answer_reaches(key, items[..index], has_more)
     }

@@ -99,47 +99,3 @@ test "the latest pages from a week apart have a hole between them" {
   expect feed.next_requests(:after(100), 9) == [ascending(:after(100), :end), missed]
   expect feed.next_requests(:after(100), 9, Range { from: :start, to: fresh.range.to }) == [missed]
 }
-
-type Limit = Int where 1 <= it <= 4
-
-// Answers one request after another from a source with these keys, until none is proposed.
-fn expect_holes_to_fill<K: FeedKey>(keys: [K], position: Edge<K>, limit: Limit) {
-  source = Set.of(keys).keys().sorted()
-  var feed = Feed<K, Text>.new(), fetch_count = 0
-  while feed.next_requests(position) is [request] {
-    var found = source.filter(key => request.range.has(key))
-    if request.direction == :descending { found.reverse() }
-    items = items_of(found.first_items(limit))
-    answer = request.page(items, at(fetch_count), has_more: found.size > limit, can_grow: false)
-    expect feed.add(answer).is_empty()
-
-    // Only the last page on each side of the reader can be short.
-    fetch_count += 1
-    expect fetch_count <= source.size / limit + 2
-  }
-
-  expect feed.holes().is_empty() and feed.item_count() == source.size
-}
-
-test "answering the requests fills every hole" (
-  keys: List<Int>,
-  position: Edge<Int>,
-  limit: Limit,
-) {
-  expect_holes_to_fill(keys, position, limit)
-}
-
-test "it does for text keys too" (keys: List<Text>, position: Edge<Text>, limit: Limit) {
-  expect_holes_to_fill(keys, position, limit)
-}
-
-data Ticket { desk: Bool, number: u8 }
-Ticket is Ordered, FeedKey
-
-test "it does for a user's own keys too" (
-  keys: List<Ticket>,
-  position: Edge<Ticket>,
-  limit: Limit,
-) {
-  expect_holes_to_fill(keys, position, limit)
-}
