@@ -1,4 +1,4 @@
-// The rules in SPEC.md, as laws about any list of pages. Users cannot import this file.
+// The rules in SPEC.md and NOTES.md, as laws about any pages. Users cannot import this file.
 import ./patchwork { Edge, Feed, FeedKey, Item, Page, Range, Request }
 import ./src/feed as feeds { same_rows }
 
@@ -196,4 +196,82 @@ pub proof fn an_answer_fills_the_holes_that_it_reaches<K: FeedKey, V: Owned + Co
       not feed.holes().any(hole => hole.has(key))
     }
   }
+}
+
+// A slow answer neither deletes a later message nor undoes a later edit. If a page that's newer
+// than a fetch lists a key, its status is what it would be without that fetch.
+pub proof fn a_fetch_never_changes_a_later_message<K: FeedKey, V: Owned + Copy>(
+  pages: [Page<K, V>],
+  index: Int,
+  others: [Page<K, V>],
+  key: K,
+) {
+  require 0 <= index < pages.size, identical(others, pages.without(index))
+  require any page in others {
+    page.lists(key) and page.fetched_at > pages[index].fetched_at
+  }
+
+  claim if Feed.of(pages) returns feed and Feed.of(others) returns without {
+    feed.status(key) == without.status(key) and feed.fetched_at(key) == without.fetched_at(key)
+  }
+
+  claim if Feed.of(pages) returns feed and feed.get(key) is some(value) {
+    any page in pages {
+      page.gives(key, value) and page.fetched_at > pages[index].fetched_at
+    }
+  }
+}
+
+// A later message's key is above all of the answer's items. If no other page's range has that key,
+// it's in a hole.
+pub proof fn a_fetch_never_hides_a_later_message<K: FeedKey, V: Owned + Copy>(
+  request: Request<K>,
+  items: List<Item<K, V>>,
+  time: Moment,
+  has_more: Bool,
+  pages: [Page<K, V>],
+  key: K,
+) {
+  require every item in items { item.key < key }
+  require leaves_room_for(request.range.to, key)
+  claim if request.page(items, time, has_more, can_grow: true) returns answer {
+    if (every page in pages { identical(page, answer) or not page.range.has(key) })
+        and Feed.of(pages) returns feed {
+      feed.holes().any(hole => hole.has(key))
+    }
+  }
+}
+
+// The feed proposes no bound above a later message unless its caller names one, and the answer's
+// page keeps that true for the next request.
+pub proof fn following_requests_never_hides_a_later_message<K: FeedKey, V: Owned + Copy>(
+  pages: [Page<K, V>],
+  position: Edge<K>,
+  count: Size,
+  window: Range<K>,
+  request: Request<K>,
+  items: List<Item<K, V>>,
+  time: Moment,
+  has_more: Bool,
+  key: K,
+) {
+  require every page in pages { stops_below(page.range, key) }
+  require leaves_room_for(position, key), leaves_room_for(window.to, key)
+  require every item in items { item.key < key }
+  claim if Feed.of(pages) returns feed
+      and feed.next_requests(position, count, window) returns requests {
+    if requests.has(request)
+        and request.page(items, time, has_more, can_grow: true) returns answer {
+      leaves_room_for(request.range.to, key) and stops_below(answer.range, key)
+    }
+  }
+}
+
+// A bound above the source's newest key is believed, which is an open question in NOTES.md.
+pub spec fn leaves_room_for<K: FeedKey>(bound: Edge<K>, key: K) -> Bool {
+  bound is :end or bound.is_below(key)
+}
+
+pub spec fn stops_below<K: FeedKey>(range: Range<K>, key: K) -> Bool {
+  range.is_empty() or range.to.is_below(key)
 }

@@ -150,6 +150,8 @@ pub fn Coverage.holes(self, window: Range<K>) -> List<Range<K>> {
     result.has(hole) == any index in 0..@segments.size { @gives_hole(index, window, hole) }
   }
 
+  claim every hole in result { hole.to == window.to or @spans(hole.to) }
+
   var holes = List<Range<K>>()
   for index, segment in @segments {
     invariant every i, hole in holes {
@@ -162,6 +164,7 @@ pub fn Coverage.holes(self, window: Range<K>) -> List<Range<K>> {
         or (hole.to == @segments[index].from and @segments[index].fetched_at is not none)
     }
 
+    invariant every hole in holes { hole.to == window.to or @spans(hole.to) }
     invariant every hole: Range<K> {
       holes.has(hole) == any done in 0..index { @gives_hole(done, window, hole) }
     }

@@ -73,6 +73,13 @@ pub fn Request.page<K: FeedKey, V: Owned>(
     }
   }
 
+  // Unless it's empty, a growing source's page stops at the request's own bound or at an item.
+  claim if succeeds and can_grow {
+    result.range.to == result.range.from
+      or (result.range.to == @range.to and @range.to is not :end)
+      or any item in result.items { result.range.to == :after(item.key) }
+  }
+
   // A feed would refuse a backward page.
   claim if succeeds and not @range.to.precedes(@range.from) {
     not result.range.to.precedes(result.range.from)
@@ -88,7 +95,10 @@ pub fn Request.page<K: FeedKey, V: Owned>(
       covered.to == @range.to
     }
 
-    invariant covered.to is not :end or @range.to is :end or (has_more and index == 0)
+    invariant covered.to == @range.to
+      or (has_more and index == 0)
+      or any done in items[..index] { covered.to == :after(done.key) }
+
     invariant every key: K {
       covered.has(key) == @answer_reaches(key, items[..index], has_more)
     }
