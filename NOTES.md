@@ -1,9 +1,10 @@
 # Notes
 
 ## Open questions
+- **What if a request is bounded above a growing source's newest key?** Its range is believed, so a message that later arrives inside it is in no hole, and isn't seen until it's fetched again. That breaks rule 9. The feed proposes such a request only if the reader's position or the window's top is up there, and isn't `:end`. The answer looks the same whether or not the source has passed its bound. So not believing it would leave a hole open forever in a window of old messages, against rule 6, and a catch-up loop would never end. Keeping both rules takes a new argument, such as the source's newest key. README.md says how to avoid it.
 - **What if two pages have the same fetch time?** Neither is newer, so neither deletes the other's items. If both list a key, the value that was supplied last is kept.
 - **What does "nearest" mean?** Keys have an order but no distance, so it's the number of rows, both items and holes, that the reader would scroll past. In a tie, the hole with the higher keys comes first.
-- **Does last week's latest page cover the messages that came after it?** It does if its range says so, and then they're in no hole. So for a source that can grow, a page made from a request stops at its highest item, and there's always a hole at the end. Above that item, it covers only what older pages do. Any bounded range is believed, even one that's beyond the source's newest key.
+- **Does last week's latest page cover the messages that came after it?** It does if its range says so, and then they're in no hole. So for a source that can grow, a page made from a request stops at its highest item, and there's always a hole at the end. Above that item, it covers only what older pages do.
 - **What if the clock was wrong?** Fetch times are believed. A page that's dated far in the future overrules every page until then, and the only cure is to combine the pages again without it. If it reached the end, that includes the pages of later messages, which count as deleted.
 - **What if two requests are under way at once?** A page has one time, and the pages' times are taken as the order in which the source answered. If the request with the earlier time was really answered last, and lists a message that arrived in between, the other deletes it if it reached the end. The feed can't tell that from a real deletion, so rule 9 depends on the times, and README.md says how to keep them right.
 - **What if a new message gets a key that's already covered,** as when a source reuses its deleted last key? It's in no hole, so polling misses it until its key is fetched again, as by the latest page.

@@ -54,6 +54,7 @@ A key can be an Int, a u64, a Text, a Moment, or a pair such as `(Moment, Int)`.
 ## Making a page
 - **A page has to list every item in its range.** So pass `has_more: false` only when the source says that there's no more. Some servers send short pages before the end.
 - **Pass `can_grow: true` if new items arrive at the source's end.** A page then stops at its highest item in place of `:end`, and what arrives later falls in a hole. That last hole never closes, and its request is how you poll. A loop that runs until there are no requests needs a window that leaves it out, as in the demo.
+- **Don't bound a request above a growing source's newest key.** A bounded range is believed, so what later arrives inside it is in no hole. Keep the reading position and the window's top at a key that the source has reached, or at `:end`. A window of "50 keys on each side of the reader" isn't safe.
 - **Take all fetch times from one clock,** just before sending each request, so that a slow answer doesn't overrule a later one. Send requests for a growing source's end one at a time, or use the time at which the source answered. Otherwise one that's sent first and answered last may bring a new message, which the other would delete.
 
 ## When the last item is deleted

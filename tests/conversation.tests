@@ -1,79 +1,178 @@
-// Reads a conversation while people post and delete, and compares the feed with what happened.
+// Reads a conversation while people post, edit and delete, and compares the feed with it.
 import patchwork { Direction, Edge, Feed, Item, Page, Range, Request }
 import random
 import ./helpers { at }
 
 // Messages are numbered from 1 as they're posted. A test mostly names the first few.
-type Number = Int where 0 <= it <= 5
+const max_number = 5
+
+type Number = Int where 0 <= it <= max_number
 type Limit = Int where 1 <= it <= 4
 
 // Asks for the messages after one number, and either through another or to the end.
 data Query { after: Number, through: Number?, direction: Direction, limit: Limit }
 
-type Event = post | delete(Number) | delete_last | fetch_latest(Limit) | fetch(Query)
+// Sends the requests that the feed proposes. The reader is after a number or at the end, and so is
+// the top of the window. Either number may be one that hasn't been posted yet.
+data Scroll { position: Number?, through: Number?, count: Limit, limit: Limit }
+
+type Event =
+  | post
+  | rewrite(Number)
+  | rewrite_last
+  | delete(Number)
+  | delete_last
+  | fetch_latest(Limit)
+  | fetch(Query)
+  | follow(Scroll)
+  | poll(Limit)
+  | delay_next_answer
+  | receive_delayed(Number)
 
 type Conversation {
   posted_count: Int = 0,
-  messages: List<Int> = [],
+  // A message's value is the number of times that it has been edited.
+  messages: Map<Int, Int> = Map(),
   // The messages that the reader was sent, and hasn't since been shown to be gone.
-  known: Set<Int> = Set(),
+  known: Map<Int, Int> = Map(),
+  // The numbers that a bounded request went through before they were posted.
+  fetched_early: Set<Int> = Set(),
   pages: List<Page<Int, Int>> = [],
+  // The reader's own feed has all of the pages but those that are delayed.
+  feed: Feed<Int, Int> = Feed.new(),
+  delayed: List<Page<Int, Int>> = [],
+  is_next_delayed: Bool = false,
+}
+
+fn edge_after(number: Int?) -> Edge<Int> {
+  if number is some(key) { :after(key) } else { :end }
 }
 
 fn Conversation.apply(edit self, event: Event) {
   match event {
     :post => {
       @posted_count += 1
-      @messages.push(@posted_count)
+      @messages[@posted_count] = 0
     }
-    :delete(number) => @messages.retain(key => key != number)
-    :delete_last => _ = @messages.pop()
+    :rewrite(number) => @rewrite(number)
+    :rewrite_last => @rewrite(@last_number())
+    :delete(number) => _ = @messages.swap_remove(number)
+    :delete_last => _ = @messages.swap_remove(@last_number())
     :fetch_latest(limit) => @fetch(Query { after: 0, through: none, direction: :descending, limit })
     :fetch(query) => @fetch(query)
+    :follow(scroll) => @follow(scroll)
+    :poll(limit) => @follow(Scroll { position: none, through: none, count: 1, limit })
+    :delay_next_answer => @is_next_delayed = true
+    :receive_delayed(number) => if not @delayed.is_empty() {
+      @receive(@delayed.remove(number % @delayed.size))
+    }
   }
+}
+
+fn Conversation.last_number(self) -> Int { @messages.keys().max() else 0 }
+
+fn Conversation.rewrite(edit self, number: Int) {
+  if @messages.has(number) { @messages.increment(number) }
 }
 
 fn Conversation.fetch(edit self, query: Query) {
   // A reader only has the numbers of messages that have been posted.
   after = min(query.after, @posted_count)
   through = query.through.map(number => number.clamp(after, @posted_count))
-  to: Edge<Int> = if through is some(number) { :after(number) } else { :end }
-  request = Request { range: Range { from: :after(after), to }, direction: query.direction }
+  range = Range { from: :after(after), to: edge_after(through) }
+  @send(Request { range, direction: query.direction }, query.limit)
+}
 
+fn Conversation.follow(edit self, scroll: Scroll) {
+  window = Range { from: :start, to: edge_after(scroll.through) }
+  requests = @feed.next_requests(edge_after(scroll.position), scroll.count, window)
+  for request in requests { @send(request, scroll.limit) }
+}
+
+fn Conversation.send(edit self, request: Request<Int>, limit: Limit) {
   // The source goes through the numbers, until it has filled a page and has more to come.
-  var numbers = List.filled_by((through else @posted_count) - after, index => after + 1 + index)
-  if query.direction == :descending { numbers.reverse() }
-  has_more = numbers.count(key => @messages.has(key)) > query.limit
+  highest = if request.range.to is :end { @posted_count } else { max(@posted_count, max_number) }
+  var numbers = List.filled_by(highest, index => index + 1).filter(key => request.range.has(key))
+  if request.direction == :descending { numbers.reverse() }
+  has_more = numbers.count(key => @messages.has(key)) > limit
   var items = List<Item<Int, Int>>()
   for key in numbers {
-    if has_more and items.size == query.limit { break }
-    if @messages.has(key) {
-      items.push(Item { key, value: key })
-      @known.add(key)
+    if has_more and items.size == limit { break }
+    if key > @posted_count { @fetched_early.add(key) }
+    if @messages.get(key) is some(value) {
+      items.push(Item { key, value })
+      @known[key] = value
     } else {
       _ = @known.swap_remove(key)
     }
   }
 
-  @pages.push(request.page(items, at(@pages.size), has_more, can_grow: true))
+  page = request.page(items, at(@pages.size), has_more, can_grow: true)
+  @pages.push(page)
+  if replace(edit @is_next_delayed, false) { @delayed.push(page) } else { @receive(page) }
 }
 
-test "every deletion that an answer showed is noticed, and no message is lost" (
+// However late an answer is, it takes nothing from a message that's still in the conversation.
+fn Conversation.receive(edit self, take page: Page<Int, Int>) {
+  before = copy @feed
+  expect not @feed.add(page).any(removed => @messages.has(removed))
+  for key, _ in @messages {
+    if before.get(key) is some(shown) { expect @feed.get(key) is some(edits) and edits >= shown }
+  }
+}
+
+// Whatever the reader hasn't been sent is in a hole, and so is the next message. The exception is
+// the first open question in NOTES.md.
+fn Conversation.expect_right(self, feed: Feed<Int, Int>) {
+  for key in 1..=@posted_count {
+    expect (feed.status(key) == :present) == @known.has(key)
+    expect feed.get(key) == @known.get(key)
+  }
+
+  for key in @messages.keys() + [@posted_count + 1] {
+    if @known.has(key) { continue }
+    expect feed.status(key) == if @fetched_early.has(key) { :absent } else { :unknown }
+  }
+}
+
+test "every edit and deletion that an answer showed is noticed, and no message is lost" (
   events: List<Event>,
   seed: u64,
 ) {
   var conversation = Conversation {}, rng = random.new(seed)
+  for _ in 0..each(0, max_number) { conversation.apply(:post) }
   for event in events {
     conversation.apply(event)
     rng.shuffle(edit conversation.pages)
-    feed = Feed.of(conversation.pages)
-    for key in 1..=conversation.posted_count {
-      expect (feed.status(key) == :present) == conversation.known.has(key)
-    }
-
-    // Whatever the reader hasn't been sent is in a hole, and so is the next message.
-    for key in conversation.messages + [conversation.posted_count + 1] {
-      if not conversation.known.has(key) { expect feed.status(key) == :unknown }
-    }
+    conversation.expect_right(Feed.of(conversation.pages))
+    if conversation.delayed.is_empty() { conversation.expect_right(conversation.feed) }
   }
+}
+
+test "a reader who follows the requests gets every message" (
+  events: List<Event>,
+  position: Number?,
+  limit: Limit,
+) {
+  // Every number that an event can name is posted first, so none is fetched early.
+  var conversation = Conversation {}
+  for _ in 0..max_number { conversation.apply(:post) }
+  for event in events {
+    conversation.apply(event)
+    conversation.apply(:post)
+  }
+
+  conversation.is_next_delayed = false
+  conversation.apply(:poll(limit))
+  window = Range { from: :start, to: :after(conversation.posted_count) }
+  var request_count = 0
+  while conversation.feed.next_requests(edge_after(position), window: window) is [request] {
+    conversation.send(request, limit)
+    request_count += 1
+    expect request_count <= conversation.posted_count + 1
+  }
+
+  while conversation.delayed.pop() is some(page) { conversation.receive(page) }
+  expect conversation.messages.all((key, _) => conversation.feed.status(key) == :present)
+  expect conversation.feed.holes() == [Range { from: window.to, to: :end }]
 }

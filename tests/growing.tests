@@ -109,3 +109,17 @@ test "a latest page from far in the future is believed about later messages too"
     Feed.of([answer(latest, [10], time: 500_000_000_000), answer(newer_than(10), [20], time: 2)])
   expect feed.status(20) == :deleted
 }
+
+// This is the first open question in NOTES.md.
+test "a position or a window above the newest message hides later ones until they're refetched" {
+  var feed = Feed.of([first_page()])
+  request = each(
+    feed.next_requests(:after(50), 2)[1],
+    feed.next_requests(:after(30), window: Range.inclusive(0, 50))[0],
+  )
+
+  feed.add(answer(request, [], time: 2))
+  expect feed.status(40) == :absent and feed.next_requests(:after(30)) == [newer_than(50)]
+  feed.add(answer(latest, [30, 40], time: 3, has_more: true))
+  expect feed.status(40) == :present
+}
