@@ -1,5 +1,5 @@
 // Compares the package with a slow model, which keeps every page and looks at one key at a time.
-import patchwork { Direction, Edge, Feed, Item, Page, Range, Row, Status }
+import patchwork { Direction, Edge, Feed, FeedKey, Item, Page, Range, Row, Status }
 import random
 import ./helpers { at }
 
@@ -78,67 +78,93 @@ fn model_requests(fetches: [Fetch], position: Mark, window: Span) -> List<(List<
   requests
 }
 
-// These convert between the model's terms and the package's.
+// Converts between the model's terms and the package's. It has a real key for each of the model's,
+// and a real edge for each mark.
+type Scale<K: FeedKey> { keys: List<K>, edges: List<Edge<K>> }
 
-fn edge_of(mark: Int) -> Edge<Int> {
-  if mark == 0 { return :start }
-  if mark == 17 { return :end }
-  if mark % 2 == 1 { :before((mark + 1) / 2) } else { :after(mark / 2) }
+// For keys whose type knows that there's no room between them.
+fn Scale.of_neighbors(keys: [K]) -> Scale<K> {
+  var edges: List<Edge<K>> = [:start]
+  for key in keys[1..9] { edges += [:before(key), :after(key)] }
+  Scale { keys, edges: edges + [:end] }
 }
 
-fn Span.range(self) -> Range<Int> {
-  Range { from: edge_of(min(@a, @b)), to: edge_of(max(@a, @b)) }
+// For any keys in order. The model has no gaps, so both marks between two keys get the same edge.
+fn Scale.of_spaced(keys: [K]) -> Scale<K> {
+  var edges: List<Edge<K>> = [:start]
+  for mark in 1..17 {
+    low = mark / 2
+    edges.push(if low % 3 == 0 { :after(keys[low]) } else { :before(keys[low + 1]) })
+  }
+
+  Scale { keys, edges: edges + [:end] }
 }
 
-fn Fetch.page(self, value: Int) -> Page<Int, Int> {
-  items = every_key.filter(key => @lists(key)).map(key => Item { key, value })
-  Page { range: @span.range(), fetched_at: at(@time), items, reached_end: @reached_end }
+fn Scale.range(self, span: Span) -> Range<K> {
+  Range { from: @edges[min(span.a, span.b)], to: @edges[max(span.a, span.b)] }
 }
 
-fn pages_of(fetches: [Fetch]) -> List<Page<Int, Int>> {
-  List.filled_by(fetches.size, index => fetches[index].page(index))
-}
-
-fn keys_in(range: Range<Int>) -> List<Int> { every_key.filter(key => range.has(key)) }
-
-fn plain_row(row: Row<Int, Int>) -> PlainRow {
-  match row {
-    :item(item) => :item(item.key, item.value)
-    :hole(range) => :hole(keys_in(range))
+fn Scale.page(self, fetch: Fetch, value: Int) -> Page<K, Int> {
+  items = @keys_where(key => fetch.lists(key)).map(key => Item { key, value })
+  Page {
+    range: @range(fetch.span),
+    fetched_at: at(fetch.time),
+    items,
+    reached_end: fetch.reached_end,
   }
 }
 
-test "each key agrees with the model after each page" (fetches: List<Fetch>) {
-  var feed = Feed<Int, Int>.new()
-  for index, page in pages_of(fetches) {
+fn Scale.pages(self, fetches: [Fetch]) -> List<Page<K, Int>> {
+  List.filled_by(fetches.size, index => @page(fetches[index], index))
+}
+
+fn Scale.keys_where(self, is_wanted: fn(Int) -> Bool) -> List<K> {
+  every_key.filter(is_wanted).map(key => @keys[key])
+}
+
+fn Scale.keys_in(self, range: Range<K>) -> List<Int> {
+  every_key.filter(key => range.has(@keys[key]))
+}
+
+fn Scale.plain_rows(self, rows: [Row<K, Int>]) -> List<PlainRow> {
+  rows.map(row => match row {
+    :item(item) => PlainRow.item(@keys.find(item.key) else panic("no page listed it"), item.value)
+    :hole(range) => PlainRow.hole(@keys_in(range))
+  })
+}
+
+fn Scale.expect_keys_to_agree(self, fetches: [Fetch]) {
+  var feed = Feed<K, Int>.new()
+  for index, page in @pages(fetches) {
     removed = feed.add(page)
     so_far = fetches[..index + 1]
-    for key in every_key {
-      expect feed.status(key) == model_status(so_far, key)
-      expect feed.get(key) == model_value(so_far, key)
+    for key, real_key in @keys {
+      expect feed.status(real_key) == model_status(so_far, key)
+      expect feed.get(real_key) == model_value(so_far, key)
       covering = so_far.filter(fetch => fetch.covers(key, so_far))
-      expect feed.fetched_at(key) == covering.map(fetch => at(fetch.time)).max()
+      expect feed.fetched_at(real_key) == covering.map(fetch => at(fetch.time)).max()
     }
 
-    deleted = every_key.filter(key => model_status(so_far, key) == :deleted)
+    deleted = @keys_where(key => model_status(so_far, key) == :deleted)
+    were_present = @keys_where(key => model_status(fetches[..index], key) == :present)
     expect feed.deleted_keys() == deleted
-    expect removed == deleted.filter(key => model_status(fetches[..index], key) == :present)
+    expect removed == deleted.filter(key => were_present.has(key))
     expect feed.item_count() == every_key.count(key => model_status(so_far, key) == :present)
   }
 }
 
-test "a window's rows agree with the model" (fetches: List<Fetch>, window: Span) {
-  var feed = Feed<Int, Int>.new()
-  for index, page in pages_of(fetches) {
+fn Scale.expect_rows_to_agree(self, fetches: [Fetch], window: Span) {
+  var feed = Feed<K, Int>.new()
+  for index, page in @pages(fetches) {
     feed.add(page)
     so_far = fetches[..index + 1]
-    expect feed.rows(window.range()).map(plain_row) == model_rows(so_far, window)
-    expect feed.rows().map(plain_row) == model_rows(so_far, everything)
+    expect @plain_rows(feed.rows(@range(window))) == model_rows(so_far, window)
+    expect @plain_rows(feed.rows()) == model_rows(so_far, everything)
   }
 }
 
-test "with distinct times, any order gives the same feed" (fetches: List<Fetch>, seed: u64) {
-  var pages = pages_of(fetches), rng = random.new(seed)
+fn Scale.expect_order_to_be_ignored(self, fetches: [Fetch], seed: u64) {
+  var pages = @pages(fetches), rng = random.new(seed)
   for index in 0..pages.size { pages[index].fetched_at = at(index) }
   in_order = Feed.of(pages)
   rng.shuffle(edit pages)
@@ -146,16 +172,73 @@ test "with distinct times, any order gives the same feed" (fetches: List<Fetch>,
   expect shuffled.rows() == in_order.rows() and shuffled.deleted_keys() == in_order.deleted_keys()
 }
 
-test "requests agree with the model" (fetches: List<Fetch>, position: Mark, span: Span) {
-  window = each(span, everything)
-  var feed = Feed<Int, Int>.new()
-  for index, page in pages_of(fetches) {
+fn Scale.expect_requests_to_agree(self, fetches: [Fetch], position: Mark, window: Span) {
+  var feed = Feed<K, Int>.new()
+  for index, page in @pages(fetches) {
     feed.add(page)
     expected = model_requests(fetches[..index + 1], position, window)
     for count in 0..=expected.size + 1 {
-      requests = feed.next_requests(edge_of(position), count, window.range())
-      expect requests.map(request => (keys_in(request.range), request.direction))
+      requests = feed.next_requests(@edges[position], count, @range(window))
+      expect requests.map(request => (@keys_in(request.range), request.direction))
         == expected.first_items(count)
     }
   }
+}
+
+test "each key agrees with the model after each page" (fetches: List<Fetch>) {
+  Scale.of_neighbors(every_key).expect_keys_to_agree(fetches)
+}
+
+test "a window's rows agree with the model" (fetches: List<Fetch>, window: Span) {
+  Scale.of_neighbors(every_key).expect_rows_to_agree(fetches, window)
+}
+
+test "with distinct times, any order gives the same feed" (fetches: List<Fetch>, seed: u64) {
+  Scale.of_neighbors(every_key).expect_order_to_be_ignored(fetches, seed)
+}
+
+test "requests agree with the model" (fetches: List<Fetch>, position: Mark, span: Span) {
+  Scale.of_neighbors(every_key).expect_requests_to_agree(fetches, position, each(span, everything))
+}
+
+// The model is very slow on a long list, and the tests above already try those.
+type FewFetches = List<Fetch> where it.size <= 12
+
+data Trial { fetches: FewFetches, window: Span, position: Mark, seed: u64 }
+
+fn Scale.expect_all_to_agree(self, trial: Trial) {
+  @expect_keys_to_agree(trial.fetches)
+  @expect_rows_to_agree(trial.fetches, trial.window)
+  @expect_order_to_be_ignored(trial.fetches, trial.seed)
+  @expect_requests_to_agree(trial.fetches, trial.position, trial.window)
+  @expect_requests_to_agree(trial.fetches, trial.position, everything)
+}
+
+test "u64 keys agree with the model, at each end of their type" (trial: Trial, is_high: Bool) {
+  first = if is_high { u64.max_value() - 9 } else { 0 }
+  Scale.of_neighbors(every_key.map(key => first + u64(key))).expect_all_to_agree(trial)
+}
+
+test "text keys agree with the model" (trial: Trial) {
+  Scale.of_neighbors(every_key.map(key => "\0".repeat(key))).expect_all_to_agree(trial)
+  words: List<Text> = ["", "10", "9", "Z", "a", "a\0", "aa", "b", "z", "é"]
+  Scale.of_spaced(words).expect_all_to_agree(trial)
+}
+
+test "Moments agree with the model" (trial: Trial) {
+  Scale.of_neighbors(every_key.map(key => at(0) + 1us * (key - 5))).expect_all_to_agree(trial)
+  Scale.of_spaced(every_key.map(key => at(0) + 2us * key)).expect_all_to_agree(trial)
+}
+
+test "pairs agree with the model" (trial: Trial) {
+  Scale.of_neighbors(every_key.map(key => (at(0), key))).expect_all_to_agree(trial)
+  Scale.of_spaced(every_key.map(key => (at(key / 2), key - key / 2))).expect_all_to_agree(trial)
+}
+
+data Seat { row: Int, number: Int }
+Seat is Ordered, FeedKey
+
+test "a user's own keys agree with the model" (trial: Trial) {
+  seats = every_key.map(key => Seat { row: key / 3, number: key % 3 })
+  Scale.of_spaced(seats).expect_all_to_agree(trial)
 }
