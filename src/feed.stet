@@ -93,6 +93,11 @@ pub fn Feed.fetched_at(self, key: K) -> Moment? {
 
 // Every key whose status is `:deleted`, in order.
 pub fn Feed.deleted_keys(self) -> List<K> {
+  claim every key: K { result.has(key) == (@status(key) == :deleted) }
+  claim every i, key in result {
+    every j in 0..i { result[j] < key }
+  }
+
   @seen.keys().filter(key => not @items.has(key)).sorted()
 }
 
