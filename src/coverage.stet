@@ -110,8 +110,6 @@ pub fn Coverage.add(edit self, range: Range<K>, time: Moment) {
   prove every edge: Edge<K> {
     range.spans(edge) == (first <= split.index_above(edge) < end)
   }
-
-  prove every edge: Edge<K> { @index_above(edge) == split.index_above(edge) }
 }
 
 // Makes sure that a segment begins at the edge, and returns its index.

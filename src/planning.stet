@@ -158,7 +158,8 @@ fn nearest<K: FeedKey>(
   }
 
   claim every other in above + below {
-    result.has(other) or every candidate in result { candidate.beats(other) }
+    result.has(other)
+      or (result.size == count and every candidate in result { candidate.beats(other) })
   }
 
   // A side that has `count` candidates can fill the result, so its farther holes aren't needed.

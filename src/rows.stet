@@ -41,7 +41,6 @@ pub fn Feed.rows<K: FeedKey, V: Owned + Copy>(
   spec var done = 0
   for entry in @entries_in(window) {
     invariant 0 <= done <= entries.size and identical(_rest.entries(), entries[done..])
-    invariant 0 <= next_hole <= holes.size
     invariant merges(rows, entries, done, holes, next_hole)
 
     prove done < entries.size and identical(entry, entries[done])

@@ -72,9 +72,6 @@ proof fn holes_passed_is_index<K: FeedKey>(holes: [Range<K>], index: Int, range:
   claim holes_passed(holes, Request { range, direction: :descending }) == holes.size - 1 - index
 
   prove every hole in holes { hole.from.precedes(hole.to) }
-
-  count_of_run(holes, 0, index, hole => hole.comes_before(range))
-  count_of_run(holes, index + 1, holes.size, hole => range.comes_before(hole))
 }
 
 proof fn count_of_run<T: Exact>(items: [T], first: Int, end: Int, passes: fn(T) -> Bool) {

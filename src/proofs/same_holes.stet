@@ -29,7 +29,6 @@ proof fn same_hole<K: FeedKey>(a: Coverage<K>, b: Coverage<K>, index: Int) {
 
   prove every i, segment in a.segments { a.index_above(segment.from) == i }
   prove every i, segment in b.segments { b.index_above(segment.from) == i }
-  prove not a.spans(a.segments[index].from)
   prove not b.spans(b.segments[twin].from)
   prove index == 0 or b.spans(a.segments[index - 1].from)
   prove a.index_above(b.segments[twin].from) == index

@@ -53,8 +53,4 @@ proof fn shown_row_is_listed<K: FeedKey, V: Owned + Copy>(
   claim if feed.rows(window) returns rows and feed.shows(row, window) {
     any other in rows { identical(row, other) }
   }
-
-  if row is :item(item) and feed.get(item.key) is not none {
-    prove feed.status(item.key) == :present
-  }
 }
