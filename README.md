@@ -53,7 +53,7 @@ A key can be an Int, a u64, a Text, a Moment, or a pair such as `(Moment, Int)`.
 
 ## Making a page
 - **A page has to list every item in its range.** So pass `has_more: false` only when the source says that there's no more. Some servers send short pages before the end.
-- **Pass `can_grow: true` if new items arrive at the source's end.** A page then stops at its highest item in place of `:end`, and what arrives later falls in a hole. That last hole never closes, and its request is how you poll. A loop that runs until there are no requests needs a window that leaves it out, as in the demo.
+- **Pass `can_grow: true` if new items arrive at the source's end.** A page then stops at its highest item in place of `:end`, and what arrives later falls in a hole. That last hole never closes, and its request is how you poll. It's proposed first for as long as it's the nearest, so a loop that fills the other holes needs a window that leaves it out, as in the demo.
 - **Don't bound a request above a growing source's newest key.** A bounded range is believed, so what later arrives inside it is in no hole. Keep the reading position and the window's top at a key that the source has reached, or at `:end`. A window of "50 keys on each side of the reader" isn't safe.
 - **Take all fetch times from one clock,** just before sending each request, so that a slow answer doesn't overrule a later one. Send requests for a growing source's end one at a time, or use the time at which the source answered. Otherwise one that's sent first and answered last may bring a new message, which the other would delete.
 
@@ -65,19 +65,37 @@ Such a page covers its range and, from there upward, every key that an older pag
 So if the latest page had 10, 20 and 30, and now has 10 and 20, then 30 is removed, and the last hole still begins after 30. A poll of that hole says nothing about 30, so to notice such deletions, fetch the latest page again.
 
 ## What's proved
+The laws are in proved.stet, and the other claims are on their functions in src/. They hold for any key type whose `FeedKey` line keeps that trait's claims, as the defaults do. Which keys a range has, and which ranges are backward, are proved from the keys' own order.
+
+**Combining pages**
 - An item that a page lists is present, unless a newer page covers its key and omits it. Its value comes from a newest page that covers the key, and if none of those lists it, it's deleted.
 - A key is in a hole exactly when no page covers it. Otherwise its fetch time is that of the newest page that does.
-- With distinct fetch times, the pages' order makes no difference to any key's status, value or fetch time.
+- With distinct fetch times, the pages' order makes no difference to any key's status, value or fetch time. It makes none to any window's rows either, down to the holes' edges.
 - `add` returns exactly the keys that it removed. It refuses only the pages described above, and then changes nothing.
-- A proposed request has only keys that are in a hole and in the window. If there's such a key, and `count` isn't 0, some request is proposed.
-- An answer reaches the keys from the request's beginning to the farthest item, and the rest of the request if `has_more` is false. Its page covers no others. Once that page is added, no item is shown at such a key if only older pages list it, even above a growing source's highest item.
-- With `can_grow`, the range of a page whose request runs to `:end` has no key above its highest item, so the page closes no hole there.
 
-The proofs hold for any key type whose `FeedKey` line keeps that trait's claims, as the defaults do. They take the meaning of "covers" and "backward" from `Range.has` and `Edge.precedes`, which are tested.
+**Reading**
+- `rows` lists exactly the window's items, with those values, and its holes. They're in key order, and each is there once.
+- No hole is split in two, and none is a gap that the key type calls empty. With Int keys, that means that each has a key.
+- `deleted_keys` lists each deleted key once, in order.
+
+**Requests and answers**
+- A proposed request is for all of one hole that's in the window and on one side of the reader, and goes away from the reader.
+- Requests are nearest first, with the higher one first in a tie. A hole is left out only if `count` others come before it.
+- `request.page` refuses exactly the answers described above. If it's given items from a proposed request's range, with no key repeated, a feed accepts the page that it makes.
+- An answer reaches the keys from the request's beginning to the farthest item, and the rest of the request if `has_more` is false. Its page covers no others. Once that page is added, no item is shown at such a key if only older pages list it.
+- None of those keys is left in a hole, except above the answer's highest item when the source can grow and the request runs to `:end`.
+
+**Later messages**
+- A fetch never deletes a message that a newer page lists, or replaces its value. "Newer" goes by the fetch times that you give.
+- With `can_grow`, an answer doesn't take a key above its items out of the holes, unless its request is bounded above that key. The feed proposes such a bound only if the reading position, the window's top or a page's range is already up there. A position or a top of `:end` is safe.
+
+No index or sum in the package can fail.
 
 ## What's only tested
-- Against a slow model: `rows`, `deleted_keys` and `item_count`, that lists are in key order, that no hole is empty or split in two, and the requests' order and direction.
-- That answering the requests fills every hole, and that `request.page` refuses only the answers described above.
-- That a reader of a conversation, in which people post and delete, sees the right messages and has the rest in holes.
+- That a loop which answers the requests comes to an end, with all of the source's items and no hole but a growing source's last. The proofs are about one answer at a time.
+- Against a slow model: `item_count`, and that `add` returns its keys once each and in order. The model also checks the statuses, rows and requests. These tests and those loops run on every kind of key listed above.
+- That u64s, Texts, Moments and pairs call the gap between neighboring keys empty. A pair does so only if the first parts are equal.
+- That a reader of a conversation sees the right messages and has the rest in holes, while people post, edit and delete, and answers to the feed's own requests arrive late. The only ones that are hidden are those that a bounded request covered before they were posted.
 - That pages can be saved as JSON and read back, and that those saved without `reached_end` keep their meaning.
-- Size: test/large.stet takes a million items, in 20,000 pages, through adding, filling and deleting, and as many through polls of a growing source. It took 2 seconds and 160 MB.
+- Which error a refused page or answer gets.
+- Size: test/large.stet takes a million items, in 20,000 pages, through adding, filling and deleting, and as many through polls of a growing source and through `Feed.of`. It took 2 to 3 seconds and 160 MB.

@@ -1,6 +1,7 @@
 // Proves that two feeds have the same rows if they have the same items, and cover the same places.
 part of feed
 
+// Fetch times and deleted keys may differ, since no row shows them.
 pub spec fn Feed.looks_like(self, other: Feed<K, V>) -> Bool {
   (every key: K { identical(@get(key), other.get(key)) })
     and every edge: Edge<K> { @coverage.spans(edge) == other.coverage.spans(edge) }
