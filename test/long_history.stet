@@ -1,0 +1,85 @@
+// A reader saves a page for each poll, so a feed's history gets long even if the feed stays small.
+// This checks that a page costs no more for having such a history behind it.
+import patchwork { Edge, Feed, Item, Page, Range, Request }
+import tasks
+
+const page_count = 100_000
+const page_size = 3
+
+// That many pages take about a tenth of a second, unless each one visits those before it.
+const cpu_limit = 2s
+
+// The first few are what happens to the source, and the rest are what the reader fetches.
+type Step = post | keep_one_page | delete_all | poll | fetch_latest
+
+type History {
+  posted_count: Int = 0,
+  keys: List<Int> = [],
+  // Where the feed's last hole begins.
+  top: Edge<Int> = :start,
+  pages: List<Page<Int, Int>> = [],
+}
+
+fn History.apply(edit self, step: Step) {
+  match step {
+    :post => {
+      @posted_count += 1
+      @keys.push(@posted_count)
+    }
+    :keep_one_page => @keys = copy @keys.last_items(page_size)
+    :delete_all => @keys.clear()
+    :poll => @fetch(Request { range: Range { from: @top, to: :end }, direction: :ascending })
+    :fetch_latest => @fetch(Request { range: Range.all(), direction: :descending })
+  }
+}
+
+// Each request runs to the end. An item's value is the number of the page that it came from.
+fn History.fetch(edit self, request: Request<Int>) {
+  found = @keys[@keys.partition_point(key => not request.range.has(key))..]
+  answer = match request.direction {
+    :ascending => found.first_items(page_size)
+    :descending => found.last_items(page_size)
+  }
+
+  items = answer.map(key => Item { key, value: @pages.size })
+  now = Moment.from_seconds(@pages.size)
+  page = request.page(items, now, has_more: found.size > page_size, can_grow: true)
+  if @top.precedes(page.range.to) { @top = page.range.to }
+  @pages.push(page)
+}
+
+// The pages that come of repeating a routine, in the order that they were fetched.
+fn pages_of(routine: [Step]) -> List<Page<Int, Int>> {
+  var history = History {}
+  while history.pages.size < page_count {
+    for step in routine { history.apply(step) }
+  }
+
+  history.pages
+}
+
+fn add_in_turn(pages: [Page<Int, Int>]) -> Feed<Int, Int> {
+  var feed = Feed<Int, Int>.new()
+  for page in pages { feed.add(page) }
+  feed
+}
+
+fn is_quick(routine: [Step]) -> Bool {
+  pages = pages_of(routine)
+  limits = tasks.Limits { cpu: :total(cpu_limit) }
+  _ = tasks.isolated(limits: limits, () => add_in_turn(pages).rows()) catch tasks.StopReport(stop) {
+    Console.print("adding the pages of {routine}: {stop}")
+    return false
+  }
+
+  true
+}
+
+fn main() -> u8 {
+  routines: List<List<Step>> = [
+    [:post, :keep_one_page, :fetch_latest],      // A source that keeps only its latest few items.
+    [:post, :poll, :delete_all, :fetch_latest],  // An inbox that's emptied as it's read.
+  ]
+
+  if routines.count(routine => not is_quick(routine)) > 0 { 1 } else { 0 }
+}
