@@ -1,16 +1,18 @@
 // A reader saves a page for each poll, so a feed's history gets long even if the feed stays small.
 // This checks that a page costs no more for having such a history behind it.
 import patchwork { Edge, Feed, Item, Page, Range, Request }
+import random
 import tasks
 
 const page_count = 100_000
 const page_size = 3
+const drawn_count = 40
 
 // That many pages take about a tenth of a second, unless each one visits those before it.
 const cpu_limit = 2s
 
 // The first few are what happens to the source, and the rest are what the reader fetches.
-type Step = post | keep_one_page | delete_all | poll | fetch_latest
+type Step = post | delete_last | keep_one_page | delete_all | poll | fetch_latest | fetch_first
 
 type History {
   posted_count: Int = 0,
@@ -26,10 +28,12 @@ fn History.apply(edit self, step: Step) {
       @posted_count += 1
       @keys.push(@posted_count)
     }
+    :delete_last => _ = @keys.pop()
     :keep_one_page => @keys = copy @keys.last_items(page_size)
     :delete_all => @keys.clear()
     :poll => @fetch(Request { range: Range { from: @top, to: :end }, direction: :ascending })
     :fetch_latest => @fetch(Request { range: Range.all(), direction: :descending })
+    :fetch_first => @fetch(Request { range: Range.all(), direction: :ascending })
   }
 }
 
@@ -58,6 +62,13 @@ fn pages_of(routine: [Step]) -> List<Page<Int, Int>> {
   history.pages
 }
 
+// Each routine posts and fetches, with a few steps of any kind in between.
+fn draw_routine(edit rng: random.Rng) -> List<Step> {
+  var routine: List<Step> = [:post]
+  for _ in 0..rng.below(5) { routine.push(Step.all[rng.below(Step.all.size)]) }
+  routine + [[Step.poll, :fetch_latest, :fetch_first][rng.below(3)]]
+}
+
 fn add_in_turn(pages: [Page<Int, Int>]) -> Feed<Int, Int> {
   var feed = Feed<Int, Int>.new()
   for page in pages { feed.add(page) }
@@ -76,10 +87,12 @@ fn is_quick(routine: [Step]) -> Bool {
 }
 
 fn main() -> u8 {
-  routines: List<List<Step>> = [
+  var routines: List<List<Step>> = [
     [:post, :keep_one_page, :fetch_latest],      // A source that keeps only its latest few items.
     [:post, :poll, :delete_all, :fetch_latest],  // An inbox that's emptied as it's read.
   ]
 
+  var rng = random.new(1)
+  for _ in 0..drawn_count { routines.push_unique(draw_routine(edit rng)) }
   if routines.count(routine => not is_quick(routine)) > 0 { 1 } else { 0 }
 }
