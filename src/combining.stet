@@ -179,7 +179,10 @@ fn Feed.keys_older_than(self, range: Range<K>, time: Moment) -> List<K> {
     result.has(key) == (@items.has(key) and range.has(key) and @is_older(key, time))
   }
 
-  parts = @coverage.older_parts(range, time)
+  // A source that has been emptied has its whole history beyond its end, with no items in it.
+  var entries = @entries_in(range)
+  lowest = entries.next() else return []
+  parts = @coverage.older_parts(Range { from: :before(lowest.key), to: range.to }, time)
   var older = List<K>()
   for index, part in parts {
     invariant every key: K {

@@ -15,7 +15,7 @@ pub type Coverage<K: FeedKey> { segments: List<Segment<K>> }
   }
 
 // Every edge but the first came from a page, and so has covered keys on one side. That's why two
-// holes are never neighbors, though segments are never joined. It's false partway through `add`.
+// holes are never neighbors. It's false partway through `add`.
 pub spec fn Coverage.has_whole_holes(self) -> Bool {
   every i in 1..@segments.size {
     @segments[i - 1].fetched_at is not none or @segments[i].fetched_at is not none
@@ -110,6 +110,23 @@ pub fn Coverage.add(edit self, range: Range<K>, time: Moment) {
   prove every edge: Edge<K> {
     range.spans(edge) == (first <= split.index_above(edge) < end)
   }
+
+  // Otherwise each refresh of a range would visit the edges of all the pages that it has overruled.
+  if @segments[first..end].all(segment => segment.fetched_at == time) { @join(first, end) }
+}
+
+// Makes one segment of a run that was all fetched at the same time.
+fn Coverage.join(edit self, first: Int, end: Int) {
+  proved require 0 <= first < end <= @segments.size
+  proved require every index in first..end {
+    @segments[index].fetched_at == @segments[first].fetched_at
+  }
+
+  claim every key: K { @fetched_at(key) == (old self).fetched_at(key) }
+  claim every edge: Edge<K> { @spans(edge) == (old self).spans(edge) }
+  claim if (old self).has_whole_holes() { @has_whole_holes() }
+
+  @segments.remove_range(first + 1, end)
 }
 
 // Makes sure that a segment begins at the edge, and returns its index.

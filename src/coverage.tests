@@ -37,3 +37,12 @@ test "a range with no keys doesn't divide a hole" {
   coverage.add(Range { from: :after(5), to: each(:after(5), :before(6)) }, at(1))
   expect coverage.holes(Range.all()) == [Range.all()]
 }
+
+test "a refresh forgets the edges inside its range, unless a newer page is there" {
+  var coverage = Coverage<Int>.new()
+  for key in [2, 4, 6] { coverage.add(Range.inclusive(key, key), at(key)) }
+  coverage.add(Range.inclusive(1, 9), at(5))
+  expect [1, 2, 6, 7].map(key => coverage.fetched_at(key)) == [at(5), at(5), at(6), at(5)]
+  coverage.add(Range.inclusive(1, 9), at(6))
+  expect coverage.segments.map(segment => segment.from) == [:start, :before(1), :after(9)]
+}
