@@ -1,6 +1,6 @@
 // A reader saves a page for each poll, so a feed's history gets long even if the feed stays small.
 // This checks that a page costs no more for having such a history behind it.
-import patchwork { Edge, Feed, Item, Page, Range, Request }
+import patchwork { Edge, Feed, Item, Page, PageError, Range, Request, Row }
 import random
 import tasks
 
@@ -75,18 +75,29 @@ fn add_in_turn(pages: [Page<Int, Int>]) -> Feed<Int, Int> {
   feed
 }
 
+// What a reader gets when they open a feed.
+data Opened { rows: List<Row<Int, Int>>, requests: List<Request<Int>> }
+
+// Returns none, and says so, if making the feed takes too long.
+fn open_in_time(name: Str, make: fn() -> Feed<Int, Int> fails PageError) -> Opened? {
+  tasks.isolated(limits: tasks.Limits { cpu: :total(cpu_limit) }, () => {
+    feed = make()
+    Opened { rows: feed.rows(), requests: feed.next_requests(:end) }
+  }) catch tasks.StopReport(stop) {
+    Console.print("{name}: {stop}")
+    return none
+  }
+}
+
 fn is_quick(routine: [Step]) -> Bool {
   pages = pages_of(routine)
-  limits = tasks.Limits { cpu: :total(cpu_limit) }
-  _ = tasks.isolated(limits: limits, () => add_in_turn(pages).rows()) catch tasks.StopReport(stop) {
-    Console.print("adding the pages of {routine}: {stop}")
-    return false
-  }
-
-  true
+  open_in_time("adding the pages of {routine}", () => add_in_turn(pages)) is not none
 }
 
 fn main() -> u8 {
+  newest_first = pages_of([:post, :poll]).reversed()
+  if open_in_time("rebuilding, newest first", () => Feed.of(newest_first)) is none { return 1 }
+
   var routines: List<List<Step>> = [
     [:post, :keep_one_page, :fetch_latest],      // A source that keeps only its latest few items.
     [:post, :poll, :delete_all, :fetch_latest],  // An inbox that's emptied as it's read.
