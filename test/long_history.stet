@@ -69,6 +69,22 @@ fn draw_routine(edit rng: random.Rng) -> List<Step> {
   routine + [[Step.poll, :fetch_latest, :fetch_first][rng.below(3)]]
 }
 
+type Order = oldest_first | newest_first | shuffled
+
+fn Order.arrange(
+  self,
+  take pages: List<Page<Int, Int>>,
+  edit rng: random.Rng,
+) -> List<Page<Int, Int>> {
+  match self {
+    :oldest_first => {}
+    :newest_first => pages.reverse()
+    :shuffled => rng.shuffle(edit pages)
+  }
+
+  pages
+}
+
 fn add_in_turn(pages: [Page<Int, Int>]) -> Feed<Int, Int> {
   var feed = Feed<Int, Int>.new()
   for page in pages { feed.add(page) }
@@ -89,21 +105,27 @@ fn open_in_time(name: Str, make: fn() -> Feed<Int, Int> fails PageError) -> Open
   }
 }
 
-fn is_quick(routine: [Step]) -> Bool {
+// Whether following a routine is quick, and rebuilding from its pages is too, with the same result.
+fn is_quick(routine: [Step], edit rng: random.Rng) -> Bool {
   pages = pages_of(routine)
-  open_in_time("adding the pages of {routine}", () => add_in_turn(pages)) is not none
+  live = open_in_time("adding the pages of {routine}", () => add_in_turn(pages)) else return false
+  Order.all.all(order => {
+    name = "rebuilding {routine}, {order}"
+    saved = order.arrange(pages, edit rng)
+    rebuilt = open_in_time(name, () => Feed.of(saved)) else return false
+    if rebuilt != live { Console.print("{name}: it isn't the same feed") }
+    rebuilt == live
+  })
 }
 
 fn main() -> u8 {
-  newest_first = pages_of([:post, :poll]).reversed()
-  if open_in_time("rebuilding, newest first", () => Feed.of(newest_first)) is none { return 1 }
-
   var routines: List<List<Step>> = [
+    [:post, :poll],                              // A conversation that's read as it happens.
     [:post, :keep_one_page, :fetch_latest],      // A source that keeps only its latest few items.
     [:post, :poll, :delete_all, :fetch_latest],  // An inbox that's emptied as it's read.
   ]
 
   var rng = random.new(1)
   for _ in 0..drawn_count { routines.push_unique(draw_routine(edit rng)) }
-  if routines.count(routine => not is_quick(routine)) > 0 { 1 } else { 0 }
+  if routines.count(routine => not is_quick(routine, edit rng)) > 0 { 1 } else { 0 }
 }
