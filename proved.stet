@@ -1,6 +1,6 @@
 // The rules in SPEC.md and NOTES.md, as laws about any pages. Users cannot import this file.
-import ./patchwork { Edge, Feed, FeedKey, Item, Page, Range, Request }
-import ./src/feed as feeds { same_rows }
+import ./patchwork { Edge, Feed, FeedKey, Item, Page, PageError, Range, Request }
+import ./src/feed as feeds { reflects_one_more, same_rows }
 
 // Pages that meet at an edge neither share a key nor miss one.
 pub proof fn an_edge_divides_the_keys<K: FeedKey>(edge: Edge<K>, key: K) {
@@ -131,6 +131,71 @@ pub proof fn order_makes_no_difference_to_the_rows<K: FeedKey, V: Owned + Copy>(
     }
 
     same_rows(feed, other, window)
+  }
+}
+
+// Rebuilds a feed from the first few pages, and adds the rest one at a time, in the order given.
+pub fn added_in_turn<K: FeedKey, V: Owned + Copy>(
+  pages: [Page<K, V>],
+  saved_count: Size,
+) -> Feed<K, V> fails PageError {
+  require saved_count <= pages.size
+  claim succeeds == every page in pages { page.is_consistent() }
+  claim if succeeds {
+    result.has_edges_of(pages) and every key: K { result.reflects(pages, key) }
+  }
+
+  var feed = Feed.of(pages[..saved_count])
+  for index in saved_count..pages.size {
+    invariant every done in pages[..index] { done.is_consistent() }
+    invariant every key: K { feed.reflects(pages[..index], key) }
+    invariant feed.has_edges_of(pages[..index])
+
+    spec before = feed
+    feed.add(pages[index])
+    prove every key: K { feed.reflects(pages[..index + 1], key) } by {
+      reflects_one_more(before, feed, pages, index, key)
+    }
+  }
+
+  feed
+}
+
+// The other laws speak of `Feed.of`. This and the next carry them over to `add`.
+pub proof fn adding_pages_is_like_combining_them<K: FeedKey, V: Owned + Copy>(
+  pages: [Page<K, V>],
+  saved_count: Size,
+  key: K,
+) {
+  require saved_count <= pages.size
+  claim if Feed.of(pages) returns feed and added_in_turn(pages, saved_count) returns added {
+    added.status(key) == feed.status(key) and added.fetched_at(key) == feed.fetched_at(key)
+  }
+
+  claim if added_in_turn(pages, saved_count) returns added and added.get(key) is some(value) {
+    any page in pages { page.gives(key, value) and page.is_newest(key, pages) }
+  }
+}
+
+pub proof fn adding_pages_gives_the_same_rows<K: FeedKey, V: Owned + Copy>(
+  pages: [Page<K, V>],
+  saved_count: Size,
+  window: Range<K>,
+) {
+  require saved_count <= pages.size
+  require every i in 0..pages.size {
+    every j in 0..i { pages[i].fetched_at != pages[j].fetched_at }
+  }
+
+  claim if Feed.of(pages) returns feed and added_in_turn(pages, saved_count) returns added {
+    if feed.rows(window) returns rows and added.rows(window) returns added_rows {
+      identical(rows, added_rows)
+    }
+  }
+
+  if Feed.of(pages) returns feed and added_in_turn(pages, saved_count) returns added {
+    prove every key: K { identical(feed.get(key), added.get(key)) }
+    same_rows(feed, added, window)
   }
 }
 

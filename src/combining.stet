@@ -64,7 +64,7 @@ pub spec fn Feed.has_edges_of(self, pages: [Page<K, V>]) -> Bool {
   }
 }
 
-proof fn reflects_one_more<K: FeedKey, V: Owned>(
+pub proof fn reflects_one_more<K: FeedKey, V: Owned>(
   before: Feed<K, V>,
   after: Feed<K, V>,
   pages: [Page<K, V>],

@@ -1,8 +1,8 @@
 import patchwork { Feed, Item, Page, Range }
-import ./helpers { at, page }
+import ./helpers { at, combined, page }
 
 fn in_either_order(a: Page<Int, Text>, b: Page<Int, Text>, is_swapped: Bool) -> Feed<Int, Text> {
-  Feed.of(if is_swapped { [b, a] } else { [a, b] })
+  combined(if is_swapped { [b, a] } else { [a, b] })
 }
 
 test "a newer page overrules an older one, but only where they overlap" {
@@ -23,7 +23,7 @@ test "an older page that omits an item doesn't delete it" {
 test "pages with the same time delete nothing, and the value supplied last is kept" {
   var second = page(1, 9, [3, 5])
   second.items[1].value = "edited"
-  feed = Feed.of([page(1, 9, [2, 5]), second])
+  feed = combined([page(1, 9, [2, 5]), second])
   expect feed.item_count() == 3 and feed.get(5) == "edited"
 }
 
@@ -37,7 +37,7 @@ test "only a page as new as the deletion brings an item back" {
 }
 
 test "a page from far in the future is believed" {
-  feed = Feed.of([page(1, 9, [], time: 500_000_000_000), page(1, 9, [5], time: 20)])
+  feed = combined([page(1, 9, [], time: 500_000_000_000), page(1, 9, [5], time: 20)])
   expect feed.status(5) == :deleted
 }
 
@@ -56,7 +56,7 @@ test "a page that contradicts itself is refused, and changes nothing" {
 }
 
 test "rows put each hole between the items around it" {
-  feed = Feed.of([page(8, 9, [9], time: 20), page(1, 3, [2], time: 10)])
+  feed = combined([page(8, 9, [9], time: 20), page(1, 3, [2], time: 10)])
   expect feed.rows() == [
     :hole(Range { from: :start, to: :before(1) }),
     :item(Item { key: 2, value: "2 at 10" }),

@@ -1,7 +1,7 @@
 // Reads a conversation while people post, edit and delete, and compares the feed with it.
 import patchwork { Direction, Edge, Feed, Item, Page, Range, Request }
 import random
-import ./helpers { at }
+import ./helpers { at, combined }
 
 // Messages are numbered from 1 as they're posted. A test mostly names the first few.
 const max_number = 5
@@ -144,7 +144,7 @@ test "every edit and deletion that an answer showed is noticed, and no message i
   for event in events {
     conversation.apply(event)
     rng.shuffle(edit conversation.pages)
-    conversation.expect_right(Feed.of(conversation.pages))
+    conversation.expect_right(combined(conversation.pages))
     if conversation.delayed.is_empty() { conversation.expect_right(conversation.feed) }
   }
 }

@@ -1,7 +1,7 @@
 // What an answer that reached the end of a growing source says about the keys above it.
 import json { Json }
 import patchwork { Feed, Item, Page, Range, Request, Row }
-import ./helpers { at }
+import ./helpers { at, combined }
 
 const latest = Request<Int> { range: Range.all(), direction: :descending }
 
@@ -44,7 +44,7 @@ data Saved is Json { pages: List<Page<Int, Int>> }
 test "it stays deleted when the pages are saved and read back" {
   var saved = Saved { pages: [first_page(), answer(latest, [10, 20], time: 2)] }
   if each(false, true) { saved.pages.reverse() }
-  expect_30_deleted_at_time_2(Feed.of(json.decode<Saved>(json.encode(saved)).pages))
+  expect_30_deleted_at_time_2(combined(json.decode<Saved>(json.encode(saved)).pages))
 }
 
 test "an empty latest page removes everything" {
@@ -106,7 +106,7 @@ test "a message that arrives after the deletion is found by polling" {
 
 test "a latest page from far in the future is believed about later messages too" {
   feed =
-    Feed.of([answer(latest, [10], time: 500_000_000_000), answer(newer_than(10), [20], time: 2)])
+    combined([answer(latest, [10], time: 500_000_000_000), answer(newer_than(10), [20], time: 2)])
   expect feed.status(20) == :deleted
 }
 

@@ -1,4 +1,4 @@
-import patchwork { Item, Page, Range }
+import patchwork { Feed, FeedKey, Item, Page, Range }
 
 pub fn at(seconds: Int) -> Moment { Moment.from_seconds(seconds) }
 
@@ -6,4 +6,13 @@ pub fn at(seconds: Int) -> Moment { Moment.from_seconds(seconds) }
 pub fn page(first: Int, last: Int, keys: [Int], time: Int = 0) -> Page<Int, Text> {
   items = keys.map(key => Item<Int, Text> { key, value: "{key} at {time}" })
   Page { range: Range.inclusive(first, last), fetched_at: at(time), items }
+}
+
+// Adds pages in the order given, and checks that `Feed.of` makes the same feed from them.
+pub fn combined<K: FeedKey, V: Owned + Copy + Equal>(pages: [Page<K, V>]) -> Feed<K, V> {
+  var feed = Feed<K, V>.new()
+  for page in pages { feed.add(page) }
+  rebuilt = Feed.of(pages)
+  expect rebuilt.rows() == feed.rows() and rebuilt.deleted_keys() == feed.deleted_keys()
+  feed
 }

@@ -1,7 +1,7 @@
 // Compares the package with a slow model, which keeps every page and looks at one key at a time.
 import patchwork { Direction, Edge, Feed, FeedKey, Item, Page, Range, Row, Status }
 import random
-import ./helpers { at }
+import ./helpers { at, combined }
 
 // Pages use the keys 1 to 8, so that they often overlap. 0 and 9 stand for all the keys beyond.
 const every_key = [0, 1, 2, 3, 4, 5, 6, 7, 8, 9]
@@ -168,7 +168,7 @@ fn Scale.expect_order_to_be_ignored(self, fetches: [Fetch], seed: u64) {
   for index in 0..pages.size { pages[index].fetched_at = at(index) }
   in_order = Feed.of(pages)
   rng.shuffle(edit pages)
-  shuffled = Feed.of(pages)
+  shuffled = combined(pages)
   expect shuffled.rows() == in_order.rows() and shuffled.deleted_keys() == in_order.deleted_keys()
 }
 
@@ -195,6 +195,10 @@ test "a window's rows agree with the model" (fetches: List<Fetch>, window: Span)
 
 test "with distinct times, any order gives the same feed" (fetches: List<Fetch>, seed: u64) {
   Scale.of_neighbors(every_key).expect_order_to_be_ignored(fetches, seed)
+}
+
+test "rebuilding gives what adding does, even if times tie" (fetches: List<Fetch>) {
+  _ = combined(Scale.of_neighbors(every_key).pages(fetches))
 }
 
 test "requests agree with the model" (fetches: List<Fetch>, position: Mark, span: Span) {
