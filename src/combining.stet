@@ -10,17 +10,26 @@ pub fn Feed.of<K: FeedKey, V: Owned + Copy>(pages: [Page<K, V>]) -> Feed<K, V> f
 
   claim if succeeds { result.has_edges_of(pages) }
 
+  // Adding a late page takes time in proportion to the newer ones, so the oldest go first. Pages
+  // with the same time stay in their order, which decides whose values are kept.
+  order = List.filled_by(pages.size, index => (pages[index].fetched_at, index)).sorted()
+  spec by_time = order.map(((_, index)) => pages[index])
+  prove every index, page in pages { order.has((page.fetched_at, index)) }
+  prove every page in pages {
+    any other in by_time { identical(page, other) }
+  }
+
   var feed = Feed<K, V>.new()
-  for index, page in pages {
+  for count, (_, index) in order {
     // The claims hold of the pages that have been added so far.
-    invariant every done in pages[..index] { done.is_consistent() }
-    invariant every key: K { feed.reflects(pages[..index], key) }
-    invariant feed.has_edges_of(pages[..index])
+    invariant every done in by_time[..count] { done.is_consistent() }
+    invariant every key: K { feed.reflects(by_time[..count], key) }
+    invariant feed.has_edges_of(by_time[..count])
 
     spec before = feed
-    feed.add(page)
-    prove every key: K { feed.reflects(pages[..index + 1], key) } by {
-      reflects_one_more(before, feed, pages, index, key)
+    feed.add(pages[index])
+    prove every key: K { feed.reflects(by_time[..count + 1], key) } by {
+      reflects_one_more(before, feed, by_time, count, key)
     }
   }
 
