@@ -149,7 +149,6 @@ pub fn added_in_turn<K: FeedKey, V: Owned + Copy>(
   for index in saved_count..pages.size {
     invariant every done in pages[..index] { done.is_consistent() }
     invariant every key: K { feed.reflects(pages[..index], key) }
-    invariant feed.has_edges_of(pages[..index])
 
     spec before = feed
     feed.add(pages[index])

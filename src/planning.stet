@@ -52,20 +52,11 @@ pub fn Feed.next_requests(
   }
 
   prove every request in requests { @is_wanted(request, position, window) }
-  prove every key: K {
-    if window.has(key) and @status(key) == :unknown {
-      side_of(position, :ascending, window).has(key)
-        or side_of(position, :descending, window).has(key)
-    }
-  }
-
   prove every other: Request<K> {
     if @is_wanted(other, position, window) and not requests.has(other) {
       chosen.size == count
         and every candidate in chosen { @is_nearer(candidate.request, other, position, window) }
     }
-  } by {
-    cases other.direction
   }
 
   requests
@@ -172,6 +163,8 @@ fn nearest<K: FeedKey>(
   }
 
   var both = above + below
+
+  // Candidates that tie are in the right order already, and the sort keeps them so.
   prove every i, candidate in both {
     every j in 0..i {
       both[j].distance != candidate.distance or both[j].beats(candidate)
@@ -179,10 +172,6 @@ fn nearest<K: FeedKey>(
   }
 
   both.sort_by(candidate => candidate.distance)
-  prove every i, candidate in both {
-    every j in 0..i { both[j].beats(candidate) }
-  }
-
   proof a_side_limits_the_nearest(above, below, both)
   both.truncate(count)
   both

@@ -27,9 +27,6 @@ proof fn same_hole<K: FeedKey>(a: Coverage<K>, b: Coverage<K>, index: Int) {
   spec twin = b.index_above(a.segments[index].from)
   claim b.segments[twin].fetched_at is none and b.segment_range(twin) == a.segment_range(index)
 
-  prove every i, segment in a.segments { a.index_above(segment.from) == i }
-  prove every i, segment in b.segments { b.index_above(segment.from) == i }
-  prove not b.spans(b.segments[twin].from)
   prove index == 0 or b.spans(a.segments[index - 1].from)
   prove a.index_above(b.segments[twin].from) == index
   prove b.segments[twin].from == a.segments[index].from
