@@ -55,7 +55,8 @@ A key can be an Int, a u64, a Text, a Moment, or a pair such as `(Moment, Int)`.
 - **A page has to list every item in its range.** So pass `has_more: false` only when the source says that there's no more. Some servers send short pages before the end.
 - **Pass `can_grow: true` if new items arrive at the source's end.** A page then stops at its highest item in place of `:end`, and what arrives later falls in a hole. That last hole never closes, and its request is how you poll. It's proposed first for as long as it's the nearest, so a loop that fills the other holes needs a window that leaves it out, as in the demo.
 - **Don't bound a request above a growing source's newest key.** A bounded range is believed, so what later arrives inside it is in no hole. Keep the reading position and the window's top at a key that the source has reached, or at `:end`. A window of "50 keys on each side of the reader" isn't safe.
-- **Take all fetch times from one clock,** just before sending each request, so that a slow answer doesn't overrule a later one. Send requests for a growing source's end one at a time, or use the time at which the source answered. Otherwise one that's sent first and answered last may bring a new message, which the other would delete.
+- **Take all fetch times from one clock,** just before sending each request, so that a slow answer doesn't overrule a later one. Never let them go backward, as a device's clock can: make each later than the one before. Otherwise a new message can look older than a poll that didn't have it, and counts as deleted until the latest page is fetched again.
+- **Don't let requests for a growing source's end overlap,** unless you use the time at which the source answered. One that's sent first and answered last may bring a new message, which the other would delete. That goes for every ascending request if your server's answers can run past the request's far edge.
 
 ## When the last item is deleted
 An answer from a growing source *reached the end* if its request runs to `:end`, and it's either descending, or ascending with no more to come. That includes an empty answer. `request.page` then sets the page's `reached_end`, which is false by default and in pages that were saved without it.

@@ -123,3 +123,21 @@ test "a position or a window above the newest message hides later ones until the
   feed.add(answer(latest, [30, 40], time: 3, has_more: true))
   expect feed.status(40) == :present
 }
+
+// This is an open question in NOTES.md: each way gives a new message an older time than a poll that
+// didn't have it.
+test "a message whose page is older than an empty poll is lost until it's refetched" {
+  gap = Request<Int> { range: Range { from: :after(30), to: :before(80) }, direction: :ascending }
+  late = each(
+    // The clock was set back between two polls, or the two crossed.
+    answer(newer_than(90), [100], time: 3),
+    // A request for an older hole crossed the poll, and its answer went on past the far edge.
+    answer(gap, [40, 80, 90, 100], time: 3),
+  )
+
+  fresh = answer(latest, [80, 90], time: 2, has_more: true)
+  var feed = combined([first_page(), fresh, answer(newer_than(90), [], time: 4), late])
+  expect feed.status(100) == :deleted and feed.next_requests(:after(90)) == [newer_than(100)]
+  feed.add(answer(latest, [90, 100], time: 5, has_more: true))
+  expect feed.status(100) == :present
+}
