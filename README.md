@@ -51,6 +51,8 @@ A `window` is an optional Range. A Range lies between two edges, each of which i
 
 A key can be an Int, a u64, a Text, a Moment, or a pair such as `(Moment, Int)`. For a record of your own, write `PostId is Ordered, FeedKey`. An item's key must never change. A feed lives in memory, so save its pages, which are plain data, whole and including the empty ones, and rebuild it with `Feed.of`.
 
+`Feed.of` is much quicker than adding a long history newest first, since `add` takes time in proportion to the pages above the new one. Scrolling back has that cost either way: 25,000 such pages take under a second in all, but 200,000 take from 15 seconds to a minute.
+
 ## Making a page
 - **A page has to list every item in its range.** So pass `has_more: false` only when the source says that there's no more. Some servers send short pages before the end.
 - **Pass `can_grow: true` if new items arrive at the source's end.** A page then stops at its highest item in place of `:end`, and what arrives later falls in a hole. That last hole never closes, and its request is how you poll. It's proposed first for as long as it's the nearest, so a loop that fills the other holes needs a window that leaves it out, as in the demo.
@@ -72,6 +74,7 @@ The laws are in proved.stet, and the other claims are on their functions in src/
 - An item that a page lists is present, unless a newer page covers its key and omits it. Its value comes from a newest page that covers the key, and if none of those lists it, it's deleted.
 - A key is in a hole exactly when no page covers it. Otherwise its fetch time is that of the newest page that does.
 - With distinct fetch times, the pages' order makes no difference to any key's status, value or fetch time. It makes none to any window's rows either, down to the holes' edges.
+- Those rules hold whether the pages go through `Feed.of`, through `add`, or through one and then the other.
 - `add` returns exactly the keys that it removed. It refuses only the pages described above, and then changes nothing.
 
 **Reading**
@@ -98,5 +101,7 @@ No index or sum in the package can fail.
 - That u64s, Texts, Moments and pairs call the gap between neighboring keys empty. A pair does so only if the first parts are equal.
 - That a reader of a conversation sees the right messages and has the rest in holes, while people post, edit and delete, and answers to the feed's own requests arrive late. The only ones that are hidden are those that a bounded request covered before they were posted.
 - That pages can be saved as JSON and read back, and that those saved without `reached_end` keep their meaning.
+- That of two values with the same fetch time, the one supplied last is kept.
 - Which error a refused page or answer gets.
-- Size: test/large.stet takes a million items, in 20,000 pages, through adding, filling and deleting, and as many through polls of a growing source and through `Feed.of`. It took 2 to 3 seconds and 160 MB.
+- Size: test/large.stet takes a million items, in 20,000 pages, through adding, filling and deleting, and as many through polls of a growing source and through `Feed.of`. It took about 4 seconds and 160 MB.
+- Long histories: test/long_history.stet repeats drawn routines of posts, deletions and fetches for 100,000 pages each. Adding them as they're fetched, or rebuilding from them in any order, takes about a tenth of a second.

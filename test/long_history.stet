@@ -1,5 +1,6 @@
 // A reader saves a page for each poll, so a feed's history gets long even if the feed stays small.
-// This checks that a page costs no more for having such a history behind it.
+// This checks that a page costs no more for having such a history behind it, and that the
+// history can be loaded in any order.
 import patchwork { Edge, Feed, Item, Page, PageError, Range, Request, Row }
 import random
 import tasks

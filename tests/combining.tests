@@ -55,6 +55,10 @@ test "a page that contradicts itself is refused, and changes nothing" {
   expect [2, 3, 9].map(key => feed.status(key)) == [:absent, :present, :unknown]
 }
 
+test "rebuilding from several bad pages fails with the oldest one's error" {
+  expect Feed.of([page(9, 1, [], time: 20), page(1, 9, [10], time: 10)]) fails :outside_range(0)
+}
+
 test "rows put each hole between the items around it" {
   feed = combined([page(8, 9, [9], time: 20), page(1, 3, [2], time: 10)])
   expect feed.rows() == [
