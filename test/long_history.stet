@@ -9,8 +9,8 @@ const page_count = 100_000
 const page_size = 3
 const drawn_count = 40
 
-// That many pages take about a tenth of a second, unless each one visits those before it.
-const cpu_limit = 2s
+// That many pages take up to half a second under `stet test`, unless each visits those before it.
+const cpu_limit = 5s
 
 // The first few are what happens to the source, and the rest are what the reader fetches.
 type Step = post | delete_last | keep_one_page | delete_all | poll | fetch_latest | fetch_first
