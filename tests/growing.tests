@@ -1,17 +1,12 @@
 // What an answer that reached the end of a growing source says about the keys above it.
 import json { Json }
 import patchwork { Feed, Item, Page, Range, Request, Row }
-import ./helpers { at, combined }
+import ./helpers { answer, at, combined }
 
 const latest = Request<Int> { range: Range.all(), direction: :descending }
 
 fn newer_than(key: Int) -> Request<Int> {
   Request { range: Range { from: :after(key), to: :end }, direction: :ascending }
-}
-
-// Each value is the time of its answer.
-fn answer(request: Request<Int>, keys: [Int], time: Int, has_more: Bool = false) -> Page<Int, Int> {
-  request.page(keys.map(key => Item { key, value: time }), at(time), has_more, can_grow: true)
 }
 
 fn first_page() -> Page<Int, Int> { answer(latest, [10, 20, 30], time: 1) }

@@ -1,4 +1,4 @@
-import patchwork { Feed, FeedKey, Item, Page, Range }
+import patchwork { Edge, Feed, FeedKey, Item, Page, Range, Request }
 
 pub fn at(seconds: Int) -> Moment { Moment.from_seconds(seconds) }
 
@@ -15,4 +15,22 @@ pub fn combined<K: FeedKey, V: Owned + Copy + Equal>(pages: [Page<K, V>]) -> Fee
   rebuilt = Feed.of(pages)
   expect rebuilt.rows() == feed.rows() and rebuilt.deleted_keys() == feed.deleted_keys()
   feed
+}
+
+pub fn ascending(from: Edge<Int>, to: Edge<Int>) -> Request<Int> {
+  Request { range: Range { from, to }, direction: :ascending }
+}
+
+pub fn descending(from: Edge<Int>, to: Edge<Int>) -> Request<Int> {
+  Request { range: Range { from, to }, direction: :descending }
+}
+
+// Each value is the time of its answer.
+pub fn answer(
+  request: Request<Int>,
+  keys: [Int],
+  time: Int,
+  has_more: Bool = false,
+) -> Page<Int, Int> {
+  request.page(keys.map(key => Item { key, value: time }), at(time), has_more, can_grow: true)
 }

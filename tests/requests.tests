@@ -1,13 +1,5 @@
-import patchwork { Edge, Feed, FeedKey, Item, NoProgress, PageError, Range, Request }
-import ./helpers { at, page }
-
-fn ascending(from: Edge<Int>, to: Edge<Int>) -> Request<Int> {
-  Request { range: Range { from, to }, direction: :ascending }
-}
-
-fn descending(from: Edge<Int>, to: Edge<Int>) -> Request<Int> {
-  Request { range: Range { from, to }, direction: :descending }
-}
+import patchwork { Feed, FeedKey, Item, NoProgress, PageError, Range, Request }
+import ./helpers { ascending, at, descending, page }
 
 test "a new feed is fetched from wherever the reader is" {
   feed = Feed<Int, Text>.new()
