@@ -306,8 +306,8 @@ pub proof fn a_fetch_never_hides_a_later_message<K: FeedKey, V: Owned + Copy>(
   }
 }
 
-// The feed proposes no bound above a later message unless its caller names one, and the answer's
-// page keeps that true for the next request.
+// Whatever the window, the feed proposes no bound above a later message unless the reader is up
+// there, and the answer's page keeps that true for the next request.
 pub proof fn following_requests_never_hides_a_later_message<K: FeedKey, V: Owned + Copy>(
   pages: [Page<K, V>],
   position: Edge<K>,
@@ -320,7 +320,7 @@ pub proof fn following_requests_never_hides_a_later_message<K: FeedKey, V: Owned
   key: K,
 ) {
   require every page in pages { stops_below(page.range, key) }
-  require leaves_room_for(position, key), leaves_room_for(window.to, key)
+  require leaves_room_for(position, key)
   require every item in items { item.key < key }
   claim if Feed.of(pages) returns feed
       and feed.next_requests(position, count, window) returns requests {
@@ -331,7 +331,7 @@ pub proof fn following_requests_never_hides_a_later_message<K: FeedKey, V: Owned
   }
 }
 
-// A bound above the source's newest key is believed, which is an open question in NOTES.md.
+// A bound above the source's newest key is believed, unless it's `:end`.
 pub spec fn leaves_room_for<K: FeedKey>(bound: Edge<K>, key: K) -> Bool {
   bound is :end or bound.is_below(key)
 }

@@ -13,8 +13,9 @@ type Limit = Int where 1 <= it <= 4
 data Query { after: Number, through: Number?, direction: Direction, limit: Limit }
 
 // Sends the requests that the feed proposes. The reader is after a number or at the end, and so is
-// the top of the window. Either number may be one that hasn't been posted yet.
-data Scroll { position: Number?, through: Number?, count: Limit, limit: Limit }
+// the top of the window. Its bottom is after a number or at the start. Any of those numbers may be
+// one that hasn't been posted yet.
+data Scroll { position: Number?, after: Number?, through: Number?, count: Limit, limit: Limit }
 
 type Event =
   | post
@@ -35,7 +36,9 @@ type Conversation {
   messages: Map<Int, Int> = Map(),
   // The messages that the reader was sent, and hasn't since been shown to be gone.
   known: Map<Int, Int> = Map(),
-  // The numbers that a bounded request went through before they were posted.
+  // The highest number that the reader has been at, which the feed believes has been posted.
+  farthest_position: Int = 0,
+  // The numbers up to that one that a bounded request went through before they were posted.
   fetched_early: Set<Int> = Set(),
   pages: List<Page<Int, Int>> = [],
   // The reader's own feed has all of the pages but those that are delayed.
@@ -61,7 +64,7 @@ fn Conversation.apply(edit self, event: Event) {
     :fetch_latest(limit) => @fetch(Query { after: 0, through: none, direction: :descending, limit })
     :fetch(query) => @fetch(query)
     :follow(scroll) => @follow(scroll)
-    :poll(limit) => @follow(Scroll { position: none, through: none, count: 1, limit })
+    :poll(limit) => @follow(Scroll { position: none, after: none, through: none, count: 1, limit })
     :delay_next_answer => @is_next_delayed = true
     :receive_delayed(number) => if not @delayed.is_empty() {
       @receive(@delayed.remove(number % @delayed.size))
@@ -84,7 +87,9 @@ fn Conversation.fetch(edit self, query: Query) {
 }
 
 fn Conversation.follow(edit self, scroll: Scroll) {
-  window = Range { from: :start, to: edge_after(scroll.through) }
+  if scroll.position is some(number) { @farthest_position = max(@farthest_position, number) }
+  from: Edge<Int> = if scroll.after is some(number) { :after(number) } else { :start }
+  window = Range { from, to: edge_after(scroll.through) }
   requests = @feed.next_requests(edge_after(scroll.position), scroll.count, window)
   for request in requests { @send(request, scroll.limit) }
 }
@@ -98,7 +103,7 @@ fn Conversation.send(edit self, request: Request<Int>, limit: Limit) {
   var items = List<Item<Int, Int>>()
   for key in numbers {
     if has_more and items.size == limit { break }
-    if key > @posted_count { @fetched_early.add(key) }
+    if @posted_count < key <= @farthest_position { @fetched_early.add(key) }
     if @messages.get(key) is some(value) {
       items.push(Item { key, value })
       @known[key] = value
@@ -121,8 +126,8 @@ fn Conversation.receive(edit self, take page: Page<Int, Int>) {
   }
 }
 
-// Whatever the reader hasn't been sent is in a hole, and so is the next message. The exception is
-// the first open question in NOTES.md.
+// Whatever the reader hasn't been sent is in a hole, and so is the next message. No window changes
+// that, but a reading position above the newest message does.
 fn Conversation.expect_right(self, feed: Feed<Int, Int>) {
   for key in 1..=@posted_count {
     expect (feed.status(key) == :present) == @known.has(key)
