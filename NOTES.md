@@ -1,7 +1,6 @@
 # Notes
 
 ## Open questions
-- **What if a request is bounded above a growing source's newest key?** Its range is believed, so a message that later arrives inside it is in no hole, and isn't seen until it's fetched again. That breaks rule 9. The feed proposes such a request only if the reader's position or the window's top is up there, and isn't `:end`. The answer looks the same whether or not the source has passed its bound. So not believing it would leave a hole open forever in a window of old messages, against rule 6, and a catch-up loop would never end. Keeping both rules takes a new argument, such as the source's newest key. README.md says how to avoid it.
 - **What if two pages have the same fetch time?** Neither is newer, so neither deletes the other's items. If both list a key, the value that was supplied last is kept.
 - **What does "nearest" mean?** Keys have an order but no distance, so it's the number of rows, both items and holes, that the reader would scroll past. In a tie, the hole with the higher keys comes first.
 - **Does last week's latest page cover the messages that came after it?** It does if its range says so, and then they're in no hole. So for a source that can grow, a page made from a request stops at its highest item, and there's always a hole at the end. Above that item, it covers only what older pages do.
@@ -20,6 +19,7 @@
 7. A page that's refused changes nothing.
 8. Once a newer answer has shown that the source ends below an item, I don't see that item.
 9. A message that arrives after a fetch is never deleted by that fetch, or hidden from the holes by it.
+10. While my fetch times are right, new keys rise, and I read at `:start`, `:end` or a key that the source has reached, answering the feed's requests with `can_grow: true` never hides a later message from the holes, whatever my window is.
 
 ## Other rules
 - A gap with no room for a key, such as the one between pages of 1 to 50 and 51 to 100, isn't a hole. If the key type doesn't say that a gap has no room, it's a hole until a page covers it.

@@ -53,10 +53,13 @@ A key can be an Int, a u64, a Text, a Moment, or a pair such as `(Moment, Int)`.
 
 `Feed.of` is much quicker than adding a long history newest first, since `add` takes time in proportion to the pages above the new one. Scrolling back has that cost either way: 25,000 such pages take under a second in all, but 200,000 take from 15 seconds to a minute.
 
+## The last hole
+The *last hole* is the one that runs to `:end`, if the feed has one. A request for it runs to `:end` too, whatever the window's top is, if it's ascending or the reading position is `:end`. That goes for every source, growing or not. The window still decides which requests there are, their lower edges and their order. Every other request is cut to fit the window, as `rows` and `holes` are.
+
 ## Making a page
 - **A page has to list every item in its range.** So pass `has_more: false` only when the source says that there's no more. Some servers send short pages before the end.
 - **Pass `can_grow: true` if new items arrive at the source's end.** A page then stops at its highest item in place of `:end`, and what arrives later falls in a hole. That last hole never closes, and its request is how you poll. It's proposed first for as long as it's the nearest, so a loop that fills the other holes needs a window that leaves it out, as in the demo.
-- **Don't bound a request above a growing source's newest key.** A bounded range is believed, so what later arrives inside it is in no hole. Keep the reading position and the window's top at a key that the source has reached, or at `:end`. A window of "50 keys on each side of the reader" isn't safe.
+- **Keep the reading position at `:start`, `:end` or a key that the source has reached.** The same goes for a bound that you write in a request or a page. They're believed, so a message that later arrives in the range that they cover is in no hole. Any window is safe.
 - **Take all fetch times from one clock,** just before sending each request, so that a slow answer doesn't overrule a later one. Never let them go backward, as a device's clock can: make each later than the one before. Otherwise a new message can look older than a poll that didn't have it, and counts as deleted until the latest page is fetched again.
 - **Don't let requests for a growing source's end overlap,** unless you use the time at which the source answered. One that's sent first and answered last may bring a new message, which the other would delete. That goes for every ascending request if your server's answers can run past the request's far edge.
 
@@ -91,7 +94,7 @@ The laws are in proved.stet, and the other claims are on their functions in src/
 
 **Later messages**
 - A fetch never deletes a message that a newer page lists, or replaces its value. "Newer" goes by the fetch times that you give.
-- With `can_grow`, an answer doesn't take a key above its items out of the holes, unless its request is bounded above that key. The feed proposes such a bound only if the reading position, the window's top or a page's range is already up there. A position or a top of `:end` is safe.
+- With `can_grow`, an answer doesn't take a key above its items out of the holes, unless its request is bounded above that key. The feed proposes such a bound only if the reading position or a page's range is already up there, whatever the window is. A position of `:end` is safe.
 
 No index or sum in the package can fail.
 
@@ -99,7 +102,7 @@ No index or sum in the package can fail.
 - That a loop which answers the requests comes to an end, with all of the source's items and no hole but a growing source's last. The proofs are about one answer at a time.
 - Against a slow model: `item_count`, and that `add` returns its keys once each and in order. The model also checks the statuses, rows and requests. These tests and those loops run on every kind of key listed above.
 - That u64s, Texts, Moments and pairs call the gap between neighboring keys empty. A pair does so only if the first parts are equal.
-- That a reader of a conversation sees the right messages and has the rest in holes, while people post, edit and delete, and answers to the feed's own requests arrive late. The only ones that are hidden are those that a bounded request covered before they were posted.
+- That a reader of a conversation sees the right messages and has the rest in holes, while people post, edit and delete, and answers to the feed's own requests arrive late. With any window, the only ones that are hidden are those that a bounded request covered before they were posted, at or below a position that the reader gave.
 - That pages can be saved as JSON and read back, and that those saved without `reached_end` keep their meaning.
 - That of two values with the same fetch time, the one supplied last is kept.
 - Which error a refused page or answer gets.

@@ -55,6 +55,15 @@ pub fn Coverage.new() -> Coverage<K> {
 // The time of the newest page that covers the key, or none if no page does.
 pub fn Coverage.fetched_at(self, key: K) -> Moment? { @segments[@index_of(key)].fetched_at }
 
+// Whether nothing above an edge is covered, so that it's in the hole that runs to the end.
+pub fn Coverage.has_none_above(self, edge: Edge<K>) -> Bool {
+  proved require @has_whole_holes()
+  claim result == every other: Edge<K> { other.precedes(edge) or not @spans(other) }
+
+  last = @segments[@segments.size - 1]
+  last.fetched_at is none and not edge.precedes(last.from)
+}
+
 fn Coverage.index_of(self, key: K) -> Int {
   claim 0 <= result < @segments.size
   claim every index in 0..@segments.size {

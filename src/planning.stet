@@ -6,7 +6,9 @@ part of feed
 // in each direction.
 //
 // A hole's distance is the number of rows on the way to it, and in a tie the higher one is first.
-// Holes are cut to fit the window, which can leave out the lasting hole at a growing source's end.
+//
+// Holes are cut to fit the window. But a request for the last hole, which runs to `:end`, does so
+// too if it's ascending or the reader is at `:end`.
 pub fn Feed.next_requests(
   self,
   position: Edge<K>,
@@ -18,7 +20,10 @@ pub fn Feed.next_requests(
   // Nothing that's covered is fetched again, and no hole is overlooked.
   claim every request in result {
     every key: K {
-      if request.range.has(key) { window.has(key) and @status(key) == :unknown }
+      if request.range.has(key) {
+        @status(key) == :unknown
+          and (window.has(key) or (request.range.to is :end and window.from.is_below(key)))
+      }
     }
   }
 
@@ -86,18 +91,18 @@ fn Feed.candidates(
   for index, hole in holes.first_items(count) {
     invariant candidates.size == index
     invariant every at, candidate in candidates {
-      candidate.request == Request { range: holes[at], direction }
+      candidate.request == @request_for(holes[at], position, direction)
         and @is_measured(candidate, position, window)
     }
 
-    request = Request { range: hole, direction }
+    request = @request_for(hole, position, direction)
     distance = index + @entries_in(way_to(request, position)).count()
     proof entries_are_counted(self, way_to(request, position))
     candidates.push(Candidate { distance, request })
   }
 
   prove every index, hole in holes {
-    request = Request { range: hole, direction }
+    request = @request_for(hole, position, direction)
     if index < candidates.size {
       candidates[index].request == request
     } else {
@@ -119,13 +124,13 @@ fn Feed.holes_from(
   claim result.size == in_order.size
     and every hole: Range<K> { result.has(hole) == in_order.has(hole) }
   claim every index, hole in result {
-    holes_passed(in_order, Request { range: hole, direction }) == index
+    holes_passed(in_order, @request_for(hole, position, direction)) == index
   }
 
   claim every i, hole in result {
     every j in 0..i {
-      @distance(Request { range: result[j], direction }, position, window)
-        < @distance(Request { range: hole, direction }, position, window)
+      @distance(@request_for(result[j], position, direction), position, window)
+        < @distance(@request_for(hole, position, direction), position, window)
     }
   }
 
@@ -133,6 +138,16 @@ fn Feed.holes_from(
   if direction == :descending { holes.reverse() }
   proof holes_get_farther(self, holes, position, direction, window)
   holes
+}
+
+// The request for a hole that has been cut to fit the window and one side of the reader.
+//
+// A window's top may be above a growing source's newest key. If it bounded a request for the last
+// hole, the answer would cover the keys of messages that are still to come.
+fn Feed.request_for(self, hole: Range<K>, position: Edge<K>, direction: Direction) -> Request<K> {
+  runs_to_end =
+    (direction == :ascending or position is :end) and @coverage.has_none_above(hole.from)
+  Request { range: if runs_to_end { Range { from: hole.from, to: :end } } else { hole }, direction }
 }
 
 // The nearest `count` candidates from both sides. The sort is stable, so `above` wins a tie.
@@ -201,7 +216,9 @@ type Candidate<K: FeedKey> { distance: Int, request: Request<K> }
 
 // Whether a request is for one of the holes that lie in its direction from the reader.
 pub spec fn Feed.is_wanted(self, request: Request<K>, position: Edge<K>, window: Range<K>) -> Bool {
-  @holes(side_of(position, request.direction, window)).has(request.range)
+  any hole in @holes(side_of(position, request.direction, window)) {
+    request == @request_for(hole, position, request.direction)
+  }
 }
 
 // Whether `a` has fewer rows on the way to it than `b`, or as many and is the higher one.

@@ -1,7 +1,7 @@
 // What an answer that reached the end of a growing source says about the keys above it.
 import json { Json }
 import patchwork { Feed, Item, Page, Range, Request, Row }
-import ./helpers { answer, at, combined }
+import ./helpers { answer, ascending, at, combined }
 
 const latest = Request<Int> { range: Range.all(), direction: :descending }
 
@@ -105,14 +105,9 @@ test "a latest page from far in the future is believed about later messages too"
   expect feed.status(20) == :deleted
 }
 
-// This is the first open question in NOTES.md.
-test "a position or a window above the newest message hides later ones until they're refetched" {
+test "a position or a caller's bound above the newest message hides later ones until a refetch" {
   var feed = Feed.of([first_page()])
-  request = each(
-    feed.next_requests(:after(50), 2)[1],
-    feed.next_requests(:after(30), window: Range.inclusive(0, 50))[0],
-  )
-
+  request = each(feed.next_requests(:after(50), 2)[1], ascending(:after(30), :after(50)))
   feed.add(answer(request, [], time: 2))
   expect feed.status(40) == :absent and feed.next_requests(:after(30)) == [newer_than(50)]
   feed.add(answer(latest, [30, 40], time: 3, has_more: true))

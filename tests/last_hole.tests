@@ -23,3 +23,64 @@ test "a window above the newest message leaves the next ones in a hole" {
   feed.add(answer(requests[0], [101], time: 4))
   expect feed.status(101) == :present
 }
+
+test "a reader at the end fetches from the end, though the window's holes and rows are cut" {
+  feed = after_a_week()
+  expect feed.next_requests(:end, 2, window)
+    == [descending(:after(100), :end), descending(:before(50), :before(98))]
+
+  highest = Range<Int> { from: :after(100), to: :after(150) }
+  expect feed.holes(window) == [Range { from: :before(50), to: :before(98) }, highest]
+  expect feed.rows(window).last() == :hole(highest)
+}
+
+test "the window decides whether the last hole is proposed, and from where" {
+  feed = after_a_week()
+  expect feed.next_requests(:after(100), 2, Range.inclusive(50, 100))
+    == [descending(:before(50), :before(98))]
+  expect feed.next_requests(:after(100), 2, Range.inclusive(120, 150))
+    == [ascending(:before(120), :end)]
+}
+
+test "the window's top cuts any other hole" {
+  feed = after_a_week()
+  missed = Range.inclusive(50, 60)
+  expect feed.next_requests(each(:start, :end), 2, missed).map(request => request.range) == [missed]
+}
+
+test "inside the last hole, only the ascending request runs to the end" {
+  expect after_a_week().next_requests(:after(120), 3, window) == [
+    ascending(:after(120), :end),
+    descending(:after(100), :after(120)),
+    descending(:before(50), :before(98)),
+  ]
+}
+
+test "a reader at a key above the window gets a request that's cut to fit it" {
+  expect after_a_week().next_requests(:after(200), 1, window)
+    == [descending(:after(100), :after(150))]
+}
+
+test "a window of old messages is filled once the latest page has shown them to be old" {
+  var feed = Feed<Int, Int>.new()
+  early = Range.inclusive(10, 20)
+  latest = descending(:before(10), :end)
+  expect feed.next_requests(:end, window: early) == [latest]
+
+  feed.add(answer(latest, [100, 99, 98], time: 1, has_more: true))
+  bounded = descending(:before(10), :after(20))
+  expect feed.next_requests(:end, window: early) == [bounded]
+
+  feed.add(answer(bounded, [15], time: 2))
+  expect feed.next_requests(:end, window: early).is_empty()
+}
+
+test "an answer that goes past the window's top fills it, and is kept whole" {
+  var feed = Feed<Int, Int>.new()
+  early = Range.inclusive(10, 20)
+  request = ascending(:before(10), :end)
+  expect feed.next_requests(:start, window: early) == [request]
+
+  feed.add(answer(request, [15, 30], time: 1, has_more: true))
+  expect feed.next_requests(:start, window: early).is_empty() and feed.status(30) == :present
+}

@@ -63,6 +63,12 @@ fn model_rows(fetches: [Fetch], window: Span) -> List<PlainRow> {
   rows
 }
 
+// Takes a hole's keys on to the end, if they're in the last hole.
+fn uncut(fetches: [Fetch], keys: [Int]) -> List<Int> {
+  onward = every_key.filter(key => key >= keys[0])
+  if onward.all(key => model_status(fetches, key) == :unknown) { onward } else { keys }
+}
+
 // Walks away from the reader, one row up and then one row down, noting each hole that it meets.
 fn model_requests(fetches: [Fetch], position: Mark, window: Span) -> List<(List<Int>, Direction)> {
   (low, high) = (min(window.a, window.b), max(window.a, window.b))
@@ -71,8 +77,10 @@ fn model_requests(fetches: [Fetch], position: Mark, window: Span) -> List<(List<
   below = model_rows(fetches, Span { a: low, b: nearest }).reversed()
   var requests = List<(List<Int>, Direction)>()
   for step in 0..max(above.size, below.size) {
-    if above.get(step) is some(:hole(keys)) { requests.push((keys, :ascending)) }
-    if below.get(step) is some(:hole(keys)) { requests.push((keys, :descending)) }
+    if above.get(step) is some(:hole(keys)) { requests.push((uncut(fetches, keys), :ascending)) }
+    if below.get(step) is some(:hole(keys)) {
+      requests.push((if position == 17 { uncut(fetches, keys) } else { keys }, :descending))
+    }
   }
 
   requests

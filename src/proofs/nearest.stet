@@ -39,7 +39,7 @@ proof fn holes_get_farther<K: FeedKey, V: Owned>(
   require holes == if direction == :ascending { in_order } else { in_order.reversed() }
 
   claim every index, hole in holes {
-    holes_passed(in_order, Request { range: hole, direction }) == index
+    holes_passed(in_order, feed.request_for(hole, position, direction)) == index
   } by {
     holes_passed_is_index(
       in_order,
@@ -50,14 +50,14 @@ proof fn holes_get_farther<K: FeedKey, V: Owned>(
 
   claim every i, hole in holes {
     every j in 0..i {
-      feed.distance(Request { range: holes[j], direction }, position, window)
-        < feed.distance(Request { range: hole, direction }, position, window)
+      feed.distance(feed.request_for(holes[j], position, direction), position, window)
+        < feed.distance(feed.request_for(hole, position, direction), position, window)
     }
   } by {
     wider_has_more(
       feed,
-      way_to(Request { range: holes[j], direction }, position),
-      way_to(Request { range: hole, direction }, position),
+      way_to(feed.request_for(holes[j], position, direction), position),
+      way_to(feed.request_for(hole, position, direction), position),
     )
   }
 }
