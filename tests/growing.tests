@@ -114,8 +114,8 @@ test "a position or a caller's bound above the newest message hides later ones u
   expect feed.status(40) == :present
 }
 
-// This is an open question in NOTES.md: each way gives a new message an older time than a poll that
-// didn't have it.
+// Fetch times are believed, and each way gives a new message an older time than a poll that didn't
+// have it.
 test "a message whose page is older than an empty poll is lost until it's refetched" {
   gap = Request<Int> { range: Range { from: :after(30), to: :before(80) }, direction: :ascending }
   late = each(
