@@ -44,7 +44,7 @@ demo/main.stet opens a feed after a week away, catches up, and finds a deleted m
 | `feed.get(key)`, `feed.fetched_at(key)` | Give a key's value, and the time of the newest page that covers it. |
 | `feed.status(key)` | Returns `:present`, `:deleted`, `:absent` (covered, but never listed) or `:unknown` (in a hole). |
 | `feed.item_count()`, `feed.deleted_keys()` | Count what's present, and list what's deleted. |
-| `feed.next_requests(position, count, window)` | Proposes a range and a direction for each of the nearest `count` holes, which is 1 by default. Distance is counted in rows. |
+| `feed.next_requests(position, count, window, include_end)` | Proposes a range and a direction for each of the nearest `count` holes, which is 1 by default. Distance is counted in rows. |
 | `request.page(items, fetched_at, has_more, can_grow)` | Works out what the source's answer covers. It fails on an item from behind the request's beginning, and on an empty answer that has more. |
 
 A `window` is an optional Range. A Range lies between two edges, each of which is `:start`, `:before(key)`, `:after(key)` or `:end`. A reading position is an edge too.
@@ -55,6 +55,8 @@ A key can be an Int, a u64, a Text, a Moment, or a pair such as `(Moment, Int)`.
 
 ## The last hole
 The *last hole* is the one that runs to `:end`, if the feed has one. A request for it runs to `:end` too, whatever the window's top is, if it's ascending or the reading position is `:end`. That goes for every source, growing or not. The window still decides which requests there are, their lower edges and their order. Every other request is cut to fit the window, as `rows` and `holes` are.
+
+`include_end` is true by default. If it's false, each request that would run to `:end` is left out, and doesn't use up `count`. The others keep their ranges and their order.
 
 ## Making a page
 - **A page has to list every item in its range.** So pass `has_more: false` only when the source says that there's no more. Some servers send short pages before the end.

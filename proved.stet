@@ -227,6 +227,7 @@ pub proof fn a_proper_answer_is_accepted<K: FeedKey, V: Owned + Copy>(
   position: Edge<K>,
   count: Size,
   window: Range<K>,
+  include_end: Bool,
   request: Request<K>,
   items: List<Item<K, V>>,
   time: Moment,
@@ -238,7 +239,8 @@ pub proof fn a_proper_answer_is_accepted<K: FeedKey, V: Owned + Copy>(
     request.range.has(item.key) and every j in 0..i { items[j].key != item.key }
   }
 
-  claim if feed.next_requests(position, count, window) returns requests and requests.has(request) {
+  claim if feed.next_requests(position, count, window, include_end) returns requests
+      and requests.has(request) {
     request.page(items, time, has_more, can_grow).is_consistent()
   }
 }
@@ -306,6 +308,38 @@ pub proof fn a_fetch_never_hides_a_later_message<K: FeedKey, V: Owned + Copy>(
   }
 }
 
+// Which requests run to the end, in terms of the pages alone. One that has a page above it stops
+// short of that page.
+pub proof fn only_the_last_hole_is_fetched_to_the_end<K: FeedKey, V: Owned + Copy>(
+  pages: [Page<K, V>],
+  position: Edge<K>,
+  count: Size,
+  window: Range<K>,
+  include_end: Bool,
+  request: Request<K>,
+) {
+  spec is_in_last_hole = every page in pages {
+    page.range.is_empty() or not request.range.from.precedes(page.range.to)
+  }
+
+  claim if Feed.of(pages) returns feed
+      and feed.next_requests(position, count, window, include_end) returns requests
+      and requests.has(request) {
+    every page in pages {
+      page.range.is_empty()
+        or not request.range.from.precedes(page.range.to)
+        or not page.range.from.precedes(request.range.to)
+    }
+  }
+
+  claim if Feed.of(pages) returns feed
+      and feed.next_requests(position, count, window, include_end) returns requests
+      and requests.has(request) {
+    (request.range.to is :end)
+      == (is_in_last_hole and (request.direction == :ascending or position is :end))
+  }
+}
+
 // Whatever the window, the feed proposes no bound above a later message unless the reader is up
 // there, and the answer's page keeps that true for the next request.
 pub proof fn following_requests_never_hides_a_later_message<K: FeedKey, V: Owned + Copy>(
@@ -313,6 +347,7 @@ pub proof fn following_requests_never_hides_a_later_message<K: FeedKey, V: Owned
   position: Edge<K>,
   count: Size,
   window: Range<K>,
+  include_end: Bool,
   request: Request<K>,
   items: List<Item<K, V>>,
   time: Moment,
@@ -323,12 +358,14 @@ pub proof fn following_requests_never_hides_a_later_message<K: FeedKey, V: Owned
   require leaves_room_for(position, key)
   require every item in items { item.key < key }
   claim if Feed.of(pages) returns feed
-      and feed.next_requests(position, count, window) returns requests {
+      and feed.next_requests(position, count, window, include_end) returns requests {
     if requests.has(request)
         and request.page(items, time, has_more, can_grow: true) returns answer {
       leaves_room_for(request.range.to, key) and stops_below(answer.range, key)
     }
   }
+
+  only_the_last_hole_is_fetched_to_the_end(pages, position, count, window, include_end, request)
 }
 
 // A bound above the source's newest key is believed, unless it's `:end`.

@@ -59,6 +59,11 @@ pub fn Coverage.fetched_at(self, key: K) -> Moment? { @segments[@index_of(key)].
 pub fn Coverage.has_none_above(self, edge: Edge<K>) -> Bool {
   proved require @has_whole_holes()
   claim result == every other: Edge<K> { other.precedes(edge) or not @spans(other) }
+  claim if result {
+    every key: K {
+      if edge.is_below(key) { @fetched_at(key) is none }
+    }
+  }
 
   last = @segments[@segments.size - 1]
   last.fetched_at is none and not edge.precedes(last.from)
@@ -175,6 +180,10 @@ pub fn Coverage.holes(self, window: Range<K>) -> List<Range<K>> {
   }
 
   claim every hole in result { hole.to == window.to or @spans(hole.to) }
+  claim every hole in result { not hole.from.precedes(window.from) }
+  claim every hole in result {
+    every edge: Edge<K> { not (hole.spans(edge) and @spans(edge)) }
+  }
 
   var holes = List<Range<K>>()
   for index, segment in @segments {

@@ -9,11 +9,15 @@ part of feed
 //
 // Holes are cut to fit the window. But a request for the last hole, which runs to `:end`, does so
 // too if it's ascending or the reader is at `:end`.
+//
+// A growing source's last hole never closes, so a loop that fills the others passes `include_end:
+// false`. That leaves out each request that would run to `:end`, without using up `count`.
 pub fn Feed.next_requests(
   self,
   position: Edge<K>,
   count: Size = 1,
   window: Range<K> = Range.all(),
+  include_end: Bool = true,
 ) -> List<Request<K>> {
   claim result.size <= count
 
@@ -29,12 +33,16 @@ pub fn Feed.next_requests(
 
   claim if count > 0 and result.is_empty() {
     every key: K {
-      if window.has(key) { @status(key) != :unknown }
+      if window.has(key) and @status(key) == :unknown {
+        not include_end
+          and (position is :end or position.is_below(key))
+          and every higher: K { higher < key or @status(higher) == :unknown }
+      }
     }
   }
 
   // Each asks for all of a hole on one side of the reader, going away from them.
-  claim every request in result { @is_wanted(request, position, window) }
+  claim every request in result { @is_wanted(request, position, window, include_end) }
 
   // They're nearest first, and a hole is left out only if `count` others are nearer.
   claim every i, request in result {
@@ -42,44 +50,57 @@ pub fn Feed.next_requests(
   }
 
   claim every other: Request<K> {
-    if @is_wanted(other, position, window) and not result.has(other) {
+    if @is_wanted(other, position, window, include_end) and not result.has(other) {
       result.size == count
         and every request in result { @is_nearer(request, other, position, window) }
     }
   }
 
-  above = @candidates(position, :ascending, count, window)
-  below = @candidates(position, :descending, count, window)
+  above = @candidates(position, :ascending, count, window, include_end)
+  below = @candidates(position, :descending, count, window, include_end)
   chosen = nearest(above, below, count)
   requests = chosen.map(candidate => candidate.request)
   prove every candidate in chosen {
-    @is_measured(candidate, position, window) and requests.has(candidate.request)
+    @is_measured(candidate, position, window, include_end) and requests.has(candidate.request)
   }
 
-  prove every request in requests { @is_wanted(request, position, window) }
+  prove every request in requests { @is_wanted(request, position, window, include_end) }
   prove every other: Request<K> {
-    if @is_wanted(other, position, window) and not requests.has(other) {
+    if @is_wanted(other, position, window, include_end) and not requests.has(other) {
       chosen.size == count
         and every candidate in chosen { @is_nearer(candidate.request, other, position, window) }
     }
   }
 
+  prove every hole in @holes(side_of(position, :ascending, window)) {
+    request = @request_for(hole, position, :ascending)
+    @is_wanted(request, position, window, include_end)
+      or (not include_end and request.range.to is :end)
+  }
+
+  prove every hole in @holes(side_of(position, :descending, window)) {
+    request = @request_for(hole, position, :descending)
+    @is_wanted(request, position, window, include_end)
+      or (not include_end and request.range.to is :end)
+  }
+
   requests
 }
 
-// The first `count` holes in one direction from the reader, with their distances.
+// The first `count` requests in one direction from the reader, with their distances.
 fn Feed.candidates(
   self,
   position: Edge<K>,
   direction: Direction,
   count: Size,
   window: Range<K>,
+  include_end: Bool,
 ) -> List<Candidate<K>> {
   claim is_one_side(result, direction)
-  claim result.size == min(count, @holes(side_of(position, direction, window)).size)
-  claim every candidate in result { @is_measured(candidate, position, window) }
+  claim result.size <= count
+  claim every candidate in result { @is_measured(candidate, position, window, include_end) }
   claim every other: Request<K> {
-    if other.direction == direction and @is_wanted(other, position, window) {
+    if other.direction == direction and @is_wanted(other, position, window, include_end) {
       (any candidate in result { candidate.request == other })
         or (result.size == count
           and every candidate in result { candidate.distance < @distance(other, position, window) })
@@ -88,26 +109,27 @@ fn Feed.candidates(
 
   holes = @holes_from(position, direction, window)
   var candidates = List<Candidate<K>>()
-  for index, hole in holes.first_items(count) {
-    invariant candidates.size == index
-    invariant every at, candidate in candidates {
-      candidate.request == @request_for(holes[at], position, direction)
-        and @is_measured(candidate, position, window)
+  for index, hole in holes {
+    invariant candidates.size <= count and is_one_side(candidates, direction)
+    invariant every candidate in candidates {
+      @is_measured(candidate, position, window, include_end) and every at in index..holes.size {
+        candidate.distance
+          < @distance(@request_for(holes[at], position, direction), position, window)
+      }
     }
 
+    invariant every at in 0..index {
+      passed = @request_for(holes[at], position, direction)
+      (passed.range.to is :end and not include_end)
+        or any candidate in candidates { candidate.request == passed }
+    }
+
+    if candidates.size == count { break }
     request = @request_for(hole, position, direction)
+    if request.range.to is :end and not include_end { continue }
     distance = index + @entries_in(way_to(request, position)).count()
     proof entries_are_counted(self, way_to(request, position))
     candidates.push(Candidate { distance, request })
-  }
-
-  prove every index, hole in holes {
-    request = @request_for(hole, position, direction)
-    if index < candidates.size {
-      candidates[index].request == request
-    } else {
-      every candidate in candidates { candidate.distance < @distance(request, position, window) }
-    }
   }
 
   candidates
@@ -214,11 +236,19 @@ fn way_to<K: FeedKey>(request: Request<K>, position: Edge<K>) -> Range<K> {
 
 type Candidate<K: FeedKey> { distance: Int, request: Request<K> }
 
-// Whether a request is for one of the holes that lie in its direction from the reader.
-pub spec fn Feed.is_wanted(self, request: Request<K>, position: Edge<K>, window: Range<K>) -> Bool {
-  any hole in @holes(side_of(position, request.direction, window)) {
-    request == @request_for(hole, position, request.direction)
-  }
+// Whether a request is for one of the holes that lie in its direction from the reader, and isn't
+// left out for running to the end.
+pub spec fn Feed.is_wanted(
+  self,
+  request: Request<K>,
+  position: Edge<K>,
+  window: Range<K>,
+  include_end: Bool,
+) -> Bool {
+  (include_end or request.range.to is not :end)
+    and any hole in @holes(side_of(position, request.direction, window)) {
+      request == @request_for(hole, position, request.direction)
+    }
 }
 
 // Whether `a` has fewer rows on the way to it than `b`, or as many and is the higher one.

@@ -57,7 +57,7 @@ test "inside the last hole, only the ascending request runs to the end" {
 }
 
 test "a reader at a key above the window gets a request that's cut to fit it" {
-  expect after_a_week().next_requests(:after(200), 1, window)
+  expect after_a_week().next_requests(:after(200), 1, window, include_end: each(true, false))
     == [descending(:after(100), :after(150))]
 }
 
@@ -80,7 +80,27 @@ test "an answer that goes past the window's top fills it, and is kept whole" {
   early = Range.inclusive(10, 20)
   request = ascending(:before(10), :end)
   expect feed.next_requests(:start, window: early) == [request]
+  expect feed.next_requests(:start, window: early, include_end: false).is_empty()
 
   feed.add(answer(request, [15, 30], time: 1, has_more: true))
   expect feed.next_requests(:start, window: early).is_empty() and feed.status(30) == :present
+}
+
+test "a request that's left out doesn't use up the count" {
+  feed = after_a_week()
+  missed = descending(:before(50), :before(98))
+  expect feed.next_requests(:after(120), 2, window, include_end: false)
+    == [descending(:after(100), :after(120)), missed]
+  expect feed.next_requests(:end, each(1, 1 << 56), window, include_end: false) == [missed]
+}
+
+test "a reader at the bottom fills the missed week by leaving out the poll" {
+  var feed = after_a_week()
+  missed = descending(:after(5), :before(98))
+  expect feed.next_requests(:after(100), include_end: false) == [missed]
+
+  feed.add(answer(missed, [60, 40], time: 3))
+  expect feed.next_requests(:after(100), include_end: false).is_empty()
+  expect feed.next_requests(:after(100), 1, window, include_end: false).is_empty()
+  expect feed.next_requests(:after(100)) == [ascending(:after(100), :end)]
 }

@@ -184,11 +184,15 @@ fn Scale.expect_requests_to_agree(self, fetches: [Fetch], position: Mark, window
   var feed = Feed<K, Int>.new()
   for index, page in @pages(fetches) {
     feed.add(page)
-    expected = model_requests(fetches[..index + 1], position, window)
-    for count in 0..=expected.size + 1 {
-      requests = feed.next_requests(@edges[position], count, @range(window))
-      expect requests.map(request => (@keys_in(request.range), request.direction))
-        == expected.first_items(count)
+    all = model_requests(fetches[..index + 1], position, window)
+    for include_end in [true, false] {
+      // Only a request that runs to the end has the key 9.
+      expected = all.filter(((keys, _)) => include_end or not keys.has(9))
+      for count in 0..=expected.size + 1 {
+        requests = feed.next_requests(@edges[position], count, @range(window), include_end)
+        expect requests.map(request => (@keys_in(request.range), request.direction))
+          == expected.first_items(count)
+      }
     }
   }
 }

@@ -6,8 +6,9 @@ spec fn Feed.is_measured(
   candidate: Candidate<K>,
   position: Edge<K>,
   window: Range<K>,
+  include_end: Bool,
 ) -> Bool {
-  @is_wanted(candidate.request, position, window)
+  @is_wanted(candidate.request, position, window, include_end)
     and candidate.distance == @distance(candidate.request, position, window)
 }
 
