@@ -56,11 +56,19 @@ A key can be an Int, a u64, a Text, a Moment, or a pair such as `(Moment, Int)`.
 ## The last hole
 The *last hole* is the one that runs to `:end`, if the feed has one. A request for it runs to `:end` too, whatever the window's top is, if it's ascending or the reading position is `:end`. That goes for every source, growing or not. The window still decides which requests there are, their lower edges and their order. Every other request is cut to fit the window, as `rows` and `holes` are.
 
-`include_end` is true by default. If it's false, each request that would run to `:end` is left out, and doesn't use up `count`. The others keep their ranges and their order.
+`include_end` is true by default. If it's false, each request that would run to `:end` is left out, and doesn't use up `count`. The others keep their ranges and their order. So this loop catches up with a growing source, and ends:
+
+```stet
+// `fetch` calls your server, and returns `request.page(…, can_grow: true)`.
+feed.add(fetch(Request { range: Range.all(), direction: :descending }))
+while feed.next_requests(:end, include_end: false) is [request] { feed.add(fetch(request)) }
+```
+
+The latest page has to come first, since until then the missed messages are in the last hole.
 
 ## Making a page
 - **A page has to list every item in its range.** So pass `has_more: false` only when the source says that there's no more. Some servers send short pages before the end.
-- **Pass `can_grow: true` if new items arrive at the source's end.** A page then stops at its highest item in place of `:end`, and what arrives later falls in a hole. That last hole never closes, and its request is how you poll. It's proposed first for as long as it's the nearest, so a loop that fills the other holes needs a window that leaves it out, as in the demo.
+- **Pass `can_grow: true` if new items arrive at the source's end.** A page then stops at its highest item in place of `:end`, and what arrives later falls in a hole. That last hole never closes, and its request is how you poll. It's proposed first for as long as it's the nearest, so a loop that fills the other holes passes `include_end: false`.
 - **Keep the reading position at `:start`, `:end` or a key that the source has reached.** The same goes for a bound that you write in a request or a page. They're believed, so a message that later arrives in the range that they cover is in no hole. Any window is safe.
 - **Take all fetch times from one clock,** just before sending each request, so that a slow answer doesn't overrule a later one. Never let them go backward, as a device's clock can: make each later than the one before. Otherwise a new message can look older than a poll that didn't have it, and counts as deleted until the latest page is fetched again.
 - **Don't let requests for a growing source's end overlap,** unless you use the time at which the source answered. One that's sent first and answered last may bring a new message, which the other would delete. That goes for every ascending request if your server's answers can run past the request's far edge.
@@ -88,8 +96,9 @@ The laws are in proved.stet, and the other claims are on their functions in src/
 - `deleted_keys` lists each deleted key once, in order.
 
 **Requests and answers**
-- A proposed request is for all of one hole that's in the window and on one side of the reader, and goes away from the reader.
-- Requests are nearest first, with the higher one first in a tie. A hole is left out only if `count` others come before it.
+- A proposed request asks only for keys that are in a hole, and goes away from the reader. It's for all of one hole that's in the window and on one side of the reader, and for no more unless it runs to `:end`.
+- It runs to `:end` exactly when it's for the last hole, and either it's ascending or the reader is at `:end`. With `include_end: false`, no such request is proposed.
+- Requests are nearest first, with the higher one first in a tie. One that `include_end` allows is left out only if `count` others are proposed before it.
 - `request.page` refuses exactly the answers described above. If it's given items from a proposed request's range, with no key repeated, a feed accepts the page that it makes.
 - An answer reaches the keys from the request's beginning to the farthest item, and the rest of the request if `has_more` is false. Its page covers no others. Once that page is added, no item is shown at such a key if only older pages list it.
 - None of those keys is left in a hole, except above the answer's highest item when the source can grow and the request runs to `:end`.
@@ -101,12 +110,12 @@ The laws are in proved.stet, and the other claims are on their functions in src/
 No index or sum in the package can fail.
 
 ## What's only tested
-- That a loop which answers the requests comes to an end, with all of the source's items and no hole but a growing source's last. The proofs are about one answer at a time.
+- That a loop which answers the requests comes to an end, with all of the source's items and no hole but a growing source's last. With `include_end: false` it ends for any window, even while messages keep arriving. The proofs are about one answer at a time.
 - Against a slow model: `item_count`, and that `add` returns its keys once each and in order. The model also checks the statuses, rows and requests. These tests and those loops run on every kind of key listed above.
 - That u64s, Texts, Moments and pairs call the gap between neighboring keys empty. A pair does so only if the first parts are equal.
 - That a reader of a conversation sees the right messages and has the rest in holes, while people post, edit and delete, and answers to the feed's own requests arrive late. With any window, the only ones that are hidden are those that a bounded request covered before they were posted, at or below a position that the reader gave.
 - That pages can be saved as JSON and read back, and that those saved without `reached_end` keep their meaning.
 - That of two values with the same fetch time, the one supplied last is kept.
 - Which error a refused page or answer gets.
-- Size: test/large.stet takes a million items, in 20,000 pages, through adding, filling and deleting, and as many through polls of a growing source and through `Feed.of`. It took about 4 seconds and 160 MB.
+- Size: test/large.stet takes a million items, in 20,000 pages, through adding, filling and deleting, and as many through polls of a growing source, catching up and `Feed.of`. It took about 6 seconds and 160 MB.
 - Long histories: test/long_history.stet repeats drawn routines of posts, deletions and fetches for 100,000 pages each. Adding them as they're fetched, or rebuilding from them in any order, takes about a tenth of a second.

@@ -39,14 +39,12 @@ fn main() {
     server.push(message(40 + 10 * index, text))
   }
 
-  fresh = fetch(server, latest, now)
-  feed.add(fresh)
+  feed.add(fetch(server, latest, now))
   show("Today", feed)
 
   // The reader carries on from "Lunch?". There's always a hole after the newest message, for those
-  // still to come, so the window leaves it out.
-  window = Range { from: :start, to: fresh.range.to }
-  while feed.next_requests(:after(30), window: window) is [request] {
+  // still to come, so the loop would never end if it included that hole's request.
+  while feed.next_requests(:after(30), include_end: false) is [request] {
     feed.add(fetch(server, request, now))
     show("Catching up", feed)
   }

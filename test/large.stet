@@ -1,6 +1,6 @@
 // Runs a million items through a feed: scattered pages, then filling every hole, then a refresh
-// that deletes half of them. Then it runs as many through a growing source's polls, and rebuilds a
-// feed from those.
+// that deletes half of them. Then it runs as many through a growing source's polls and through
+// catching up, and rebuilds a feed from the polls.
 import patchwork { Feed, Item, Page, Range, Request }
 
 const page_size = 50
@@ -68,6 +68,24 @@ fn poll_and_empty() {
   finish_stage("emptying the source", feed.add(empty).size == item_count, edit began)
 }
 
+// A reader at the bottom fills a hole between each two pages, without polling.
+fn catch_up() {
+  now = Clock.now()
+  var feed = Feed.of(List.filled_by(page_count / 2, pair => poll(2 * pair + 1, now)))
+  var began = Clock.monotonic()
+  while feed.next_requests(:end, include_end: false) is [request] {
+    :after(last) = request.range.to else panic("each hole is below a page")
+    items = items_from(last + 1 - page_size, page_size)
+    feed.add(request.page(items, now + 24h, has_more: false, can_grow: true))
+  }
+
+  finish_stage(
+    "catching up",
+    feed.item_count() == item_count and feed.holes().size == 1,
+    edit began,
+  )
+}
+
 // `stet prove` reports on each program in turn. If this one didn't call `Feed.of`, it would list
 // that function's steps as not proved here, though proved.stet proves them.
 fn rebuild() {
@@ -80,5 +98,6 @@ fn rebuild() {
 fn main() {
   fill_and_refresh()
   poll_and_empty()
+  catch_up()
   rebuild()
 }

@@ -86,12 +86,14 @@ fn Conversation.fetch(edit self, query: Query) {
   @send(Request { range, direction: query.direction }, query.limit)
 }
 
-fn Conversation.follow(edit self, scroll: Scroll) {
+// Returns the number of requests that it sent.
+fn Conversation.follow(edit self, scroll: Scroll, include_end: Bool = true) -> ignorable Int {
   if scroll.position is some(number) { @farthest_position = max(@farthest_position, number) }
   from: Edge<Int> = if scroll.after is some(number) { :after(number) } else { :start }
   window = Range { from, to: edge_after(scroll.through) }
-  requests = @feed.next_requests(edge_after(scroll.position), scroll.count, window)
+  requests = @feed.next_requests(edge_after(scroll.position), scroll.count, window, include_end)
   for request in requests { @send(request, scroll.limit) }
+  requests.size
 }
 
 fn Conversation.send(edit self, request: Request<Int>, limit: Limit) {
@@ -180,4 +182,26 @@ test "a reader who follows the requests gets every message" (
   while conversation.delayed.pop() is some(page) { conversation.receive(page) }
   expect conversation.messages.all((key, _) => conversation.feed.status(key) == :present)
   expect conversation.feed.holes() == [Range { from: window.to, to: :end }]
+}
+
+test "without the poll, following the requests ends, even while people keep posting" (
+  events: List<Event>,
+  scroll: Scroll,
+) {
+  var conversation = Conversation {}
+  for _ in 0..each(0, max_number) { conversation.apply(:post) }
+  for event in events { conversation.apply(event) }
+  conversation.is_next_delayed = false
+
+  // Each answer fills a number that has been posted or named by now, or else the hole below 1.
+  var requests_left = max(conversation.posted_count, max_number) + 1
+  loop {
+    sent_count = conversation.follow(scroll, include_end: false)
+    if sent_count == 0 { break }
+    requests_left -= sent_count
+    expect requests_left >= 0
+    conversation.apply(:post)
+  }
+
+  conversation.expect_right(combined(conversation.pages))
 }

@@ -34,6 +34,15 @@ fn Source.top(self) -> Edge<K> {
   if @keys.last() is some(key) { :after(key) } else { :start }
 }
 
+// A reader who's beyond the highest item makes a bounded request for any keys between them and the
+// beginning of their hole, and its range is believed.
+fn Source.believed_top(self, position: Edge<K>, hole_from: Edge<K>) -> Edge<K> {
+  is_beyond = @top().precedes(position)
+    and position is not :end
+    and not Range { from: hole_from, to: position }.is_empty()
+  if is_beyond { position } else { @top() }
+}
+
 fn expect_every_hole_to_fill<K: FeedKey>(take source: Source<K>, position: Edge<K>) {
   var feed = Feed<K, Text>.new()
   while feed.next_requests(position) is [request] {
@@ -46,6 +55,16 @@ fn expect_every_hole_to_fill<K: FeedKey>(take source: Source<K>, position: Edge<
 
 // This is the loop that README.md advises for a growing source.
 fn expect_catching_up_to_end<K: FeedKey>(take source: Source<K>, position: Edge<K>) {
+  var feed = Feed.of([source.answer(Request { range: Range.all(), direction: :descending })])
+  while feed.next_requests(position, include_end: false) is [request] {
+    expect feed.add(source.answer(request)).is_empty()
+  }
+
+  expect feed.rows() == source.rows(hole_from: source.believed_top(position, source.top()))
+}
+
+// A window that stops at the latest page leaves out the last hole too.
+fn expect_a_window_to_fill<K: FeedKey>(take source: Source<K>, position: Edge<K>) {
   latest = source.answer(Request { range: Range.all(), direction: :descending })
   window = Range { from: :start, to: latest.range.to }
   var feed = Feed.of([latest])
@@ -68,17 +87,13 @@ fn expect_only_the_last_hole_to_stay<K: FeedKey>(take source: Source<K>, positio
     if feed.holes() == before { break }
   }
 
-  // A reader who's beyond the highest item makes a bounded request for any keys below them, and
-  // its range is believed.
-  is_beyond = source.top().precedes(position)
-    and position is not :end
-    and not Range { from: :start, to: position }.is_empty()
-  expect feed.rows() == source.rows(hole_from: if is_beyond { position } else { source.top() })
+  expect feed.rows() == source.rows(hole_from: source.believed_top(position, :start))
 }
 
 fn expect_holes_to_fill<K: FeedKey>(keys: [K], position: Edge<K>, limit: Limit) {
   expect_every_hole_to_fill(Source.new(keys, limit, can_grow: false), position)
   expect_catching_up_to_end(Source.new(keys, limit, can_grow: true), position)
+  expect_a_window_to_fill(Source.new(keys, limit, can_grow: true), position)
   expect_only_the_last_hole_to_stay(Source.new(keys, limit, can_grow: true), position)
 }
 
