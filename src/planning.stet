@@ -167,6 +167,10 @@ fn Feed.holes_from(
 // A window's top may be above a growing source's newest key. If it bounded a request for the last
 // hole, the answer would cover the keys of messages that are still to come.
 fn Feed.request_for(self, hole: Range<K>, position: Edge<K>, direction: Direction) -> Request<K> {
+  // `is_wanted` is stated with this function, so it says for itself that none of the hole is lost.
+  claim result.direction == direction and result.range.from == hole.from
+  claim result.range.to == hole.to or result.range.to is :end
+
   runs_to_end =
     (direction == :ascending or position is :end) and @coverage.has_none_above(hole.from)
   Request { range: if runs_to_end { Range { from: hole.from, to: :end } } else { hole }, direction }
