@@ -12,7 +12,7 @@ None.
 6. A proposed request asks only for keys that are in a hole, nearest first, and answering the requests fills every hole. Only a growing source's last hole stays, above its highest item, because rule 9 needs it.
 7. A page that's refused changes nothing.
 8. Once a newer answer has shown that the source ends below an item, I don't see that item.
-9. A message that arrives after a fetch is never deleted by that fetch, or hidden from the holes by it. This relies on four things: my fetch times are in the order in which the source answered, each new key is above all that the source has had, I pass `can_grow: true`, and my reading positions and the bounds that I write are `:start`, `:end` or keys that the source has reached.
+9. A message that arrives after a fetch is never deleted by that fetch, or hidden from the holes by it. This relies on four things: my fetch times are in the order in which the source answered, each new key is above all that the source has had, I pass `can_grow: true`, and no reading position or bound that I write is above the keys that the source has reached. `:end` is safe as a position or in a request, but not in a page that I build myself.
 10. While my fetch times are right, new keys rise, and I read at `:start`, `:end` or a key that the source has reached, answering the feed's requests with `can_grow: true` never hides a later message from the holes, whatever my window is.
 11. With `include_end: false`, answering the requests comes to an end.
 

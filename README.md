@@ -54,7 +54,7 @@ A key can be an Int, a u64, a Text, a Moment, or a pair such as `(Moment, Int)`.
 `Feed.of` is much quicker than adding a long history newest first, since `add` takes time in proportion to the pages above the new one. Scrolling back has that cost either way: 25,000 such pages take under a second in all, but 200,000 take from 15 seconds to a minute.
 
 ## The last hole
-The *last hole* is the one that runs to `:end`, if the feed has one. A request for it runs to `:end` too, whatever the window's top is, if it's ascending or the reading position is `:end`. That goes for every source, growing or not. The window still decides which requests there are, their lower edges and their order. Every other request is cut to fit the window, as `rows` and `holes` are.
+The *last hole* is the one that runs to `:end`, if the feed has one. A request for it runs to `:end` too, whatever the window's top is, if it's ascending or the reading position is `:end`. That goes for every source, growing or not. The window still decides which requests there are, their lower edges and their order. So a window that reaches above a growing source's newest message keeps being offered the poll. Every other request is cut to fit the window, as `rows` and `holes` are.
 
 `include_end` is true by default. If it's false, each request that would run to `:end` is left out, and doesn't use up `count`. The others keep their ranges and their order. So this loop catches up with a growing source, and ends:
 
@@ -69,7 +69,7 @@ The latest page has to come first, since until then the missed messages are in t
 ## Making a page
 - **A page has to list every item in its range.** So pass `has_more: false` only when the source says that there's no more. Some servers send short pages before the end.
 - **Pass `can_grow: true` if new items arrive at the source's end.** A page then stops at its highest item in place of `:end`, and what arrives later falls in a hole. That last hole never closes, and its request is how you poll. It's proposed first for as long as it's the nearest, so a loop that fills the other holes passes `include_end: false`.
-- **Keep the reading position at `:start`, `:end` or a key that the source has reached.** The same goes for a bound that you write in a request or a page. They're believed, so a message that later arrives in the range that they cover is in no hole. Any window is safe.
+- **Keep the reading position at `:start`, `:end` or a key that the source has reached.** A position at a key is believed to be one that the source has reached, and so is a bound that you write in a request or a page, including `:end` in a page that you build yourself. If it's too high, the messages that later arrive below it can be in no hole. Any window is safe.
 - **Take all fetch times from one clock,** just before sending each request, so that a slow answer doesn't overrule a later one. Never let them go backward, as a device's clock can: make each later than the one before. Otherwise a new message can look older than a poll that didn't have it, and counts as deleted until the latest page is fetched again.
 - **Don't let requests for a growing source's end overlap,** unless you use the time at which the source answered. One that's sent first and answered last may bring a new message, which the other would delete. That goes for every ascending request if your server's answers can run past the request's far edge.
 
