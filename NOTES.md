@@ -25,6 +25,7 @@ None.
 - A gap with no room for a key, such as the one between pages of 1 to 50 and 51 to 100, isn't a hole. If the key type doesn't say that a gap has no room, it's a hole until a page covers it.
 - A page whose range has no keys is accepted, unless it's backward, as `Range.inclusive(5, 4)` is. If the key type says that the range has no room, the page changes nothing unless it reached the end.
 - If several pages are refused, `Feed.of` fails with the oldest one's error.
+- Scrolling back may cost as much as README.md says.
 - A deleted item comes back if a page lists it and no newer page covers it.
 - A deleted item's value is dropped, but its key is remembered for as long as the feed is.
 - Each request begins on the reader's side of its hole. A reader who's inside a hole gets one request in each direction.

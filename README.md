@@ -110,8 +110,9 @@ The laws are in proved.stet, and the other claims are on their functions in src/
 No index or sum in the package can fail.
 
 ## What's only tested
-- That a loop which answers the requests comes to an end, with all of the source's items and no hole but a growing source's last. With `include_end: false` it ends for any window, even while messages keep arriving. The proofs are about one answer at a time.
+- That a loop which answers the requests comes to an end, with all of the source's items and no hole but a growing source's last. The proofs are about one answer at a time.
 - Against a slow model: `item_count`, and that `add` returns its keys once each and in order. The model also checks the statuses, rows and requests. These tests and those loops run on every kind of key listed above.
+- That with `include_end: false` such a loop ends for any window, even while messages keep arriving. That test uses Int keys.
 - That u64s, Texts, Moments and pairs call the gap between neighboring keys empty. A pair does so only if the first parts are equal.
 - That a reader of a conversation sees the right messages and has the rest in holes, while people post, edit and delete, and answers to the feed's own requests arrive late. With any window, the only ones that are hidden are those that a bounded request covered before they were posted, at or below a position that the reader gave.
 - That pages can be saved as JSON and read back, and that those saved without `reached_end` keep their meaning.
