@@ -1,0 +1,69 @@
+#!/bin/sh
+# Adds the package to a new project, and releases and runs programs that use it there.
+. test/support/new_project.sh
+
+awk '/^```$/ { exit } inside { print } /^```stet$/ { inside = 1 }' "$package/README.md" \
+  > src/main.stet
+expect_success "proving README.md's example" stet prove
+expect_success "README.md's example" \
+  release_prints ... 'post 1' 'post 5' 'post 8' 'post 13' ... 'post 99' ...
+
+sed 's|^import patchwork|import feeds/patchwork|' "$package/demo/main.stet" > src/main.stet
+expect_success 'the demo' release_prints \
+  'A week ago: Hi | Oops | Lunch? | ...' \
+  'Today: Hi | Oops | Lunch? | ... | Sure | On my way | Here | ...' \
+  'Catching up: Hi | Oops | Lunch? | Yes | Where? | The park | ... | Sure | On my way | Here | ...' \
+  'Catching up: Hi | Oops | Lunch? | Yes | Where? | The park | Noon? | Sure | On my way | Here | ...' \
+  'Without [20]: Hi | Lunch? | Yes | Where? | The park | Noon? | Sure | On my way | Here | ...'
+
+cat > src/main.stet <<'END'
+import feeds/patchwork { Feed, Item, Page, Range }
+
+fn main() {
+  items: List<Item<Int, Text>> = [Item { key: 1, value: "one" }]
+  feed = Feed.of([Page { range: Range.inclusive(1, 5), fetched_at: Clock.now(), items }])
+  Console.print("{feed.item_count()}")
+}
+END
+expect_success 'counting the items of one page' release_prints 1
+
+# expect_catching_up KEY_KIND VALUE_KIND
+expect_catching_up() {
+  preamble "$1" "$2" > src/main.stet
+  cat >> src/main.stet <<'END'
+fn main() {
+  var feed = Feed.of([page(:start, 5, [1, 5])])
+  feed.add(page(:before(id(90)), 99, [99]))
+  while feed.next_requests(:end, include_end: false) is [request] {
+    feed.add(request.page([item(40)], Clock.now(), has_more: false, can_grow: true))
+  }
+
+  Console.print("{feed.item_count()} items, {feed.rows().size} rows")
+  Console.print("{feed.holes().size} hole, {feed.deleted_keys().size} deleted")
+}
+END
+  expect_success "catching up with $1 keys and $2 values" \
+    release_prints '4 items, 5 rows' '1 hole, 0 deleted'
+}
+
+expect_catching_up int int
+for kind in u64 text moment record; do expect_catching_up "$kind" text; done
+expect_catching_up pair record
+
+preamble int int > src/main.stet
+cat >> src/main.stet <<'END'
+fn main() {
+  var feed = Feed.of([page(:start, 5, [1, 5])])
+  for request in feed.next_requests(:end) {
+    feed.add(request.page([item(40)], Moment.from_ms(7), has_more: false, can_grow: true))
+  }
+
+  Console.print("{Feed.new().item_count()} {feed.item_count()} {feed.deleted_keys().size}")
+  Console.print("{feed.rows().size} {feed.holes().size} {feed.status(id(2)).name}")
+  key = id(40)
+  Console.print("{feed.get(key) == item(40).value} {feed.fetched_at(key) == Moment.from_ms(7)}")
+}
+END
+expect_success 'every call' release_prints '0 3 0' '4 1 absent' 'true true'
+
+exit $status

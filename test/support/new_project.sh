@@ -1,0 +1,75 @@
+# For a script that uses the package as a newcomer would. Sourcing this from the package's folder
+# makes a new project, adds the package to it, and leaves the script there.
+set -eu
+
+package=$PWD
+scratch=$(mktemp -d)
+trap 'rm -rf "$scratch"' EXIT
+trap 'exit 1' HUP INT TERM
+
+# A newcomer's machine has none of the proofs that this one has found.
+export STET_CACHE="$scratch/cache"
+
+# A script goes on after a failure, to report them all, and ends with `exit $status`.
+status=0
+
+# expect_success NAME COMMAND...
+expect_success() {
+  name=$1
+  shift
+  "$@" > "$scratch/log" 2>&1 || {
+    echo "FAILED: $name (exit $?)"
+    cat "$scratch/log"
+    status=1
+  }
+}
+
+# Releases src/main.stet, and compares what the released program prints with the given lines.
+release_prints() {
+  stet release && out/main > "$scratch/output" && printf '%s\n' "$@" | diff - "$scratch/output"
+}
+
+# Prints the top of a program, for a kind of key and a kind of value. It defines the types Id and
+# Post, and `id`, `item` and `page`, which make the feed's values from numbers. Those are `pub` so
+# that a program needn't call them all.
+preamble() {
+  echo 'import feeds/patchwork'
+  case $1 in
+    int) id_type='type Id = Int' id='n' ;;
+    u64) id_type='type Id = u64' id='u64(n)' ;;
+    text) id_type='type Id = Text' id='"{100 + n}"' ;;
+    moment) id_type='type Id = Moment' id='Moment.from_ms(n)' ;;
+    pair) id_type='type Id = (Moment, Int)' id='(Moment.from_ms(n), n)' ;;
+    record) id_type='data Id { shard: Int, serial: Int }' id='Id { shard: 0, serial: n }' ;;
+  esac
+
+  case $2 in
+    int) post_type='type Post = Int' post='n' ;;
+    text) post_type='type Post = Text' post='"post {n}"' ;;
+    record) post_type='data Post { likes: Int, text: Text }' post='Post { likes: n, text: "hi" }' ;;
+  esac
+
+  printf '\n%s\n' "$id_type" "$post_type"
+  case $id_type in data*) printf '\nId is Ordered, patchwork.FeedKey\n' ;; esac
+  cat <<END
+
+type Feed = patchwork.Feed<Id, Post>
+type Item = patchwork.Item<Id, Post>
+type Page = patchwork.Page<Id, Post>
+
+pub fn id(n: Int) -> Id { $id }
+
+pub fn item(n: Int) -> Item { Item { key: id(n), value: $post } }
+
+pub fn page(take from: patchwork.Edge<Id>, last: Int, listed: [Int]) -> Page {
+  range = patchwork.Range { from, to: :after(id(last)) }
+  Page { range, fetched_at: Clock.now(), items: listed.map(n => item(n)) }
+}
+
+END
+}
+
+stet new "$scratch/app" tool > /dev/null
+cd "$scratch/app"
+rm src/* test/*
+expect_success 'adding the package' stet add "$package" feeds/patchwork
