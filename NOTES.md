@@ -15,6 +15,8 @@ None.
 9. A message that arrives after a fetch is never deleted by that fetch, or hidden from the holes by it. This relies on four things: my fetch times are in the order in which the source answered, each new key is above all that the source has had, I pass `can_grow: true`, and no reading position or bound that I write is above the keys that the source has reached. `:end` is safe as a position or in a request, but not in a page that I build myself.
 10. While my fetch times are right, new keys rise, and I read at `:start`, `:end` or a key that the source has reached, answering the feed's requests with `can_grow: true` never hides a later message from the holes, whatever my window is.
 11. With `include_end: false`, answering the requests comes to an end.
+12. From a clean checkout, I can add the package to a new project, prove its claims there, and release a program that makes any of its calls, with any kind of key that README.md lists. That takes no extra options, no edit to the installed copy, and no proofs of my own.
+13. No index or sum in the package can fail.
 
 ## Other rules
 - Of two pages with the same fetch time, neither is newer, so neither deletes the other's items. If both list a key, the value that was supplied last is kept.

@@ -50,20 +50,6 @@ expect_catching_up int int
 for kind in u64 text moment record; do expect_catching_up "$kind" text; done
 expect_catching_up pair record
 
-preamble int int > src/main.stet
-cat >> src/main.stet <<'END'
-fn main() {
-  var feed = Feed.of([page(:start, 5, [1, 5])])
-  for request in feed.next_requests(:end) {
-    feed.add(request.page([item(40)], Moment.from_ms(7), has_more: false, can_grow: true))
-  }
-
-  Console.print("{Feed.new().item_count()} {feed.item_count()} {feed.deleted_keys().size}")
-  Console.print("{feed.rows().size} {feed.holes().size} {feed.status(id(2)).name}")
-  key = id(40)
-  Console.print("{feed.get(key) == item(40).value} {feed.fetched_at(key) == Moment.from_ms(7)}")
-}
-END
-expect_success 'every call' release_prints '0 3 0' '4 1 absent' 'true true'
+expect_all_calls int int
 
 exit $status

@@ -1,0 +1,45 @@
+#!/bin/sh
+# A release checks the package again, for just the calls and types that the program uses. So this
+# releases all the calls together with each kind of key, and then each call alone. Those have the
+# kinds of key that are given as arguments, or else pairs.
+. test/support/new_project.sh
+
+# No test can try every type, and a search for a proof may succeed for one and fail for the next. So
+# a release mustn't need any of the package's claims. It does if the package has a `proved require`,
+# or a guard that `stet check -v patchwork.stet` leaves to the prover of claims.
+for kind in int u64 text moment pair; do
+  rm -rf out
+  expect_all_calls "$kind" record
+  expect_success "releasing without the package's claims, with $kind keys" \
+    grep 'not proved here, because they all belong to packages' out/main.report
+done
+
+# A program with a `FeedKey` line of its own has that line to prove, so its report doesn't say that.
+expect_all_calls record record
+
+# Prints a statement that makes a call, and only as many others as it takes to make that one.
+statement() {
+  case $1 in
+    Feed.new) echo '_ = Feed.new()' ;;
+    Feed.of) echo '_ = Feed.of([page(:start, 5, [1])])' ;;
+    feed.add) echo 'var feed = Feed.new(); feed.add(page(:start, 5, [1]))' ;;
+    feed.get | feed.fetched_at | feed.status) echo "feed = Feed.new(); _ = $1(id(1))" ;;
+    feed.next_requests) echo 'feed = Feed.new(); _ = feed.next_requests(:end)' ;;
+    request.page)
+      echo 'range = patchwork.Range<Id>.all();' \
+        'request = patchwork.Request { range, direction: :ascending };' \
+        '_ = request.page([item(1)], Clock.now(), has_more: false, can_grow: true)' ;;
+    *) echo "feed = Feed.new(); _ = $1()" ;;
+  esac
+}
+
+calls=$(grep '^| `' "$package/README.md" | cut -d '|' -f 2 | grep -oE '[A-Za-z]+\.[a-z_]+')
+for kind in ${*:-pair}; do
+  for call in $calls; do
+    preamble "$kind" text > src/main.stet
+    printf 'fn main() {\n  %s\n  Console.print("done")\n}\n' "$(statement "$call")" >> src/main.stet
+    expect_success "$call alone, with $kind keys" release_prints done
+  done
+done
+
+exit $status
