@@ -1,6 +1,6 @@
 // The rules in SPEC.md and NOTES.md, as laws about any pages. Users cannot import this file.
 import ./patchwork { Edge, Feed, FeedKey, Item, Page, PageError, Range, Request }
-import ./src/feed as feeds { reflects_one_more, same_rows }
+import ./src/feed as feeds { reflects_one_more, same_rows, when_a_request_runs_to_the_end }
 
 // Pages that meet at an edge neither share a key nor miss one.
 pub proof fn an_edge_divides_the_keys<K: FeedKey>(edge: Edge<K>, key: K) {
@@ -286,6 +286,15 @@ pub proof fn a_fetch_never_changes_a_later_message<K: FeedKey, V: Owned + Copy>(
       page.gives(key, value) and page.fetched_at > pages[index].fetched_at
     }
   }
+
+  if Feed.of(pages) returns feed and Feed.of(others) returns without {
+    prove every at, page in pages {
+      at == index or any other in others { identical(page, other) }
+    }
+
+    prove feed.fetched_at(key) == without.fetched_at(key)
+    prove (feed.get(key) is none) == (without.get(key) is none)
+  }
 }
 
 // A later message's key is above all of the answer's items. If no other page's range has that key,
@@ -337,6 +346,12 @@ pub proof fn only_the_last_hole_is_fetched_to_the_end<K: FeedKey, V: Owned + Cop
       and requests.has(request) {
     (request.range.to is :end)
       == (is_in_last_hole and (request.direction == :ascending or position is :end))
+  }
+
+  if Feed.of(pages) returns feed
+      and feed.next_requests(position, count, window, include_end) returns requests
+      and requests.has(request) {
+    when_a_request_runs_to_the_end(feed, pages, request, position, window)
   }
 }
 

@@ -181,6 +181,7 @@ pub fn Coverage.holes(self, window: Range<K>) -> List<Range<K>> {
 
   claim every hole in result { hole.to == window.to or @spans(hole.to) }
   claim every hole in result { not hole.from.precedes(window.from) }
+  claim every hole in result { not window.to.precedes(hole.to) }
   claim every hole in result {
     every edge: Edge<K> { not (hole.spans(edge) and @spans(edge)) }
   }

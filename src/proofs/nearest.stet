@@ -42,10 +42,11 @@ proof fn holes_get_farther<K: FeedKey, V: Owned>(
   claim every index, hole in holes {
     holes_passed(in_order, feed.request_for(hole, position, direction)) == index
   } by {
+    only_the_last_hole_is_open(feed, side_of(position, direction, window))
     holes_passed_is_index(
       in_order,
       if direction == :ascending { index } else { holes.size - 1 - index },
-      hole,
+      feed.request_for(hole, position, direction),
     )
   }
 
@@ -55,22 +56,33 @@ proof fn holes_get_farther<K: FeedKey, V: Owned>(
         < feed.distance(feed.request_for(hole, position, direction), position, window)
     }
   } by {
-    wider_has_more(
+    only_the_last_hole_is_open(feed, side_of(position, direction, window))
+    prove holes[j].from.precedes(holes[j].to) and hole.from.precedes(hole.to)
+    prove if direction == :ascending {
+      holes[j].comes_before(hole)
+    } else {
+      hole.comes_before(holes[j]) and not feed.coverage.has_none_above(hole.from)
+    }
+
+    farther_has_more(
       feed,
-      way_to(feed.request_for(holes[j], position, direction), position),
-      way_to(feed.request_for(hole, position, direction), position),
+      feed.request_for(holes[j], position, direction),
+      feed.request_for(hole, position, direction),
+      position,
     )
   }
 }
 
-proof fn holes_passed_is_index<K: FeedKey>(holes: [Range<K>], index: Int, range: Range<K>) {
-  require 0 <= index < holes.size, holes[index] == range
+proof fn holes_passed_is_index<K: FeedKey>(holes: [Range<K>], index: Int, request: Request<K>) {
+  require 0 <= index < holes.size, request.range.from == holes[index].from
+  require request.range.to == holes[index].to
+    or (request.range.to is :end and index == holes.size - 1)
   require every i, hole in holes {
     not hole.is_empty() and every j in 0..i { holes[j].comes_before(hole) }
   }
 
-  claim holes_passed(holes, Request { range, direction: :ascending }) == index
-  claim holes_passed(holes, Request { range, direction: :descending }) == holes.size - 1 - index
+  claim holes_passed(holes, request)
+    == if request.direction == :ascending { index } else { holes.size - 1 - index }
 
   prove every hole in holes { hole.from.precedes(hole.to) }
 }
@@ -86,6 +98,23 @@ proof fn count_of_run<T: Exact>(items: [T], first: Int, end: Int, passes: fn(T) 
   }
 }
 
+proof fn farther_has_more<K: FeedKey, V: Owned>(
+  feed: Feed<K, V>,
+  near: Request<K>,
+  far: Request<K>,
+  position: Edge<K>,
+) {
+  require near.direction == far.direction
+  require match near.direction {
+    :ascending => near.range.from.precedes(far.range.from)
+    :descending => far.range.to.precedes(near.range.to)
+  }
+
+  claim feed.count_in(way_to(near, position)) <= feed.count_in(way_to(far, position))
+
+  wider_has_more(feed, way_to(near, position), way_to(far, position))
+}
+
 proof fn wider_has_more<K: FeedKey, V: Owned>(feed: Feed<K, V>, narrow: Range<K>, wide: Range<K>) {
   require every key: K {
     if narrow.has(key) { wide.has(key) }
@@ -97,13 +126,52 @@ proof fn wider_has_more<K: FeedKey, V: Owned>(feed: Feed<K, V>, narrow: Range<K>
 proof fn entries_are_counted<K: FeedKey, V: Owned>(feed: Feed<K, V>, range: Range<K>) {
   claim feed.entries_in(range).entries().size == feed.count_in(range)
 
-  feed.items.is_ascending_when_valid()
-  feed.entries_in(range).is_ascending_when_valid()
-  same_members_sorted(
-    feed.entries_in(range).entries(),
-    feed.items.entries().filter(entry => range.has(entry.key)),
-    (low, high) => low.key < high.key,
-  )
+  prove keys_rise(feed.items.entries()) by { feed.items.is_ascending_when_valid() }
+
+  iterated_keys_rise(feed.entries_in(range))
+  part_is_counted(feed.entries_in(range).entries(), feed.items.entries(), range)
+}
+
+spec fn keys_rise<K: FeedKey, V: Owned>(entries: [Entry<K, V>]) -> Bool {
+  every i, entry in entries {
+    every j in 0..i { entries[j].key < entry.key }
+  }
+}
+
+proof fn iterated_keys_rise<K: FeedKey, V: Owned>(entries: Iter<K, V>) {
+  require entries.is_valid()
+  claim keys_rise(entries.entries())
+
+  entries.is_ascending_when_valid()
+}
+
+// This compares keys alone, so that its proof is as short for any type of value.
+proof fn part_is_counted<K: FeedKey, V: Owned>(
+  part: [Entry<K, V>],
+  all: [Entry<K, V>],
+  range: Range<K>,
+) {
+  require keys_rise(part), keys_rise(all)
+  require every entry in part {
+    range.has(entry.key) and any other in all { other.key == entry.key }
+  }
+
+  require every entry in all {
+    if range.has(entry.key) {
+      any other in part { other.key == entry.key }
+    }
+  }
+
+  claim part.size == all.count(entry => range.has(entry.key))
+
+  if all.last() is some(last) {
+    if range.has(last.key) {
+      prove part.size > 0 and part[part.size - 1].key == last.key
+      part_is_counted(part[..part.size - 1], all[..all.size - 1], range)
+    } else {
+      part_is_counted(part, all[..all.size - 1], range)
+    }
+  }
 }
 
 proof fn a_side_limits_the_nearest<K: FeedKey>(
