@@ -12,25 +12,32 @@ pub fn Feed.of<K: FeedKey, V: Owned + Copy>(pages: [Page<K, V>]) -> Feed<K, V> f
 
   // Adding a late page takes time in proportion to the newer ones, so the oldest go first. Pages
   // with the same time stay in their order, which decides whose values are kept.
-  order = List.filled_by(pages.size, index => (pages[index].fetched_at, index)).sorted()
-  spec by_time = order.map(((_, index)) => pages[index])
-  prove every index, page in pages { order.has((page.fetched_at, index)) }
+  var by_time = List<read Page<K, V>>.filled_by(pages.size, index => pages[index])
+  by_time.sort_by(page => page.fetched_at)
   prove every page in pages {
     any other in by_time { identical(page, other) }
   }
 
+  prove every page in by_time {
+    any other in pages { identical(page, other) }
+  }
+
   var feed = Feed<K, V>.new()
-  for count, (_, index) in order {
+  for count, page in by_time {
     // The claims hold of the pages that have been added so far.
     invariant every done in by_time[..count] { done.is_consistent() }
     invariant every key: K { feed.reflects(by_time[..count], key) }
     invariant feed.has_edges_of(by_time[..count])
 
     spec before = feed
-    feed.add(pages[index])
+    feed.add(page)
     prove every key: K { feed.reflects(by_time[..count + 1], key) } by {
       reflects_one_more(before, feed, by_time, count, key)
     }
+  }
+
+  prove every key: K { feed.reflects(pages, key) } by {
+    reflects_in_any_order(feed, by_time, pages, key)
   }
 
   feed
@@ -83,6 +90,24 @@ pub proof fn reflects_one_more<K: FeedKey, V: Owned>(
   require 0 <= index < pages.size, every page in pages[..index + 1] { page.is_consistent() }
   require before.reflects(pages[..index], key), follows_page(before, after, pages[index], key)
   claim after.reflects(pages[..index + 1], key)
+}
+
+proof fn reflects_in_any_order<K: FeedKey, V: Owned>(
+  feed: Feed<K, V>,
+  pages: [Page<K, V>],
+  shuffled: [Page<K, V>],
+  key: K,
+) {
+  require every page in pages {
+    any other in shuffled { identical(page, other) }
+  }
+
+  require every page in shuffled {
+    any other in pages { identical(page, other) }
+  }
+
+  require feed.reflects(pages, key)
+  claim feed.reflects(shuffled, key)
 }
 
 // Adds a page, however old it is, and returns the keys of the items that this removed from the
