@@ -8,8 +8,8 @@ import ./range { Edge, Range }
 // them. A segment with no time is a hole.
 type Segment<K: FeedKey> { from: Edge<K>, fetched_at: Moment? }
 
-pub type Coverage<K: FeedKey> { segments: List<Segment<K>> }
-  claim @segments.size > 0 and @segments[0].from is :start
+pub type Coverage<K: FeedKey> { segments: List<Segment<K>> } where segments.size > 0
+  claim @segments[0].from is :start
   claim every i in 0..@segments.size {
     every j in 0..i { @segments[j].from.precedes(@segments[i].from) }
   }
@@ -75,7 +75,8 @@ fn Coverage.index_of(self, key: K) -> Int {
     @segments[index].from.is_below(key) == (index <= result)
   }
 
-  @segments.partition_point(segment => segment.from.is_below(key)) - 1
+  // The first segment begins below every key.
+  @segments[1..].partition_point(segment => segment.from.is_below(key))
 }
 
 // Records that a range was fetched at a time. Keys that were fetched more recently keep their time.
@@ -126,12 +127,14 @@ pub fn Coverage.add(edit self, range: Range<K>, time: Moment) {
   }
 
   // Otherwise each refresh of a range would visit the edges of all the pages that it has overruled.
-  if @segments[first..end].all(segment => segment.fetched_at == time) { @join(first, end) }
+  if end - first > 1 and @segments[first..end].all(segment => segment.fetched_at == time) {
+    @join(first, end)
+  }
 }
 
 // Makes one segment of a run that was all fetched at the same time.
 fn Coverage.join(edit self, first: Int, end: Int) {
-  proved require 0 <= first < end <= @segments.size
+  require 0 <= first < end <= @segments.size
   proved require every index in first..end {
     @segments[index].fetched_at == @segments[first].fetched_at
   }
@@ -156,12 +159,11 @@ fn Coverage.split_at(edit self, edge: Edge<K>) -> Int {
     if @divides_hole(other) { other == edge or (old self).divides_hole(other) }
   }
 
-  index = @segments.partition_point(segment => segment.from.precedes(edge))
-  if index == @segments.size or @segments[index].from != edge {
-    @segments.insert(index, Segment { from: edge, fetched_at: @segments[index - 1].fetched_at })
-  }
+  index = @segments[1..].partition_point(segment => not edge.precedes(segment.from))
+  if @segments[index].from == edge { return index }
 
-  index
+  @segments.insert(index + 1, Segment { from: edge, fetched_at: @segments[index].fetched_at })
+  index + 1
 }
 
 // The parts of a window that no page covers, in key order.
