@@ -235,27 +235,23 @@ fn Feed.is_older(self, key: K, time: Moment) -> Bool {
 }
 
 fn remove_keys<K: FeedKey, V: Owned>(edit present: SortedMap<K, V>, keys: [K]) {
-  proved require present.is_valid()
-  claim present.is_valid()
-  claim every key: K {
-    if keys.has(key) {
-      present.get(key) is none
-    } else {
-      identical(present.get(key), (old present).get(key))
-    }
-  }
+  claim if (old present).is_valid() { is_without(old present, present, keys) }
 
   for index, removed in keys {
-    invariant present.is_valid()
-    invariant every key: K {
-      if keys[..index].has(key) {
-        present.get(key) is none
-      } else {
-        identical(present.get(key), (old present).get(key))
-      }
-    }
+    invariant if (old present).is_valid() { is_without(old present, present, keys[..index]) }
 
     _ = present.remove(removed)
+  }
+}
+
+// Whether a map has lost these keys, and is otherwise as it was.
+spec fn is_without<K: FeedKey, V: Owned>(
+  before: SortedMap<K, V>,
+  after: SortedMap<K, V>,
+  keys: [K],
+) -> Bool {
+  after.is_valid() and every key: K {
+    if keys.has(key) { after.get(key) is none } else { identical(after.get(key), before.get(key)) }
   }
 }
 
@@ -267,42 +263,46 @@ fn put_current<K: FeedKey, V: Owned>(
   coverage: Coverage<K>,
   beyond_end: Coverage<K>,
 ) {
-  proved require present.is_valid()
-  proved require every i in 0..items.size {
-    every j in 0..i { items[j].key != items[i].key }
+  spec has_valid_input = (old present).is_valid() and every i, item in old items {
+    every j in 0..i { (old items)[j].key != item.key }
   }
 
-  claim present.is_valid()
-  claim every item in old items {
-    is_overruled(coverage, beyond_end, item.key, time)
-      or identical(present.get(item.key), some(item.value))
-  }
-
-  claim every key: K {
-    if is_overruled(coverage, beyond_end, key, time)
-        or every item in old items { item.key != key } {
-      identical(present.get(key), (old present).get(key))
-    }
+  claim if has_valid_input {
+    has_current(old present, present, old items, time, coverage, beyond_end)
   }
 
   for index, item in take items {
-    invariant present.is_valid()
-    invariant every done in (old items)[..index] {
-      is_overruled(coverage, beyond_end, done.key, time)
-        or identical(present.get(done.key), some(done.value))
-    }
-
-    invariant every key: K {
-      if is_overruled(coverage, beyond_end, key, time)
-          or every done in (old items)[..index] { done.key != key } {
-        identical(present.get(key), (old present).get(key))
-      }
+    invariant if has_valid_input {
+      has_current(old present, present, (old items)[..index], time, coverage, beyond_end)
     }
 
     if not is_overruled(coverage, beyond_end, item.key, time) {
       _ = present.put(item.key, item.value)
     }
   }
+}
+
+// Whether a map has gained those items that aren't overruled, and is otherwise as it was.
+spec fn has_current<K: FeedKey, V: Owned>(
+  before: SortedMap<K, V>,
+  after: SortedMap<K, V>,
+  items: [Item<K, V>],
+  time: Moment,
+  coverage: Coverage<K>,
+  beyond_end: Coverage<K>,
+) -> Bool {
+  has_items = every item in items {
+    is_overruled(coverage, beyond_end, item.key, time)
+      or identical(after.get(item.key), some(item.value))
+  }
+
+  keeps_others = every key: K {
+    if is_overruled(coverage, beyond_end, key, time) or every item in items { item.key != key } {
+      identical(after.get(key), before.get(key))
+    }
+  }
+
+  after.is_valid() and has_items and keeps_others
 }
 
 fn is_overruled<K: FeedKey>(

@@ -57,8 +57,10 @@ pub fn Coverage.fetched_at(self, key: K) -> Moment? { @segments[@index_of(key)].
 
 // Whether nothing above an edge is covered, so that it's in the hole that runs to the end.
 pub fn Coverage.has_none_above(self, edge: Edge<K>) -> Bool {
-  proved require @has_whole_holes()
-  claim result == every other: Edge<K> { other.precedes(edge) or not @spans(other) }
+  claim if @has_whole_holes() {
+    result == every other: Edge<K> { other.precedes(edge) or not @spans(other) }
+  }
+
   claim if result {
     every key: K {
       if edge.is_below(key) { @fetched_at(key) is none }
@@ -135,13 +137,19 @@ pub fn Coverage.add(edit self, range: Range<K>, time: Moment) {
 // Makes one segment of a run that was all fetched at the same time.
 fn Coverage.join(edit self, first: Int, end: Int) {
   require 0 <= first < end <= @segments.size
-  proved require every index in first..end {
-    @segments[index].fetched_at == @segments[first].fetched_at
+  spec has_one_time = every index in first..end {
+    (old @segments)[index].fetched_at == (old @segments)[first].fetched_at
   }
 
-  claim every key: K { @fetched_at(key) == (old self).fetched_at(key) }
-  claim every edge: Edge<K> { @spans(edge) == (old self).spans(edge) }
-  claim if (old self).has_whole_holes() { @has_whole_holes() }
+  claim if has_one_time {
+    every key: K { @fetched_at(key) == (old self).fetched_at(key) }
+  }
+
+  claim if has_one_time {
+    every edge: Edge<K> { @spans(edge) == (old self).spans(edge) }
+  }
+
+  claim if has_one_time and (old self).has_whole_holes() { @has_whole_holes() }
 
   @segments.remove_range(first + 1, end)
 }
@@ -168,20 +176,24 @@ fn Coverage.split_at(edit self, edge: Edge<K>) -> Int {
 
 // The parts of a window that no page covers, in key order.
 pub fn Coverage.holes(self, window: Range<K>) -> List<Range<K>> {
-  proved require @has_whole_holes()
   claim every key: K {
     result.any(hole => hole.has(key)) == (window.has(key) and @fetched_at(key) is none)
   }
 
-  claim every i, hole in result {
-    not hole.is_empty() and every j in 0..i { result[j].comes_before(hole) }
+  claim if @has_whole_holes() {
+    every i, hole in result {
+      not hole.is_empty() and every j in 0..i { result[j].comes_before(hole) }
+    }
   }
 
   claim every hole: Range<K> {
     result.has(hole) == any index in 0..@segments.size { @gives_hole(index, window, hole) }
   }
 
-  claim every hole in result { hole.to == window.to or @spans(hole.to) }
+  claim if @has_whole_holes() {
+    every hole in result { hole.to == window.to or @spans(hole.to) }
+  }
+
   claim every hole in result { not hole.from.precedes(window.from) }
   claim every hole in result { not window.to.precedes(hole.to) }
   claim every hole in result {
@@ -190,17 +202,24 @@ pub fn Coverage.holes(self, window: Range<K>) -> List<Range<K>> {
 
   var holes = List<Range<K>>()
   for index, segment in @segments {
-    invariant every i, hole in holes {
-      not hole.is_empty() and every j in 0..i { holes[j].comes_before(hole) }
+    invariant if @has_whole_holes() {
+      every i, hole in holes {
+        not hole.is_empty() and every j in 0..i { holes[j].comes_before(hole) }
+      }
     }
 
-    invariant every hole in holes {
-      index == @segments.size
-        or hole.to.precedes(@segments[index].from)
-        or (hole.to == @segments[index].from and @segments[index].fetched_at is not none)
+    invariant if @has_whole_holes() {
+      every hole in holes {
+        index == @segments.size
+          or hole.to.precedes(@segments[index].from)
+          or (hole.to == @segments[index].from and @segments[index].fetched_at is not none)
+      }
     }
 
-    invariant every hole in holes { hole.to == window.to or @spans(hole.to) }
+    invariant if @has_whole_holes() {
+      every hole in holes { hole.to == window.to or @spans(hole.to) }
+    }
+
     invariant every hole: Range<K> {
       holes.has(hole) == any done in 0..index { @gives_hole(done, window, hole) }
     }

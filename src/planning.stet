@@ -182,38 +182,44 @@ fn nearest<K: FeedKey>(
   below: [Candidate<K>],
   count: Size,
 ) -> List<Candidate<K>> {
-  proved require is_one_side(above, :ascending), is_one_side(below, :descending)
+  spec are_sides = is_one_side(above, :ascending) and is_one_side(below, :descending)
   claim result.size == min(count, above.size + below.size)
   claim every candidate in result { above.has(candidate) or below.has(candidate) }
-  claim every i, candidate in result {
-    every j in 0..i { result[j].beats(candidate) }
+  claim if are_sides {
+    every i, candidate in result {
+      every j in 0..i { result[j].beats(candidate) }
+    }
   }
 
-  claim every other in above + below {
-    result.has(other)
-      or (result.size == count and every candidate in result { candidate.beats(other) })
+  claim if are_sides {
+    every other in above + below {
+      result.has(other)
+        or (result.size == count and every candidate in result { candidate.beats(other) })
+    }
   }
 
   // A side that has `count` candidates can fill the result, so its farther holes aren't needed.
-  claim if above.size == count {
+  claim if are_sides and above.size == count {
     every candidate in result { candidate.distance <= above[count - 1].distance }
   }
 
-  claim if below.size == count {
+  claim if are_sides and below.size == count {
     every candidate in result { candidate.distance <= below[count - 1].distance }
   }
 
   var both = above + below
 
   // Candidates that tie are in the right order already, and the sort keeps them so.
-  prove every i, candidate in both {
-    every j in 0..i {
-      both[j].distance != candidate.distance or both[j].beats(candidate)
+  prove if are_sides {
+    every i, candidate in both {
+      every j in 0..i {
+        both[j].distance != candidate.distance or both[j].beats(candidate)
+      }
     }
   }
 
   both.sort_by(candidate => candidate.distance)
-  proof a_side_limits_the_nearest(above, below, both)
+  proof if are_sides { a_side_limits_the_nearest(above, below, both) }
   both.truncate(count)
   both
 }
