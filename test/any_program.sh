@@ -5,8 +5,8 @@
 . test/support/new_project.sh
 
 # No test can try every type, and a search for a proof may succeed for one and fail for the next. So
-# a release mustn't need any of the package's claims. It does if the package has a `proved require`,
-# or a guard that `stet check -v patchwork.stet` leaves to the prover of claims.
+# a program with no claims mustn't need any of the package's. It does if the package has a `proved
+# require`, or a guard that `stet check -v patchwork.stet` leaves to the prover of claims.
 for kind in int u64 text moment pair; do
   rm -rf out
   expect_all_calls "$kind" record
@@ -14,7 +14,7 @@ for kind in int u64 text moment pair; do
     grep 'not proved here, because they all belong to packages' out/main.report
 done
 
-# A program with a `FeedKey` line of its own has that line to prove, so its report doesn't say that.
+# A `FeedKey` line gives a program claims of its own.
 expect_all_calls record record
 
 # Prints a statement that makes a call, and only as many others as it takes to make that one.

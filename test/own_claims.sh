@@ -1,0 +1,31 @@
+#!/bin/sh
+# If a program has claims, its release proves those on Feed and Coverage again for its own types, and
+# any others that it relies on. This tries the kinds of key that are given as arguments, or else Ints.
+. test/support/new_project.sh
+
+for kind in ${*:-int}; do
+  preamble "$kind" text > src/main.stet
+  cat >> src/main.stet <<'END'
+fn next_requests(feed: Feed) -> List<patchwork.Request<Id>> {
+  claim every request in result {
+    every key: Id { not request.range.has(key) or feed.status(key) == :unknown }
+  }
+
+  feed.next_requests(:end)
+}
+
+fn rows(feed: Feed) -> List<patchwork.Row<Id, Post>> {
+  claim every row in result { feed.shows(row, patchwork.Range.all()) }
+
+  feed.rows()
+}
+
+fn main() {
+  feed = Feed.of([page(:start, 5, [1, 5])])
+  Console.print("{next_requests(feed).size} request, {rows(feed).size} rows")
+}
+END
+  expect_success "relying on the package's claims, with $kind keys" release_prints '1 request, 3 rows'
+done
+
+exit $status
