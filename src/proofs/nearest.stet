@@ -42,6 +42,7 @@ proof fn holes_get_farther<K: FeedKey, V: Owned>(
   claim every index, hole in holes {
     holes_passed(in_order, feed.request_for(hole, position, direction)) == index
   } by {
+    // A request is stretched to the end only if that passes no other hole.
     only_the_last_hole_is_open(feed, side_of(position, direction, window))
     holes_passed_is_index(
       in_order,
@@ -57,7 +58,6 @@ proof fn holes_get_farther<K: FeedKey, V: Owned>(
     }
   } by {
     only_the_last_hole_is_open(feed, side_of(position, direction, window))
-    prove holes[j].from.precedes(holes[j].to) and hole.from.precedes(hole.to)
     prove if direction == :ascending {
       holes[j].comes_before(hole)
     } else {
@@ -111,22 +111,10 @@ proof fn farther_has_more<K: FeedKey, V: Owned>(
   }
 
   claim feed.count_in(way_to(near, position)) <= feed.count_in(way_to(far, position))
-
-  wider_has_more(feed, way_to(near, position), way_to(far, position))
-}
-
-proof fn wider_has_more<K: FeedKey, V: Owned>(feed: Feed<K, V>, narrow: Range<K>, wide: Range<K>) {
-  require every key: K {
-    if narrow.has(key) { wide.has(key) }
-  }
-
-  claim feed.count_in(narrow) <= feed.count_in(wide)
 }
 
 proof fn entries_are_counted<K: FeedKey, V: Owned>(feed: Feed<K, V>, range: Range<K>) {
   claim feed.entries_in(range).entries().size == feed.count_in(range)
-
-  prove keys_rise(feed.items.entries()) by { feed.items.is_ascending_when_valid() }
 
   iterated_keys_rise(feed.entries_in(range))
   part_is_counted(feed.entries_in(range).entries(), feed.items.entries(), range)
@@ -141,8 +129,6 @@ spec fn keys_rise<K: FeedKey, V: Owned>(entries: [Entry<K, V>]) -> Bool {
 proof fn iterated_keys_rise<K: FeedKey, V: Owned>(entries: Iter<K, V>) {
   require entries.is_valid()
   claim keys_rise(entries.entries())
-
-  entries.is_ascending_when_valid()
 }
 
 // This compares keys alone, so that its proof is as short for any type of value.
@@ -166,6 +152,7 @@ proof fn part_is_counted<K: FeedKey, V: Owned>(
 
   if all.last() is some(last) {
     if range.has(last.key) {
+      // The highest key of all is the part's highest too.
       prove part.size > 0 and part[part.size - 1].key == last.key
       part_is_counted(part[..part.size - 1], all[..all.size - 1], range)
     } else {
