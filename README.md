@@ -80,6 +80,14 @@ Such a page covers its range and, from there upward, every key that an older pag
 
 So if the latest page had 10, 20 and 30, and now has 10 and 20, then 30 is removed, and the last hole still begins after 30. A poll of that hole says nothing about 30, so to notice such deletions, fetch the latest page again.
 
+## Releasing a program
+`stet release` needs no options and no proofs of yours, with any of the calls and kinds of key above. To prove the package's claims in your project, run `stet prove deps`, which takes about half a minute. If the example replaces the main of a project from `stet new DIR tool`, delete src/main.tests, which tests the old main.
+
+If you ask for proofs of your own, there are three limits:
+- **`must not panic` can't cover code that uses a feed,** because Stet's sorted map has a call of `panic`. Write `must only panic explicitly` there instead.
+- **A program that has claims proves some of the package's again,** for its own types, which adds up to about half a minute to its first release. A `FeedKey` line counts, since that trait has claims. Commit any proofs/found that this writes.
+- **If you replace one of `FeedKey`'s defaults,** your release has to prove that member's claim in src/keys.stet. If it can't, add a proof step, or keep the default.
+
 ## What's proved
 The laws are in proved.stet, and the other claims are on their functions in src/. They hold for any key type whose `FeedKey` line keeps that trait's claims, as the defaults do. Which keys a range has, and which ranges are backward, are proved from the keys' own order.
 
@@ -118,5 +126,6 @@ No index or sum in the package can fail.
 - That pages can be saved as JSON and read back, and that those saved without `reached_end` keep their meaning.
 - That of two values with the same fetch time, the one supplied last is kept.
 - Which error a refused page or answer gets.
+- That a new project can add the package, prove its claims and release a program. The shell scripts in test/ do that with an empty cache, for the example, the demo, all the calls with each kind of key, each call alone, and a program with claims of its own. slow/every_key.sh repeats the last two with each kind of key.
 - Size: test/large.stet takes a million items, in 20,000 pages, through adding, filling and deleting, and as many through polls of a growing source, catching up and `Feed.of`. It took about 6 seconds and 160 MB.
 - Long histories: test/long_history.stet repeats drawn routines of posts, deletions and fetches for 100,000 pages each. Adding them as they're fetched, or rebuilding from them in any order, takes about a tenth of a second.

@@ -1,6 +1,6 @@
 #!/bin/sh
-# If a program has claims, its release proves those on Feed and Coverage again for its own types, and
-# any others that it relies on. This tries the kinds of key that are given as arguments, or else Ints.
+# If a program has claims, its release proves those on Feed and Coverage again for its own types,
+# and any others that it relies on. This tries the kinds of key that are its arguments, or else Ints.
 . test/support/new_project.sh
 
 for kind in ${*:-int}; do
@@ -25,7 +25,8 @@ fn main() {
   Console.print("{next_requests(feed).size} request, {rows(feed).size} rows")
 }
 END
-  expect_success "relying on the package's claims, with $kind keys" release_prints '1 request, 3 rows'
+  expect_success "relying on the package's claims, with $kind keys" \
+    release_prints '1 request, 3 rows'
 done
 
 exit $status
