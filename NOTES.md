@@ -9,18 +9,20 @@ None.
 3. The holes are exactly the keys that no page covers.
 4. With distinct fetch times, the order in which I supply the pages makes no difference.
 5. The list is in key order, with each item once and each hole in its place.
-6. A proposed request asks only for keys that are in a hole, nearest first, and answering the requests fills every hole. Only a growing source's last hole stays, above its highest item, because rule 9 needs it.
+6. A proposed request asks only for keys that are in a hole, or stale by my cutoff, and so never for a fresh one. Requests are nearest first, and answering the requests fills every hole. Only a growing source's last hole stays, above its highest item, because rule 9 needs it.
 7. A page that's refused changes nothing.
 8. Once a newer answer has shown that the source ends below an item, I don't see that item.
 9. A message that arrives after a fetch is never deleted by that fetch, or hidden from the holes by it. This relies on four things: my fetch times are in the order in which the source answered, each new key is above all that the source has had, I pass `can_grow: true`, and no reading position or bound that I write is above the keys that the source has reached. `:end` is safe as a position or in a request, but not in a page that I build myself.
-10. While my fetch times are right, new keys rise, and I read at `:start`, `:end` or a key that the source has reached, answering the feed's requests with `can_grow: true` never hides a later message from the holes, whatever my window is.
-11. With `include_end: false`, answering the requests comes to an end.
+10. While my fetch times are right, new keys rise, and I read at `:start`, `:end` or a key that the source has reached, answering the feed's requests with `can_grow: true` never hides a later message from the holes, whatever my window and cutoff are.
+11. With `include_end: false`, answering the requests comes to an end. If I pass a cutoff, that relies on my keeping to one, and dating the answers at or after it. Nothing in my window is then stale.
 12. From a clean checkout, I can add the package to a new project, prove its claims there, and release a program that makes any of its calls, with any kind of key that README.md lists. That takes no extra options, no edit to the installed copy, and no proofs of my own.
 13. No index or sum in the package can fail.
+14. A key is stale exactly when it's covered and its fetch time is before my cutoff. Stale items are still shown.
+15. No stale key in my window is overlooked, unless `count` nearer requests are proposed.
 
 ## Other rules
 - Of two pages with the same fetch time, neither is newer, so neither deletes the other's items. If both list a key, the value that was supplied last is kept.
-- "Nearest" goes by the number of rows, both items and holes, that the reader would scroll past. In a tie, the hole with the higher keys comes first. The last hole takes its place by distance, like any other.
+- "Nearest" goes by the number of rows, both items and holes, that the reader would scroll past. A stale range isn't a row. In a tie, ascending requests come first, and those on one side keep their order going away from the reader. The last hole takes its place by distance, like any other.
 - Fetch times are believed, with no margin, even when a clock goes back or requests cross. So a message counts as deleted by any page with a later time that reached the end below it. Polling doesn't find it again, though the latest page does.
 - A page that's dated far in the future overrules every page until then, and the only cure is to combine the pages again without it. If it reached the end, later messages count as deleted.
 - A new message whose key is already covered, as when a source reuses its deleted last key, is in no hole. Polling misses it until its key is fetched again, as by the latest page.
@@ -30,5 +32,7 @@ None.
 - Scrolling back may cost as much as README.md says.
 - A deleted item comes back if a page lists it and no newer page covers it.
 - A deleted item's value is dropped, but its key is remembered for as long as the feed is.
-- Each request begins on the reader's side of its hole. A reader who's inside a hole gets one request in each direction.
+- Each request begins on the reader's side of its hole, or with a cutoff, its run of due keys. A reader who's inside one gets a request in each direction.
+- A stale range, or a request for one, may take in a gap with no room at either end. So one that ends at 50 may end after 50 or before 51.
+- If the key type doesn't say that a gap has no room, it can be stale or fresh like any other range.
 - The feed doesn't know which requests are under way, and proposes each until its page is added.
