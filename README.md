@@ -41,6 +41,7 @@ demo/main.stet opens a feed after a week away, catches up, and finds a deleted m
 | `feed.add(page)` | Adds a page of any age, and returns the keys that it removed. It fails on a backward range, an item outside the range, or a repeated key. |
 | `feed.rows(window)` | Lists the items and holes in key order. |
 | `feed.holes(window)` | Lists just the holes. |
+| `feed.stale_ranges(cutoff, window)` | Lists the ranges that were last fetched before the cutoff, in key order. |
 | `feed.get(key)`, `feed.fetched_at(key)` | Give a key's value, and the time of the newest page that covers it. |
 | `feed.status(key)` | Returns `:present`, `:deleted`, `:absent` (covered, but never listed) or `:unknown` (in a hole). |
 | `feed.item_count()`, `feed.deleted_keys()` | Count what's present, and list what's deleted. |

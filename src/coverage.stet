@@ -2,7 +2,7 @@
 part proofs/same_holes
 
 import ./keys { FeedKey }
-import ./range { Edge, Range }
+import ./range { Edge, Range, are_apart, push_joining }
 
 // The keys from one edge up to the next segment's, and the time of the newest page that covers
 // them. A segment with no time is a hole.
@@ -245,30 +245,48 @@ spec fn Coverage.gives_hole(self, index: Int, window: Range<K>, hole: Range<K>) 
     and not hole.is_empty()
 }
 
-// The parts of a window that were last fetched before a time, in key order.
+// The parts of a window that were last fetched before a time, in key order. Neighbors are joined.
 pub fn Coverage.older_parts(self, window: Range<K>, time: Moment) -> List<Range<K>> {
   claim every key: K {
     result.any(part => part.has(key))
       == (window.has(key) and @fetched_at(key) is some(newest) and newest < time)
   }
 
-  var parts = List<Range<K>>()
-  first = max(@segments.partition_point(segment => segment.from.precedes(window.from)) - 1, 0)
-  for index in first..@segments.size {
-    invariant every key: K {
-      parts.any(part => part.has(key))
-        == (window.has(key)
-          and @index_of(key) < index
-          and @fetched_at(key) is some(newest)
-          and newest < time)
-    }
+  claim are_apart(result)
 
-    if @segments[index].fetched_at is some(newest) and newest < time {
-      parts.push(@segment_range(index).intersection(window))
+  (first, end) = @indexes_in(window)
+  var parts = List<Range<K>>(), lowest = first
+  for index in first..end {
+    // Inside a part this only compares times, which is much quicker than comparing edges.
+    if not @segments[index].is_older(time) {
+      lowest = index + 1
+    } else if index + 1 == end or not @segments[index + 1].is_older(time) {
+      part = Range { from: @segments[lowest].from, to: @segment_range(index).to }
+      push_joining(edit parts, part.intersection(window))
     }
   }
 
   parts
+}
+
+fn Segment.is_older(self, time: Moment) -> Bool { @fetched_at is some(newest) and newest < time }
+
+// The edge above which all was fetched at a time or later, if each range that was added ran to the
+// end. The times then rise with the keys.
+pub fn Coverage.edge_since(self, time: Moment) -> Edge<K> {
+  index = @segments.partition_point(segment => {
+    segment.from is not :end and (segment.fetched_at is none or segment.is_older(time))
+  })
+
+  @segments.get(index)?.from else :end
+}
+
+// The index of the first segment that a window overlaps, and the index after that of the last.
+fn Coverage.indexes_in(self, window: Range<K>) -> (Int, Int) {
+  claim 0 <= result.0 < @segments.size and 0 <= result.1 <= @segments.size
+
+  first = @segments[1..].partition_point(segment => not window.from.precedes(segment.from))
+  (first, @segments.partition_point(segment => segment.from.precedes(window.to)))
 }
 
 fn Coverage.segment_range(self, index: Int) -> Range<K> {

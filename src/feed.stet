@@ -5,7 +5,7 @@ import sorted { Entry, Iter, SortedMap }
 import ./coverage { Coverage, same_holes }
 import ./keys { FeedKey }
 import ./page { Item, Page, PageError }
-import ./range { Edge, Range }
+import ./range { Edge, Range, are_apart }
 import ./request { Direction, Request }
 
 // What the pages say about a key.
@@ -113,4 +113,22 @@ pub fn Feed.holes(self, window: Range<K> = Range.all()) -> List<Range<K>> {
   }
 
   @coverage.holes(window)
+}
+
+// The ranges that are covered, but were last fetched before the cutoff. They're in key order and
+// cut to fit the window, and neighboring keys are in one range whatever pages they came from.
+pub fn Feed.stale_ranges(self, cutoff: Moment, window: Range<K> = Range.all()) -> List<Range<K>> {
+  claim every key: K {
+    result.any(range => range.has(key)) == (window.has(key) and @is_stale(key, cutoff))
+  }
+
+  claim are_apart(result)
+
+  // A page that reached the end has refreshed all that's covered above it.
+  below_end = Range { from: :start, to: @beyond_end.edge_since(cutoff) }
+  @coverage.older_parts(below_end.intersection(window), cutoff)
+}
+
+pub spec fn Feed.is_stale(self, key: K, cutoff: Moment) -> Bool {
+  @fetched_at(key) is some(time) and time < cutoff
 }

@@ -91,3 +91,35 @@ internal fn Range.intersection(self, other: Range<K>) -> Range<K> {
     to: if @to.precedes(other.to) { @to } else { other.to },
   }
 }
+
+// Adds a range above the others, and joins it to the last if there's no room for a key between
+// them. An empty range is left out.
+internal fn push_joining<K: FeedKey>(edit ranges: List<Range<K>>, take range: Range<K>) {
+  spec is_above = every lower in old ranges { not (old range).from.precedes(lower.to) }
+  claim if is_above and are_apart(old ranges) {
+    are_apart(ranges) and every key: K {
+      ranges.any(each => each.has(key))
+        == ((old ranges).any(each => each.has(key)) or (old range).has(key))
+    }
+  }
+
+  claim every each in ranges {
+    (each.to == (old range).to and not (old range).is_empty()) or (old ranges).has(each)
+  }
+
+  if range.is_empty() { return }
+
+  if edit ranges.last() is some(last) and Range { from: last.to, to: range.from }.is_empty() {
+    last.to = range.to
+  } else {
+    ranges.push(range)
+  }
+}
+
+// Whether the ranges are in key order, with room for a key in each and between each two.
+pub spec fn are_apart<K: FeedKey>(ranges: [Range<K>]) -> Bool {
+  every i, range in ranges {
+    not range.is_empty()
+      and every j in 0..i { not Range { from: ranges[j].to, to: range.from }.is_empty() }
+  }
+}

@@ -24,6 +24,7 @@ statement() {
     Feed.of) echo '_ = Feed.of([page(:start, 5, [1])])' ;;
     feed.add) echo 'var feed = Feed.new(); feed.add(page(:start, 5, [1]))' ;;
     feed.get | feed.fetched_at | feed.status) echo "feed = Feed.new(); _ = $1(id(1))" ;;
+    feed.stale_ranges) echo 'feed = Feed.new(); _ = feed.stale_ranges(Clock.now())' ;;
     feed.next_requests) echo 'feed = Feed.new(); _ = feed.next_requests(:end)' ;;
     request.page)
       echo 'range = patchwork.Range<Id>.all();' \

@@ -63,6 +63,25 @@ fn model_rows(fetches: [Fetch], window: Span) -> List<PlainRow> {
   rows
 }
 
+fn is_stale(fetches: [Fetch], key: Int, cutoff: Int) -> Bool {
+  times = fetches.filter(fetch => fetch.covers(key, fetches)).map(fetch => fetch.time)
+  times.max() is some(newest) and newest < cutoff
+}
+
+// The runs of neighboring keys that pass a test.
+fn runs_where(passes: fn(Int) -> Bool) -> List<List<Int>> {
+  var runs = List<List<Int>>()
+  for key in every_key.filter(passes) {
+    if edit runs.last() is some(run) and run.has(key - 1) {
+      run.push(key)
+    } else {
+      runs.push([key])
+    }
+  }
+
+  runs
+}
+
 // Takes a hole's keys on to the end, if they're in the last hole.
 fn uncut(fetches: [Fetch], keys: [Int]) -> List<Int> {
   onward = every_key.filter(key => key >= keys[0])
@@ -171,6 +190,14 @@ fn Scale.expect_rows_to_agree(self, fetches: [Fetch], window: Span) {
   }
 }
 
+fn Scale.expect_stale_ranges_to_agree(self, fetches: [Fetch], window: Span) {
+  feed = combined(@pages(fetches))
+  for cutoff in 0..=5 {
+    expect feed.stale_ranges(at(cutoff), @range(window)).map(range => @keys_in(range))
+      == runs_where(key => window.covers(key) and is_stale(fetches, key, cutoff))
+  }
+}
+
 fn Scale.expect_order_to_be_ignored(self, fetches: [Fetch], seed: u64) {
   var pages = @pages(fetches), rng = random.new(seed)
   for index in 0..pages.size { pages[index].fetched_at = at(index) }
@@ -205,6 +232,10 @@ test "a window's rows agree with the model" (fetches: List<Fetch>, window: Span)
   Scale.of_neighbors(every_key).expect_rows_to_agree(fetches, window)
 }
 
+test "stale ranges agree with the model" (fetches: List<Fetch>, span: Span) {
+  Scale.of_neighbors(every_key).expect_stale_ranges_to_agree(fetches, each(span, everything))
+}
+
 test "with distinct times, any order gives the same feed" (fetches: List<Fetch>, seed: u64) {
   Scale.of_neighbors(every_key).expect_order_to_be_ignored(fetches, seed)
 }
@@ -225,6 +256,7 @@ data Trial { fetches: FewFetches, window: Span, position: Mark, seed: u64 }
 fn Scale.expect_all_to_agree(self, trial: Trial) {
   @expect_keys_to_agree(trial.fetches)
   @expect_rows_to_agree(trial.fetches, trial.window)
+  @expect_stale_ranges_to_agree(trial.fetches, trial.window)
   @expect_order_to_be_ignored(trial.fetches, trial.seed)
   @expect_requests_to_agree(trial.fetches, trial.position, trial.window)
   @expect_requests_to_agree(trial.fetches, trial.position, everything)
