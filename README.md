@@ -45,7 +45,7 @@ demo/main.stet opens a feed after a week away, catches up, and finds a deleted m
 | `feed.get(key)`, `feed.fetched_at(key)` | Give a key's value, and the time of the newest page that covers it. |
 | `feed.status(key)` | Returns `:present`, `:deleted`, `:absent` (covered, but never listed) or `:unknown` (in a hole). |
 | `feed.item_count()`, `feed.deleted_keys()` | Count what's present, and list what's deleted. |
-| `feed.next_requests(position, count, window, include_end)` | Proposes a range and a direction for each of the nearest `count` holes, which is 1 by default. Distance is counted in rows. |
+| `feed.next_requests(position, count, window, include_end, cutoff)` | Proposes a range and a direction for each of the nearest `count` holes, which is 1 by default. Distance is counted in rows. With a `cutoff`, it asks for the stale ranges too. |
 | `request.page(items, fetched_at, has_more, can_grow)` | Works out what the source's answer covers. It fails on an item from behind the request's beginning, and on an empty answer that has more. |
 
 A `window` is an optional Range. A Range lies between two edges, each of which is `:start`, `:before(key)`, `:after(key)` or `:end`. A reading position is an edge too.

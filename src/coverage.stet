@@ -55,20 +55,10 @@ pub fn Coverage.new() -> Coverage<K> {
 // The time of the newest page that covers the key, or none if no page does.
 pub fn Coverage.fetched_at(self, key: K) -> Moment? { @segments[@index_of(key)].fetched_at }
 
-// Whether nothing above an edge is covered, so that it's in the hole that runs to the end.
-pub fn Coverage.has_none_above(self, edge: Edge<K>) -> Bool {
-  claim if @has_whole_holes() {
-    result == every other: Edge<K> { other.precedes(edge) or not @spans(other) }
-  }
-
-  claim if result {
-    every key: K {
-      if edge.is_below(key) { @fetched_at(key) is none }
-    }
-  }
-
+// Where the hole that runs to the end begins, if there is one.
+pub fn Coverage.last_hole_from(self) -> read Edge<K>? {
   last = @segments[@segments.size - 1]
-  last.fetched_at is none and not edge.precedes(last.from)
+  if last.fetched_at is none { last.from } else { none }
 }
 
 fn Coverage.index_of(self, key: K) -> Int {
@@ -200,8 +190,9 @@ pub fn Coverage.holes(self, window: Range<K>) -> List<Range<K>> {
     every edge: Edge<K> { not (hole.spans(edge) and @spans(edge)) }
   }
 
+  (first, end) = @indexes_in(window)
   var holes = List<Range<K>>()
-  for index, segment in @segments {
+  for index in first..end {
     invariant if @has_whole_holes() {
       every i, hole in holes {
         not hole.is_empty() and every j in 0..i { holes[j].comes_before(hole) }
@@ -229,7 +220,7 @@ pub fn Coverage.holes(self, window: Range<K>) -> List<Range<K>> {
         == (window.has(key) and @fetched_at(key) is none and @index_of(key) < index)
     }
 
-    if segment.fetched_at is not none { continue }
+    if @segments[index].fetched_at is not none { continue }
     hole = @segment_range(index).intersection(window)
     if not hole.is_empty() { holes.push(hole) }
   }
@@ -245,11 +236,17 @@ spec fn Coverage.gives_hole(self, index: Int, window: Range<K>, hole: Range<K>) 
     and not hole.is_empty()
 }
 
-// The parts of a window that were last fetched before a time, in key order. Neighbors are joined.
-pub fn Coverage.older_parts(self, window: Range<K>, time: Moment) -> List<Range<K>> {
+// The parts of a window that were last fetched before a time, or with `with_holes`, that haven't
+// been fetched since. They're in key order, and neighbors are joined.
+pub fn Coverage.older_parts(
+  self,
+  window: Range<K>,
+  time: Moment,
+  with_holes: Bool = false,
+) -> List<Range<K>> {
   claim every key: K {
     result.any(part => part.has(key))
-      == (window.has(key) and @fetched_at(key) is some(newest) and newest < time)
+      == (window.has(key) and is_older(@fetched_at(key), time, with_holes))
   }
 
   claim are_apart(result)
@@ -258,9 +255,9 @@ pub fn Coverage.older_parts(self, window: Range<K>, time: Moment) -> List<Range<
   var parts = List<Range<K>>(), lowest = first
   for index in first..end {
     // Inside a part this only compares times, which is much quicker than comparing edges.
-    if not @segments[index].is_older(time) {
+    if not is_older(@segments[index].fetched_at, time, with_holes) {
       lowest = index + 1
-    } else if index + 1 == end or not @segments[index + 1].is_older(time) {
+    } else if index + 1 == end or not is_older(@segments[index + 1].fetched_at, time, with_holes) {
       part = Range { from: @segments[lowest].from, to: @segment_range(index).to }
       push_joining(edit parts, part.intersection(window))
     }
@@ -269,13 +266,30 @@ pub fn Coverage.older_parts(self, window: Range<K>, time: Moment) -> List<Range<
   parts
 }
 
-fn Segment.is_older(self, time: Moment) -> Bool { @fetched_at is some(newest) and newest < time }
+// Whether `older_parts` has anything, which is quicker than listing it.
+pub fn Coverage.has_older(self, window: Range<K>, time: Moment) -> Bool {
+  claim result or every key: K {
+    not (window.has(key) and is_older(@fetched_at(key), time, with_holes: false))
+  }
+
+  (first, end) = @indexes_in(window)
+  for index in first..end {
+    if not is_older(@segments[index].fetched_at, time, with_holes: false) { continue }
+    if not @segment_range(index).intersection(window).is_empty() { return true }
+  }
+
+  false
+}
+
+fn is_older(fetched_at: Moment?, time: Moment, with_holes: Bool) -> Bool {
+  if fetched_at is some(newest) { newest < time } else { with_holes }
+}
 
 // The edge above which all was fetched at a time or later, if each range that was added ran to the
 // end. The times then rise with the keys.
 pub fn Coverage.edge_since(self, time: Moment) -> Edge<K> {
   index = @segments.partition_point(segment => {
-    segment.from is not :end and (segment.fetched_at is none or segment.is_older(time))
+    segment.from is not :end and is_older(segment.fetched_at, time, with_holes: true)
   })
 
   @segments.get(index)?.from else :end

@@ -5,7 +5,7 @@ import sorted { Entry, Iter, SortedMap }
 import ./coverage { Coverage, same_holes }
 import ./keys { FeedKey }
 import ./page { Item, Page, PageError }
-import ./range { Edge, Range, are_apart }
+import ./range { Edge, Range, are_apart, push_joining }
 import ./request { Direction, Request }
 
 // What the pages say about a key.
@@ -124,9 +124,27 @@ pub fn Feed.stale_ranges(self, cutoff: Moment, window: Range<K> = Range.all()) -
 
   claim are_apart(result)
 
-  // A page that reached the end has refreshed all that's covered above it.
-  below_end = Range { from: :start, to: @beyond_end.edge_since(cutoff) }
-  @coverage.older_parts(below_end.intersection(window), cutoff)
+  (below_end, _) = @split_at_end(window, cutoff)
+  @coverage.older_parts(below_end, cutoff)
+}
+
+// The runs of keys in a window that are stale or in a hole, in key order.
+fn Feed.due_runs(self, window: Range<K>, cutoff: Moment?) -> List<Range<K>> {
+  time = cutoff else return @holes(window)
+  (below_end, above_end) = @split_at_end(window, time)
+  if not @coverage.has_older(below_end, time) { return @holes(window) }
+
+  var runs = @coverage.older_parts(below_end, time, with_holes: true)
+  for hole in take @holes(above_end) { push_joining(edit runs, hole) }
+  runs
+}
+
+// Cuts a window in two, at the lowest place where a page found the source's end since the cutoff.
+// That page refreshed all that's covered in the higher part.
+fn Feed.split_at_end(self, window: Range<K>, cutoff: Moment) -> (Range<K>, Range<K>) {
+  edge = @beyond_end.edge_since(cutoff)
+  below = Range { from: :start, to: edge }.intersection(window)
+  (below, Range { from: edge, to: :end }.intersection(window))
 }
 
 pub spec fn Feed.is_stale(self, key: K, cutoff: Moment) -> Bool {

@@ -1,4 +1,4 @@
-// Chooses which of a feed's holes to fill next.
+// Chooses which of a feed's holes to fill next, and which of its stale ranges to refresh.
 part of feed
 
 // Proposes up to `count` requests for the holes nearest a reading position, nearest first. Each
@@ -12,28 +12,33 @@ part of feed
 //
 // A growing source's last hole never closes, so a loop that fills the others passes `include_end:
 // false`. That leaves out each request that would run to `:end`, without using up `count`.
+//
+// With a `cutoff`, each request is for a whole run of keys that are stale or in a hole, which takes
+// the place of a hole above. A stale range isn't a row. `include_end: false` then leaves out only
+// the last hole, so a request that would run to `:end` for it stops where it begins.
 pub fn Feed.next_requests(
   self,
   position: Edge<K>,
   count: Size = 1,
   window: Range<K> = Range.all(),
   include_end: Bool = true,
+  cutoff: Moment? = none,
 ) -> List<Request<K>> {
   claim result.size <= count
 
-  // Nothing that's covered is fetched again, and no hole is overlooked.
+  // Nothing that's fresh is fetched again, and nothing that's due is overlooked.
   claim every request in result {
     every key: K {
       if request.range.has(key) {
-        @status(key) == :unknown
-          and (window.has(key) or (request.range.to is :end and window.from.is_below(key)))
+        (window.has(key) and @is_due(key, cutoff))
+          or (@status(key) == :unknown and request.range.to is :end and window.from.is_below(key))
       }
     }
   }
 
   claim if count > 0 and result.is_empty() {
     every key: K {
-      if window.has(key) and @status(key) == :unknown {
+      if window.has(key) and @is_due(key, cutoff) {
         not include_end
           and (position is :end or position.is_below(key))
           and every higher: K { higher < key or @status(higher) == :unknown }
@@ -41,50 +46,27 @@ pub fn Feed.next_requests(
     }
   }
 
-  // Each asks for all of a hole on one side of the reader, going away from them.
-  claim every request in result { @is_wanted(request, position, window, include_end) }
+  // Each asks for all of a run on one side of the reader, going away from them.
+  claim every request in result {
+    @is_wanted_with(request, position, window, include_end, cutoff)
+  }
 
-  // They're nearest first, and a hole is left out only if `count` others are nearer.
+  // They're nearest first, and a run is left out only if `count` others are nearer.
   claim every i, request in result {
     every j in 0..i { @is_nearer(result[j], request, position, window) }
   }
 
   claim every other: Request<K> {
-    if @is_wanted(other, position, window, include_end) and not result.has(other) {
+    if @is_wanted_with(other, position, window, include_end, cutoff) and not result.has(other) {
       result.size == count
         and every request in result { @is_nearer(request, other, position, window) }
     }
   }
 
-  above = @candidates(position, :ascending, count, window, include_end)
-  below = @candidates(position, :descending, count, window, include_end)
+  above = @candidates(position, :ascending, count, window, include_end, cutoff)
+  below = @candidates(position, :descending, count, window, include_end, cutoff)
   chosen = nearest(above, below, count)
-  requests = chosen.map(candidate => candidate.request)
-  prove every candidate in chosen {
-    @is_measured(candidate, position, window, include_end) and requests.has(candidate.request)
-  }
-
-  prove every request in requests { @is_wanted(request, position, window, include_end) }
-  prove every other: Request<K> {
-    if @is_wanted(other, position, window, include_end) and not requests.has(other) {
-      chosen.size == count
-        and every candidate in chosen { @is_nearer(candidate.request, other, position, window) }
-    }
-  }
-
-  prove every hole in @holes(side_of(position, :ascending, window)) {
-    request = @request_for(hole, position, :ascending)
-    @is_wanted(request, position, window, include_end)
-      or (not include_end and request.range.to is :end)
-  }
-
-  prove every hole in @holes(side_of(position, :descending, window)) {
-    request = @request_for(hole, position, :descending)
-    @is_wanted(request, position, window, include_end)
-      or (not include_end and request.range.to is :end)
-  }
-
-  requests
+  chosen.map(candidate => candidate.request)
 }
 
 // The first `count` requests in one direction from the reader, with their distances.
@@ -95,88 +77,68 @@ fn Feed.candidates(
   count: Size,
   window: Range<K>,
   include_end: Bool,
+  cutoff: Moment?,
 ) -> List<Candidate<K>> {
-  claim is_one_side(result, direction)
-  claim result.size <= count
-  claim every candidate in result { @is_measured(candidate, position, window, include_end) }
-  claim every other: Request<K> {
-    if other.direction == direction and @is_wanted(other, position, window, include_end) {
-      (any candidate in result { candidate.request == other })
-        or (result.size == count
-          and every candidate in result { candidate.distance < @distance(other, position, window) })
-    }
-  }
-
-  holes = @holes_from(position, direction, window)
+  runs = @due_runs(side_of(position, direction, window), cutoff)
   var candidates = List<Candidate<K>>()
-  for index, hole in holes {
-    invariant candidates.size <= count and is_one_side(candidates, direction)
-    invariant every candidate in candidates {
-      @is_measured(candidate, position, window, include_end) and every at in index..holes.size {
-        candidate.distance
-          < @distance(@request_for(holes[at], position, direction), position, window)
-      }
-    }
-
-    invariant every at in 0..index {
-      passed = @request_for(holes[at], position, direction)
-      (passed.range.to is :end and not include_end)
-        or any candidate in candidates { candidate.request == passed }
-    }
-
+  for step in 0..runs.size {
     if candidates.size == count { break }
-    request = @request_for(hole, position, direction)
-    if request.range.to is :end and not include_end { continue }
-    distance = index + @entries_in(way_to(request, position)).count()
+    run = runs[if direction == :ascending { step } else { runs.size - 1 - step }]
+    request = @request_for(run, position, direction, include_end)
+    if request.range.is_empty() { continue }
+    item_count = @entries_in(way_to(request, position)).count()
     proof entries_are_counted(self, way_to(request, position))
-    candidates.push(Candidate { distance, request })
+    candidates.push(Candidate { distance: item_count, request })
   }
 
+  // A run may have thousands of holes, so this lists only those that are on the way.
+  farthest = candidates.last() else return candidates
+  holes = if cutoff is none {
+    runs
+  } else {
+    @holes(way_to(farthest.request, position).intersection(window))
+  }
+
+  for edit candidate in candidates { candidate.distance += count_passed(holes, candidate.request) }
   candidates
 }
 
-// The holes in one direction from the reader, nearest first.
-fn Feed.holes_from(
-  self,
-  position: Edge<K>,
-  direction: Direction,
-  window: Range<K>,
-) -> List<Range<K>> {
-  spec in_order = @holes(side_of(position, direction, window))
-  claim result.size == in_order.size
-    and every hole: Range<K> { result.has(hole) == in_order.has(hole) }
-  claim every index, hole in result {
-    holes_passed(in_order, @request_for(hole, position, direction)) == index
+// The number of holes between the reader and a request. They're in key order.
+fn count_passed<K: FeedKey>(holes: [Range<K>], request: Request<K>) -> Size {
+  match request.direction {
+    :ascending => holes.partition_point(hole => hole.to.precedes(request.range.from))
+    :descending =>
+      holes.size - holes.partition_point(hole => not request.range.to.precedes(hole.from))
   }
-
-  claim every i, hole in result {
-    every j in 0..i {
-      @distance(@request_for(result[j], position, direction), position, window)
-        < @distance(@request_for(hole, position, direction), position, window)
-    }
-  }
-
-  var holes = @holes(side_of(position, direction, window))
-  if direction == :descending { holes.reverse() }
-  proof holes_get_farther(self, holes, position, direction, window)
-  holes
 }
 
-// The request for a hole that has been cut to fit the window and one side of the reader.
+// The request for a run that has been cut to fit the window and one side of the reader. It's empty
+// if `include_end` leaves nothing of the run.
 //
 // A window's top may be above a growing source's newest key. If it bounded a request for the last
 // hole, the answer would cover the keys of messages that are still to come.
-fn Feed.request_for(self, hole: Range<K>, position: Edge<K>, direction: Direction) -> Request<K> {
-  // `is_wanted` is stated with this function, so it says for itself that none of the hole is lost.
-  claim result.direction == direction and result.range.from == hole.from
-  claim result.range.to == hole.to or result.range.to is :end
+fn Feed.request_for(
+  self,
+  run: Range<K>,
+  position: Edge<K>,
+  direction: Direction,
+  include_end: Bool,
+) -> Request<K> {
+  if (direction == :ascending or position is :end)
+      and @coverage.last_hole_from() is some(from)
+      and from.precedes(run.to)
+      and not Range { from, to: run.to }.is_empty() {
+    return Request {
+      range: Range { from: run.from, to: if include_end { :end } else { from } },
+      direction,
+    }
+  }
 
-  runs_to_end =
-    (direction == :ascending or position is :end) and @coverage.has_none_above(hole.from)
-  Request { range: if runs_to_end { Range { from: hole.from, to: :end } } else { hole }, direction }
+  Request { range: run, direction }
 }
 
-// The nearest `count` candidates from both sides. The sort is stable, so `above` wins a tie.
+// The nearest `count` candidates from both sides. The sort is stable, so `above` wins a tie, and
+// each side keeps its order.
 fn nearest<K: FeedKey>(
   above: [Candidate<K>],
   below: [Candidate<K>],
@@ -246,8 +208,28 @@ fn way_to<K: FeedKey>(request: Request<K>, position: Edge<K>) -> Range<K> {
 
 type Candidate<K: FeedKey> { distance: Int, request: Request<K> }
 
-// Whether a request is for one of the holes that lie in its direction from the reader, and isn't
-// left out for running to the end.
+// Whether a key is stale or in a hole.
+pub spec fn Feed.is_due(self, key: K, cutoff: Moment?) -> Bool {
+  @status(key) == :unknown or (cutoff is some(time) and @is_stale(key, time))
+}
+
+// Whether a request is for one of the runs that lie in its direction from the reader, and isn't
+// left out for being all in the last hole.
+pub spec fn Feed.is_wanted_with(
+  self,
+  request: Request<K>,
+  position: Edge<K>,
+  window: Range<K>,
+  include_end: Bool,
+  cutoff: Moment?,
+) -> Bool {
+  not request.range.is_empty()
+    and any run in @due_runs(side_of(position, request.direction, window), cutoff) {
+      request == @request_for(run, position, request.direction, include_end)
+    }
+}
+
+// The same without a cutoff, when the runs are the holes.
 pub spec fn Feed.is_wanted(
   self,
   request: Request<K>,
@@ -255,13 +237,10 @@ pub spec fn Feed.is_wanted(
   window: Range<K>,
   include_end: Bool,
 ) -> Bool {
-  (include_end or request.range.to is not :end)
-    and any hole in @holes(side_of(position, request.direction, window)) {
-      request == @request_for(hole, position, request.direction)
-    }
+  @is_wanted_with(request, position, window, include_end, cutoff: none)
 }
 
-// Whether `a` has fewer rows on the way to it than `b`, or as many and is the higher one.
+// Whether `a` has fewer rows on the way to it than `b`, or as many and wins the tie.
 pub spec fn Feed.is_nearer(
   self,
   a: Request<K>,
@@ -270,10 +249,20 @@ pub spec fn Feed.is_nearer(
   window: Range<K>,
 ) -> Bool {
   lead = @distance(b, position, window) - @distance(a, position, window)
-  lead > 0 or (lead == 0 and a.direction == :ascending and b.direction == :descending)
+  lead > 0 or (lead == 0 and wins_tie(a, b))
 }
 
-// The number of items and holes that the reader would scroll past to get to a request's hole.
+// Ascending requests come first, and those on one side go away from the reader.
+spec fn wins_tie<K: FeedKey>(a: Request<K>, b: Request<K>) -> Bool {
+  match (a.direction, b.direction) {
+    (:ascending, :ascending) => a.range.from.precedes(b.range.from)
+    (:ascending, :descending) => true
+    (:descending, :ascending) => false
+    (:descending, :descending) => b.range.to.precedes(a.range.to)
+  }
+}
+
+// The number of items and holes that the reader would scroll past to get to a request.
 spec fn Feed.distance(self, request: Request<K>, position: Edge<K>, window: Range<K>) -> Int {
   holes = @holes(side_of(position, request.direction, window))
   holes_passed(holes, request) + match request.direction {

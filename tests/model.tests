@@ -105,6 +105,39 @@ fn model_requests(fetches: [Fetch], position: Mark, window: Span) -> List<(List<
   requests
 }
 
+// The same with a cutoff. It takes each run of due keys, and counts the rows on the way to it.
+fn model_refreshes(
+  fetches: [Fetch],
+  position: Mark,
+  window: Span,
+  cutoff: Int,
+  include_end: Bool,
+) -> List<(List<Int>, Direction)> {
+  holes = runs_where(key => model_status(fetches, key) == :unknown)
+  last_hole = every_key.filter(key => holes.any(hole => hole.has(key) and hole.has(9)))
+  due = every_key.filter(key => holes.any(hole => hole.has(key)) or is_stale(fetches, key, cutoff))
+  var requests = List<(Int, List<Int>, Direction)>()
+  for direction in Direction.all {
+    is_up = direction == :ascending
+    side = every_key.filter(key => window.covers(key) and is_below(position, key) == is_up)
+    runs = runs_where(key => side.has(key) and due.has(key))
+    for run in if is_up { runs } else { runs.reversed() } {
+      var keys = run
+      if (is_up or position == 17) and run.any(key => last_hole.has(key)) {
+        keys = every_key.filter(key => key >= run[0] and (include_end or not last_hole.has(key)))
+      }
+
+      if keys.is_empty() { continue }
+      way = side.filter(key => if is_up { key < keys[0] } else { key > keys[keys.size - 1] })
+      distance = way.count(key => model_value(fetches, key) is not none)
+        + holes.count(hole => hole.any(key => way.has(key)))
+      requests.push((distance, keys, direction))
+    }
+  }
+
+  requests.sorted_by(request => request.0).map(((_, keys, direction)) => (keys, direction))
+}
+
 // Converts between the model's terms and the package's. It has a real key for each of the model's,
 // and a real edge for each mark.
 type Scale<K: FeedKey> { keys: List<K>, edges: List<Edge<K>> }
@@ -224,6 +257,26 @@ fn Scale.expect_requests_to_agree(self, fetches: [Fetch], position: Mark, window
   }
 }
 
+fn Scale.expect_refreshes_to_agree(self, fetches: [Fetch], position: Mark, span: Span) {
+  feed = Feed.of(@pages(fetches))
+  (edge, window) = (@edges[position], @range(span))
+  for cutoff in 0..=5 {
+    for include_end in [true, false] {
+      expected = model_refreshes(fetches, position, span, cutoff, include_end)
+      for count in 0..=expected.size + 1 {
+        requests = feed.next_requests(edge, count, window, include_end, at(cutoff))
+        expect requests.map(request => (@keys_in(request.range), request.direction))
+          == expected.first_items(count)
+
+        // With nothing stale, even the edges are the same as without a cutoff.
+        if feed.stale_ranges(at(cutoff), window).is_empty() {
+          expect requests == feed.next_requests(edge, count, window, include_end)
+        }
+      }
+    }
+  }
+}
+
 test "each key agrees with the model after each page" (fetches: List<Fetch>) {
   Scale.of_neighbors(every_key).expect_keys_to_agree(fetches)
 }
@@ -251,6 +304,18 @@ test "requests agree with the model" (fetches: List<Fetch>, position: Mark, span
 // The model is very slow on a long list, and the tests above already try those.
 type FewFetches = List<Fetch> where it.size <= 12
 
+// Long fetches soon cover everything, so this also tries short ones, which leave many runs.
+test "requests with a cutoff agree with the model" (
+  fetches: FewFetches,
+  position: Mark,
+  span: Span,
+) {
+  var short = copy fetches
+  for edit fetch in short { fetch.span.b = min(fetch.span.a + 1 + fetch.span.b % 4, 17) }
+  scale = Scale.of_neighbors(every_key)
+  scale.expect_refreshes_to_agree(each(fetches, short), position, each(span, everything))
+}
+
 data Trial { fetches: FewFetches, window: Span, position: Mark, seed: u64 }
 
 fn Scale.expect_all_to_agree(self, trial: Trial) {
@@ -260,6 +325,7 @@ fn Scale.expect_all_to_agree(self, trial: Trial) {
   @expect_order_to_be_ignored(trial.fetches, trial.seed)
   @expect_requests_to_agree(trial.fetches, trial.position, trial.window)
   @expect_requests_to_agree(trial.fetches, trial.position, everything)
+  @expect_refreshes_to_agree(trial.fetches, trial.position, trial.window)
 }
 
 test "u64 keys agree with the model, at each end of their type" (trial: Trial, is_high: Bool) {

@@ -1,90 +1,15 @@
 // The terms and lemmas for proving that requests are for the nearest holes.
 part of feed
 
-spec fn Feed.is_measured(
-  self,
-  candidate: Candidate<K>,
-  position: Edge<K>,
-  window: Range<K>,
-  include_end: Bool,
-) -> Bool {
-  @is_wanted(candidate.request, position, window, include_end)
-    and candidate.distance == @distance(candidate.request, position, window)
-}
-
 // Whether the candidates all go one way, and each is farther than the last.
 spec fn is_one_side<K: FeedKey>(candidates: [Candidate<K>], direction: Direction) -> Bool {
   every i, candidate in candidates {
-    candidate.request.direction == direction
-      and every j in 0..i { candidates[j].distance < candidate.distance }
+    candidate.request.direction == direction and every j in 0..i { candidates[j].beats(candidate) }
   }
 }
 
 spec fn Candidate.beats(self, other: Candidate<K>) -> Bool {
-  @distance < other.distance
-    or (@distance == other.distance
-      and @request.direction == :ascending
-      and other.request.direction == :descending)
-}
-
-proof fn holes_get_farther<K: FeedKey, V: Owned>(
-  feed: Feed<K, V>,
-  holes: [Range<K>],
-  position: Edge<K>,
-  direction: Direction,
-  window: Range<K>,
-) {
-  spec in_order = feed.holes(side_of(position, direction, window))
-
-  require feed.holes(side_of(position, direction, window)) returns _
-  require holes == if direction == :ascending { in_order } else { in_order.reversed() }
-
-  claim every index, hole in holes {
-    holes_passed(in_order, feed.request_for(hole, position, direction)) == index
-  } by {
-    // A request is stretched to the end only if that passes no other hole.
-    only_the_last_hole_is_open(feed, side_of(position, direction, window))
-    holes_passed_is_index(
-      in_order,
-      if direction == :ascending { index } else { holes.size - 1 - index },
-      feed.request_for(hole, position, direction),
-    )
-  }
-
-  claim every i, hole in holes {
-    every j in 0..i {
-      feed.distance(feed.request_for(holes[j], position, direction), position, window)
-        < feed.distance(feed.request_for(hole, position, direction), position, window)
-    }
-  } by {
-    only_the_last_hole_is_open(feed, side_of(position, direction, window))
-    prove if direction == :ascending {
-      holes[j].comes_before(hole)
-    } else {
-      hole.comes_before(holes[j]) and not feed.coverage.has_none_above(hole.from)
-    }
-
-    farther_has_more(
-      feed,
-      feed.request_for(holes[j], position, direction),
-      feed.request_for(hole, position, direction),
-      position,
-    )
-  }
-}
-
-proof fn holes_passed_is_index<K: FeedKey>(holes: [Range<K>], index: Int, request: Request<K>) {
-  require 0 <= index < holes.size, request.range.from == holes[index].from
-  require request.range.to == holes[index].to
-    or (request.range.to is :end and index == holes.size - 1)
-  require every i, hole in holes {
-    not hole.is_empty() and every j in 0..i { holes[j].comes_before(hole) }
-  }
-
-  claim holes_passed(holes, request)
-    == if request.direction == :ascending { index } else { holes.size - 1 - index }
-
-  prove every hole in holes { hole.from.precedes(hole.to) }
+  @distance < other.distance or (@distance == other.distance and wins_tie(@request, other.request))
 }
 
 proof fn count_of_run<T: Exact>(items: [T], first: Int, end: Int, passes: fn(T) -> Bool) {
@@ -96,21 +21,6 @@ proof fn count_of_run<T: Exact>(items: [T], first: Int, end: Int, passes: fn(T) 
   if last >= 0 {
     count_of_run(items[..last], min(first, last), min(end, last), passes)
   }
-}
-
-proof fn farther_has_more<K: FeedKey, V: Owned>(
-  feed: Feed<K, V>,
-  near: Request<K>,
-  far: Request<K>,
-  position: Edge<K>,
-) {
-  require near.direction == far.direction
-  require match near.direction {
-    :ascending => near.range.from.precedes(far.range.from)
-    :descending => far.range.to.precedes(near.range.to)
-  }
-
-  claim feed.count_in(way_to(near, position)) <= feed.count_in(way_to(far, position))
 }
 
 proof fn entries_are_counted<K: FeedKey, V: Owned>(feed: Feed<K, V>, range: Range<K>) {
