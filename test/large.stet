@@ -1,7 +1,7 @@
 // Runs a million items through a feed: scattered pages, then filling every hole, then a refresh
 // that deletes half of them. Then it runs as many through a growing source's polls and through
-// catching up, and rebuilds a feed from the polls.
-import patchwork { Feed, Item, Page, Range, Request }
+// catching up, rebuilds a feed from the polls, and refreshes one by a cutoff in each direction.
+import patchwork { Edge, Feed, Item, Page, Range, Request }
 
 const page_size = 50
 const page_count = 20_000
@@ -95,9 +95,38 @@ fn rebuild() {
   finish_stage("rebuilding from saved pages", Feed.of(saved).item_count() == item_count, edit began)
 }
 
+// Every page is stale, and has a hole or an empty gap after it. Each answer has one page of items.
+fn refresh_by_cutoff(position: Edge<Int>, step: Int) {
+  now = Clock.now()
+  var feed = Feed.of(List.filled_by(page_count, index => {
+    items = items_from(index * page_size * step, page_size, step)
+    range = Range.inclusive(items[0].key, items[page_size - 1].key)
+    Page { range, fetched_at: now + 1s * index, items }
+  }))
+
+  cutoff = now + 24h
+  var began = Clock.monotonic(), done = 0
+  while feed.next_requests(position, include_end: false, cutoff: cutoff) is [request] {
+    index = if request.direction == :ascending { done } else { page_count - 1 - done }
+    items = items_from(index * page_size * step, page_size, step)
+    done += 1
+    feed.add(request.page(items, cutoff + 1s * done, has_more: done < page_count, can_grow: true))
+  }
+
+  finish_stage(
+    "refreshing from {position}, with keys {step} apart",
+    done == page_count and feed.item_count() == item_count and feed.stale_ranges(cutoff).is_empty(),
+    edit began,
+  )
+}
+
 fn main() {
   fill_and_refresh()
   poll_and_empty()
   catch_up()
   rebuild()
+  for step in [1, 10] {
+    refresh_by_cutoff(:start, step)
+    refresh_by_cutoff(:end, step)
+  }
 }

@@ -17,6 +17,9 @@ data Query { after: Number, through: Number?, direction: Direction, limit: Limit
 // one that hasn't been posted yet.
 data Scroll { position: Number?, after: Number?, through: Number?, count: Limit, limit: Limit }
 
+// Does the same with a cutoff, by which all but the last few answers are stale.
+data Refresh { scroll: Scroll, fresh_count: Number, include_end: Bool }
+
 type Event =
   | post
   | rewrite(Number)
@@ -26,6 +29,7 @@ type Event =
   | fetch_latest(Limit)
   | fetch(Query)
   | follow(Scroll)
+  | refresh(Refresh)
   | poll(Limit)
   | delay_next_answer
   | receive_delayed(Number)
@@ -51,6 +55,11 @@ fn edge_after(number: Int?) -> Edge<Int> {
   if number is some(key) { :after(key) } else { :end }
 }
 
+fn Scroll.window(self) -> Range<Int> {
+  from: Edge<Int> = if @after is some(number) { :after(number) } else { :start }
+  Range { from, to: edge_after(@through) }
+}
+
 fn Conversation.apply(edit self, event: Event) {
   match event {
     :post => {
@@ -64,6 +73,8 @@ fn Conversation.apply(edit self, event: Event) {
     :fetch_latest(limit) => @fetch(Query { after: 0, through: none, direction: :descending, limit })
     :fetch(query) => @fetch(query)
     :follow(scroll) => @follow(scroll)
+    :refresh(refresh) =>
+      @follow(refresh.scroll, refresh.include_end, at(@pages.size - refresh.fresh_count))
     :poll(limit) => @follow(Scroll { position: none, after: none, through: none, count: 1, limit })
     :delay_next_answer => @is_next_delayed = true
     :receive_delayed(number) => if not @delayed.is_empty() {
@@ -87,11 +98,15 @@ fn Conversation.fetch(edit self, query: Query) {
 }
 
 // Returns the number of requests that it sent.
-fn Conversation.follow(edit self, scroll: Scroll, include_end: Bool = true) -> ignorable Int {
+fn Conversation.follow(
+  edit self,
+  scroll: Scroll,
+  include_end: Bool = true,
+  cutoff: Moment? = none,
+) -> ignorable Int {
   if scroll.position is some(number) { @farthest_position = max(@farthest_position, number) }
-  from: Edge<Int> = if scroll.after is some(number) { :after(number) } else { :start }
-  window = Range { from, to: edge_after(scroll.through) }
-  requests = @feed.next_requests(edge_after(scroll.position), scroll.count, window, include_end)
+  position = edge_after(scroll.position)
+  requests = @feed.next_requests(position, scroll.count, scroll.window(), include_end, cutoff)
   for request in requests { @send(request, scroll.limit) }
   requests.size
 }
@@ -201,6 +216,38 @@ test "without the poll, following the requests ends, even while people keep post
     requests_left -= sent_count
     expect requests_left >= 0
     conversation.apply(:post)
+  }
+
+  conversation.expect_right(combined(conversation.pages))
+}
+
+test "refreshing ends while people keep posting, and shows each earlier edit and deletion" (
+  events: List<Event>,
+  scroll: Scroll,
+) {
+  var conversation = Conversation {}
+  for _ in 0..each(0, max_number) { conversation.apply(:post) }
+  for event in events { conversation.apply(event) }
+  conversation.is_next_delayed = false
+
+  cutoff = at(conversation.pages.size)
+  held = List.filled_by(conversation.posted_count, index => index + 1).filter(key => {
+    scroll.window().has(key) and conversation.feed.status(key) != :unknown
+  })
+
+  // Each answer refreshes a number that has been posted or named by now, or else those below 1.
+  var requests_left = max(conversation.posted_count, max_number) + 1
+  loop {
+    sent_count = conversation.follow(scroll, include_end: false, cutoff: cutoff)
+    if sent_count == 0 { break }
+    requests_left -= sent_count
+    expect requests_left >= 0
+    conversation.apply(:post)
+  }
+
+  expect conversation.feed.stale_ranges(cutoff, scroll.window()).is_empty()
+  for key in held {
+    expect conversation.feed.get(key) == conversation.messages.get(key)
   }
 
   conversation.expect_right(combined(conversation.pages))

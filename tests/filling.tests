@@ -1,4 +1,5 @@
-// Answers a feed's requests from a source that stays the same, until there's nothing left to fill.
+// Answers a feed's requests from a source that stays the same, until there's nothing left to fill
+// or refresh.
 import patchwork { Edge, Feed, FeedKey, Item, Page, Range, Request, Row }
 import ./helpers { at }
 
@@ -90,11 +91,30 @@ fn expect_only_the_last_hole_to_stay<K: FeedKey>(take source: Source<K>, positio
   expect feed.rows() == source.rows(hole_from: source.believed_top(position, :start))
 }
 
+// The feed has every other key as an item that has since been deleted, and the rest as edited ones.
+// Its page runs to the end or stops at its highest item, whether or not the source can grow now.
+fn expect_refreshing_to_end<K: FeedKey>(keys: [K], position: Edge<K>, limit: Limit) {
+  all = Set.of(keys).keys().sorted()
+  items = all.map(key => Item<K, Text> { key, value: "old" })
+  latest = Request<K> { range: Range.all(), direction: :descending }
+  for (could_grow, can_grow) in [(false, false), (false, true), (true, true)] {
+    var source = Source.new(all.chunks(2).map(pair => pair[0]), limit, can_grow)
+    var feed = Feed.of([latest.page(items, at(0), has_more: false, can_grow: could_grow)])
+    while feed.next_requests(position, include_end: false, cutoff: at(1)) is [request] {
+      feed.add(source.answer(request))
+    }
+
+    expect feed.stale_ranges(at(1)).is_empty()
+    expect feed.rows().filter(row => row is :item(_)) == source.rows(hole_from: :end)
+  }
+}
+
 fn expect_holes_to_fill<K: FeedKey>(keys: [K], position: Edge<K>, limit: Limit) {
   expect_every_hole_to_fill(Source.new(keys, limit, can_grow: false), position)
   expect_catching_up_to_end(Source.new(keys, limit, can_grow: true), position)
   expect_a_window_to_fill(Source.new(keys, limit, can_grow: true), position)
   expect_only_the_last_hole_to_stay(Source.new(keys, limit, can_grow: true), position)
+  expect_refreshing_to_end(keys, position, limit)
 }
 
 test "answering the requests fills every hole, but for a growing source's last" (
