@@ -1,6 +1,6 @@
 # patchwork
 
-A Stet package that combines pages, fetched at different times from one ordered source, into one list of items and holes. Newer pages overrule older ones where they overlap, which is how edits and deletions are found. It also proposes the requests that would fill the holes nearest the reader. It does no fetching, and never reads the clock.
+A Stet package that combines pages, fetched at different times from one ordered source, into one list of items and holes. Newer pages overrule older ones where they overlap, which is how edits and deletions are found. It also proposes the requests that would fill the holes nearest the reader, and refresh what's stale. It does no fetching, and never reads the clock.
 
 Add it to a program with `stet add PATH/TO/THIS/FOLDER feeds/patchwork`.
 
@@ -32,7 +32,7 @@ fn main() {
 }
 ```
 
-demo/main.stet opens a feed after a week away, catches up, and finds a deleted message.
+demo/main.stet opens a feed after a week away, catches up, and finds a deleted message by refreshing.
 
 ## Calls
 | Call | What it does |
@@ -57,7 +57,7 @@ A key can be an Int, a u64, a Text, a Moment, or a pair such as `(Moment, Int)`.
 ## The last hole
 The *last hole* is the one that runs to `:end`, if the feed has one. A request for it runs to `:end` too, whatever the window's top is, if it's ascending or the reading position is `:end`. That goes for every source, growing or not. The window still decides which requests there are, their lower edges and their order. So a window that reaches above a growing source's newest message keeps being offered the poll. Every other request is cut to fit the window, as `rows` and `holes` are.
 
-`include_end` is true by default. If it's false, each request that would run to `:end` is left out, and doesn't use up `count`. The others keep their ranges and their order. So this loop catches up with a growing source, and ends:
+`include_end` is true by default. If it's false and there's no cutoff, each request that would run to `:end` is left out, and doesn't use up `count`. The others keep their ranges and their order. So this loop catches up with a growing source, and ends:
 
 ```stet
 // `fetch` calls your server, and returns `request.page(…, can_grow: true)`.
@@ -66,6 +66,26 @@ while feed.next_requests(:end, include_end: false) is [request] { feed.add(fetch
 ```
 
 The latest page has to come first, since until then the missed messages are in the last hole.
+
+## Refreshing
+Edits and deletions are found only by fetching again. Give a moment as a *cutoff*, and a key is *stale* if it's covered and `feed.fetched_at(key)` is before the cutoff, whether or not it has an item. An equal time is fresh. Stale items are still shown, and the feed doesn't remember a cutoff. This loop refreshes what's on the screen, and fills its holes:
+
+```stet
+cutoff = Clock.now() - 5m
+while feed.next_requests(position, 1, on_screen, include_end: false, cutoff) is [request] {
+  feed.add(fetch(request))
+}
+```
+
+**The loop may never end if answers are dated before the cutoff,** since what they cover is still stale. So choose the cutoff once, before the loop, from the clock that dates your pages, and not in the future.
+
+With a cutoff, a key is *due* if it's stale or in a hole. If nothing is stale, the requests are the same as without one.
+- Each request is for one whole run of due keys that's in the window and on one side of the reader, going away from them. So a hole and the stale ranges that touch it share a request. A gap with no room for a key neither gets a request nor divides a run.
+- Distance is still counted in items and holes, and a stale range isn't a row. In a tie, ascending requests come first, and those on one side keep their order.
+- A run that includes some of the last hole runs to `:end`, whatever the window's top is, if it's ascending or the reader is at `:end`. That one request refreshes the newest messages, notices a deleted last one, and polls. Every other request is cut to fit the window.
+- With `include_end: false`, such a request stops where the last hole begins, and is left out if that leaves no key. Stale keys are never left out, so a stale range that itself runs to `:end`, as a fixed source's can, is still requested.
+
+Each call takes time in proportion to the pages in its window. Refreshing a million items in 20,000 pages, 50 at a time and with no window, takes one or two seconds in all.
 
 ## Making a page
 - **A page has to list every item in its range.** So pass `has_more: false` only when the source says that there's no more. Some servers send short pages before the end.
@@ -79,7 +99,7 @@ An answer from a growing source *reached the end* if its request runs to `:end`,
 
 Such a page covers its range and, from there upward, every key that an older page covers, whichever of them is added first. It omits those keys, so their items are deleted, and their fetch time is this page's. It covers no others, so it closes no hole above its range, and it doesn't overrule a page with the same time or a later one.
 
-So if the latest page had 10, 20 and 30, and now has 10 and 20, then 30 is removed, and the last hole still begins after 30. A poll of that hole says nothing about 30, so to notice such deletions, fetch the latest page again.
+So if the latest page had 10, 20 and 30, and now has 10 and 20, then 30 is removed, and the last hole still begins after 30. A poll of that hole says nothing about 30, so to notice such deletions, refresh with a cutoff or fetch the latest page again.
 
 ## Releasing a program
 `stet release` needs no options and no proofs of yours, with any of the calls and kinds of key above. To prove the package's claims in your project, run `stet prove deps`, which takes about half a minute. If the example replaces the main of a project from `stet new DIR tool`, delete src/main.tests, which tests the old main.

@@ -1,4 +1,5 @@
-// Opens a message feed after a week away, and fills the hole between the old messages and the new.
+// Opens a message feed after a week away, fills the hole between the old messages and the new, and
+// refreshes the old ones.
 import patchwork { Feed, Item, Page, Range, Request }
 
 type Message = Item<Int, Text>
@@ -49,8 +50,11 @@ fn main() {
     show("Catching up", feed)
   }
 
-  // Edits and deletions are found by fetching a range again.
-  refresh = Request { range: Range.inclusive(10, 30), direction: :ascending }
-  removed = feed.add(fetch(server, refresh, now))
-  show("Without {removed}", feed)
+  // Edits and deletions are found by fetching again what's on the screen, if it's over an hour old.
+  on_screen = Range.inclusive(10, 100)
+  cutoff = now - 1h
+  while feed.next_requests(:after(30), 1, on_screen, include_end: false, cutoff) is [request] {
+    removed = feed.add(fetch(server, request, now))
+    show("Without {removed}", feed)
+  }
 }

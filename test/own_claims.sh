@@ -14,6 +14,14 @@ fn next_requests(feed: Feed) -> List<patchwork.Request<Id>> {
   feed.next_requests(:end)
 }
 
+fn refreshes(feed: Feed, cutoff: Moment) -> List<patchwork.Request<Id>> {
+  claim every request in result {
+    every key: Id { not request.range.has(key) or feed.is_due(key, cutoff) }
+  }
+
+  feed.next_requests(:end, include_end: false, cutoff: cutoff)
+}
+
 fn rows(feed: Feed) -> List<patchwork.Row<Id, Post>> {
   claim every row in result { feed.shows(row, patchwork.Range.all()) }
 
@@ -23,10 +31,11 @@ fn rows(feed: Feed) -> List<patchwork.Row<Id, Post>> {
 fn main() {
   feed = Feed.of([page(:start, 5, [1, 5])])
   Console.print("{next_requests(feed).size} request, {rows(feed).size} rows")
+  Console.print("{refreshes(feed, Clock.now() + 1h).size} refresh")
 }
 END
   expect_success "relying on the package's claims, with $kind keys" \
-    release_prints '1 request, 3 rows'
+    release_prints '1 request, 3 rows' '1 refresh'
 done
 
 exit $status

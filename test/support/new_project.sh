@@ -83,10 +83,13 @@ fn main() {
   Console.print("{feed.rows().size} {feed.holes().size} {feed.status(id(2)).name}")
   key = id(40)
   Console.print("{feed.get(key) == item(40).value} {feed.fetched_at(key) == Moment.from_ms(7)}")
+  cutoff = Moment.from_ms(8)
+  refreshes = feed.next_requests(:end, 9, include_end: false, cutoff: cutoff)
+  Console.print("{feed.stale_ranges(cutoff).size} {refreshes.size}")
 }
 END
   expect_success "all the calls, with $1 keys and $2 values" \
-    release_prints '0 3 0' '4 1 absent' 'true true'
+    release_prints '0 3 0' '4 1 absent' 'true true' '1 1'
 }
 
 stet new "$scratch/app" tool > /dev/null
