@@ -1,6 +1,6 @@
 // The rules in SPEC.md and NOTES.md, as laws about any pages. Users cannot import this file.
 import ./patchwork { Edge, Feed, FeedKey, Item, Page, PageError, Range, Request }
-import ./src/feed as feeds { reflects_one_more, same_rows, when_a_request_runs_to_the_end }
+import ./src/feed as feeds { a_request_stops_below_the_last_hole, reflects_one_more, same_rows, when_a_request_runs_to_the_end }
 
 // Pages that meet at an edge neither share a key nor miss one.
 pub proof fn an_edge_divides_the_keys<K: FeedKey>(edge: Edge<K>, key: K) {
@@ -228,6 +228,7 @@ pub proof fn a_proper_answer_is_accepted<K: FeedKey, V: Owned + Copy>(
   count: Size,
   window: Range<K>,
   include_end: Bool,
+  cutoff: Moment?,
   request: Request<K>,
   items: List<Item<K, V>>,
   time: Moment,
@@ -239,7 +240,7 @@ pub proof fn a_proper_answer_is_accepted<K: FeedKey, V: Owned + Copy>(
     request.range.has(item.key) and every j in 0..i { items[j].key != item.key }
   }
 
-  claim if feed.next_requests(position, count, window, include_end) returns requests
+  claim if feed.next_requests(position, count, window, include_end, cutoff) returns requests
       and requests.has(request) {
     request.page(items, time, has_more, can_grow).is_consistent()
   }
@@ -317,8 +318,8 @@ pub proof fn a_fetch_never_hides_a_later_message<K: FeedKey, V: Owned + Copy>(
   }
 }
 
-// Which requests run to the end, in terms of the pages alone. One that has a page above it stops
-// short of that page.
+// Which requests run to the end without a cutoff, in terms of the pages alone. One that has a page
+// above it stops short of that page.
 pub proof fn only_the_last_hole_is_fetched_to_the_end<K: FeedKey, V: Owned + Copy>(
   pages: [Page<K, V>],
   position: Edge<K>,
@@ -351,18 +352,19 @@ pub proof fn only_the_last_hole_is_fetched_to_the_end<K: FeedKey, V: Owned + Cop
   if Feed.of(pages) returns feed
       and feed.next_requests(position, count, window, include_end) returns requests
       and requests.has(request) {
-    when_a_request_runs_to_the_end(feed, pages, request, position, window)
+    when_a_request_runs_to_the_end(feed, pages, request, position, window, include_end)
   }
 }
 
-// Whatever the window, the feed proposes no bound above a later message unless the reader is up
-// there, and the answer's page keeps that true for the next request.
+// Whatever the window and cutoff, the feed proposes no bound above a later message unless the reader
+// is up there, and the answer's page keeps that true for the next request.
 pub proof fn following_requests_never_hides_a_later_message<K: FeedKey, V: Owned + Copy>(
   pages: [Page<K, V>],
   position: Edge<K>,
   count: Size,
   window: Range<K>,
   include_end: Bool,
+  cutoff: Moment?,
   request: Request<K>,
   items: List<Item<K, V>>,
   time: Moment,
@@ -373,14 +375,18 @@ pub proof fn following_requests_never_hides_a_later_message<K: FeedKey, V: Owned
   require leaves_room_for(position, key)
   require every item in items { item.key < key }
   claim if Feed.of(pages) returns feed
-      and feed.next_requests(position, count, window, include_end) returns requests {
+      and feed.next_requests(position, count, window, include_end, cutoff) returns requests {
     if requests.has(request)
         and request.page(items, time, has_more, can_grow: true) returns answer {
       leaves_room_for(request.range.to, key) and stops_below(answer.range, key)
     }
   }
 
-  only_the_last_hole_is_fetched_to_the_end(pages, position, count, window, include_end, request)
+  if Feed.of(pages) returns feed
+      and feed.next_requests(position, count, window, include_end, cutoff) returns requests
+      and requests.has(request) {
+    a_request_stops_below_the_last_hole(feed, pages, request, position, window, include_end, cutoff, key)
+  }
 }
 
 // A bound above the source's newest key is believed, unless it's `:end`.

@@ -32,8 +32,21 @@ spec fn Coverage.divides_hole(self, edge: Edge<K>) -> Bool {
 
 // Whether the place just above an edge is covered. Two edges may have no key between them, so the
 // covered keys aren't enough to say where a hole begins and ends.
-pub spec fn Coverage.spans(self, edge: Edge<K>) -> Bool {
-  @segments[@index_above(edge)].fetched_at is not none
+pub spec fn Coverage.spans(self, edge: Edge<K>) -> Bool { @time_above(edge) is not none }
+
+spec fn Coverage.time_above(self, edge: Edge<K>) -> Moment? {
+  @segments[@index_above(edge)].fetched_at
+}
+
+// Whether all that's above a covered place is covered too, and no older.
+pub spec fn Coverage.has_rising_times(self) -> Bool {
+  every low: Edge<K> {
+    every high: Edge<K> {
+      if low.precedes(high) and high is not :end and @time_above(low) is some(time) {
+        @time_above(high) is some(later) and time <= later
+      }
+    }
+  }
 }
 
 spec fn Coverage.index_above(self, edge: Edge<K>) -> Int {
@@ -48,6 +61,7 @@ spec fn Coverage.index_above(self, edge: Edge<K>) -> Int {
 pub fn Coverage.new() -> Coverage<K> {
   claim every key: K { result.fetched_at(key) is none }
   claim result.has_whole_holes() and every edge: Edge<K> { not result.spans(edge) }
+  claim result.has_rising_times()
 
   Coverage { segments: [Segment { from: :start, fetched_at: none }] }
 }
@@ -57,6 +71,19 @@ pub fn Coverage.fetched_at(self, key: K) -> Moment? { @segments[@index_of(key)].
 
 // Where the hole that runs to the end begins, if there is one.
 pub fn Coverage.last_hole_from(self) -> read Edge<K>? {
+  claim if @has_whole_holes() {
+    every edge: Edge<K> {
+      (result is some(from) and not edge.precedes(from))
+        == every other: Edge<K> { other.precedes(edge) or not @spans(other) }
+    }
+  }
+
+  claim if result is some(from) {
+    every key: K {
+      if from.is_below(key) { @fetched_at(key) is none }
+    }
+  }
+
   last = @segments[@segments.size - 1]
   if last.fetched_at is none { last.from } else { none }
 }
@@ -82,7 +109,13 @@ pub fn Coverage.add(edit self, range: Range<K>, time: Moment) {
     @spans(edge) == ((old self).spans(edge) or range.spans(edge))
   }
 
+  claim every edge: Edge<K> {
+    before = (old self).time_above(edge)
+    @time_above(edge) == if range.spans(edge) { some(max(before else time, time)) } else { before }
+  }
+
   claim if (old self).has_whole_holes() { @has_whole_holes() }
+  claim if (old self).has_rising_times() and range.to is :end { @has_rising_times() }
 
   // Its edges would cut a hole in two, with nothing between the halves.
   if range.is_empty() { return }
@@ -136,7 +169,7 @@ fn Coverage.join(edit self, first: Int, end: Int) {
   }
 
   claim if has_one_time {
-    every edge: Edge<K> { @spans(edge) == (old self).spans(edge) }
+    every edge: Edge<K> { @time_above(edge) == (old self).time_above(edge) }
   }
 
   claim if has_one_time and (old self).has_whole_holes() { @has_whole_holes() }
@@ -152,7 +185,7 @@ fn Coverage.split_at(edit self, edge: Edge<K>) -> Int {
   }
 
   claim every key: K { @fetched_at(key) == (old self).fetched_at(key) }
-  claim every other: Edge<K> { @spans(other) == (old self).spans(other) }
+  claim every other: Edge<K> { @time_above(other) == (old self).time_above(other) }
   claim every other: Edge<K> {
     if @divides_hole(other) { other == edge or (old self).divides_hole(other) }
   }
@@ -193,6 +226,7 @@ pub fn Coverage.holes(self, window: Range<K>) -> List<Range<K>> {
   (first, end) = @indexes_in(window)
   var holes = List<Range<K>>()
   for index in first..end {
+    invariant holes.size <= index
     invariant if @has_whole_holes() {
       every i, hole in holes {
         not hole.is_empty() and every j in 0..i { holes[j].comes_before(hole) }
@@ -250,16 +284,34 @@ pub fn Coverage.older_parts(
   }
 
   claim are_apart(result)
+  claim every part in result { not part.from.precedes(window.from) and not window.to.precedes(part.to) }
 
   (first, end) = @indexes_in(window)
   var parts = List<Range<K>>(), lowest = first
   for index in first..end {
+    invariant first <= lowest <= index and are_apart(parts)
+    invariant lowest == index
+      or (index < end and every at in lowest..index + 1 {
+        is_older(@segments[at].fetched_at, time, with_holes)
+      })
+
+    invariant every part in parts {
+      not part.from.precedes(window.from) and not window.to.precedes(part.to)
+        and (lowest == @segments.size or not @segments[lowest].from.precedes(part.to))
+    }
+
+    invariant every key: K {
+      parts.any(part => part.has(key))
+        == (window.has(key) and @index_of(key) < lowest and is_older(@fetched_at(key), time, with_holes))
+    }
+
     // Inside a part this only compares times, which is much quicker than comparing edges.
     if not is_older(@segments[index].fetched_at, time, with_holes) {
       lowest = index + 1
     } else if index + 1 == end or not is_older(@segments[index + 1].fetched_at, time, with_holes) {
       part = Range { from: @segments[lowest].from, to: @segment_range(index).to }
       push_joining(edit parts, part.intersection(window))
+      lowest = index + 1
     }
   }
 
@@ -274,6 +326,10 @@ pub fn Coverage.has_older(self, window: Range<K>, time: Moment) -> Bool {
 
   (first, end) = @indexes_in(window)
   for index in first..end {
+    invariant every key: K {
+      not (window.has(key) and @index_of(key) < index and is_older(@fetched_at(key), time, with_holes: false))
+    }
+
     if not is_older(@segments[index].fetched_at, time, with_holes: false) { continue }
     if not @segment_range(index).intersection(window).is_empty() { return true }
   }
@@ -288,6 +344,11 @@ fn is_older(fetched_at: Moment?, time: Moment, with_holes: Bool) -> Bool {
 // The edge above which all was fetched at a time or later, if each range that was added ran to the
 // end. The times then rise with the keys.
 pub fn Coverage.edge_since(self, time: Moment) -> Edge<K> {
+  claim if @has_rising_times() {
+    every key: K { result.is_below(key) == (@fetched_at(key) is some(newest) and newest >= time) }
+  }
+
+  prove every segment in @segments { @time_above(segment.from) == segment.fetched_at }
   index = @segments.partition_point(segment => {
     segment.from is not :end and is_older(segment.fetched_at, time, with_holes: true)
   })
@@ -298,6 +359,13 @@ pub fn Coverage.edge_since(self, time: Moment) -> Edge<K> {
 // The index of the first segment that a window overlaps, and the index after that of the last.
 fn Coverage.indexes_in(self, window: Range<K>) -> (Int, Int) {
   claim 0 <= result.0 < @segments.size and 0 <= result.1 <= @segments.size
+  claim every index in 1..@segments.size {
+    window.from.precedes(@segments[index].from) == (index > result.0)
+  }
+
+  claim every index, segment in @segments {
+    segment.from.precedes(window.to) == (index < result.1)
+  }
 
   first = @segments[1..].partition_point(segment => not window.from.precedes(segment.from))
   (first, @segments.partition_point(segment => segment.from.precedes(window.to)))

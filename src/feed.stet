@@ -2,10 +2,10 @@
 part combining, planning, rows, proofs/last_hole, proofs/nearest, proofs/same_rows
 
 import sorted { Entry, Iter, SortedMap }
-import ./coverage { Coverage, same_holes }
+import ./coverage { Coverage, a_hole_is_in_both, same_holes }
 import ./keys { FeedKey }
 import ./page { Item, Page, PageError }
-import ./range { Edge, Range, are_apart, push_joining }
+import ./range { Edge, Range, are_apart, are_in_order, push_joining }
 import ./request { Direction, Request }
 
 // What the pages say about a key.
@@ -30,6 +30,7 @@ pub type Feed<K: FeedKey, V: Owned> {
 }
   claim @items.is_valid()
   claim @coverage.has_whole_holes()
+  claim @beyond_end.has_rising_times()
   claim every key: K {
     if @items.has(key) { @seen.has(key) }
   }
@@ -130,18 +131,47 @@ pub fn Feed.stale_ranges(self, cutoff: Moment, window: Range<K> = Range.all()) -
 
 // The runs of keys in a window that are stale or in a hole, in key order.
 fn Feed.due_runs(self, window: Range<K>, cutoff: Moment?) -> List<Range<K>> {
+  claim every key: K {
+    result.any(run => run.has(key)) == (window.has(key) and @is_due(key, cutoff))
+  }
+
+  claim are_in_order(result)
+  claim every run in result { not run.from.precedes(window.from) and not window.to.precedes(run.to) }
+  claim if cutoff is none { result == @holes(window) }
+  claim are_apart(result) or result == @holes(window)
+
   time = cutoff else return @holes(window)
   (below_end, above_end) = @split_at_end(window, time)
   if not @coverage.has_older(below_end, time) { return @holes(window) }
 
   var runs = @coverage.older_parts(below_end, time, with_holes: true)
-  for hole in take @holes(above_end) { push_joining(edit runs, hole) }
+  holes = @holes(above_end)
+  for index, hole in holes {
+    invariant are_apart(runs)
+    invariant every run in runs {
+      not run.from.precedes(window.from) and not window.to.precedes(run.to) and every at in index..holes.size { not holes[at].from.precedes(run.to) }
+    }
+
+    invariant every key: K {
+      runs.any(run => run.has(key))
+        == ((below_end.has(key) and @is_due(key, cutoff)) or any at in 0..index { holes[at].has(key) })
+    }
+
+    push_joining(edit runs, hole)
+  }
+
   runs
 }
 
 // Cuts a window in two, at the lowest place where a page found the source's end since the cutoff.
 // That page refreshed all that's covered in the higher part.
 fn Feed.split_at_end(self, window: Range<K>, cutoff: Moment) -> (Range<K>, Range<K>) {
+  claim every key: K {
+    is_refreshed = @beyond_end.fetched_at(key) is some(time) and time >= cutoff
+    result.0.has(key) == (window.has(key) and not is_refreshed)
+      and result.1.has(key) == (window.has(key) and is_refreshed)
+  }
+
   edge = @beyond_end.edge_since(cutoff)
   below = Range { from: :start, to: edge }.intersection(window)
   (below, Range { from: edge, to: :end }.intersection(window))

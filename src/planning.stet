@@ -66,7 +66,38 @@ pub fn Feed.next_requests(
   above = @candidates(position, :ascending, count, window, include_end, cutoff)
   below = @candidates(position, :descending, count, window, include_end, cutoff)
   chosen = nearest(above, below, count)
-  chosen.map(candidate => candidate.request)
+  requests = chosen.map(candidate => candidate.request)
+  prove every candidate in chosen {
+    @is_measured(candidate, position, window, include_end, cutoff) and requests.has(candidate.request)
+  }
+
+  prove every request in requests { @is_wanted_with(request, position, window, include_end, cutoff) }
+  prove every other: Request<K> {
+    if @is_wanted_with(other, position, window, include_end, cutoff) and not requests.has(other) {
+      chosen.size == count
+        and every candidate in chosen { @is_nearer(candidate.request, other, position, window) }
+    }
+  }
+
+  prove every request in requests {
+    every key: K {
+      if request.range.has(key) { @may_ask_for(key, request, window, cutoff) }
+    }
+  } by {
+    a_wanted_request_is_due(self, request, position, window, include_end, cutoff)
+  }
+
+  prove every key: K {
+    if window.has(key) and @is_due(key, cutoff) {
+      @is_left_for_the_poll(key, position, include_end) or any other: Request<K> {
+        other.range.has(key) and @is_wanted_with(other, position, window, include_end, cutoff)
+      }
+    }
+  } by {
+    a_due_key_is_wanted(self, key, position, window, include_end, cutoff)
+  }
+
+  requests
 }
 
 // The first `count` requests in one direction from the reader, with their distances.
@@ -79,32 +110,145 @@ fn Feed.candidates(
   include_end: Bool,
   cutoff: Moment?,
 ) -> List<Candidate<K>> {
-  runs = @due_runs(side_of(position, direction, window), cutoff)
-  var candidates = List<Candidate<K>>()
-  for step in 0..runs.size {
-    if candidates.size == count { break }
-    run = runs[if direction == :ascending { step } else { runs.size - 1 - step }]
-    request = @request_for(run, position, direction, include_end)
-    if request.range.is_empty() { continue }
-    item_count = @entries_in(way_to(request, position)).count()
-    proof entries_are_counted(self, way_to(request, position))
-    candidates.push(Candidate { distance: item_count, request })
+  claim is_one_side(result, direction)
+  claim result.size <= count
+  claim every candidate in result { @is_measured(candidate, position, window, include_end, cutoff) }
+  claim every other: Request<K> {
+    if other.direction == direction and @is_wanted_with(other, position, window, include_end, cutoff) {
+      (any candidate in result { candidate.request == other })
+        or (result.size == count
+          and every candidate in result { @is_nearer(candidate.request, other, position, window) })
+    }
   }
 
-  // A run may have thousands of holes, so this lists only those that are on the way.
+  runs = @due_runs(side_of(position, direction, window), cutoff)
+  var candidates = @first_candidates(runs, position, direction, count, include_end)
   farthest = candidates.last() else return candidates
+
+  // A run may have thousands of holes, so this lists only those that are on the way.
   holes = if cutoff is none {
     runs
   } else {
     @holes(way_to(farthest.request, position).intersection(window))
   }
 
-  for edit candidate in candidates { candidate.distance += count_passed(holes, candidate.request) }
+  spec unfinished = candidates
+  prove every candidate in unfinished {
+    @is_wanted_with(candidate.request, position, window, include_end, cutoff)
+  }
+
+  prove every candidate in unfinished {
+    holes_passed(holes, candidate.request)
+      == holes_passed(@holes(side_of(position, direction, window)), candidate.request)
+  } by {
+    if cutoff is not none {
+      later_runs_are_farther(self, candidate.request, farthest.request, position, window, include_end, cutoff)
+      only_holes_on_the_way_count(self, candidate.request, farthest.request, position, window)
+    }
+  }
+
+  @measure(edit candidates, holes, position)
+  prove every candidate in candidates { @is_measured(candidate, position, window, include_end, cutoff) }
+  prove every candidate in candidates {
+    every other: Request<K> {
+      if other.direction == direction
+          and @is_wanted_with(other, position, window, include_end, cutoff)
+          and wins_tie(candidate.request, other) {
+        @is_nearer(candidate.request, other, position, window)
+      }
+    }
+  } by {
+    later_runs_are_no_nearer(self, candidate.request, position, window, include_end, cutoff)
+  }
+
   candidates
+}
+
+// The first `count` requests for the runs on one side of the reader, yet to be measured.
+fn Feed.first_candidates(
+  self,
+  runs: [Range<K>],
+  position: Edge<K>,
+  direction: Direction,
+  count: Size,
+  include_end: Bool,
+) -> List<Candidate<K>> {
+  claim result.size <= count
+  claim every candidate in result {
+    not candidate.request.range.is_empty()
+      and any run in runs { candidate.request == @request_for(run, position, direction, include_end) }
+  }
+
+  claim if are_in_order(runs) {
+    every i, candidate in result {
+      every j in 0..i { wins_tie(result[j].request, candidate.request) }
+    }
+  }
+
+  claim if are_in_order(runs) {
+    every run in runs {
+      other = @request_for(run, position, direction, include_end)
+      other.range.is_empty()
+        or (any candidate in result { candidate.request == other })
+        or (result.size == count and every candidate in result { wins_tie(candidate.request, other) })
+    }
+  }
+
+  var candidates = List<Candidate<K>>()
+  for step in 0..runs.size {
+    invariant candidates.size <= count
+    invariant every candidate in candidates {
+      not candidate.request.range.is_empty()
+        and any run in runs { candidate.request == @request_for(run, position, direction, include_end) }
+    }
+
+    invariant if are_in_order(runs) {
+      every i, candidate in candidates {
+        every j in 0..i { wins_tie(candidates[j].request, candidate.request) }
+      }
+    }
+
+    invariant if are_in_order(runs) {
+      every at, run in runs {
+        other = @request_for(run, position, direction, include_end)
+        if (if direction == :ascending { at } else { runs.size - 1 - at }) < step {
+          other.range.is_empty() or any candidate in candidates { candidate.request == other }
+        } else {
+          every candidate in candidates { wins_tie(candidate.request, other) }
+        }
+      }
+    }
+
+    if candidates.size == count { break }
+    run = runs[if direction == :ascending { step } else { runs.size - 1 - step }]
+    request = @request_for(run, position, direction, include_end)
+    if not request.range.is_empty() { candidates.push(Candidate { distance: 0, request }) }
+  }
+
+  candidates
+}
+
+// Sets each candidate's distance, given the holes on the way to the farthest.
+fn Feed.measure(self, edit candidates: [Candidate<K>], holes: [Range<K>], position: Edge<K>) {
+  claim if are_in_order(holes) {
+    every i, before in old candidates {
+      candidates[i].request == before.request
+        and candidates[i].distance
+          == holes_passed(holes, before.request) + @count_in(way_to(before.request, position))
+    }
+  }
+
+  for edit candidate in candidates {
+    way = way_to(candidate.request, position)
+    proof entries_are_counted(self, way)
+    candidate.distance = count_passed(holes, candidate.request) + @entries_in(way).count()
+  }
 }
 
 // The number of holes between the reader and a request. They're in key order.
 fn count_passed<K: FeedKey>(holes: [Range<K>], request: Request<K>) -> Size {
+  claim if are_in_order(holes) { result == holes_passed(holes, request) }
+
   match request.direction {
     :ascending => holes.partition_point(hole => hole.to.precedes(request.range.from))
     :descending =>
@@ -124,6 +268,12 @@ fn Feed.request_for(
   direction: Direction,
   include_end: Bool,
 ) -> Request<K> {
+  // `is_wanted_with` is stated with this function, so it says for itself that only keys of the last
+  // hole are added to the run or taken from it.
+  claim result.direction == direction and result.range.from == run.from
+  claim result.range.to == run.to
+    or if include_end { result.range.to is :end } else { result.range.to == @coverage.last_hole_from() }
+
   if (direction == :ascending or position is :end)
       and @coverage.last_hole_from() is some(from)
       and from.precedes(run.to)
@@ -162,11 +312,11 @@ fn nearest<K: FeedKey>(
 
   // A side that has `count` candidates can fill the result, so its farther holes aren't needed.
   claim if are_sides and above.size == count {
-    every candidate in result { candidate.distance <= above[count - 1].distance }
+    every candidate in result { candidate.is_at_most(above[count - 1]) }
   }
 
   claim if are_sides and below.size == count {
-    every candidate in result { candidate.distance <= below[count - 1].distance }
+    every candidate in result { candidate.is_at_most(below[count - 1]) }
   }
 
   var both = above + below
@@ -258,7 +408,7 @@ spec fn wins_tie<K: FeedKey>(a: Request<K>, b: Request<K>) -> Bool {
     (:ascending, :ascending) => a.range.from.precedes(b.range.from)
     (:ascending, :descending) => true
     (:descending, :ascending) => false
-    (:descending, :descending) => b.range.to.precedes(a.range.to)
+    (:descending, :descending) => b.range.from.precedes(a.range.from)
   }
 }
 

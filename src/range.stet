@@ -107,6 +107,10 @@ internal fn push_joining<K: FeedKey>(edit ranges: List<Range<K>>, take range: Ra
     (each.to == (old range).to and not (old range).is_empty()) or (old ranges).has(each)
   }
 
+  claim every each in ranges {
+    each.from == (old range).from or any lower in old ranges { each.from == lower.from }
+  }
+
   if range.is_empty() { return }
 
   if edit ranges.last() is some(last) and Range { from: last.to, to: range.from }.is_empty() {
@@ -121,5 +125,12 @@ pub spec fn are_apart<K: FeedKey>(ranges: [Range<K>]) -> Bool {
   every i, range in ranges {
     not range.is_empty()
       and every j in 0..i { not Range { from: ranges[j].to, to: range.from }.is_empty() }
+  }
+}
+
+// Whether the ranges are in key order, and none is empty or touches another.
+pub spec fn are_in_order<K: FeedKey>(ranges: [Range<K>]) -> Bool {
+  every i, range in ranges {
+    not range.is_empty() and every j in 0..i { ranges[j].comes_before(range) }
   }
 }

@@ -1,7 +1,19 @@
 // The terms and lemmas for proving that requests are for the nearest holes.
 part of feed
 
-// Whether the candidates all go one way, and each is farther than the last.
+spec fn Feed.is_measured(
+  self,
+  candidate: Candidate<K>,
+  position: Edge<K>,
+  window: Range<K>,
+  include_end: Bool,
+  cutoff: Moment?,
+) -> Bool {
+  @is_wanted_with(candidate.request, position, window, include_end, cutoff)
+    and candidate.distance == @distance(candidate.request, position, window)
+}
+
+// Whether the candidates all go one way, nearest first.
 spec fn is_one_side<K: FeedKey>(candidates: [Candidate<K>], direction: Direction) -> Bool {
   every i, candidate in candidates {
     candidate.request.direction == direction and every j in 0..i { candidates[j].beats(candidate) }
@@ -10,6 +22,114 @@ spec fn is_one_side<K: FeedKey>(candidates: [Candidate<K>], direction: Direction
 
 spec fn Candidate.beats(self, other: Candidate<K>) -> Bool {
   @distance < other.distance or (@distance == other.distance and wins_tie(@request, other.request))
+}
+
+spec fn Candidate.is_at_most(self, other: Candidate<K>) -> Bool { self == other or @beats(other) }
+
+// Whether `far` goes the same way as `near`, and begins no nearer to the reader.
+spec fn begins_no_nearer<K: FeedKey>(far: Request<K>, near: Request<K>) -> Bool {
+  near.direction == far.direction and match near.direction {
+    :ascending => not far.range.from.precedes(near.range.from)
+    :descending => not near.range.to.precedes(far.range.to)
+  }
+}
+
+proof fn later_runs_are_farther<K: FeedKey, V: Owned>(
+  feed: Feed<K, V>,
+  near: Request<K>,
+  far: Request<K>,
+  position: Edge<K>,
+  window: Range<K>,
+  include_end: Bool,
+  cutoff: Moment?,
+) {
+  require feed.due_runs(side_of(position, near.direction, window), cutoff) returns _
+  require near.direction == far.direction, near == far or wins_tie(near, far)
+  require feed.is_wanted_with(near, position, window, include_end, cutoff)
+  require feed.is_wanted_with(far, position, window, include_end, cutoff)
+  claim begins_no_nearer(far, near)
+}
+
+proof fn later_runs_are_no_nearer<K: FeedKey, V: Owned>(
+  feed: Feed<K, V>,
+  near: Request<K>,
+  position: Edge<K>,
+  window: Range<K>,
+  include_end: Bool,
+  cutoff: Moment?,
+) {
+  require feed.due_runs(side_of(position, near.direction, window), cutoff) returns _
+  require feed.is_wanted_with(near, position, window, include_end, cutoff)
+  claim every far: Request<K> {
+    if near.direction == far.direction
+        and feed.is_wanted_with(far, position, window, include_end, cutoff)
+        and wins_tie(near, far) {
+      feed.is_nearer(near, far, position, window)
+    }
+  } by {
+    later_runs_are_farther(feed, near, far, position, window, include_end, cutoff)
+    farther_has_more(feed, near, far, position, window)
+  }
+}
+
+proof fn farther_has_more<K: FeedKey, V: Owned>(
+  feed: Feed<K, V>,
+  near: Request<K>,
+  far: Request<K>,
+  position: Edge<K>,
+  window: Range<K>,
+) {
+  require begins_no_nearer(far, near)
+  claim feed.distance(near, position, window) <= feed.distance(far, position, window)
+
+  spec holes = feed.holes(side_of(position, near.direction, window))
+  prove holes_passed(holes, near) <= holes_passed(holes, far)
+  prove feed.count_in(way_to(near, position)) <= feed.count_in(way_to(far, position))
+}
+
+proof fn only_holes_on_the_way_count<K: FeedKey, V: Owned>(
+  feed: Feed<K, V>,
+  near: Request<K>,
+  far: Request<K>,
+  position: Edge<K>,
+  window: Range<K>,
+) {
+  spec side = side_of(position, near.direction, window)
+  spec way = way_to(far, position).intersection(window)
+
+  require begins_no_nearer(far, near)
+  require feed.holes(side) returns _, feed.holes(way) returns _
+  claim holes_passed(feed.holes(way), near) == holes_passed(feed.holes(side), near)
+
+  prove every hole: Range<K> {
+    if is_passed(hole, near) { feed.holes(way).has(hole) == feed.holes(side).has(hole) }
+  } by {
+    a_hole_is_in_both(feed.coverage, hole, way, side)
+  }
+
+  same_holes_passed(feed.holes(way), feed.holes(side), near)
+}
+
+spec fn is_passed<K: FeedKey>(hole: Range<K>, request: Request<K>) -> Bool {
+  match request.direction {
+    :ascending => hole.comes_before(request.range)
+    :descending => request.range.comes_before(hole)
+  }
+}
+
+proof fn same_holes_passed<K: FeedKey>(a: [Range<K>], b: [Range<K>], request: Request<K>) {
+  require are_in_order(a), are_in_order(b)
+  require every hole: Range<K> {
+    if is_passed(hole, request) { a.has(hole) == b.has(hole) }
+  }
+
+  claim holes_passed(a, request) == holes_passed(b, request)
+
+  same_members_sorted(
+    a.filter(hole => is_passed(hole, request)),
+    b.filter(hole => is_passed(hole, request)),
+    (low, high) => low.from.precedes(high.from),
+  )
 }
 
 proof fn count_of_run<T: Exact>(items: [T], first: Int, end: Int, passes: fn(T) -> Bool) {
@@ -79,35 +199,35 @@ proof fn a_side_limits_the_nearest<K: FeedKey>(
   require is_one_side(above, :ascending), is_one_side(below, :descending)
   require is_permutation(both, above + below)
   require every i, candidate in both {
-    every j in 0..i { both[j].distance <= candidate.distance }
+    every j in 0..i { both[j].beats(candidate) }
   }
 
   claim every i, candidate in both {
-    if i < above.size { candidate.distance <= above[above.size - 1].distance }
+    if i < above.size { candidate.is_at_most(above[above.size - 1]) }
   }
 
   claim every i, candidate in both {
-    if i < below.size { candidate.distance <= below[below.size - 1].distance }
+    if i < below.size { candidate.is_at_most(below[below.size - 1]) }
   }
 
   if above.last() is some(last) {
-    count_of_run(above, 0, above.size, candidate => candidate.distance <= last.distance)
-    near_ones_come_first(both, last.distance)
+    count_of_run(above, 0, above.size, candidate => candidate.is_at_most(last))
+    near_ones_come_first(both, last)
   }
 
   if below.last() is some(last) {
-    count_of_run(below, 0, below.size, candidate => candidate.distance <= last.distance)
-    near_ones_come_first(both, last.distance)
+    count_of_run(below, 0, below.size, candidate => candidate.is_at_most(last))
+    near_ones_come_first(both, last)
   }
 }
 
-proof fn near_ones_come_first<K: FeedKey>(candidates: [Candidate<K>], limit: Int) {
+proof fn near_ones_come_first<K: FeedKey>(candidates: [Candidate<K>], limit: Candidate<K>) {
   require every i, candidate in candidates {
-    every j in 0..i { candidates[j].distance <= candidate.distance }
+    every j in 0..i { candidates[j].beats(candidate) }
   }
 
   claim every i, candidate in candidates {
-    if i < candidates.count(each => each.distance <= limit) { candidate.distance <= limit }
+    if i < candidates.count(each => each.is_at_most(limit)) { candidate.is_at_most(limit) }
   }
 
   if candidates.size > 0 {
