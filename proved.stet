@@ -1,6 +1,9 @@
 // The rules in SPEC.md and NOTES.md, as laws about any pages. Users cannot import this file.
 import ./patchwork { Edge, Feed, FeedKey, Item, Page, PageError, Range, Request }
-import ./src/feed as feeds { a_request_stops_below_the_last_hole, reflects_one_more, same_rows, when_a_request_runs_to_the_end }
+import ./src/feed as feeds {
+  a_due_key_is_wanted, a_request_stops_below_the_last_hole, reflects_one_more, same_rows,
+  when_a_request_runs_to_the_end,
+}
 
 // Pages that meet at an edge neither share a key nor miss one.
 pub proof fn an_edge_divides_the_keys<K: FeedKey>(edge: Edge<K>, key: K) {
@@ -294,8 +297,25 @@ pub proof fn a_fetch_never_changes_a_later_message<K: FeedKey, V: Owned + Copy>(
     }
 
     prove feed.fetched_at(key) == without.fetched_at(key)
+    prove feed.fetched_at(key) != pages[index].fetched_at
+    is_present_if_a_newest_page_lists(feed, pages, key)
+    is_present_if_a_newest_page_lists(without, others, key)
+    prove every other in others {
+      any page in pages { identical(page, other) }
+    }
+
     prove (feed.get(key) is none) == (without.get(key) is none)
   }
+}
+
+proof fn is_present_if_a_newest_page_lists<K: FeedKey, V: Owned + Copy>(
+  feed: Feed<K, V>,
+  pages: [Page<K, V>],
+  key: K,
+) {
+  require feed.reflects(pages, key)
+  claim (feed.get(key) is not none)
+    == any page in pages { feed.fetched_at(key) == page.fetched_at and page.lists(key) }
 }
 
 // A later message's key is above all of the answer's items. If no other page's range has that key,
@@ -356,8 +376,8 @@ pub proof fn only_the_last_hole_is_fetched_to_the_end<K: FeedKey, V: Owned + Cop
   }
 }
 
-// Whatever the window and cutoff, the feed proposes no bound above a later message unless the reader
-// is up there, and the answer's page keeps that true for the next request.
+// Whatever the window and cutoff, the feed proposes no bound above a later message unless the
+// reader is up there, and the answer's page keeps that true for the next request.
 pub proof fn following_requests_never_hides_a_later_message<K: FeedKey, V: Owned + Copy>(
   pages: [Page<K, V>],
   position: Edge<K>,
@@ -385,7 +405,102 @@ pub proof fn following_requests_never_hides_a_later_message<K: FeedKey, V: Owned
   if Feed.of(pages) returns feed
       and feed.next_requests(position, count, window, include_end, cutoff) returns requests
       and requests.has(request) {
-    a_request_stops_below_the_last_hole(feed, pages, request, position, window, include_end, cutoff, key)
+    a_request_stops_below_the_last_hole(
+      feed, pages, request, position, window, include_end, cutoff, key,
+    )
+  }
+}
+
+// No request asks for a key that a page has covered at the cutoff or since.
+pub proof fn a_fresh_key_is_never_requested<K: FeedKey, V: Owned + Copy>(
+  pages: [Page<K, V>],
+  position: Edge<K>,
+  count: Size,
+  window: Range<K>,
+  include_end: Bool,
+  cutoff: Moment,
+  key: K,
+) {
+  require any page in pages { page.covers(key, pages) and page.fetched_at >= cutoff }
+  claim if Feed.of(pages) returns feed
+      and feed.next_requests(position, count, window, include_end, cutoff) returns requests {
+    every request in requests { not request.range.has(key) }
+  }
+
+  a_key_has_the_time_of_its_newest_page(pages, key)
+}
+
+// A stale key is asked for, or else `count` requests are nearer than the one that would have it.
+pub proof fn no_stale_key_is_overlooked<K: FeedKey, V: Owned + Copy>(
+  feed: Feed<K, V>,
+  position: Edge<K>,
+  count: Size,
+  window: Range<K>,
+  include_end: Bool,
+  cutoff: Moment,
+  key: K,
+) {
+  require window.has(key), feed.fetched_at(key) is some(time) and time < cutoff
+  claim if feed.next_requests(position, count, window, include_end, cutoff) returns requests {
+    (any request in requests { request.range.has(key) })
+      or (requests.size == count and any other: Request<K> {
+        other.range.has(key)
+          and feed.is_wanted_with(other, position, window, include_end, cutoff)
+          and every request in requests { feed.is_nearer(request, other, position, window) }
+      })
+  }
+
+  if feed.next_requests(position, count, window, include_end, cutoff) returns _ {
+    a_due_key_is_wanted(feed, key, position, window, include_end, cutoff)
+  }
+}
+
+// With any cutoff, a request that has a key above every page runs to the end, if it's ascending or
+// the reader is at the end. With `include_end: false`, there's no such request.
+pub proof fn a_run_into_the_last_hole_is_fetched_to_the_end<K: FeedKey, V: Owned + Copy>(
+  pages: [Page<K, V>],
+  position: Edge<K>,
+  count: Size,
+  window: Range<K>,
+  include_end: Bool,
+  cutoff: Moment?,
+  request: Request<K>,
+  key: K,
+) {
+  require every page in pages { stops_below(page.range, key) }
+  require request.range.has(key), request.direction == :ascending or position is :end
+  claim if Feed.of(pages) returns feed
+      and feed.next_requests(position, count, window, include_end, cutoff) returns requests
+      and requests.has(request) {
+    include_end and request.range.to is :end
+  }
+
+  if Feed.of(pages) returns feed
+      and feed.next_requests(position, count, window, include_end, cutoff) returns requests
+      and requests.has(request) {
+    a_request_stops_below_the_last_hole(
+      feed, pages, request, position, window, include_end, cutoff, key,
+    )
+  }
+}
+
+// An answer that's dated at the cutoff or later leaves nothing stale as far as it got. That
+// includes the keys above its highest item, if it reached the source's end.
+pub proof fn an_answer_refreshes_the_keys_that_it_reaches<K: FeedKey, V: Owned + Copy>(
+  request: Request<K>,
+  items: List<Item<K, V>>,
+  time: Moment,
+  has_more: Bool,
+  can_grow: Bool,
+  pages: [Page<K, V>],
+  cutoff: Moment,
+  key: K,
+) {
+  require request.answer_reaches(key, items, has_more), time >= cutoff
+  claim if request.page(items, time, has_more, can_grow) returns answer {
+    if (any page in pages { identical(page, answer) }) and Feed.of(pages) returns feed {
+      not feed.is_stale(key, cutoff)
+    }
   }
 }
 

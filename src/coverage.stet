@@ -2,7 +2,7 @@
 part proofs/same_holes
 
 import ./keys { FeedKey }
-import ./range { Edge, Range, are_apart, push_joining }
+import ./range { Edge, Range, are_apart, are_within, push_joining }
 
 // The keys from one edge up to the next segment's, and the time of the newest page that covers
 // them. A segment with no time is a hole.
@@ -10,6 +10,7 @@ type Segment<K: FeedKey> { from: Edge<K>, fetched_at: Moment? }
 
 pub type Coverage<K: FeedKey> { segments: List<Segment<K>> } where segments.size > 0
   claim @segments[0].from is :start
+  claim @segments[@segments.size - 1].fetched_at is none
   claim every i in 0..@segments.size {
     every j in 0..i { @segments[j].from.precedes(@segments[i].from) }
   }
@@ -69,23 +70,19 @@ pub fn Coverage.new() -> Coverage<K> {
 // The time of the newest page that covers the key, or none if no page does.
 pub fn Coverage.fetched_at(self, key: K) -> Moment? { @segments[@index_of(key)].fetched_at }
 
-// Where the hole that runs to the end begins, if there is one.
-pub fn Coverage.last_hole_from(self) -> read Edge<K>? {
+// Where the hole that runs to the end begins. It has no room for a key if there's no such hole.
+pub fn Coverage.last_hole_from(self) -> read Edge<K> {
   claim if @has_whole_holes() {
     every edge: Edge<K> {
-      (result is some(from) and not edge.precedes(from))
-        == every other: Edge<K> { other.precedes(edge) or not @spans(other) }
+      edge.precedes(result) != every other: Edge<K> { other.precedes(edge) or not @spans(other) }
     }
   }
 
-  claim if result is some(from) {
-    every key: K {
-      if from.is_below(key) { @fetched_at(key) is none }
-    }
+  claim every key: K {
+    if result.is_below(key) { @fetched_at(key) is none }
   }
 
-  last = @segments[@segments.size - 1]
-  if last.fetched_at is none { last.from } else { none }
+  @segments[@segments.size - 1].from
 }
 
 fn Coverage.index_of(self, key: K) -> Int {
@@ -106,12 +103,11 @@ pub fn Coverage.add(edit self, range: Range<K>, time: Moment) {
   }
 
   claim every edge: Edge<K> {
-    @spans(edge) == ((old self).spans(edge) or range.spans(edge))
+    @time_above(edge) == renewed((old self).time_above(edge), time, range.spans(edge))
   }
 
   claim every edge: Edge<K> {
-    before = (old self).time_above(edge)
-    @time_above(edge) == if range.spans(edge) { some(max(before else time, time)) } else { before }
+    @spans(edge) == ((old self).spans(edge) or range.spans(edge))
   }
 
   claim if (old self).has_whole_holes() { @has_whole_holes() }
@@ -132,23 +128,14 @@ pub fn Coverage.add(edit self, range: Range<K>, time: Moment) {
     }
   }
 
-  for index in first..end {
-    invariant every at, segment in split.segments {
-      @segments[at].from == segment.from
-        and @segments[at].fetched_at
-          == if first <= at < index {
-            some(max(segment.fetched_at else time, time))
-          } else {
-            segment.fetched_at
-          }
-    }
-
-    @segments[index].fetched_at = max(@segments[index].fetched_at else time, time)
+  @renew(first, end, time)
+  proof a_range_is_its_segments(split, range, first, end)
+  prove every edge: Edge<K> {
+    @time_above(edge) == renewed((old self).time_above(edge), time, range.spans(edge))
   }
 
-  prove every key: K { range.has(key) == (first <= split.index_of(key) < end) }
-  prove every edge: Edge<K> {
-    range.spans(edge) == (first <= split.index_above(edge) < end)
+  prove every key: K {
+    @fetched_at(key) == renewed((old self).fetched_at(key), time, range.has(key))
   }
 
   // Otherwise each refresh of a range would visit the edges of all the pages that it has overruled.
@@ -157,9 +144,57 @@ pub fn Coverage.add(edit self, range: Range<K>, time: Moment) {
   }
 }
 
+// Gives a time to some segments, except those that have a later one.
+fn Coverage.renew(edit self, first: Int, end: Int, time: Moment) {
+  require 0 <= first, end < @segments.size
+  claim @segments.size == old @segments.size
+  claim every at, segment in old @segments {
+    @segments[at].from == segment.from
+      and @segments[at].fetched_at == renewed(segment.fetched_at, time, first <= at < end)
+  }
+
+  claim every edge: Edge<K> {
+    @time_above(edge)
+      == renewed((old self).time_above(edge), time, first <= (old self).index_above(edge) < end)
+  }
+
+  claim every key: K {
+    @fetched_at(key)
+      == renewed((old self).fetched_at(key), time, first <= (old self).index_of(key) < end)
+  }
+
+  for index in first..end {
+    invariant every at, segment in old @segments {
+      @segments[at].from == segment.from
+        and @segments[at].fetched_at == renewed(segment.fetched_at, time, first <= at < index)
+    }
+
+    @segments[index].fetched_at = max(@segments[index].fetched_at else time, time)
+  }
+}
+
+spec fn renewed(before: Moment?, time: Moment, is_fetched: Bool) -> Moment? {
+  if is_fetched { some(max(before else time, time)) } else { before }
+}
+
+proof fn a_range_is_its_segments<K: FeedKey>(
+  coverage: Coverage<K>,
+  range: Range<K>,
+  first: Int,
+  end: Int,
+) {
+  require 0 <= first < coverage.segments.size, 0 <= end < coverage.segments.size
+  require coverage.segments[first].from == range.from, coverage.segments[end].from == range.to
+  require not range.is_empty()
+  claim every key: K { range.has(key) == (first <= coverage.index_of(key) < end) }
+  claim every edge: Edge<K> {
+    range.spans(edge) == (first <= coverage.index_above(edge) < end)
+  }
+}
+
 // Makes one segment of a run that was all fetched at the same time.
 fn Coverage.join(edit self, first: Int, end: Int) {
-  require 0 <= first < end <= @segments.size
+  require 0 <= first < end < @segments.size
   spec has_one_time = every index in first..end {
     (old @segments)[index].fetched_at == (old @segments)[first].fetched_at
   }
@@ -284,25 +319,25 @@ pub fn Coverage.older_parts(
   }
 
   claim are_apart(result)
-  claim every part in result { not part.from.precedes(window.from) and not window.to.precedes(part.to) }
+  claim are_within(result, window)
 
   (first, end) = @indexes_in(window)
   var parts = List<Range<K>>(), lowest = first
   for index in first..end {
     invariant first <= lowest <= index and are_apart(parts)
     invariant lowest == index
-      or (index < end and every at in lowest..index + 1 {
-        is_older(@segments[at].fetched_at, time, with_holes)
-      })
+      or (index < end
+        and every at in lowest..index + 1 { is_older(@segments[at].fetched_at, time, with_holes) })
 
-    invariant every part in parts {
-      not part.from.precedes(window.from) and not window.to.precedes(part.to)
-        and (lowest == @segments.size or not @segments[lowest].from.precedes(part.to))
-    }
+    invariant are_within(parts, window)
+    invariant lowest == @segments.size
+      or every part in parts { not @segments[lowest].from.precedes(part.to) }
 
     invariant every key: K {
       parts.any(part => part.has(key))
-        == (window.has(key) and @index_of(key) < lowest and is_older(@fetched_at(key), time, with_holes))
+        == (window.has(key)
+          and @index_of(key) < lowest
+          and is_older(@fetched_at(key), time, with_holes))
     }
 
     // Inside a part this only compares times, which is much quicker than comparing edges.
@@ -310,6 +345,11 @@ pub fn Coverage.older_parts(
       lowest = index + 1
     } else if index + 1 == end or not is_older(@segments[index + 1].fetched_at, time, with_holes) {
       part = Range { from: @segments[lowest].from, to: @segment_range(index).to }
+      prove every key: K { part.has(key) == (lowest <= @index_of(key) <= index) }
+      prove every key: K {
+        if part.has(key) { is_older(@fetched_at(key), time, with_holes) }
+      }
+
       push_joining(edit parts, part.intersection(window))
       lowest = index + 1
     }
@@ -327,7 +367,9 @@ pub fn Coverage.has_older(self, window: Range<K>, time: Moment) -> Bool {
   (first, end) = @indexes_in(window)
   for index in first..end {
     invariant every key: K {
-      not (window.has(key) and @index_of(key) < index and is_older(@fetched_at(key), time, with_holes: false))
+      not (window.has(key)
+        and @index_of(key) < index
+        and is_older(@fetched_at(key), time, with_holes: false))
     }
 
     if not is_older(@segments[index].fetched_at, time, with_holes: false) { continue }
@@ -345,7 +387,9 @@ fn is_older(fetched_at: Moment?, time: Moment, with_holes: Bool) -> Bool {
 // end. The times then rise with the keys.
 pub fn Coverage.edge_since(self, time: Moment) -> Edge<K> {
   claim if @has_rising_times() {
-    every key: K { result.is_below(key) == (@fetched_at(key) is some(newest) and newest >= time) }
+    every key: K {
+      result.is_below(key) == (@fetched_at(key) is some(newest) and newest >= time)
+    }
   }
 
   prove every segment in @segments { @time_above(segment.from) == segment.fetched_at }
@@ -363,9 +407,7 @@ fn Coverage.indexes_in(self, window: Range<K>) -> (Int, Int) {
     window.from.precedes(@segments[index].from) == (index > result.0)
   }
 
-  claim every index, segment in @segments {
-    segment.from.precedes(window.to) == (index < result.1)
-  }
+  claim every index, segment in @segments { segment.from.precedes(window.to) == (index < result.1) }
 
   first = @segments[1..].partition_point(segment => not window.from.precedes(segment.from))
   (first, @segments.partition_point(segment => segment.from.precedes(window.to)))

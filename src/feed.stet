@@ -5,7 +5,7 @@ import sorted { Entry, Iter, SortedMap }
 import ./coverage { Coverage, a_hole_is_in_both, same_holes }
 import ./keys { FeedKey }
 import ./page { Item, Page, PageError }
-import ./range { Edge, Range, are_apart, are_in_order, push_joining }
+import ./range { Edge, Range, append_joining, are_apart, are_in_order, are_within }
 import ./request { Direction, Request }
 
 // What the pages say about a key.
@@ -136,7 +136,7 @@ fn Feed.due_runs(self, window: Range<K>, cutoff: Moment?) -> List<Range<K>> {
   }
 
   claim are_in_order(result)
-  claim every run in result { not run.from.precedes(window.from) and not window.to.precedes(run.to) }
+  claim are_within(result, window)
   claim if cutoff is none { result == @holes(window) }
   claim are_apart(result) or result == @holes(window)
 
@@ -146,20 +146,14 @@ fn Feed.due_runs(self, window: Range<K>, cutoff: Moment?) -> List<Range<K>> {
 
   var runs = @coverage.older_parts(below_end, time, with_holes: true)
   holes = @holes(above_end)
-  for index, hole in holes {
-    invariant are_apart(runs)
-    invariant every run in runs {
-      not run.from.precedes(window.from) and not window.to.precedes(run.to) and every at in index..holes.size { not holes[at].from.precedes(run.to) }
-    }
-
-    invariant every key: K {
-      runs.any(run => run.has(key))
-        == ((below_end.has(key) and @is_due(key, cutoff)) or any at in 0..index { holes[at].has(key) })
-    }
-
-    push_joining(edit runs, hole)
+  prove are_within(holes, above_end) and are_in_order(holes)
+  prove are_within(runs, window) and are_within(holes, window)
+  prove not above_end.from.precedes(below_end.to)
+  prove every run in runs {
+    every hole in holes { not hole.from.precedes(run.to) }
   }
 
+  append_joining(edit runs, holes)
   runs
 }
 

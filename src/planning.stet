@@ -51,6 +51,15 @@ pub fn Feed.next_requests(
     @is_wanted_with(request, position, window, include_end, cutoff)
   }
 
+  // Without a cutoff, that's all of one hole.
+  claim if cutoff is none {
+    every request in result { @is_for_a_hole(request, position, window, include_end) }
+  } by {
+    prove every request in result { @is_for_a_hole(request, position, window, include_end) } by {
+      a_hole_is_wanted_whole(self, request, position, window, include_end)
+    }
+  }
+
   // They're nearest first, and a run is left out only if `count` others are nearer.
   claim every i, request in result {
     every j in 0..i { @is_nearer(result[j], request, position, window) }
@@ -68,10 +77,14 @@ pub fn Feed.next_requests(
   chosen = nearest(above, below, count)
   requests = chosen.map(candidate => candidate.request)
   prove every candidate in chosen {
-    @is_measured(candidate, position, window, include_end, cutoff) and requests.has(candidate.request)
+    @is_measured(candidate, position, window, include_end, cutoff)
+      and requests.has(candidate.request)
   }
 
-  prove every request in requests { @is_wanted_with(request, position, window, include_end, cutoff) }
+  prove every request in requests {
+    @is_wanted_with(request, position, window, include_end, cutoff)
+  }
+
   prove every other: Request<K> {
     if @is_wanted_with(other, position, window, include_end, cutoff) and not requests.has(other) {
       chosen.size == count
@@ -112,9 +125,13 @@ fn Feed.candidates(
 ) -> List<Candidate<K>> {
   claim is_one_side(result, direction)
   claim result.size <= count
-  claim every candidate in result { @is_measured(candidate, position, window, include_end, cutoff) }
+  claim every candidate in result {
+    @is_measured(candidate, position, window, include_end, cutoff)
+  }
+
   claim every other: Request<K> {
-    if other.direction == direction and @is_wanted_with(other, position, window, include_end, cutoff) {
+    if other.direction == direction
+        and @is_wanted_with(other, position, window, include_end, cutoff) {
       (any candidate in result { candidate.request == other })
         or (result.size == count
           and every candidate in result { @is_nearer(candidate.request, other, position, window) })
@@ -142,13 +159,18 @@ fn Feed.candidates(
       == holes_passed(@holes(side_of(position, direction, window)), candidate.request)
   } by {
     if cutoff is not none {
-      later_runs_are_farther(self, candidate.request, farthest.request, position, window, include_end, cutoff)
+      later_runs_are_farther(
+        self, candidate.request, farthest.request, position, window, include_end, cutoff,
+      )
       only_holes_on_the_way_count(self, candidate.request, farthest.request, position, window)
     }
   }
 
   @measure(edit candidates, holes, position)
-  prove every candidate in candidates { @is_measured(candidate, position, window, include_end, cutoff) }
+  prove every candidate in candidates {
+    @is_measured(candidate, position, window, include_end, cutoff)
+  }
+
   prove every candidate in candidates {
     every other: Request<K> {
       if other.direction == direction
@@ -175,8 +197,9 @@ fn Feed.first_candidates(
 ) -> List<Candidate<K>> {
   claim result.size <= count
   claim every candidate in result {
-    not candidate.request.range.is_empty()
-      and any run in runs { candidate.request == @request_for(run, position, direction, include_end) }
+    not candidate.request.range.is_empty() and any run in runs {
+      candidate.request == @request_for(run, position, direction, include_end)
+    }
   }
 
   claim if are_in_order(runs) {
@@ -190,7 +213,8 @@ fn Feed.first_candidates(
       other = @request_for(run, position, direction, include_end)
       other.range.is_empty()
         or (any candidate in result { candidate.request == other })
-        or (result.size == count and every candidate in result { wins_tie(candidate.request, other) })
+        or (result.size == count
+          and every candidate in result { wins_tie(candidate.request, other) })
     }
   }
 
@@ -198,8 +222,9 @@ fn Feed.first_candidates(
   for step in 0..runs.size {
     invariant candidates.size <= count
     invariant every candidate in candidates {
-      not candidate.request.range.is_empty()
-        and any run in runs { candidate.request == @request_for(run, position, direction, include_end) }
+      not candidate.request.range.is_empty() and any run in runs {
+        candidate.request == @request_for(run, position, direction, include_end)
+      }
     }
 
     invariant if are_in_order(runs) {
@@ -272,19 +297,18 @@ fn Feed.request_for(
   // hole are added to the run or taken from it.
   claim result.direction == direction and result.range.from == run.from
   claim result.range.to == run.to
-    or if include_end { result.range.to is :end } else { result.range.to == @coverage.last_hole_from() }
-
-  if (direction == :ascending or position is :end)
-      and @coverage.last_hole_from() is some(from)
-      and from.precedes(run.to)
-      and not Range { from, to: run.to }.is_empty() {
-    return Request {
-      range: Range { from: run.from, to: if include_end { :end } else { from } },
-      direction,
+    or if include_end {
+      result.range.to is :end
+    } else {
+      result.range.to == @coverage.last_hole_from()
     }
-  }
 
-  Request { range: run, direction }
+  last_hole_from = @coverage.last_hole_from()
+  is_open = (direction == :ascending or position is :end)
+    and last_hole_from.precedes(run.to)
+    and not Range { from: last_hole_from, to: run.to }.is_empty()
+  to: Edge<K> = if not is_open { run.to } else if include_end { :end } else { last_hole_from }
+  Request { range: Range { from: run.from, to }, direction }
 }
 
 // The nearest `count` candidates from both sides. The sort is stable, so `above` wins a tie, and
@@ -388,6 +412,20 @@ pub spec fn Feed.is_wanted(
   include_end: Bool,
 ) -> Bool {
   @is_wanted_with(request, position, window, include_end, cutoff: none)
+}
+
+// Whether a request is for all of a hole in its direction, and for more only if it runs to the end.
+pub spec fn Feed.is_for_a_hole(
+  self,
+  request: Request<K>,
+  position: Edge<K>,
+  window: Range<K>,
+  include_end: Bool,
+) -> Bool {
+  (include_end or request.range.to is not :end)
+    and any hole in @holes(side_of(position, request.direction, window)) {
+      request.range.from == hole.from and (request.range.to == hole.to or request.range.to is :end)
+    }
 }
 
 // Whether `a` has fewer rows on the way to it than `b`, or as many and wins the tie.

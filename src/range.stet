@@ -107,8 +107,10 @@ internal fn push_joining<K: FeedKey>(edit ranges: List<Range<K>>, take range: Ra
     (each.to == (old range).to and not (old range).is_empty()) or (old ranges).has(each)
   }
 
-  claim every each in ranges {
-    each.from == (old range).from or any lower in old ranges { each.from == lower.from }
+  claim every window: Range<K> {
+    if are_within(old ranges, window) and (old range).is_within(window) {
+      are_within(ranges, window)
+    }
   }
 
   if range.is_empty() { return }
@@ -118,6 +120,54 @@ internal fn push_joining<K: FeedKey>(edit ranges: List<Range<K>>, take range: Ra
   } else {
     ranges.push(range)
   }
+}
+
+// Does the same with each of some ranges, which are in key order.
+internal fn append_joining<K: FeedKey>(edit ranges: List<Range<K>>, more: [Range<K>]) {
+  spec is_in_order = are_apart(old ranges) and are_in_order(more) and every lower in old ranges {
+    every higher in more { not higher.from.precedes(lower.to) }
+  }
+
+  claim if is_in_order {
+    are_apart(ranges) and every key: K {
+      ranges.any(each => each.has(key))
+        == ((old ranges).any(each => each.has(key)) or more.any(each => each.has(key)))
+    }
+  }
+
+  claim every window: Range<K> {
+    if are_within(old ranges, window) and are_within(more, window) { are_within(ranges, window) }
+  }
+
+  for index, range in more {
+    invariant if is_in_order {
+      are_apart(ranges) and every lower in ranges {
+        every at in index..more.size { not more[at].from.precedes(lower.to) }
+      }
+    }
+
+    invariant if is_in_order {
+      every key: K {
+        ranges.any(each => each.has(key))
+          == ((old ranges).any(each => each.has(key)) or any at in 0..index { more[at].has(key) })
+      }
+    }
+
+    invariant every window: Range<K> {
+      if are_within(old ranges, window) and are_within(more, window) { are_within(ranges, window) }
+    }
+
+    push_joining(edit ranges, range)
+  }
+}
+
+// Whether neither edge is outside the window.
+pub spec fn Range.is_within(self, window: Range<K>) -> Bool {
+  not @from.precedes(window.from) and not window.to.precedes(@to)
+}
+
+pub spec fn are_within<K: FeedKey>(ranges: [Range<K>], window: Range<K>) -> Bool {
+  every range in ranges { range.is_within(window) }
 }
 
 // Whether the ranges are in key order, with room for a key in each and between each two.

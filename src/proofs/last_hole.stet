@@ -1,7 +1,13 @@
-// The lemmas about which requests run to the end.
+// The lemmas about which keys a request has, and which requests run to the end.
 part of feed
 
-spec fn Feed.may_ask_for(self, key: K, request: Request<K>, window: Range<K>, cutoff: Moment?) -> Bool {
+spec fn Feed.may_ask_for(
+  self,
+  key: K,
+  request: Request<K>,
+  window: Range<K>,
+  cutoff: Moment?,
+) -> Bool {
   (window.has(key) and @is_due(key, cutoff))
     or (@status(key) == :unknown and request.range.to is :end and window.from.is_below(key))
 }
@@ -27,6 +33,18 @@ proof fn a_wanted_request_is_due<K: FeedKey, V: Owned>(
   }
 }
 
+proof fn a_hole_is_wanted_whole<K: FeedKey, V: Owned>(
+  feed: Feed<K, V>,
+  request: Request<K>,
+  position: Edge<K>,
+  window: Range<K>,
+  include_end: Bool,
+) {
+  require feed.holes(side_of(position, request.direction, window)) returns _
+  require feed.is_wanted(request, position, window, include_end)
+  claim feed.is_for_a_hole(request, position, window, include_end)
+}
+
 pub proof fn a_due_key_is_wanted<K: FeedKey, V: Owned>(
   feed: Feed<K, V>,
   key: K,
@@ -39,14 +57,17 @@ pub proof fn a_due_key_is_wanted<K: FeedKey, V: Owned>(
 
   require feed.due_runs(side_of(position, direction, window), cutoff) returns _
   require window.has(key), feed.is_due(key, cutoff)
+
   claim feed.is_left_for_the_poll(key, position, include_end) or any other: Request<K> {
     other.range.has(key) and feed.is_wanted_with(other, position, window, include_end, cutoff)
   }
 
-  if feed.due_runs(side_of(position, direction, window), cutoff).first_where(run => run.has(key)) is some(run) {
+  if feed.due_runs(side_of(position, direction, window), cutoff).first_where(run => run.has(key))
+      is some(run) {
     spec request = feed.request_for(run, position, direction, include_end)
     prove feed.is_left_for_the_poll(key, position, include_end)
-      or (request.range.has(key) and feed.is_wanted_with(request, position, window, include_end, cutoff))
+      or (request.range.has(key)
+        and feed.is_wanted_with(request, position, window, include_end, cutoff))
   }
 }
 
@@ -91,6 +112,9 @@ pub proof fn a_request_stops_below_the_last_hole<K: FeedKey, V: Owned>(
     not position.precedes(request.range.to)
   }
 
-  prove every other: Edge<K> { other.precedes(:before(key)) or not feed.coverage.spans(other) }
-  prove feed.coverage.last_hole_from() is some(from) and from.is_below(key)
+  prove every other: Edge<K> {
+    other.precedes(:before(key)) or not feed.coverage.spans(other)
+  }
+
+  prove feed.coverage.last_hole_from().is_below(key)
 }

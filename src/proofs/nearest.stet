@@ -99,6 +99,7 @@ proof fn only_holes_on_the_way_count<K: FeedKey, V: Owned>(
 
   require begins_no_nearer(far, near)
   require feed.holes(side) returns _, feed.holes(way) returns _
+
   claim holes_passed(feed.holes(way), near) == holes_passed(feed.holes(side), near)
 
   prove every hole: Range<K> {
