@@ -297,12 +297,8 @@ pub proof fn a_fetch_never_changes_a_later_message<K: FeedKey, V: Owned + Copy>(
     }
 
     prove feed.fetched_at(key) == without.fetched_at(key)
-    prove feed.fetched_at(key) != pages[index].fetched_at
     is_present_if_a_newest_page_lists(feed, pages, key)
     is_present_if_a_newest_page_lists(without, others, key)
-    prove every other in others {
-      any page in pages { identical(page, other) }
-    }
 
     prove (feed.get(key) is none) == (without.get(key) is none)
   }

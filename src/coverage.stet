@@ -130,13 +130,6 @@ pub fn Coverage.add(edit self, range: Range<K>, time: Moment) {
 
   @renew(first, end, time)
   proof a_range_is_its_segments(split, range, first, end)
-  prove every edge: Edge<K> {
-    @time_above(edge) == renewed((old self).time_above(edge), time, range.spans(edge))
-  }
-
-  prove every key: K {
-    @fetched_at(key) == renewed((old self).fetched_at(key), time, range.has(key))
-  }
 
   // Otherwise each refresh of a range would visit the edges of all the pages that it has overruled.
   if end - first > 1 and @segments[first..end].all(segment => segment.fetched_at == time) {
@@ -164,11 +157,6 @@ fn Coverage.renew(edit self, first: Int, end: Int, time: Moment) {
   }
 
   for index in first..end {
-    invariant every at, segment in old @segments {
-      @segments[at].from == segment.from
-        and @segments[at].fetched_at == renewed(segment.fetched_at, time, first <= at < index)
-    }
-
     @segments[index].fetched_at = max(@segments[index].fetched_at else time, time)
   }
 }

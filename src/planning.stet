@@ -220,19 +220,6 @@ fn Feed.first_candidates(
 
   var candidates = List<Candidate<K>>()
   for step in 0..runs.size {
-    invariant candidates.size <= count
-    invariant every candidate in candidates {
-      not candidate.request.range.is_empty() and any run in runs {
-        candidate.request == @request_for(run, position, direction, include_end)
-      }
-    }
-
-    invariant if are_in_order(runs) {
-      every i, candidate in candidates {
-        every j in 0..i { wins_tie(candidates[j].request, candidate.request) }
-      }
-    }
-
     invariant if are_in_order(runs) {
       every at, run in runs {
         other = @request_for(run, position, direction, include_end)

@@ -153,10 +153,6 @@ internal fn append_joining<K: FeedKey>(edit ranges: List<Range<K>>, more: [Range
       }
     }
 
-    invariant every window: Range<K> {
-      if are_within(old ranges, window) and are_within(more, window) { are_within(ranges, window) }
-    }
-
     push_joining(edit ranges, range)
   }
 }

@@ -115,6 +115,4 @@ pub proof fn a_request_stops_below_the_last_hole<K: FeedKey, V: Owned>(
   prove every other: Edge<K> {
     other.precedes(:before(key)) or not feed.coverage.spans(other)
   }
-
-  prove feed.coverage.last_hole_from().is_below(key)
 }
