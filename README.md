@@ -123,18 +123,25 @@ The laws are in proved.stet, and the other claims are on their functions in src/
 - `rows` lists exactly the window's items, with those values, and its holes. They're in key order, and each is there once.
 - No hole is split in two, and none is a gap that the key type calls empty. With Int keys, that means that each has a key.
 - `deleted_keys` lists each deleted key once, in order.
+- `stale_ranges` lists exactly the window's stale keys, in order. A gap that the key type calls empty is never one of its ranges, and never all that's between two of them.
 
 **Requests and answers**
-- A proposed request asks only for keys that are in a hole, and goes away from the reader. It's for all of one hole that's in the window and on one side of the reader, and for no more unless it runs to `:end`.
-- It runs to `:end` exactly when it's for the last hole, and either it's ascending or the reader is at `:end`. With `include_end: false`, no such request is proposed.
-- Requests are nearest first, with the higher one first in a tie. One that `include_end` allows is left out only if `count` others are proposed before it.
+- Without a cutoff, a proposed request asks only for keys that are in a hole, and goes away from the reader. It's for all of one hole that's in the window and on one side of the reader, and for no more unless it runs to `:end`.
+- It then runs to `:end` exactly when it's for the last hole, and either it's ascending or the reader is at `:end`. With `include_end: false`, no such request is proposed.
+- With a cutoff or without, requests are nearest first, and ties are broken as described above. One that `include_end` allows is left out only if `count` others are proposed before it.
 - `request.page` refuses exactly the answers described above. If it's given items from a proposed request's range, with no key repeated, a feed accepts the page that it makes.
 - An answer reaches the keys from the request's beginning to the farthest item, and the rest of the request if `has_more` is false. Its page covers no others. Once that page is added, no item is shown at such a key if only older pages list it.
 - None of those keys is left in a hole, except above the answer's highest item when the source can grow and the request runs to `:end`.
 
+**Refreshing**
+- A request never asks for a fresh key. It has keys outside the window only if it runs to `:end`, and those are in a hole.
+- Each stale key in the window is in a proposed request, unless `count` requests are nearer than the one that would have it.
+- A request that has a key of the last hole runs to `:end`, if it's ascending or the reader is at `:end`. With `include_end: false`, no such request is proposed.
+- Once an answer that's dated at or after the cutoff is added, none of the keys that it reaches is stale.
+
 **Later messages**
 - A fetch never deletes a message that a newer page lists, or replaces its value. "Newer" goes by the fetch times that you give.
-- With `can_grow`, an answer doesn't take a key above its items out of the holes, unless its request is bounded above that key. The feed proposes such a bound only if the reading position or a page's range is already up there, whatever the window is. A position of `:end` is safe.
+- With `can_grow`, an answer doesn't take a key above its items out of the holes, unless its request is bounded above that key. The feed proposes such a bound only if the reading position or a page's range is already up there, whatever the window and cutoff are. A position of `:end` is safe.
 
 No index or sum in the package can fail.
 
@@ -142,11 +149,13 @@ No index or sum in the package can fail.
 - That a loop which answers the requests comes to an end, with all of the source's items and no hole but a growing source's last. The proofs are about one answer at a time.
 - Against a slow model: `item_count`, and that `add` returns its keys once each and in order. The model also checks the statuses, rows and requests. These tests and those loops run on every kind of key listed above.
 - That with `include_end: false` such a loop ends for any window, even while messages keep arriving. That test uses Int keys.
+- That refreshing with `include_end: false` and one cutoff comes to an end, leaving nothing stale and showing the source's edits and deletions. That runs on every kind of key, and with Int keys, for any window and while messages keep arriving.
+- Against the model, that each request with a cutoff is for a whole run, and that when nothing is stale, the requests are the same as without one.
 - That u64s, Texts, Moments and pairs call the gap between neighboring keys empty. A pair does so only if the first parts are equal.
-- That a reader of a conversation sees the right messages and has the rest in holes, while people post, edit and delete, and answers to the feed's own requests arrive late. With any window, the only ones that are hidden are those that a bounded request covered before they were posted, at or below a position that the reader gave.
+- That a reader of a conversation sees the right messages and has the rest in holes, while people post, edit and delete, and answers to the feed's own requests arrive late. With any window and cutoff, the only ones that are hidden are those that a bounded request covered before they were posted, at or below a position that the reader gave.
 - That pages can be saved as JSON and read back, and that those saved without `reached_end` keep their meaning.
 - That of two values with the same fetch time, the one supplied last is kept.
 - Which error a refused page or answer gets.
 - That a new project can add the package, prove its claims and release a program. The shell scripts in test/ do that with an empty cache, for the example, the demo, all the calls with each kind of key, each call alone, and a program with claims of its own. slow/every_key.sh repeats the last two with each kind of key.
-- Size: test/large.stet takes a million items, in 20,000 pages, through adding, filling and deleting, and as many through polls of a growing source, catching up and `Feed.of`. It took about 6 seconds and 160 MB.
+- Size: test/large.stet takes a million items, in 20,000 pages, through adding, filling and deleting, and as many through polls of a growing source, catching up, `Feed.of` and refreshing by a cutoff in each direction. It took about 7 seconds and 160 MB.
 - Long histories: test/long_history.stet repeats drawn routines of posts, deletions and fetches for 100,000 pages each. Adding them as they're fetched, or rebuilding from them in any order, takes about a tenth of a second.
