@@ -389,15 +389,23 @@ pub fn Coverage.edge_since(self, time: Moment) -> Edge<K> {
 }
 
 // The index of the first segment that a window overlaps, and the index after that of the last.
-fn Coverage.indexes_in(self, window: Range<K>) -> (Int, Int) {
+inline fn Coverage.indexes_in(self, window: Range<K>) -> (Int, Int) {
   claim 0 <= result.0 < @segments.size and 0 <= result.1 <= @segments.size
   claim every index in 1..@segments.size {
     window.from.precedes(@segments[index].from) == (index > result.0)
   }
 
-  claim every index, segment in @segments { segment.from.precedes(window.to) == (index < result.1) }
+  claim every index, segment in @segments {
+    index < result.1 or not segment.from.precedes(window.to)
+  }
 
-  first = @segments[1..].partition_point(segment => not window.from.precedes(segment.from))
+  first = if window.from is :start {
+    0
+  } else {
+    @segments[1..].partition_point(segment => not window.from.precedes(segment.from))
+  }
+
+  if window.to is :end { return (first, @segments.size) }
   (first, @segments.partition_point(segment => segment.from.precedes(window.to)))
 }
 

@@ -100,14 +100,8 @@ pub fn Feed.next_requests(
     a_wanted_request_is_due(self, request, position, window, include_end, cutoff)
   }
 
-  prove every key: K {
-    if window.has(key) and @is_due(key, cutoff) {
-      @is_left_for_the_poll(key, position, include_end) or any other: Request<K> {
-        other.range.has(key) and @is_wanted_with(other, position, window, include_end, cutoff)
-      }
-    }
-  } by {
-    a_due_key_is_wanted(self, key, position, window, include_end, cutoff)
+  proof if count > 0 and requests.is_empty() {
+    only_the_poll_is_left(self, position, window, include_end, cutoff)
   }
 
   requests
@@ -183,6 +177,10 @@ fn Feed.candidates(
     later_runs_are_no_nearer(self, candidate.request, position, window, include_end, cutoff)
   }
 
+  prove every i, candidate in candidates {
+    every j in 0..i { wins_tie(candidates[j].request, candidate.request) }
+  }
+
   candidates
 }
 
@@ -241,7 +239,12 @@ fn Feed.first_candidates(
 }
 
 // Sets each candidate's distance, given the holes on the way to the farthest.
-fn Feed.measure(self, edit candidates: [Candidate<K>], holes: [Range<K>], position: Edge<K>) {
+inline fn Feed.measure(
+  self,
+  edit candidates: [Candidate<K>],
+  holes: [Range<K>],
+  position: Edge<K>,
+) {
   claim if are_in_order(holes) {
     every i, before in old candidates {
       candidates[i].request == before.request
@@ -301,13 +304,13 @@ fn Feed.request_for(
 // The nearest `count` candidates from both sides. The sort is stable, so `above` wins a tie, and
 // each side keeps its order.
 fn nearest<K: FeedKey>(
-  above: [Candidate<K>],
+  take above: List<Candidate<K>>,
   below: [Candidate<K>],
   count: Size,
 ) -> List<Candidate<K>> {
-  spec are_sides = is_one_side(above, :ascending) and is_one_side(below, :descending)
-  claim result.size == min(count, above.size + below.size)
-  claim every candidate in result { above.has(candidate) or below.has(candidate) }
+  spec are_sides = is_one_side(old above, :ascending) and is_one_side(below, :descending)
+  claim result.size == min(count, (old above).size + below.size)
+  claim every candidate in result { (old above).has(candidate) or below.has(candidate) }
   claim if are_sides {
     every i, candidate in result {
       every j in 0..i { result[j].beats(candidate) }
@@ -315,22 +318,23 @@ fn nearest<K: FeedKey>(
   }
 
   claim if are_sides {
-    every other in above + below {
+    every other in (old above) + below {
       result.has(other)
         or (result.size == count and every candidate in result { candidate.beats(other) })
     }
   }
 
-  // A side that has `count` candidates can fill the result, so its farther holes aren't needed.
-  claim if are_sides and above.size == count {
-    every candidate in result { candidate.is_at_most(above[count - 1]) }
+  // A side that has `count` candidates can fill the result, so its farther runs aren't needed.
+  claim if are_sides and (old above).size == count {
+    every candidate in result { candidate.is_at_most((old above)[count - 1]) }
   }
 
   claim if are_sides and below.size == count {
     every candidate in result { candidate.is_at_most(below[count - 1]) }
   }
 
-  var both = above + below
+  var both = above
+  both.extend(below)
 
   // Candidates that tie are in the right order already, and the sort keeps them so.
   prove if are_sides {
@@ -342,7 +346,7 @@ fn nearest<K: FeedKey>(
   }
 
   both.sort_by(candidate => candidate.distance)
-  proof if are_sides { a_side_limits_the_nearest(above, below, both) }
+  proof if are_sides { a_side_limits_the_nearest(old above, below, both) }
   both.truncate(count)
   both
 }

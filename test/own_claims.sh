@@ -14,6 +14,15 @@ fn next_requests(feed: Feed) -> List<patchwork.Request<Id>> {
   feed.next_requests(:end)
 }
 
+fn nearest(feed: Feed, position: patchwork.Edge<Id>) -> List<patchwork.Request<Id>> {
+  claim every i, request in result {
+    feed.is_wanted(request, position, patchwork.Range.all(), true)
+      and every j in 0..i { feed.is_nearer(result[j], request, position, patchwork.Range.all()) }
+  }
+
+  feed.next_requests(position, 3)
+}
+
 fn refreshes(feed: Feed, cutoff: Moment) -> List<patchwork.Request<Id>> {
   claim every request in result {
     every key: Id { not request.range.has(key) or feed.is_due(key, cutoff) }
@@ -31,11 +40,11 @@ fn rows(feed: Feed) -> List<patchwork.Row<Id, Post>> {
 fn main() {
   feed = Feed.of([page(:start, 5, [1, 5])])
   Console.print("{next_requests(feed).size} request, {rows(feed).size} rows")
-  Console.print("{refreshes(feed, Clock.now() + 1h).size} refresh")
+  Console.print("{refreshes(feed, Clock.now() + 1h).size} refresh, {nearest(feed, :start).size} nearest")
 }
 END
   expect_success "relying on the package's claims, with $kind keys" \
-    release_prints '1 request, 3 rows' '1 refresh'
+    release_prints '1 request, 3 rows' '1 refresh, 1 nearest'
 done
 
 exit $status

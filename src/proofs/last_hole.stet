@@ -71,6 +71,28 @@ pub proof fn a_due_key_is_wanted<K: FeedKey, V: Owned>(
   }
 }
 
+proof fn only_the_poll_is_left<K: FeedKey, V: Owned>(
+  feed: Feed<K, V>,
+  position: Edge<K>,
+  window: Range<K>,
+  include_end: Bool,
+  cutoff: Moment?,
+) {
+  require feed.due_runs(side_of(position, :ascending, window), cutoff) returns _
+  require feed.due_runs(side_of(position, :descending, window), cutoff) returns _
+  require every other: Request<K> {
+    not feed.is_wanted_with(other, position, window, include_end, cutoff)
+  }
+
+  claim every key: K {
+    if window.has(key) and feed.is_due(key, cutoff) {
+      feed.is_left_for_the_poll(key, position, include_end)
+    }
+  } by {
+    a_due_key_is_wanted(feed, key, position, window, include_end, cutoff)
+  }
+}
+
 pub proof fn when_a_request_runs_to_the_end<K: FeedKey, V: Owned>(
   feed: Feed<K, V>,
   pages: [Page<K, V>],

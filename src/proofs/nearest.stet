@@ -48,6 +48,51 @@ proof fn later_runs_are_farther<K: FeedKey, V: Owned>(
   require feed.is_wanted_with(near, position, window, include_end, cutoff)
   require feed.is_wanted_with(far, position, window, include_end, cutoff)
   claim begins_no_nearer(far, near)
+
+  spec runs = feed.due_runs(side_of(position, near.direction, window), cutoff)
+  if near != far
+      and near.direction == :descending
+      and runs.find_where(run => run.from == far.range.from) is some(low)
+      and runs.find_where(run => run.from == near.range.from) is some(high) {
+    runs_begin_in_order(runs)
+    prove low < high
+    prove far == feed.request_for(runs[low], position, :descending, include_end)
+    prove near == feed.request_for(runs[high], position, :descending, include_end)
+    a_lower_run_ends_no_higher(feed, runs[low], runs[high], position, include_end)
+  }
+}
+
+proof fn runs_begin_in_order<K: FeedKey>(runs: [Range<K>]) {
+  require are_in_order(runs)
+  claim every i, run in runs {
+    every j in 0..i { runs[j].from.precedes(run.from) }
+  }
+}
+
+proof fn a_lower_run_ends_no_higher<K: FeedKey, V: Owned>(
+  feed: Feed<K, V>,
+  low: Range<K>,
+  high: Range<K>,
+  position: Edge<K>,
+  include_end: Bool,
+) {
+  spec far = feed.request_for(low, position, :descending, include_end)
+  spec near = feed.request_for(high, position, :descending, include_end)
+
+  require low.comes_before(high), not high.is_empty(), not near.range.is_empty()
+
+  claim not near.range.to.precedes(far.range.to)
+
+  spec from = feed.coverage.last_hole_from()
+  if from.precedes(low.to) { an_edge_needs_room(Range { from, to: high.to }, low.to) }
+}
+
+// An edge is beside a key, so a range that has one strictly inside it isn't empty.
+proof fn an_edge_needs_room<K: FeedKey>(range: Range<K>, edge: Edge<K>) {
+  require range.from.precedes(edge), edge.precedes(range.to)
+  claim not range.is_empty()
+
+  if edge is :before(key) | :after(key) { prove range.has(key) }
 }
 
 proof fn later_runs_are_no_nearer<K: FeedKey, V: Owned>(
