@@ -106,7 +106,7 @@ So if the latest page had 10, 20 and 30, and now has 10 and 20, then 30 is remov
 
 If you ask for proofs of your own, there are three limits:
 - **`must not panic` can't cover code that uses a feed,** because Stet's sorted map has a call of `panic`. Write `must only panic explicitly` there instead.
-- **A program that has claims proves some of the package's again,** for its own types, which adds up to about half a minute to its first release. A `FeedKey` line counts, since that trait has claims. Commit any proofs/found that this writes.
+- **A program that has claims proves some of the package's again,** for its own types, which adds up to about a minute to its first release. A `FeedKey` line counts, since that trait has claims. Commit any proofs/found that this writes.
 - **If you replace one of `FeedKey`'s defaults,** your release has to prove that member's claim in src/keys.stet. If it can't, add a proof step, or keep the default.
 
 ## What's proved

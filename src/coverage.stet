@@ -272,6 +272,7 @@ pub fn Coverage.holes(self, window: Range<K>) -> List<Range<K>> {
       holes.has(hole) == any done in 0..index { @gives_hole(done, window, hole) }
     }
 
+    // The holes so far have just the window's uncovered keys below this segment.
     invariant every key: K {
       holes.any(hole => hole.has(key))
         == (window.has(key) and @fetched_at(key) is none and @index_of(key) < index)

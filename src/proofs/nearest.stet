@@ -56,8 +56,6 @@ proof fn later_runs_are_farther<K: FeedKey, V: Owned>(
       and runs.find_where(run => run.from == near.range.from) is some(high) {
     runs_begin_in_order(runs)
     prove low < high
-    prove far == feed.request_for(runs[low], position, :descending, include_end)
-    prove near == feed.request_for(runs[high], position, :descending, include_end)
     a_lower_run_ends_no_higher(feed, runs[low], runs[high], position, include_end)
   }
 }
@@ -82,17 +80,6 @@ proof fn a_lower_run_ends_no_higher<K: FeedKey, V: Owned>(
   require low.comes_before(high), not high.is_empty(), not near.range.is_empty()
 
   claim not near.range.to.precedes(far.range.to)
-
-  spec from = feed.coverage.last_hole_from()
-  if from.precedes(low.to) { an_edge_needs_room(Range { from, to: high.to }, low.to) }
-}
-
-// An edge is beside a key, so a range that has one strictly inside it isn't empty.
-proof fn an_edge_needs_room<K: FeedKey>(range: Range<K>, edge: Edge<K>) {
-  require range.from.precedes(edge), edge.precedes(range.to)
-  claim not range.is_empty()
-
-  if edge is :before(key) | :after(key) { prove range.has(key) }
 }
 
 proof fn later_runs_are_no_nearer<K: FeedKey, V: Owned>(
