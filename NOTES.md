@@ -1,7 +1,7 @@
 # Notes
 
 ## Open questions
-None.
+- May the list of pages to save have a page that isn't for a stretch? The ticket gives one page for each stretch of covered keys. But an empty poll covers no key, and if it's forgotten, a late, older page can show an item that the poll ruled out, against rules 2 and 8. So the list also has an empty page for each finding of the source's end that still bears on a hole, unless a stretch's page can carry it.
 
 ## Rules that must always hold
 1. An item is deleted only when a newer page covers its key and omits it.
@@ -19,12 +19,14 @@ None.
 13. No index or sum in the package can fail.
 14. A key is stale exactly when it's covered and its fetch time is before my cutoff. Stale items are still shown.
 15. No stale key in my window is overlooked, unless `count` nearer requests are proposed.
+16. A feed that's rebuilt from `to_pages` shows the same items, holes and fetch times as the one that I saved, and still does once the same pages are added to both.
+17. The list from `to_pages` has no deleted item, and no value that was overruled.
 
 ## Other rules
 - Of two pages with the same fetch time, neither is newer, so neither deletes the other's items. If both list a key, the value that was supplied last is kept.
 - "Nearest" goes by the number of rows, both items and holes, that the reader would scroll past. A stale range isn't a row. In a tie, ascending requests come first, and those on one side keep their order going away from the reader. The last hole takes its place by distance, like any other.
 - Fetch times are believed, with no margin, even when a clock goes back or requests cross. So a message counts as deleted by any page with a later time that reached the end below it. Polling doesn't find it again, though the latest page does.
-- A page that's dated far in the future overrules every page until then, and the only cure is to combine the pages again without it. If it reached the end, later messages count as deleted.
+- A page that's dated far in the future overrules every page until then, and the only cure is to combine the pages again without it. If it reached the end, later messages count as deleted. A list from `to_pages` no longer has what it overruled, so leaving out that list's future pages leaves holes, to be fetched again.
 - A new message whose key is already covered, as when a source reuses its deleted last key, is in no hole. Polling misses it until its key is fetched again, as by the latest page.
 - A gap with no room for a key, such as the one between pages of 1 to 50 and 51 to 100, isn't a hole. If the key type doesn't say that a gap has no room, it's a hole until a page covers it.
 - A page whose range has no keys is accepted, unless it's backward, as `Range.inclusive(5, 4)` is. If the key type says that the range has no room, the page changes nothing unless it reached the end.
@@ -33,6 +35,6 @@ None.
 - A deleted item comes back if a page lists it and no newer page covers it.
 - A deleted item's value is dropped, but its key is remembered for as long as the feed is.
 - Each request begins on the reader's side of its hole, or with a cutoff, its run of due keys. A reader who's inside one gets a request in each direction.
-- A stale range, or a request for one, may take in a gap with no room at either end. So one that ends at 50 may end after 50 or before 51.
+- A stale range, a request for one, or a page from `to_pages` may take in a gap with no room at either end. So one that ends at 50 may end after 50 or before 51.
 - If the key type doesn't say that a gap has no room, it can be stale or fresh like any other range.
 - The feed doesn't know which requests are under way, and proposes each until its page is added.
