@@ -8,6 +8,9 @@ import ./range { Edge, Range, are_apart, are_within, push_joining }
 // them. A segment with no time is a hole.
 type Segment<K: FeedKey> { from: Edge<K>, fetched_at: Moment? }
 
+// What a window leaves of a segment.
+pub data Part<K: FeedKey> { range: Range<K>, fetched_at: Moment? }
+
 pub type Coverage<K: FeedKey> { segments: List<Segment<K>> } where segments.size > 0
   claim @segments[0].from is :start
   claim @segments[@segments.size - 1].fetched_at is none
@@ -218,6 +221,19 @@ fn Coverage.split_at(edit self, edge: Edge<K>) -> Int {
 
   @segments.insert(index + 1, Segment { from: edge, fetched_at: @segments[index].fetched_at })
   index + 1
+}
+
+// Cuts a window into parts that each have one time, or are in a hole. They're in key order. Some
+// may have no room for a key, and neighbors may have the same time.
+pub fn Coverage.parts(self, window: Range<K>) -> List<Part<K>> {
+  (first, end) = @indexes_in(window)
+  var parts = List<Part<K>>()
+  for index in first..end {
+    range = @segment_range(index).intersection(window)
+    parts.push(Part { range, fetched_at: @segments[index].fetched_at })
+  }
+
+  parts
 }
 
 // The parts of a window that no page covers, in key order.

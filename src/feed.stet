@@ -1,5 +1,5 @@
 // A feed's state, and the ways to read it.
-part combining, planning, rows, proofs/last_hole, proofs/nearest, proofs/same_rows
+part combining, planning, rows, saving, proofs/last_hole, proofs/nearest, proofs/same_rows
 
 import sorted { Entry, Iter, SortedMap }
 import ./coverage { Coverage, a_hole_is_in_both, same_holes }

@@ -63,9 +63,12 @@ fn model_rows(fetches: [Fetch], window: Span) -> List<PlainRow> {
   rows
 }
 
+fn model_time(fetches: [Fetch], key: Int) -> Int? {
+  fetches.filter(fetch => fetch.covers(key, fetches)).map(fetch => fetch.time).max()
+}
+
 fn is_stale(fetches: [Fetch], key: Int, cutoff: Int) -> Bool {
-  times = fetches.filter(fetch => fetch.covers(key, fetches)).map(fetch => fetch.time)
-  times.max() is some(newest) and newest < cutoff
+  model_time(fetches, key) is some(newest) and newest < cutoff
 }
 
 // The runs of neighboring keys that pass a test.
@@ -80,6 +83,12 @@ fn runs_where(passes: fn(Int) -> Bool) -> List<List<Int>> {
   }
 
   runs
+}
+
+// The runs of neighboring covered keys that share a fetch time.
+fn model_stretches(fetches: [Fetch]) -> List<List<Int>> {
+  times = every_key.map(key => model_time(fetches, key))
+  [0, 1, 2, 3, 4].flat_map(time => runs_where(key => times[key] == time)).sorted()
 }
 
 // Takes a hole's keys on to the end, if they're in the last hole.
@@ -277,6 +286,23 @@ fn Scale.expect_refreshes_to_agree(self, fetches: [Fetch], position: Mark, span:
   }
 }
 
+fn Scale.expect_saved_pages_to_agree(self, fetches: [Fetch]) {
+  feed = combined(@pages(fetches))
+  saved = feed.to_pages()
+  expect saved.map(page => @keys_in(page.range)) == model_stretches(fetches)
+  for page in saved {
+    keys = @keys_in(page.range)
+    expect page.fetched_at == model_time(fetches, keys[0]).map(time => at(time))
+    expect page.items == keys.filter_map(key => {
+      model_value(fetches, key).map(value => Item { key: @keys[key], value })
+    })
+  }
+
+  rebuilt = combined(saved)
+  expect rebuilt.rows() == feed.rows() and rebuilt.deleted_keys().is_empty()
+  for key in @keys { expect rebuilt.fetched_at(key) == feed.fetched_at(key) }
+}
+
 test "each key agrees with the model after each page" (fetches: List<Fetch>) {
   Scale.of_neighbors(every_key).expect_keys_to_agree(fetches)
 }
@@ -304,16 +330,25 @@ test "requests agree with the model" (fetches: List<Fetch>, position: Mark, span
 // The model is very slow on a long list, and the tests above already try those.
 type FewFetches = List<Fetch> where it.size <= 12
 
-// Long fetches soon cover everything, so this also tries short ones, which leave many runs.
+// Long fetches soon cover everything, so some tests also try short ones, which leave many runs.
+fn shortened(fetches: [Fetch]) -> List<Fetch> {
+  var short = copy fetches
+  for edit fetch in short { fetch.span.b = min(fetch.span.a + 1 + fetch.span.b % 4, 17) }
+  short
+}
+
 test "requests with a cutoff agree with the model" (
   fetches: FewFetches,
   position: Mark,
   span: Span,
 ) {
-  var short = copy fetches
-  for edit fetch in short { fetch.span.b = min(fetch.span.a + 1 + fetch.span.b % 4, 17) }
   scale = Scale.of_neighbors(every_key)
-  scale.expect_refreshes_to_agree(each(fetches, short), position, each(span, everything))
+  tried = each(fetches, shortened(fetches))
+  scale.expect_refreshes_to_agree(tried, position, each(span, everything))
+}
+
+test "the pages to save agree with the model" (fetches: FewFetches) {
+  Scale.of_neighbors(every_key).expect_saved_pages_to_agree(each(fetches, shortened(fetches)))
 }
 
 data Trial { fetches: FewFetches, window: Span, position: Mark, seed: u64 }
@@ -326,6 +361,8 @@ fn Scale.expect_all_to_agree(self, trial: Trial) {
   @expect_requests_to_agree(trial.fetches, trial.position, trial.window)
   @expect_requests_to_agree(trial.fetches, trial.position, everything)
   @expect_refreshes_to_agree(trial.fetches, trial.position, trial.window)
+  @expect_saved_pages_to_agree(trial.fetches)
+  @expect_saved_pages_to_agree(shortened(trial.fetches))
 }
 
 test "u64 keys agree with the model, at each end of their type" (trial: Trial, is_high: Bool) {

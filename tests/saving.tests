@@ -1,8 +1,8 @@
 import bytes { Bytes }
 import codec
 import json { Json }
-import patchwork { Feed, Page }
-import ./helpers { page }
+import patchwork { Feed, FeedKey, Item, Page, Range, Request, Row }
+import ./helpers { answer, ascending, at, combined, page }
 
 data Saved is Json, Bytes { pages: List<Page<Int, Text>> }
 
@@ -25,4 +25,104 @@ test "a page that was saved without reached_end covers only its range" {
 
   var feed = Feed.of([page(1, 30, [5, 10, 30], time: 1)])
   expect feed.add(saved.pages[0]) == [5]
+}
+
+const latest = Request<Int> { range: Range.all(), direction: :descending }
+
+fn lettered(take range: Range<Int>, time: Int, items: [(Int, Str)]) -> Page<Int, Text> {
+  Page { range, fetched_at: at(time), items: items.map(((key, value)) => Item { key, value }) }
+}
+
+test "a new feed has no pages to save" { expect Feed<Int, Text>.new().to_pages().is_empty() }
+
+test "neighboring pages with one time are saved as one, in key order" {
+  feed = combined([
+    page(21, 30, [25], time: 3),
+    page(11, 20, [15], time: 1),
+    page(1, 10, [8, 2], time: 1),
+  ])
+
+  expect feed.to_pages() == [page(1, 20, [2, 8, 15], time: 1), page(21, 30, [25], time: 3)]
+}
+
+test "a newer page divides an older one, and what it overruled isn't saved" {
+  older = lettered(Range.inclusive(1, 30), 1, [(5, "a"), (15, "b"), (18, "c"), (25, "d")])
+  newer = lettered(Range.inclusive(11, 20), 4, [(15, "B")])
+  feed = combined([older, newer])
+  below = Range { from: :before(1), to: :before(11) }
+  above = Range { from: :after(20), to: :after(30) }
+  expect feed.to_pages() == [lettered(below, 1, [(5, "a")]), newer, lettered(above, 1, [(25, "d")])]
+
+  rebuilt = Feed.of(feed.to_pages())
+  expect rebuilt.status(18) == :absent and feed.status(18) == :deleted
+  expect rebuilt.stale_ranges(at(4)) == [below, above]
+}
+
+test "a page with no items is saved, and holes stay holes" {
+  pages = [page(1, 10, [5], time: 1), page(41, 50, [], time: 1)]
+  saved = combined(pages).to_pages()
+  expect saved == pages
+  expect Feed.of(saved).holes() == [
+    Range { from: :start, to: :before(1) },
+    Range { from: :after(10), to: :before(41) },
+    Range { from: :after(50), to: :end },
+  ]
+}
+
+test "only the last of many refreshes is saved" {
+  feed = combined(List.filled_by(1000, index => page(1, 50, [10], time: index + 1)))
+  expect feed.to_pages() == [page(1, 50, [10], time: 1000)]
+}
+
+test "an older page that's left with no room for a key neither divides a stretch nor moves a hole" {
+  older = lettered(Range { from: :after(0), to: :before(21) }, 1, [])
+  feed = combined([page(1, 10, [], time: 2), page(11, 20, [], time: 2), older])
+  expect feed.to_pages() == [lettered(older.range, 2, [])]
+}
+
+data Seat { number: Int }
+Seat is Ordered, FeedKey
+
+test "a gap stays a hole if the key type doesn't say that it has no room" {
+  pages = [1, 2].map(number => Page<Seat, Int> {
+    range: Range.inclusive(Seat { number }, Seat { number }),
+    fetched_at: at(1),
+    items: [],
+  })
+
+  expect Feed.of(pages).to_pages() == pages
+}
+
+data SavedAnswers is Json { pages: List<Page<Int, Int>> }
+
+fn restarted(feed: Feed<Int, Int>) -> Feed<Int, Int> {
+  Feed.of(json.decode<SavedAnswers>(json.encode(SavedAnswers { pages: feed.to_pages() })).pages)
+}
+
+fn item(key: Int, time: Int) -> Row<Int, Int> { :item(Item { key, value: time }) }
+
+fn hole_after(key: Int) -> Row<Int, Int> { :hole(Range { from: :after(key), to: :end }) }
+
+test "a deleted last message stays gone after a restart, and polling carries on" {
+  pages = [answer(latest, [10, 20, 30], time: 1), answer(latest, [10, 20], time: 5)]
+  var feed = restarted(combined(pages))
+  expect feed.rows() == [item(10, time: 5), item(20, time: 5), hole_after(30)]
+  expect feed.fetched_at(30) == at(5)
+
+  feed.add(answer(feed.next_requests(:after(20))[0], [40], time: 6))
+  expect feed.rows() == [item(10, time: 5), item(20, time: 5), item(40, time: 6), hole_after(40)]
+}
+
+test "repeating a poll that finds nothing doesn't lengthen the list" {
+  var feed = Feed.of([answer(latest, [10, 20], time: 1)])
+  feed.add(answer(ascending(:after(20), :end), [], time: 2))
+  first_size = feed.to_pages().size
+  for time in 3..=1001 { feed.add(answer(ascending(:after(20), :end), [], time)) }
+  expect feed.to_pages().size == first_size
+}
+
+test "fetch times keep their microseconds through JSON" {
+  var first = answer(latest, [10], time: 1)
+  first.fetched_at += 1us
+  expect restarted(Feed.of([first])).fetched_at(10) == first.fetched_at
 }
