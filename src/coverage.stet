@@ -73,6 +73,11 @@ pub fn Coverage.new() -> Coverage<K> {
 // The time of the newest page that covers the key, or none if no page does.
 pub fn Coverage.fetched_at(self, key: K) -> Moment? { @segments[@index_of(key)].fetched_at }
 
+// The same for the place just above an edge.
+pub fn Coverage.fetched_above(self, edge: Edge<K>) -> Moment? {
+  @segments[@segments[1..].partition_point(segment => not edge.precedes(segment.from))].fetched_at
+}
+
 // Where the hole that runs to the end begins. It has no room for a key if there's no such hole.
 pub fn Coverage.last_hole_from(self) -> read Edge<K> {
   claim if @has_whole_holes() {

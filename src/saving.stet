@@ -7,9 +7,38 @@ type Stretch<K: FeedKey> { range: Range<K>, fetched_at: Moment }
 // The feed's contents as pages, in key order. `Feed.of` makes a feed from them that has the same
 // items, holes and fetch times, though it doesn't know which keys were deleted.
 //
-// Each stretch of neighboring covered keys that share a fetch time is one page.
+// Each stretch of neighboring covered keys that share a fetch time is one page. If an answer found
+// the source's end below a hole, a page still says so, or an older one that's added later could
+// bring back deleted items there. That takes an empty page unless a stretch ends at that place.
 pub fn Feed.to_pages<K: FeedKey, V: Owned + Copy>(self) -> List<Page<K, V>> {
-  @stretches().map(stretch => @page_for(stretch))
+  var list = PageList<K, V> {}, from = Edge<K>.start
+  for stretch in @stretches() {
+    @push_ends(edit list, Range { from, to: stretch.range.from })
+    list.push(@page_for(stretch))
+    from = stretch.range.to
+  }
+
+  @push_ends(edit list, Range { from, to: :end })
+  list.pages
+}
+
+// The pages so far, and the time of the last one that reached the end.
+type PageList<K: FeedKey, V: Owned> { pages: List<Page<K, V>> = [], ended_at: Moment? = none }
+
+fn PageList.push(edit self, take page: Page<K, V>) {
+  if page.reached_end { @ended_at = page.fetched_at }
+  @pages.push(page)
+}
+
+// Adds an empty page wherever a hole was found to be beyond the source's end, unless a lower page
+// already says as much.
+fn Feed.push_ends(self, edit list: PageList<K, V>, hole: Range<K>) {
+  for part in @beyond_end.parts(hole) {
+    fetched_at = part.fetched_at else continue
+    if part.range.is_empty() or list.ended_at == fetched_at { continue }
+    range = Range { from: part.range.from, to: part.range.from }
+    list.push(Page { range, fetched_at, items: [], reached_end: true })
+  }
 }
 
 fn Feed.page_for<K: FeedKey, V: Owned + Copy>(self, stretch: Stretch<K>) -> Page<K, V> {
@@ -18,7 +47,8 @@ fn Feed.page_for<K: FeedKey, V: Owned + Copy>(self, stretch: Stretch<K>) -> Page
     items.push(Item { key: entry.key, value: entry.value })
   }
 
-  Page { range: stretch.range, fetched_at: stretch.fetched_at, items }
+  reached_end = @beyond_end.fetched_above(stretch.range.to) == stretch.fetched_at
+  Page { range: stretch.range, fetched_at: stretch.fetched_at, items, reached_end }
 }
 
 // The covered keys, in order, divided wherever there's a hole or their fetch time changes.

@@ -33,6 +33,7 @@ type Event =
   | poll(Limit)
   | delay_next_answer
   | receive_delayed(Number)
+  | restart
 
 type Conversation {
   posted_count: Int = 0,
@@ -80,6 +81,7 @@ fn Conversation.apply(edit self, event: Event) {
     :receive_delayed(number) => if not @delayed.is_empty() {
       @receive(@delayed.remove(number % @delayed.size))
     }
+    :restart => @feed = Feed.of(@feed.to_pages())
   }
 }
 

@@ -289,8 +289,13 @@ fn Scale.expect_refreshes_to_agree(self, fetches: [Fetch], position: Mark, span:
 fn Scale.expect_saved_pages_to_agree(self, fetches: [Fetch]) {
   feed = combined(@pages(fetches))
   saved = feed.to_pages()
-  expect saved.map(page => @keys_in(page.range)) == model_stretches(fetches)
-  for page in saved {
+  for index in 1..saved.size {
+    expect not saved[index].range.from.precedes(saved[index - 1].range.to)
+  }
+
+  stretches = saved.filter(page => page.range.from != page.range.to)
+  expect stretches.map(page => @keys_in(page.range)) == model_stretches(fetches)
+  for page in stretches {
     keys = @keys_in(page.range)
     expect page.fetched_at == model_time(fetches, keys[0]).map(time => at(time))
     expect page.items == keys.filter_map(key => {
@@ -301,6 +306,27 @@ fn Scale.expect_saved_pages_to_agree(self, fetches: [Fetch]) {
   rebuilt = combined(saved)
   expect rebuilt.rows() == feed.rows() and rebuilt.deleted_keys().is_empty()
   for key in @keys { expect rebuilt.fetched_at(key) == feed.fetched_at(key) }
+
+  // Any other page says where the source ended, and leaving it out would change what becomes of an
+  // older page.
+  older = [Page<K, Int> { range: Range.all(), fetched_at: at(-1), items: [] }]
+  whole = Feed.of(saved + older)
+  for index, page in saved {
+    if page.range.from != page.range.to { continue }
+    without = Feed.of(saved[..index] + saved[index + 1..] + older)
+    expect @keys.any(key => without.fetched_at(key) != whole.fetched_at(key))
+  }
+}
+
+// Saves and rebuilds the feed before each page, however old that page is.
+fn Scale.expect_restarts_to_be_unnoticed(self, fetches: [Fetch]) {
+  var feed = Feed<K, Int>.new(), restarted = Feed<K, Int>.new()
+  for page in @pages(fetches) {
+    restarted = Feed.of(restarted.to_pages())
+    expect restarted.add(page) == feed.add(page)
+    expect restarted.rows() == feed.rows()
+    for key in @keys { expect restarted.fetched_at(key) == feed.fetched_at(key) }
+  }
 }
 
 test "each key agrees with the model after each page" (fetches: List<Fetch>) {
@@ -351,6 +377,10 @@ test "the pages to save agree with the model" (fetches: FewFetches) {
   Scale.of_neighbors(every_key).expect_saved_pages_to_agree(each(fetches, shortened(fetches)))
 }
 
+test "restarts make no difference to what later pages do" (fetches: List<Fetch>) {
+  Scale.of_neighbors(every_key).expect_restarts_to_be_unnoticed(each(fetches, shortened(fetches)))
+}
+
 data Trial { fetches: FewFetches, window: Span, position: Mark, seed: u64 }
 
 fn Scale.expect_all_to_agree(self, trial: Trial) {
@@ -363,6 +393,7 @@ fn Scale.expect_all_to_agree(self, trial: Trial) {
   @expect_refreshes_to_agree(trial.fetches, trial.position, trial.window)
   @expect_saved_pages_to_agree(trial.fetches)
   @expect_saved_pages_to_agree(shortened(trial.fetches))
+  @expect_restarts_to_be_unnoticed(shortened(trial.fetches))
 }
 
 test "u64 keys agree with the model, at each end of their type" (trial: Trial, is_high: Bool) {

@@ -121,6 +121,42 @@ test "repeating a poll that finds nothing doesn't lengthen the list" {
   expect feed.to_pages().size == first_size
 }
 
+test "a late, older page doesn't bring back a deleted last message after a restart" {
+  var feed = restarted(Feed.of([answer(latest, [10, 20], time: 5)]))
+  feed.add(answer(latest, [10, 20, 30], time: 1))
+  expect feed.rows() == [item(10, time: 5), item(20, time: 5), hole_after(30)]
+}
+
+test "nor does it show a message that only an empty poll ruled out" {
+  pages = [answer(latest, [10, 20], time: 1), answer(ascending(:after(20), :end), [], time: 5)]
+  var feed = restarted(restarted(Feed.of(pages)))
+  feed.add(answer(ascending(:after(20), :end), [30], time: 3))
+  expect feed.rows() == [item(10, time: 1), item(20, time: 1), hole_after(30)]
+}
+
+test "an empty source's answer is saved, though it covers no key" {
+  pages = [answer(latest, [], time: 5)]
+  expect Feed.of(pages).to_pages() == pages
+}
+
+test "a page that reached the end needs no other to say so, however many holes are above it" {
+  pages = [
+    answer(latest, [10, 20], time: 1),
+    answer(ascending(:after(20), :end), [30], time: 2, has_more: true),
+    answer(ascending(:after(70), :after(90)), [80], time: 3),
+  ]
+
+  expect Feed.of(pages).to_pages() == pages
+}
+
+test "an empty poll is left out once the next has found a message" {
+  first = answer(latest, [10, 20], time: 1)
+  poll = ascending(:after(20), :end)
+  found = answer(poll, [30], time: 3)
+  saved = Feed.of([first, answer(poll, [], time: 2), found]).to_pages()
+  expect saved == [Page { ..first, reached_end: false }, found]
+}
+
 test "fetch times keep their microseconds through JSON" {
   var first = answer(latest, [10], time: 1)
   first.fetched_at += 1us
