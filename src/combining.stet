@@ -12,35 +12,51 @@ pub fn Feed.of<K: FeedKey, V: Owned + Copy>(pages: [Page<K, V>]) -> Feed<K, V> f
 
   // Adding a late page takes time in proportion to the newer ones, so the oldest go first. Pages
   // with the same time stay in their order, which decides whose values are kept.
-  var by_time = List<read Page<K, V>>.filled_by(pages.size, index => pages[index])
-  by_time.sort_by(page => page.fetched_at)
+  var in_turn = List<read Page<K, V>>.filled_by(pages.size, index => pages[index])
+  in_turn[presorted_count(pages)..].sort_by(page => page.fetched_at)
   prove every page in pages {
-    any other in by_time { identical(page, other) }
+    any other in in_turn { identical(page, other) }
   }
 
-  prove every page in by_time {
+  prove every page in in_turn {
     any other in pages { identical(page, other) }
   }
 
   var feed = Feed<K, V>.new()
-  for count, page in by_time {
+  for count, page in in_turn {
     // The claims hold of the pages that have been added so far.
-    invariant every done in by_time[..count] { done.is_consistent() }
-    invariant every key: K { feed.reflects(by_time[..count], key) }
-    invariant feed.has_edges_of(by_time[..count])
+    invariant every done in in_turn[..count] { done.is_consistent() }
+    invariant every key: K { feed.reflects(in_turn[..count], key) }
+    invariant feed.has_edges_of(in_turn[..count])
 
     spec before = feed
     feed.add(page)
-    prove every key: K { feed.reflects(by_time[..count + 1], key) } by {
-      reflects_one_more(before, feed, by_time, count, key)
+    prove every key: K { feed.reflects(in_turn[..count + 1], key) } by {
+      reflects_one_more(before, feed, in_turn, count, key)
     }
   }
 
   prove every key: K { feed.reflects(pages, key) } by {
-    reflects_in_any_order(feed, by_time, pages, key)
+    reflects_in_any_order(feed, in_turn, pages, key)
   }
 
   feed
+}
+
+// How many of the first pages can be added as they come, because they're in key order and none of
+// the rest is older. A list from `to_pages` may have its times in any order, and sorting it would
+// put pages below others, which takes time in proportion to those above.
+fn presorted_count<K: FeedKey, V: Owned>(pages: [Page<K, V>]) -> Int {
+  claim 0 <= result <= pages.size
+
+  var count = 0
+  while count < pages.size and pages[count].is_in_order() {
+    if count > 0 and pages[count].range.from.precedes(pages[count - 1].range.to) { break }
+    count += 1
+  }
+
+  newest = pages[..count].max_by(page => page.fetched_at) else return 0
+  if pages[count..].all(page => page.fetched_at >= newest.fetched_at) { count } else { 0 }
 }
 
 // Whether the feed says of a key what the newest pages that cover it do.

@@ -1,6 +1,7 @@
 // Runs a million items through a feed: scattered pages, then filling every hole, then a refresh
 // that deletes half of them. Then it runs as many through a growing source's polls and through
-// catching up, rebuilds a feed from the polls, and refreshes one by a cutoff in each direction.
+// catching up, rebuilds a feed from the polls, refreshes one by a cutoff in each direction, and
+// saves and rebuilds one with few stretches and with many.
 import patchwork { Edge, Feed, Item, Page, Range, Request }
 
 const page_size = 50
@@ -120,6 +121,28 @@ fn refresh_by_cutoff(position: Edge<Int>, step: Int) {
   )
 }
 
+// Each page has its own time, and so is a stretch. The lowest is the newest, as after scrolling
+// back. One later page is saved after the list, and deletes an item.
+fn save_and_rebuild(size: Int) {
+  now = Clock.now()
+  count = item_count / size
+  var feed = Feed<Int, Text>.new()
+  for index in 0..count {
+    range = Range.inclusive(index * size, index * size + size - 1)
+    feed.add(Page { range, fetched_at: now - 1s * index, items: items_from(index * size, size) })
+  }
+
+  var began = Clock.monotonic()
+  var saved = feed.to_pages()
+  saved.push(Page { range: Range.inclusive(0, 0), fetched_at: now + 1s, items: [] })
+  rebuilt = Feed.of(saved)
+  finish_stage(
+    "saving and rebuilding {count} stretches",
+    saved.size == count + 1 and rebuilt.item_count() == item_count - 1,
+    edit began,
+  )
+}
+
 fn main() {
   fill_and_refresh()
   poll_and_empty()
@@ -129,4 +152,6 @@ fn main() {
     refresh_by_cutoff(:start, step)
     refresh_by_cutoff(:end, step)
   }
+
+  for size in [item_count, page_size, 1] { save_and_rebuild(size) }
 }

@@ -318,13 +318,15 @@ fn Scale.expect_saved_pages_to_agree(self, fetches: [Fetch]) {
   }
 }
 
-// Saves and rebuilds the feed before each page, however old that page is.
+// Saves and rebuilds the feed before each page, however old that page is. The page may also have
+// been saved after the list.
 fn Scale.expect_restarts_to_be_unnoticed(self, fetches: [Fetch]) {
   var feed = Feed<K, Int>.new(), restarted = Feed<K, Int>.new()
   for page in @pages(fetches) {
-    restarted = Feed.of(restarted.to_pages())
+    saved = restarted.to_pages()
+    restarted = Feed.of(saved)
     expect restarted.add(page) == feed.add(page)
-    expect restarted.rows() == feed.rows()
+    expect restarted.rows() == feed.rows() and Feed.of(saved + [page]).rows() == feed.rows()
     for key in @keys { expect restarted.fetched_at(key) == feed.fetched_at(key) }
   }
 }
