@@ -75,6 +75,13 @@ pub fn Coverage.fetched_at(self, key: K) -> Moment? { @segments[@index_of(key)].
 
 // The same for the place just above an edge.
 pub fn Coverage.fetched_above(self, edge: Edge<K>) -> Moment? {
+  claim result == @time_above(edge)
+  claim if @has_rising_times() and result is some(time) {
+    every key: K {
+      if edge.is_below(key) { @fetched_at(key) is some(later) and time <= later }
+    }
+  }
+
   @segments[@segments[1..].partition_point(segment => not edge.precedes(segment.from))].fetched_at
 }
 
@@ -231,14 +238,56 @@ fn Coverage.split_at(edit self, edge: Edge<K>) -> Int {
 // Cuts a window into parts that each have one time, or are in a hole. They're in key order. Some
 // may have no room for a key, and neighbors may have the same time.
 pub fn Coverage.parts(self, window: Range<K>) -> List<Part<K>> {
+  claim every part in result { @is_right_about(part) and part.range.is_within(window) }
+  claim every part in result {
+    part.range.is_empty() or @fetched_above(part.range.from) == part.fetched_at
+  }
+
+  claim if not window.to.precedes(window.from) {
+    are_end_to_end(result, window.from) and top_of(result, window.from) == window.to
+  }
+
   (first, end) = @indexes_in(window)
   var parts = List<Part<K>>()
   for index in first..end {
+    invariant every part in parts { @is_right_about(part) and part.range.is_within(window) }
+    invariant every part in parts {
+      part.range.is_empty() or @fetched_above(part.range.from) == part.fetched_at
+    }
+
+    invariant if not window.to.precedes(window.from) {
+      are_end_to_end(parts, window.from)
+        and top_of(parts, window.from)
+          == if index == first {
+            window.from
+          } else {
+            @segment_range(index - 1).intersection(window).to
+          }
+    }
+
     range = @segment_range(index).intersection(window)
     parts.push(Part { range, fetched_at: @segments[index].fetched_at })
   }
 
   parts
+}
+
+pub spec fn Coverage.is_right_about(self, part: Part<K>) -> Bool {
+  every key: K {
+    if part.range.has(key) { @fetched_at(key) == part.fetched_at }
+  }
+}
+
+// Whether the first part begins at an edge, each other where the last ended, and none is backward.
+pub spec fn are_end_to_end<K: FeedKey>(parts: [Part<K>], from: Edge<K>) -> Bool {
+  every i, part in parts {
+    part.range.from == top_of(parts[..i], from) and not part.range.to.precedes(part.range.from)
+  }
+}
+
+// Where the last part ends, or the edge that they'd begin at if there are none.
+pub spec fn top_of<K: FeedKey>(parts: [Part<K>], from: Edge<K>) -> Edge<K> {
+  if parts.size == 0 { from } else { parts[parts.size - 1].range.to }
 }
 
 // The parts of a window that no page covers, in key order.
