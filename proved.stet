@@ -1,8 +1,8 @@
 // The rules in SPEC.md and NOTES.md, as laws about any pages. Users cannot import this file.
 import ./patchwork { Edge, Feed, FeedKey, Item, Page, PageError, Range, Request }
 import ./src/feed as feeds {
-  a_due_key_is_wanted, a_request_stops_below_the_last_hole, reflects_one_more, same_rows,
-  when_a_request_runs_to_the_end,
+  a_due_key_is_wanted, a_request_stops_below_the_last_hole, rebuilding_loses_nothing,
+  reflects_one_more, same_rows, when_a_request_runs_to_the_end,
 }
 
 // Pages that meet at an edge neither share a key nor miss one.
@@ -498,6 +498,74 @@ pub proof fn an_answer_refreshes_the_keys_that_it_reaches<K: FeedKey, V: Owned +
       not feed.is_stale(key, cutoff)
     }
   }
+}
+
+// The saved pages are accepted, and make a feed that shows the same. It has no deleted keys.
+pub proof fn a_rebuilt_feed_shows_the_same<K: FeedKey, V: Owned + Copy>(feed: Feed<K, V>, key: K) {
+  claim if feed.to_pages() returns saved {
+    every page in saved { page.is_consistent() }
+  }
+
+  claim if feed.to_pages() returns saved and Feed.of(saved) returns rebuilt {
+    identical(rebuilt.get(key), feed.get(key))
+      and rebuilt.fetched_at(key) == feed.fetched_at(key)
+      and rebuilt.status(key)
+        == if feed.status(key) == :deleted { :absent } else { feed.status(key) }
+  }
+
+  claim if feed.to_pages() returns saved and Feed.of(saved) returns rebuilt {
+    rebuilt.holes().any(hole => hole.has(key)) == feed.holes().any(hole => hole.has(key))
+  }
+
+  if feed.to_pages() returns saved and Feed.of(saved) returns rebuilt {
+    rebuilding_loses_nothing(feed, saved, rebuilt, key)
+  }
+}
+
+// Each saved item is one that a newest page lists, with that page's value. So no deleted item or
+// overruled value is saved.
+pub proof fn nothing_overruled_is_saved<K: FeedKey, V: Owned + Copy>(
+  pages: [Page<K, V>],
+  index: Int,
+  key: K,
+  value: V,
+) {
+  claim if Feed.of(pages) returns feed and feed.to_pages() returns saved {
+    if 0 <= index < saved.size and saved[index].gives(key, value) {
+      any page in pages { page.gives(key, value) and page.is_newest(key, pages) }
+    }
+  }
+}
+
+// Adds the same pages, of any age, to a feed and to one that's rebuilt from what it saved. A
+// restart never lets a late page undo an edit or bring back a deleted item.
+pub fn carried_on<K: FeedKey, V: Owned + Copy>(
+  feed: Feed<K, V>,
+  later: [Page<K, V>],
+) -> (Feed<K, V>, Feed<K, V>) fails PageError {
+  claim succeeds == every page in later { page.is_consistent() }
+  claim if succeeds {
+    every key: K {
+      identical(result.0.get(key), result.1.get(key))
+        and result.0.fetched_at(key) == result.1.fetched_at(key)
+    }
+  }
+
+  saved = feed.to_pages()
+  var kept = copy feed, rebuilt = Feed.of(saved)
+  prove every key: K { rebuilt.stands_in_for(kept, key) } by {
+    rebuilding_loses_nothing(feed, saved, rebuilt, key)
+  }
+
+  for index, page in later {
+    invariant every done in later[..index] { done.is_consistent() }
+    invariant every key: K { rebuilt.stands_in_for(kept, key) }
+
+    kept.add(page)
+    rebuilt.add(page)
+  }
+
+  (kept, rebuilt)
 }
 
 // A bound above the source's newest key is believed, unless it's `:end`.

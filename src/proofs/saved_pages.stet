@@ -1,4 +1,5 @@
-// What holds partway through `to_pages`, as it works its way up the keys.
+// What holds partway through `to_pages`, as it works its way up the keys, and why its pages are
+// enough to rebuild the feed.
 part of feed
 
 // Whether each page that has room for a key is for one of the stretches.
@@ -82,4 +83,23 @@ spec fn Stretch.is_apart_from(self, other: Stretch<K>) -> Bool {
   not gap.to.precedes(gap.from)
     and (not gap.is_empty()
       or (@fetched_at != other.fetched_at and not @range.is_empty() and not other.range.is_empty()))
+}
+
+// Whether two feeds agree about a key, in all that decides what a later page does to it.
+pub spec fn Feed.stands_in_for(self, other: Feed<K, V>, key: K) -> Bool {
+  identical(@get(key), other.get(key))
+    and @fetched_at(key) == other.fetched_at(key)
+    and (@fetched_at(key) is not none
+      or @beyond_end.fetched_at(key) == other.beyond_end.fetched_at(key))
+}
+
+pub proof fn rebuilding_loses_nothing<K: FeedKey, V: Owned>(
+  feed: Feed<K, V>,
+  saved: [Page<K, V>],
+  rebuilt: Feed<K, V>,
+  key: K,
+) {
+  require every page in saved { feed.agrees_with(page) }
+  require feed.is_saved_in(saved, key), rebuilt.reflects(saved, key)
+  claim rebuilt.stands_in_for(feed, key) and rebuilt.status(key) != :deleted
 }
