@@ -32,7 +32,7 @@ fn main() {
 }
 ```
 
-demo/main.stet opens a feed after a week away, catches up, and finds a deleted message by refreshing.
+demo/main.stet opens a feed after a week away, catches up, finds a deleted message by refreshing, and rebuilds the feed from the pages to save.
 
 ## Calls
 | Call | What it does |
@@ -45,14 +45,49 @@ demo/main.stet opens a feed after a week away, catches up, and finds a deleted m
 | `feed.get(key)`, `feed.fetched_at(key)` | Give a key's value, and the time of the newest page that covers it. |
 | `feed.status(key)` | Returns `:present`, `:deleted`, `:absent` (covered, but never listed) or `:unknown` (in a hole). |
 | `feed.item_count()`, `feed.deleted_keys()` | Count what's present, and list what's deleted. |
+| `feed.to_pages()` | Gives the feed's contents as a short list of pages to save, in key order. |
 | `feed.next_requests(position, count, window, include_end, cutoff)` | Proposes a range and a direction for each of the nearest `count` holes, which is 1 by default. Distance is counted in rows. With a `cutoff`, it asks for the stale ranges too. |
 | `request.page(items, fetched_at, has_more, can_grow)` | Works out what the source's answer covers. It fails on an item from behind the request's beginning, and on an empty answer that has more. |
 
 A `window` is an optional Range. A Range lies between two edges, each of which is `:start`, `:before(key)`, `:after(key)` or `:end`. A reading position is an edge too.
 
-A key can be an Int, a u64, a Text, a Moment, or a pair such as `(Moment, Int)`. For a record of your own, write `PostId is Ordered, FeedKey`. An item's key must never change. A feed lives in memory, so save its pages, which are plain data, whole and including the empty ones, and rebuild it with `Feed.of`.
+A key can be an Int, a u64, a Text, a Moment, or a pair such as `(Moment, Int)`. For a record of your own, write `PostId is Ordered, FeedKey`. An item's key must never change.
 
-`Feed.of` is much quicker than adding a long history newest first, since `add` takes time in proportion to the pages above the new one. Scrolling back has that cost either way: 25,000 such pages take under a second in all, but 200,000 take from 15 seconds to a minute.
+`Feed.of` is much quicker than adding a long history newest first, since `add` takes time in proportion to the pages above the new one. Scrolling back has that cost either way: 25,000 such pages take under a second in all, but 200,000 take from 15 seconds to a minute. Rebuilding from `to_pages` doesn't.
+
+## Saving and rebuilding
+A feed lives in memory. To keep it across restarts, save the list from `feed.to_pages()`, which is plain data, and rebuild it with `Feed.of`:
+
+```stet
+import feeds/patchwork { Feed, Item, Page, Range }
+import json { Json }
+
+data Saved is Json { pages: List<Page<Int, Text>> }
+
+fn main() {
+  now = Clock.now()
+  var feed = Feed<Int, Text>.new()
+  for count in 1..=1000 {
+    items: List<Item<Int, Text>> = [Item { key: 10, value: "edit {count}" }]
+    feed.add(Page { range: Range.inclusive(1, 50), fetched_at: now + 1s * count, items })
+  }
+
+  // Write this text to a file. It has one page, with only the last edit.
+  text = json.encode(Saved { pages: feed.to_pages() })
+
+  // After a restart, read it back, and carry on adding pages.
+  saved = json.decode<Saved>(text)
+  rebuilt = Feed.of(saved.pages)
+  Console.print("{saved.pages.size} page, {rebuilt.get(10) else "nothing"}")
+}
+```
+
+- Each *stretch* of neighboring covered keys that share a fetch time is one page, with that time and the present items, in key order. A gap with no room for a key doesn't divide a stretch.
+- **Save every page whole, including the empty ones.** A page's `reached_end` stops a late, older answer from bringing back a deleted message. If a hole was found to be beyond the source's end and no stretch's page says so, as after an empty poll, the list has a page for that, whose range has no keys. Repeating the poll only changes that page's time.
+- The rebuilt feed has the same items, holes and fetch times. It reports a deleted key as `:absent`.
+- Saving and rebuilding a million items takes under two seconds, even if each is a stretch of its own. Keep the list in its order, and put any newer pages after it. Otherwise rebuilding can cost as much as scrolling back.
+
+A list of all the pages that you added still rebuilds the feed too.
 
 ## The last hole
 The *last hole* is the one that runs to `:end`, if the feed has one. A request for it runs to `:end` too, whatever the window's top is, if it's ascending or the reading position is `:end`. That goes for every source, growing or not. The window still decides which requests there are, their lower edges and their order. So a window that reaches above a growing source's newest message keeps being offered the poll. Every other request is cut to fit the window, as `rows` and `holes` are.
@@ -143,6 +178,12 @@ The laws are in proved.stet, and the other claims are on their functions in src/
 - A fetch never deletes a message that a newer page lists, or replaces its value. "Newer" goes by the fetch times that you give.
 - With `can_grow`, an answer doesn't take a key above its items out of the holes, unless its request is bounded above that key. The feed proposes such a bound only if the reading position or a page's range is already up there, whatever the window and cutoff are. A position of `:end` is safe.
 
+**Saving**
+- Each covered key is in one page from `to_pages`, which has the key's fetch time. No key of a hole is in any. The pages are in key order, and no two are for neighboring keys with the same time.
+- Each page lists exactly its range's present items, in key order, with their current values. So no deleted item or overruled value is saved.
+- `Feed.of` accepts the list. In the rebuilt feed, each key has the same value, fetch time and status, except that a deleted one is absent. So the same keys are in holes.
+- If the same pages are then added to both feeds, however old they are, each key still has the same value and fetch time in both.
+
 No index or sum in the package can fail.
 
 ## What's only tested
@@ -152,10 +193,11 @@ No index or sum in the package can fail.
 - That refreshing with `include_end: false` and one cutoff comes to an end, leaving nothing stale and showing the source's edits and deletions. That runs on every kind of key, and with Int keys, for any window and while messages keep arriving.
 - Against the model, that each request with a cutoff is for a whole run, and that when nothing is stale, the requests are the same as without one.
 - That u64s, Texts, Moments and pairs call the gap between neighboring keys empty. A pair does so only if the first parts are equal.
-- That a reader of a conversation sees the right messages and has the rest in holes, while people post, edit and delete, and answers to the feed's own requests arrive late. With any window and cutoff, the only ones that are hidden are those that a bounded request covered before they were posted, at or below a position that the reader gave.
+- That a reader of a conversation sees the right messages and has the rest in holes, while people post, edit and delete, the reader restarts, and answers to the feed's own requests arrive late. With any window and cutoff, the only ones that are hidden are those that a bounded request covered before they were posted, at or below a position that the reader gave.
+- Against the model, on every kind of key, that a rebuilt feed's holes have the very same edges, and that each page from `to_pages` is either for a stretch or needed to say where the source ended. That repeating an empty poll doesn't lengthen the list is tested with Int keys.
 - That pages can be saved as JSON and read back, and that those saved without `reached_end` keep their meaning.
 - That of two values with the same fetch time, the one supplied last is kept.
 - Which error a refused page or answer gets.
-- That a new project can add the package, prove its claims and release a program. The shell scripts in test/ do that with an empty cache, for the example, the demo, all the calls with each kind of key, each call alone, and a program with claims of its own. slow/every_key.sh repeats the last two with each kind of key.
-- Size: test/large.stet takes a million items, in 20,000 pages, through adding, filling and deleting, and as many through polls of a growing source, catching up, `Feed.of` and refreshing by a cutoff in each direction. It took about 7 seconds and 160 MB.
-- Long histories: test/long_history.stet repeats drawn routines of posts, deletions and fetches for 100,000 pages each. Adding them as they're fetched, or rebuilding from them in any order, takes about a tenth of a second.
+- That a new project can add the package, prove its claims and release a program. The shell scripts in test/ do that with an empty cache, for the two examples, the demo, all the calls with each kind of key, each call alone, and a program with claims of its own. slow/every_key.sh repeats the last two with each kind of key.
+- Size: test/large.stet takes a million items, in 20,000 pages, through adding, filling and deleting, and as many through polls of a growing source, catching up, `Feed.of`, refreshing by a cutoff in each direction, and saving and rebuilding. It took about 15 seconds and 300 MB.
+- Long histories: test/long_history.stet repeats drawn routines of posts, deletions and fetches for 100,000 pages each. Adding them as they're fetched, or rebuilding from them in any order or from `to_pages`, takes about a tenth of a second.

@@ -1,5 +1,5 @@
-// Opens a message feed after a week away, fills the hole between the old messages and the new, and
-// refreshes the old ones.
+// Opens a message feed after a week away, fills the hole between the old messages and the new,
+// refreshes the old ones, and rebuilds the feed as it would after a restart.
 import patchwork { Feed, Item, Page, Range, Request }
 
 type Message = Item<Int, Text>
@@ -57,4 +57,8 @@ fn main() {
     removed = feed.add(fetch(server, request, now))
     show("Without {removed}", feed)
   }
+
+  // These are all that an app has to save.
+  saved = feed.to_pages()
+  show("Rebuilt from {saved.size} pages", Feed.of(saved))
 }

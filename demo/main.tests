@@ -10,5 +10,6 @@ test "the missed messages are filled in, and the deleted one goes" {
     "Catching up: Hi | Oops | Lunch? | Yes | Where? | The park | ... | Sure | On my way | Here | ...",
     "Catching up: Hi | Oops | Lunch? | Yes | Where? | The park | Noon? | Sure | On my way | Here | ...",
     "Without [20]: Hi | Lunch? | Yes | Where? | The park | Noon? | Sure | On my way | Here | ...",
+    "Rebuilt from 2 pages: Hi | Lunch? | Yes | Where? | The park | Noon? | Sure | On my way | Here | ...",
   ]
 }

@@ -1,6 +1,6 @@
-// A reader saves a page for each poll, so a feed's history gets long even if the feed stays small.
+// A reader adds a page for each poll, so a feed's history gets long even if the feed stays small.
 // This checks that a page costs no more for having such a history behind it, and that the
-// history can be loaded in any order.
+// history can be loaded in any order, or replaced by the pages to save.
 import patchwork { Edge, Feed, Item, Page, PageError, Range, Request, Row }
 import random
 import tasks
@@ -110,6 +110,12 @@ fn open_in_time(name: Str, make: fn() -> Feed<Int, Int> fails PageError) -> Open
 fn is_quick(routine: [Step], edit rng: random.Rng) -> Bool {
   pages = pages_of(routine)
   live = open_in_time("adding the pages of {routine}", () => add_in_turn(pages)) else return false
+  short = open_in_time("saving {routine}", () => Feed.of(add_in_turn(pages).to_pages()))
+  if short != live {
+    Console.print("saving {routine}: it isn't the same feed")
+    return false
+  }
+
   Order.all.all(order => {
     name = "rebuilding {routine}, {order}"
     saved = order.arrange(pages, edit rng)

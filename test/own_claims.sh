@@ -37,8 +37,14 @@ fn rows(feed: Feed) -> List<patchwork.Row<Id, Post>> {
   feed.rows()
 }
 
+fn saved(feed: Feed) -> List<Page> {
+  claim every each in result { feed.agrees_with(each) }
+
+  feed.to_pages()
+}
+
 fn main() {
-  feed = Feed.of([page(:start, 5, [1, 5])])
+  feed = Feed.of(saved(Feed.of([page(:start, 5, [1, 5])])))
   Console.print("{next_requests(feed).size} request, {rows(feed).size} rows")
   Console.print("{refreshes(feed, Clock.now() + 1h).size} refresh, {nearest(feed, :start).size} nearest")
 }

@@ -8,13 +8,18 @@ expect_success "proving README.md's example" stet prove
 expect_success "README.md's example" \
   release_prints ... 'post 1' 'post 5' 'post 8' 'post 13' ... 'post 99' ...
 
+awk '/^## Saving/ { found = 1 } inside && /^```$/ { exit } inside { print }
+  found && /^```stet$/ { inside = 1 }' "$package/README.md" > src/main.stet
+expect_success "README.md's example of saving" release_prints '1 page, edit 1000'
+
 sed 's|^import patchwork|import feeds/patchwork|' "$package/demo/main.stet" > src/main.stet
 expect_success 'the demo' release_prints \
   'A week ago: Hi | Oops | Lunch? | ...' \
   'Today: Hi | Oops | Lunch? | ... | Sure | On my way | Here | ...' \
   'Catching up: Hi | Oops | Lunch? | Yes | Where? | The park | ... | Sure | On my way | Here | ...' \
   'Catching up: Hi | Oops | Lunch? | Yes | Where? | The park | Noon? | Sure | On my way | Here | ...' \
-  'Without [20]: Hi | Lunch? | Yes | Where? | The park | Noon? | Sure | On my way | Here | ...'
+  'Without [20]: Hi | Lunch? | Yes | Where? | The park | Noon? | Sure | On my way | Here | ...' \
+  'Rebuilt from 2 pages: Hi | Lunch? | Yes | Where? | The park | Noon? | Sure | On my way | Here | ...'
 
 cat > src/main.stet <<'END'
 import feeds/patchwork { Feed, Item, Page, Range }
