@@ -22,6 +22,8 @@ pub fn Feed.to_pages<K: FeedKey, V: Owned + Copy>(self) -> List<Page<K, V>> {
     invariant @has_pages(list, below: from)
     invariant are_for(list.pages, stretches[..index])
 
+    // With Text keys, the prover doesn't find this by itself.
+    proof @a_hole_is_between(stretches, index, Range { from, to: stretch.range.from })
     @push_ends(edit list, Range { from, to: stretch.range.from })
     prove are_for(list.pages, stretches[..index])
     spec before = list
@@ -30,6 +32,8 @@ pub fn Feed.to_pages<K: FeedKey, V: Owned + Copy>(self) -> List<Page<K, V>> {
     from = stretch.range.to
   }
 
+  // The same goes for what's above the last stretch.
+  proof @a_hole_is_between(stretches, stretches.size, Range { from, to: :end })
   @push_ends(edit list, Range { from, to: :end })
   list.pages
 }
@@ -111,8 +115,8 @@ fn Feed.stretches(self) -> List<Stretch<K>> {
   stretches
 }
 
-// Adds the stretches of a range that was last in a page's range at one time. Parts of it may since
-// have been found to be beyond the source's end, and then have that later time.
+// Adds the stretches of a range that has one time in `coverage`. Parts of it may since have been
+// found to be beyond the source's end, and then have that later time.
 fn Feed.push_covered(self, edit stretches: List<Stretch<K>>, range: Range<K>, time: Moment) {
   spec is_next = @has_stretches(old stretches, below: range.from)
     and not range.to.precedes(range.from)

@@ -46,6 +46,24 @@ proof fn Feed.one_more_page(
   claim @has_pages(after, below: range.to)
 }
 
+// No key is covered between a stretch and the one below it, or beyond the outermost.
+proof fn Feed.a_hole_is_between(self, stretches: [Stretch<K>], index: Int, gap: Range<K>) {
+  require @has_stretches(stretches, below: :end), 0 <= index <= stretches.size
+  require gap.from == if index == 0 { :start } else { stretches[index - 1].range.to }
+  require gap.to == if index == stretches.size { :end } else { stretches[index].range.from }
+  claim not gap.to.precedes(gap.from)
+  claim @coverage.is_right_about(Part { range: gap, fetched_at: none })
+
+  // This is the hard part for Text keys.
+  prove every at, stretch in stretches {
+    if at < index {
+      not gap.from.precedes(stretch.range.to)
+    } else {
+      not stretch.range.from.precedes(gap.to)
+    }
+  }
+}
+
 // Whether no key of one of `beyond_end`'s parts is covered.
 spec fn Feed.is_in_a_hole(self, part: Part<K>) -> Bool {
   not part.range.to.precedes(part.range.from)
