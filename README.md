@@ -85,7 +85,7 @@ fn main() {
 - Each *stretch* of neighboring covered keys that share a fetch time is one page, with that time and the present items, in key order. A gap with no room for a key doesn't divide a stretch.
 - **Save every page whole, including the empty ones.** A page's `reached_end` stops a late, older answer from bringing back a deleted message. If a hole was found to be beyond the source's end and no stretch's page says so, as after an empty poll, the list has a page for that, whose range has no keys. Repeating the poll only changes that page's time.
 - The rebuilt feed has the same items, holes and fetch times. It reports a deleted key as `:absent`.
-- Saving and rebuilding a million items takes under two seconds, even if each is a stretch of its own. Keep the list in its order, and put any newer pages after it. Otherwise rebuilding can cost as much as scrolling back.
+- Saving and rebuilding a million items takes under a second, or up to three if each is a stretch of its own. Keep the list in its order, and put any newer pages after it. Otherwise rebuilding can cost as much as scrolling back.
 
 A list of all the pages that you added still rebuilds the feed too.
 
@@ -179,7 +179,7 @@ The laws are in proved.stet, and the other claims are on their functions in src/
 - With `can_grow`, an answer doesn't take a key above its items out of the holes, unless its request is bounded above that key. The feed proposes such a bound only if the reading position or a page's range is already up there, whatever the window and cutoff are. A position of `:end` is safe.
 
 **Saving**
-- Each covered key is in one page from `to_pages`, which has the key's fetch time. No key of a hole is in any. The pages are in key order, and no two are for neighboring keys with the same time.
+- Each covered key is in one page from `to_pages`, which has the key's fetch time. No key of a hole is in any. The pages are in key order, and no stretch is divided between two of them, even at a gap that the key type calls empty.
 - Each page lists exactly its range's present items, in key order, with their current values. So no deleted item or overruled value is saved.
 - `Feed.of` accepts the list. In the rebuilt feed, each key has the same value, fetch time and status, except that a deleted one is absent. So the same keys are in holes.
 - If the same pages are then added to both feeds, however old they are, each key still has the same value and fetch time in both.
@@ -199,5 +199,5 @@ No index or sum in the package can fail.
 - That of two values with the same fetch time, the one supplied last is kept.
 - Which error a refused page or answer gets.
 - That a new project can add the package, prove its claims and release a program. The shell scripts in test/ do that with an empty cache, for the two examples, the demo, all the calls with each kind of key, each call alone, and a program with claims of its own. slow/every_key.sh repeats the last two with each kind of key.
-- Size: test/large.stet takes a million items, in 20,000 pages, through adding, filling and deleting, and as many through polls of a growing source, catching up, `Feed.of`, refreshing by a cutoff in each direction, and saving and rebuilding. It took about 15 seconds and 300 MB.
+- Size: test/large.stet takes a million items, in 20,000 pages, through adding, filling and deleting, and as many through polls of a growing source, catching up, `Feed.of`, refreshing by a cutoff in each direction, and saving and rebuilding. It took about 18 seconds and 300 MB.
 - Long histories: test/long_history.stet repeats drawn routines of posts, deletions and fetches for 100,000 pages each. Adding them as they're fetched, or rebuilding from them in any order or from `to_pages`, takes about a tenth of a second.
