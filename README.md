@@ -137,7 +137,7 @@ Such a page covers its range and, from there upward, every key that an older pag
 So if the latest page had 10, 20 and 30, and now has 10 and 20, then 30 is removed, and the last hole still begins after 30. A poll of that hole says nothing about 30, so to notice such deletions, refresh with a cutoff or fetch the latest page again.
 
 ## Releasing a program
-`stet release` needs no options and no proofs of yours, with any of the calls and kinds of key above. To prove the package's claims in your project, run `stet prove deps`, which takes about half a minute. If the example replaces the main of a project from `stet new DIR tool`, delete src/main.tests, which tests the old main.
+`stet release` needs no options and no proofs of yours, with any of the calls and kinds of key above. To prove the package's claims in your project, run `stet prove deps`, which takes up to a minute. If the example replaces the main of a project from `stet new DIR tool`, delete src/main.tests, which tests the old main.
 
 If you ask for proofs of your own, there are three limits:
 - **`must not panic` can't cover code that uses a feed,** because Stet's sorted map has a call of `panic`. Write `must only panic explicitly` there instead.
