@@ -147,23 +147,25 @@ If you ask for proofs of your own, there are three limits:
 ## What's proved
 The laws are in proved.stet, and the other claims are on their functions in src/. They hold for any key type whose `FeedKey` line keeps that trait's claims, as the defaults do. Which keys a range has, and which ranges are backward, are proved from the keys' own order.
 
+Below, an *empty gap* is a range that the key type says has no room for a key, such as the one between the Ints 50 and 51. With Int keys, every range that has no key is proved to be one.
+
 **Combining pages**
-- An item that a page lists is present, unless a newer page covers its key and omits it. Its value comes from a newest page that covers the key, and if none of those lists it, it's deleted.
+- A listed item is deleted only when a newer page covers its key and omits it. The newest page that covers the key decides whether it's present, and gives its value. If several are newest, it's present if any of them lists it.
 - A key is in a hole exactly when no page covers it. Otherwise its fetch time is that of the newest page that does.
 - With distinct fetch times, the pages' order makes no difference to any key's status, value or fetch time. It makes none to any window's rows either, down to the holes' edges.
 - Those rules hold whether the pages go through `Feed.of`, through `add`, or through one and then the other.
-- `add` returns exactly the keys that it removed. It refuses only the pages described above, and then changes nothing.
+- `add` returns exactly the keys that it removed. It refuses a page exactly when it has a backward range, an item outside the range or a repeated key, and then changes nothing.
 
 **Reading**
 - `rows` lists exactly the window's items, with those values, and its holes. They're in key order, and each is there once.
-- No hole is split in two, and none is a gap that the key type calls empty. With Int keys, that means that each has a key.
+- No hole is split in two, and none is an empty gap.
 - `deleted_keys` lists each deleted key once, in order.
-- `stale_ranges` lists exactly the window's stale keys, in order. A gap that the key type calls empty is never one of its ranges, and never all that's between two of them.
+- `stale_ranges` lists exactly the window's stale keys, in order. An empty gap is never listed by itself, and never divides a range in two.
 
 **Requests and answers**
 - Without a cutoff, a proposed request asks only for keys that are in a hole, and goes away from the reader. It's for all of one hole that's in the window and on one side of the reader, and for no more unless it runs to `:end`.
-- It then runs to `:end` exactly when it's for the last hole, and either it's ascending or the reader is at `:end`. With `include_end: false`, no such request is proposed.
-- With a cutoff or without, requests are nearest first, and ties are broken as described above. One that `include_end` allows is left out only if `count` others are proposed before it.
+- Without a cutoff, a request runs to `:end` exactly when it's for the last hole, and either it's ascending or the reader is at `:end`. With `include_end: false`, no such request is proposed.
+- With a cutoff or without, requests are nearest first, and ties are broken as described above. Apart from what `include_end: false` leaves out, a request is left out only if `count` others come before it.
 - `request.page` refuses exactly the answers described above. If it's given items from a proposed request's range, with no key repeated, a feed accepts the page that it makes.
 - An answer reaches the keys from the request's beginning to the farthest item, and the rest of the request if `has_more` is false. Its page covers no others. Once that page is added, no item is shown at such a key if only older pages list it.
 - None of those keys is left in a hole, except above the answer's highest item when the source can grow and the request runs to `:end`.
@@ -176,13 +178,15 @@ The laws are in proved.stet, and the other claims are on their functions in src/
 
 **Later messages**
 - A fetch never deletes a message that a newer page lists, or replaces its value. "Newer" goes by the fetch times that you give.
-- With `can_grow`, an answer doesn't take a key above its items out of the holes, unless its request is bounded above that key. The feed proposes such a bound only if the reading position or a page's range is already up there, whatever the window and cutoff are. A position of `:end` is safe.
+- With `can_grow`, a key that's in a hole and above an answer's items stays in a hole, if the request stops below that key or runs to `:end`.
+- The feed's own requests always do one or the other, whatever the window and cutoff are. That relies on every page's range stopping below the key, and on the reading position being below it or at `:end`.
 
 **Saving**
-- Each covered key is in one page from `to_pages`, which has the key's fetch time. No key of a hole is in any. The pages are in key order, and no stretch is divided between two of them, even at a gap that the key type calls empty.
+- Each covered key is in one page from `to_pages`, which has the key's fetch time. No key of a hole is in any. The pages are in key order, and no stretch is divided between two of them, even at an empty gap.
 - Each page lists exactly its range's present items, in key order, with their current values. So no deleted item or overruled value is saved.
 - `Feed.of` accepts the list. In the rebuilt feed, each key has the same value, fetch time and status, except that a deleted one is absent. So the same keys are in holes.
 - If the same pages are then added to both feeds, however old they are, each key still has the same value and fetch time in both.
+- **It isn't proved that the list is short,** since no claim limits its pages that have no keys. Empty polls that each begin higher than the last, as with a window of the last hour, add one each.
 
 No index or sum in the package can fail.
 
@@ -194,7 +198,7 @@ No index or sum in the package can fail.
 - Against the model, that each request with a cutoff is for a whole run, and that when nothing is stale, the requests are the same as without one.
 - That u64s, Texts, Moments and pairs call the gap between neighboring keys empty. A pair does so only if the first parts are equal.
 - That a reader of a conversation sees the right messages and has the rest in holes, while people post, edit and delete, the reader restarts, and answers to the feed's own requests arrive late. With any window and cutoff, the only ones that are hidden are those that a bounded request covered before they were posted, at or below a position that the reader gave.
-- Against the model, on every kind of key, that a rebuilt feed's holes have the very same edges, and that each page from `to_pages` is either for a stretch or needed to say where the source ended. That repeating an empty poll doesn't lengthen the list is tested with Int keys.
+- Against the model, on every kind of key, that a rebuilt feed's holes have the very same edges, and that each page from `to_pages` is either for a stretch or needed to say where the source ended. That repeating the same empty poll doesn't lengthen the list is tested with Int keys.
 - That pages can be saved as JSON and read back, and that those saved without `reached_end` keep their meaning.
 - That of two values with the same fetch time, the one supplied last is kept.
 - Which error a refused page or answer gets.
