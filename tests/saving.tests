@@ -80,6 +80,14 @@ test "an older page that's left with no room for a key neither divides a stretch
   expect feed.to_pages() == [lettered(older.range, 2, [])]
 }
 
+test "a page after the list wins a tie with it, and an older one is overruled" {
+  range = Range.inclusive(1, 10)
+  saved = Feed.of([lettered(range, 5, [(5, "a")])]).to_pages()
+  later = [lettered(range, 5, [(5, "b")]), lettered(range, 2, [(5, "c"), (6, "d")])]
+  feed = combined(saved + later)
+  expect feed.item_count() == 1 and feed.get(5) == "b" and feed.status(6) == :deleted
+}
+
 data Seat { number: Int }
 Seat is Ordered, FeedKey
 
