@@ -53,7 +53,7 @@ A `window` is an optional Range. A Range lies between two edges, each of which i
 
 A key can be an Int, a u64, a Text, a Moment, or a pair such as `(Moment, Int)`. For a record of your own, write `PostId is Ordered, FeedKey`. An item's key must never change.
 
-`Feed.of` is much quicker than adding a long history newest first, since `add` takes time in proportion to the pages above the new one. Scrolling back has that cost either way: 25,000 such pages take under a second in all, but 200,000 take from 15 seconds to a minute. Rebuilding from `to_pages` doesn't.
+`add` takes time in proportion to the pages above the new one, which scrolling back pays for: 25,000 such pages take under a second in all, but 200,000 take from 15 seconds to a minute. `Feed.of` doesn't have that cost, in whatever order the pages are. It's only slowed by tens of thousands of pages that all overlap, and that end lower the newer they are.
 
 ## Saving and rebuilding
 A feed lives in memory. To keep it across restarts, save the list from `feed.to_pages()`, which is plain data, and rebuild it with `Feed.of`:
@@ -85,7 +85,7 @@ fn main() {
 - Each *stretch* of neighboring covered keys that share a fetch time is one page, with that time and the present items, in key order. A gap with no room for a key doesn't divide a stretch.
 - **Save every page whole, including the empty ones.** A page's `reached_end` stops a late, older answer from bringing back a deleted message. If a hole was found to be beyond the source's end and no stretch's page says so, as after an empty poll, the list has a page for that, whose range has no keys. Repeating the poll only changes that page's time.
 - The rebuilt feed has the same items, holes and fetch times. It reports a deleted key as `:absent`.
-- Saving and rebuilding a million items takes under a second, or up to three if each is a stretch of its own. Keep the list in its order, and put any newer pages after it. Otherwise rebuilding can cost as much as scrolling back.
+- Saving and rebuilding a million items takes under a second, or up to three if each is a stretch of its own. You can append answers to the list as they arrive. A thousand small ones, of any ages and in any order, add next to nothing.
 
 A list of all the pages that you added still rebuilds the feed too.
 
@@ -204,4 +204,5 @@ No index or sum in the package can fail.
 - Which error a refused page or answer gets.
 - That a new project can add the package, prove its claims and release a program. The shell scripts in test/ do that with an empty cache, for the two examples, the demo, all the calls with each kind of key, each call alone, and a program with claims of its own. slow/every_key.sh repeats the last two with each kind of key.
 - Size: test/large.stet takes a million items, in 20,000 pages, through adding, filling and deleting, and as many through polls of a growing source, catching up, `Feed.of`, refreshing by a cutoff in each direction, and saving and rebuilding. It took about 18 seconds and 300 MB.
+- Late pages: test/late_pages.stet rebuilds from 200,000 stretches, whose times rise, fall or are scattered, followed by a thousand drawn pages of any ages. Each takes about a third of a second.
 - Long histories: test/long_history.stet repeats drawn routines of posts, deletions and fetches for 100,000 pages each. Adding them as they're fetched, or rebuilding from them in any order or from `to_pages`, takes about a tenth of a second.

@@ -2,7 +2,8 @@
 import ./patchwork { Edge, Feed, FeedKey, Item, Page, PageError, Range, Request }
 import ./src/feed as feeds {
   a_due_key_is_wanted, a_request_stops_below_the_last_hole, rebuilding_loses_nothing,
-  reflects_one_more, same_rows, when_a_request_runs_to_the_end,
+  reflections_agree, reflects_in_any_order, reflects_one_more, same_rows,
+  when_a_request_runs_to_the_end,
 }
 
 // Pages that meet at an edge neither share a key nor miss one.
@@ -109,6 +110,11 @@ pub proof fn order_makes_no_difference<K: FeedKey, V: Owned + Copy>(
         and identical(feed.get(key), other.get(key))
     }
   }
+
+  if Feed.of(pages) returns feed and Feed.of(shuffled) returns other {
+    reflects_in_any_order(other, shuffled, pages, key)
+    reflections_agree(feed, other, pages, key)
+  }
 }
 
 // The two lists are the same row for row, down to the edges of their holes.
@@ -176,6 +182,10 @@ pub proof fn adding_pages_is_like_combining_them<K: FeedKey, V: Owned + Copy>(
 
   claim if added_in_turn(pages, saved_count) returns added and added.get(key) is some(value) {
     any page in pages { page.gives(key, value) and page.is_newest(key, pages) }
+  }
+
+  if Feed.of(pages) returns feed and added_in_turn(pages, saved_count) returns added {
+    reflections_agree(feed, added, pages, key)
   }
 }
 

@@ -1,80 +1,8 @@
 // Adds pages to a feed, letting newer ones overrule older ones.
 part of feed
 
-// Combines pages, which may be in any order. It fails if `add` would refuse any of them.
-pub fn Feed.of<K: FeedKey, V: Owned + Copy>(pages: [Page<K, V>]) -> Feed<K, V> fails PageError {
-  claim succeeds == every page in pages { page.is_consistent() }
-  claim if succeeds {
-    every key: K { result.reflects(pages, key) }
-  }
-
-  claim if succeeds { result.has_edges_of(pages) }
-
-  // Adding a late page takes time in proportion to the newer ones, so the oldest go first. Pages
-  // with the same time stay in their order, which decides whose values are kept.
-  var in_turn = List<read Page<K, V>>.filled_by(pages.size, index => pages[index])
-  in_turn[presorted_count(pages)..].sort_by(page => page.fetched_at)
-  prove every page in pages {
-    any other in in_turn { identical(page, other) }
-  }
-
-  prove every page in in_turn {
-    any other in pages { identical(page, other) }
-  }
-
-  var feed = Feed<K, V>.new()
-  for count, page in in_turn {
-    // The claims hold of the pages that have been added so far.
-    invariant every done in in_turn[..count] { done.is_consistent() }
-    invariant every key: K { feed.reflects(in_turn[..count], key) }
-    invariant feed.has_edges_of(in_turn[..count])
-
-    spec before = feed
-    feed.add(page)
-    prove every key: K { feed.reflects(in_turn[..count + 1], key) } by {
-      reflects_one_more(before, feed, in_turn, count, key)
-    }
-  }
-
-  prove every key: K { feed.reflects(pages, key) } by {
-    reflects_in_any_order(feed, in_turn, pages, key)
-  }
-
-  feed
-}
-
-// How many of the first pages can be added as they come, because they're in key order and none of
-// the rest is older. A list from `to_pages` may have its times in any order, and sorting it would
-// put pages below others, which takes time in proportion to those above.
-fn presorted_count<K: FeedKey, V: Owned>(pages: [Page<K, V>]) -> Int {
-  claim 0 <= result <= pages.size
-
-  var count = 0
-  while count < pages.size and pages[count].is_in_order() {
-    if count > 0 and pages[count].range.from.precedes(pages[count - 1].range.to) { break }
-    count += 1
-  }
-
-  newest = pages[..count].max_by(page => page.fetched_at) else return 0
-  if pages[count..].all(page => page.fetched_at >= newest.fetched_at) { count } else { 0 }
-}
-
 // Whether the feed says of a key what the newest pages that cover it do.
 pub spec fn Feed.reflects(self, pages: [Page<K, V>], key: K) -> Bool {
-  has_right_range_time = if @coverage.fetched_at(key) is some(time) {
-    (any page in pages { page.range.has(key) and page.fetched_at == time })
-      and not any page in pages { page.range.has(key) and page.fetched_at > time }
-  } else {
-    not any page in pages { page.range.has(key) }
-  }
-
-  has_right_end_time = if @beyond_end.fetched_at(key) is some(time) {
-    (any page in pages { page.ends_below(key) and page.fetched_at == time })
-      and not any page in pages { page.ends_below(key) and page.fetched_at > time }
-  } else {
-    not any page in pages { page.ends_below(key) }
-  }
-
   has_right_value = if @get(key) is some(value) {
     any page in pages {
       @fetched_at(key) == page.fetched_at and page.gives(key, value)
@@ -83,10 +11,30 @@ pub spec fn Feed.reflects(self, pages: [Page<K, V>], key: K) -> Bool {
     not any page in pages { @fetched_at(key) == page.fetched_at and page.lists(key) }
   }
 
-  has_right_range_time
-    and has_right_end_time
+  is_range_time(@coverage.fetched_at(key), pages, key)
+    and is_end_time(@beyond_end.fetched_at(key), pages, key)
     and has_right_value
     and @seen.has(key) == any page in pages { page.lists(key) }
+}
+
+// Whether it's the time of the newest page whose range has the key, or none if there isn't one.
+spec fn is_range_time<K: FeedKey, V: Owned>(newest: Moment?, pages: [Page<K, V>], key: K) -> Bool {
+  if newest is some(time) {
+    (any page in pages { page.range.has(key) and page.fetched_at == time })
+      and not any page in pages { page.range.has(key) and page.fetched_at > time }
+  } else {
+    not any page in pages { page.range.has(key) }
+  }
+}
+
+// The same for the pages that found the source's end below the key.
+spec fn is_end_time<K: FeedKey, V: Owned>(newest: Moment?, pages: [Page<K, V>], key: K) -> Bool {
+  if newest is some(time) {
+    (any page in pages { page.ends_below(key) and page.fetched_at == time })
+      and not any page in pages { page.ends_below(key) and page.fetched_at > time }
+  } else {
+    not any page in pages { page.ends_below(key) }
+  }
 }
 
 // Whether the feed's covered parts begin and end just where the pages' ranges do.
@@ -108,7 +56,7 @@ pub proof fn reflects_one_more<K: FeedKey, V: Owned>(
   claim after.reflects(pages[..index + 1], key)
 }
 
-proof fn reflects_in_any_order<K: FeedKey, V: Owned>(
+pub proof fn reflects_in_any_order<K: FeedKey, V: Owned>(
   feed: Feed<K, V>,
   pages: [Page<K, V>],
   shuffled: [Page<K, V>],
@@ -124,6 +72,21 @@ proof fn reflects_in_any_order<K: FeedKey, V: Owned>(
 
   require feed.reflects(pages, key)
   claim feed.reflects(shuffled, key)
+}
+
+// Two feeds that reflect the same pages can differ only in which value of a tie they kept.
+pub proof fn reflections_agree<K: FeedKey, V: Owned>(
+  a: Feed<K, V>,
+  b: Feed<K, V>,
+  pages: [Page<K, V>],
+  key: K,
+) {
+  require a.reflects(pages, key), b.reflects(pages, key)
+  claim a.status(key) == b.status(key) and a.fetched_at(key) == b.fetched_at(key)
+
+  prove a.coverage.fetched_at(key) == b.coverage.fetched_at(key)
+  prove a.beyond_end.fetched_at(key) == b.beyond_end.fetched_at(key)
+  prove (a.get(key) is none) == (b.get(key) is none)
 }
 
 // Adds a page, however old it is, and returns the keys of the items that this removed from the

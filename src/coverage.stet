@@ -11,6 +11,9 @@ type Segment<K: FeedKey> { from: Edge<K>, fetched_at: Moment? }
 // What a window leaves of a segment.
 pub data Part<K: FeedKey> { range: Range<K>, fetched_at: Moment? }
 
+// A range, and when a page spoke of it.
+pub data Fetch<K: FeedKey> { range: Range<K>, time: Moment }
+
 pub type Coverage<K: FeedKey> { segments: List<Segment<K>> } where segments.size > 0
   claim @segments[0].from is :start
   claim @segments[@segments.size - 1].fetched_at is none
@@ -68,6 +71,49 @@ pub fn Coverage.new() -> Coverage<K> {
   claim result.has_rising_times()
 
   Coverage { segments: [Segment { from: :start, fetched_at: none }] }
+}
+
+// Records many ranges, in any order. They go in by their lower edges, so that the only segments
+// above each are from ranges that overlap it.
+pub fn Coverage.of(take fetches: List<Fetch<K>>) -> Coverage<K> {
+  claim every key: K { result.is_newest_of(old fetches, key) }
+  claim every edge: Edge<K> {
+    result.spans(edge) == any fetch in old fetches { fetch.range.spans(edge) }
+  }
+
+  claim result.has_whole_holes()
+  claim if every fetch in old fetches { fetch.range.to is :end } { result.has_rising_times() }
+
+  // A range with no room for a key would cut a hole in two.
+  fetches.retain(fetch => not fetch.range.is_empty())
+  fetches.sort_with((a, b) => a.range.from.precedes(b.range.from))
+  prove every fetch in fetches { (old fetches).has(fetch) and not fetch.range.is_empty() }
+  prove every fetch in old fetches { fetch.range.is_empty() or fetches.has(fetch) }
+
+  var coverage = Coverage<K>.new()
+  for count, fetch in fetches {
+    invariant every key: K { coverage.is_newest_of(fetches[..count], key) }
+    invariant every edge: Edge<K> {
+      coverage.spans(edge) == any done in fetches[..count] { done.range.spans(edge) }
+    }
+
+    invariant coverage.has_whole_holes()
+    invariant if every each in fetches { each.range.to is :end } { coverage.has_rising_times() }
+
+    coverage.add_past_newer(fetch.range, fetch.time)
+  }
+
+  coverage
+}
+
+// Whether a key has the time of the newest fetch that has it, or none if no fetch does.
+pub spec fn Coverage.is_newest_of(self, fetches: [Fetch<K>], key: K) -> Bool {
+  if @fetched_at(key) is some(time) {
+    (any fetch in fetches { fetch.range.has(key) and fetch.time == time })
+      and not any fetch in fetches { fetch.range.has(key) and fetch.time > time }
+  } else {
+    not any fetch in fetches { fetch.range.has(key) }
+  }
 }
 
 // The time of the newest page that covers the key, or none if no page does.
@@ -129,12 +175,71 @@ pub fn Coverage.add(edit self, range: Range<K>, time: Moment) {
   claim if (old self).has_rising_times() and range.to is :end { @has_rising_times() }
 
   // Its edges would cut a hole in two, with nothing between the halves.
-  if range.is_empty() { return }
+  if not range.is_empty() { @cover(range, time) }
+}
+
+// Does the same even for a range with no room for a key, but passes over its first segments if
+// they're as new. In `Coverage.of` the rest are then all older, and so become one.
+fn Coverage.add_past_newer(edit self, range: Range<K>, time: Moment) {
+  claim @is_renewed(old self, range, time)
+  claim if (old self).has_whole_holes() { @has_whole_holes() }
+
+  rest = Range { from: @end_of_newer(range.from, time), to: range.to }
+  if rest.from.precedes(rest.to) { @cover(rest, time) }
+}
+
+// How far above an edge all was fetched at a time or later.
+fn Coverage.end_of_newer(self, from: Edge<K>, time: Moment) -> Edge<K> {
+  claim not result.precedes(from)
+  claim every key: K {
+    if from.is_below(key) and not result.is_below(key) {
+      not is_older(@fetched_at(key), time, with_holes: true)
+    }
+  }
+
+  claim every edge: Edge<K> {
+    if not edge.precedes(from) and edge.precedes(result) {
+      not is_older(@time_above(edge), time, with_holes: true)
+    }
+  }
+
+  first = @segments[1..].partition_point(segment => not from.precedes(segment.from))
+  var end = first
+  while end + 1 < @segments.size
+      and not is_older(@segments[end].fetched_at, time, with_holes: true) {
+    invariant first <= end < @segments.size
+    invariant every at in first..end {
+      not is_older(@segments[at].fetched_at, time, with_holes: true)
+    }
+
+    end += 1
+  }
+
+  if end == first { from } else { @segments[end].from }
+}
+
+// Whether all that's between a range's edges has been given a time, and nothing else has changed.
+spec fn Coverage.is_renewed(self, before: Coverage<K>, range: Range<K>, time: Moment) -> Bool {
+  has_right_keys = every key: K {
+    @fetched_at(key) == renewed(before.fetched_at(key), time, range.has(key))
+  }
+
+  has_right_keys and every edge: Edge<K> {
+    is_inside = not edge.precedes(range.from) and edge.precedes(range.to)
+    @time_above(edge) == renewed(before.time_above(edge), time, is_inside)
+  }
+}
+
+// Gives a time to all that's between two edges, even if there's no room for a key there.
+fn Coverage.cover(edit self, range: Range<K>, time: Moment) {
+  spec is_forward = range.from.precedes(range.to)
+  claim if is_forward { @is_renewed(old self, range, time) }
+  claim if is_forward and (old self).has_whole_holes() { @has_whole_holes() }
 
   first = @split_at(range.from)
   end = @split_at(range.to)
   spec split = self
-  prove if (old self).has_whole_holes() {
+  prove if is_forward and (old self).has_whole_holes() {
     every i in 1..split.segments.size {
       i == first
         or i == end
@@ -144,7 +249,7 @@ pub fn Coverage.add(edit self, range: Range<K>, time: Moment) {
   }
 
   @renew(first, end, time)
-  proof a_range_is_its_segments(split, range, first, end)
+  proof if is_forward { a_range_is_its_segments(split, range, first, end) }
 
   // Otherwise each refresh of a range would visit the edges of all the pages that it has overruled.
   if end - first > 1 and @segments[first..end].all(segment => segment.fetched_at == time) {
@@ -188,10 +293,10 @@ proof fn a_range_is_its_segments<K: FeedKey>(
 ) {
   require 0 <= first < coverage.segments.size, 0 <= end < coverage.segments.size
   require coverage.segments[first].from == range.from, coverage.segments[end].from == range.to
-  require not range.is_empty()
   claim every key: K { range.has(key) == (first <= coverage.index_of(key) < end) }
   claim every edge: Edge<K> {
-    range.spans(edge) == (first <= coverage.index_above(edge) < end)
+    (not edge.precedes(range.from) and edge.precedes(range.to))
+      == (first <= coverage.index_above(edge) < end)
   }
 }
 

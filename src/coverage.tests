@@ -46,3 +46,19 @@ test "a refresh forgets the edges inside its range, unless a newer page is there
   coverage.add(Range.inclusive(1, 9), at(6))
   expect coverage.segments.map(segment => segment.from) == [:start, :before(1), :after(9)]
 }
+
+type Key = Int where 0 <= it <= 12
+
+// A needless edge would be visited by each later range around it, and by each later request.
+test "many ranges at once leave just the edges that adding the oldest first does" (
+  ends: List<(Key, Key)>,
+) {
+  var in_turn = Coverage<Int>.new(), fetches = List<Fetch<Int>>()
+  for time, (a, b) in ends {
+    range = Range.inclusive(Int(min(a, b)), Int(max(a, b)))
+    in_turn.add(range, at(time))
+    fetches.push(Fetch { range, time: at(time) })
+  }
+
+  expect Coverage.of(each(fetches, fetches.reversed())).segments == in_turn.segments
+}

@@ -1,0 +1,171 @@
+// Makes a feed from a whole list of pages at once.
+part of feed
+
+// Combines pages, which may be in any order. It fails if `add` would refuse any of them.
+pub fn Feed.of<K: FeedKey, V: Owned + Copy>(pages: [Page<K, V>]) -> Feed<K, V> fails PageError {
+  claim succeeds == every page in pages { page.is_consistent() }
+  claim if succeeds {
+    every key: K { result.reflects(pages, key) }
+  }
+
+  claim if succeeds { result.has_edges_of(pages) }
+
+  // The oldest go first, so that theirs is the error that's reported. That also puts a history near
+  // key order, in which items are quickest to store. Pages with the same time stay in their order,
+  // which decides whose values are kept.
+  var in_turn = List<read Page<K, V>>.filled_by(pages.size, index => pages[index])
+  in_turn[presorted_count(pages)..].sort_by(page => page.fetched_at)
+  prove every page in pages {
+    any other in in_turn { identical(page, other) }
+  }
+
+  prove every page in in_turn {
+    any other in pages { identical(page, other) }
+  }
+
+  feed = combine(in_turn)
+  prove every key: K { feed.reflects(pages, key) } by {
+    reflects_in_any_order(feed, in_turn, pages, key)
+  }
+
+  feed
+}
+
+// How many of the first pages are better left unsorted, because they're in key order already and
+// outnumber the late ones after them. A list from `to_pages` may have its times in any order.
+fn presorted_count<K: FeedKey, V: Owned>(pages: [Page<K, V>]) -> Int {
+  claim 0 <= result <= pages.size
+
+  var count = 0
+  while count < pages.size and pages[count].is_in_order() {
+    if count > 0 and pages[count].range.from.precedes(pages[count - 1].range.to) { break }
+    count += 1
+  }
+
+  newest = pages[..count].max_by(page => page.fetched_at) else return 0
+  late_count = pages[count..].count(page => page.fetched_at < newest.fetched_at)
+  if late_count < count { count } else { 0 }
+}
+
+// Makes the feed that adding the pages in turn would. But `add` visits or moves what's there
+// already, which may be most of the feed each time. So this first works out when each key was last
+// fetched, and then stores just the items that aren't overruled.
+fn combine<K: FeedKey, V: Owned + Copy>(pages: [read Page<K, V>]) -> Feed<K, V> fails PageError {
+  claim succeeds == every page in pages { page.is_consistent() }
+  claim if succeeds {
+    every key: K { result.reflects(pages, key) }
+  }
+
+  claim if succeeds { result.has_edges_of(pages) }
+
+  seen = listed_keys(pages)
+  coverage = coverage_of(pages)
+  beyond_end = beyond_end_of(pages)
+  items = current_items(pages, coverage, beyond_end)
+  prove every key: K {
+    if seen.has(key) { coverage.fetched_at(key) is not none }
+  }
+
+  feed = Feed { items, seen, coverage, beyond_end }
+  prove every key: K { feed.reflects(pages, key) } by { reflects_its_parts(feed, pages, key) }
+  feed
+}
+
+// Every key that a page lists. It fails with the error of the first page that's refused.
+fn listed_keys<K: FeedKey, V: Owned>(pages: [read Page<K, V>]) -> Set<K> fails PageError {
+  claim succeeds == every page in pages { page.is_consistent() }
+  claim if succeeds {
+    every key: K {
+      result.has(key) == any page in pages { page.lists(key) }
+    }
+  }
+
+  var listed = Set<K>()
+  for count, page in pages {
+    invariant every done in pages[..count] { done.is_consistent() }
+    invariant every key: K {
+      listed.has(key) == any done in pages[..count] { done.lists(key) }
+    }
+
+    listed.add_all(page.checked_keys())
+  }
+
+  listed
+}
+
+fn coverage_of<K: FeedKey, V: Owned>(pages: [read Page<K, V>]) -> Coverage<K> {
+  claim every key: K { is_range_time(result.fetched_at(key), pages, key) }
+  claim every edge: Edge<K> {
+    result.spans(edge) == any page in pages { page.range.spans(edge) }
+  }
+
+  claim result.has_whole_holes()
+
+  Coverage.of(pages.map(page => Fetch { range: page.range, time: page.fetched_at }))
+}
+
+fn beyond_end_of<K: FeedKey, V: Owned>(pages: [read Page<K, V>]) -> Coverage<K> {
+  claim every key: K { is_end_time(result.fetched_at(key), pages, key) }
+  claim result.has_rising_times()
+
+  Coverage.of(pages.map(page => Fetch { range: page.beyond_end(), time: page.fetched_at }))
+}
+
+// The items that no newer page overrules. Of two values for a key, the later page's is kept.
+fn current_items<K: FeedKey, V: Owned + Copy>(
+  pages: [read Page<K, V>],
+  coverage: Coverage<K>,
+  beyond_end: Coverage<K>,
+) -> SortedMap<K, V> {
+  spec are_consistent = every page in pages { page.is_consistent() }
+  claim if are_consistent {
+    result.is_valid() and every key: K { has_value_of(result, pages, coverage, beyond_end, key) }
+  }
+
+  claim if are_consistent {
+    every key: K {
+      not result.has(key) or any page in pages { page.lists(key) }
+    }
+  }
+
+  var items = SortedMap<K, V>.new()
+  for count, page in pages {
+    invariant if are_consistent {
+      items.is_valid() and every key: K {
+        has_value_of(items, pages[..count], coverage, beyond_end, key)
+      }
+    }
+
+    put_current(edit items, page.items, page.fetched_at, coverage, beyond_end)
+  }
+
+  items
+}
+
+// Whether a map has a key just if a page lists it that isn't overruled, and with such a value.
+spec fn has_value_of<K: FeedKey, V: Owned>(
+  items: SortedMap<K, V>,
+  pages: [Page<K, V>],
+  coverage: Coverage<K>,
+  beyond_end: Coverage<K>,
+  key: K,
+) -> Bool {
+  if items.get(key) is some(value) {
+    any page in pages {
+      page.gives(key, value) and not is_overruled(coverage, beyond_end, key, page.fetched_at)
+    }
+  } else {
+    every page in pages {
+      not page.lists(key) or is_overruled(coverage, beyond_end, key, page.fetched_at)
+    }
+  }
+}
+
+proof fn reflects_its_parts<K: FeedKey, V: Owned>(feed: Feed<K, V>, pages: [Page<K, V>], key: K) {
+  require every page in pages { page.is_consistent() }
+  require is_range_time(feed.coverage.fetched_at(key), pages, key)
+  require is_end_time(feed.beyond_end.fetched_at(key), pages, key)
+  require has_value_of(feed.items, pages, feed.coverage, feed.beyond_end, key)
+  require feed.seen.has(key) == any page in pages { page.lists(key) }
+  claim feed.reflects(pages, key)
+}
