@@ -1,7 +1,7 @@
 # Notes
 
 ## Open questions
-- May the list of pages to save have a page that isn't for a stretch? The ticket gives one page for each stretch of covered keys. But an empty poll covers no key, and if it's forgotten, a late, older page can show an item that the poll ruled out, against rules 2 and 8. So the list also has an empty page for each finding of the source's end that still bears on a hole, unless a stretch's page can carry it.
+None.
 
 ## Rules that must always hold
 1. An item is deleted only when a newer page covers its key and omits it.
