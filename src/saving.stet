@@ -10,7 +10,10 @@ type Stretch<K: FeedKey> { range: Range<K>, fetched_at: Moment }
 // Each stretch of neighboring covered keys that share a fetch time is one page. If an answer found
 // the source's end below a hole, a page still says so, or an older one that's added later could
 // bring back deleted items there. That takes an empty page unless a stretch ends at that place.
-pub fn Feed.to_pages<K: FeedKey, V: Owned + Copy>(self) -> List<Page<K, V>> {
+pub fn Feed.to_pages<K: FeedKey, V: Owned + Copy>(
+  self,
+  _oldest_to_come: Moment? = none,
+) -> List<Page<K, V>> {
   claim every page in result { @agrees_with(page) }
   claim every key: K { @is_saved_in(result, key) }
   claim are_whole_and_in_order(result)

@@ -165,6 +165,54 @@ test "an empty poll is left out once the next has found a message" {
   expect saved == [Page { ..first, reached_end: false }, found]
 }
 
+test "a day of empty polls through a moving window saves only those after the moment" {
+  latest_page = Request<Moment> { range: Range.all(), direction: :descending }
+  message = Item { key: at(0), value: 0 }
+  var feed = Feed.of([latest_page.page([message], at(1), has_more: false, can_grow: true)])
+  for time in 7210..=93_600 by 10 {
+    window = Range<Moment> { from: :before(at(time) - 1h), to: :end }
+    for request in feed.next_requests(:end, window: window) {
+      feed.add(request.page(List<Item<Moment, Int>>(), at(time), has_more: false, can_grow: true))
+    }
+  }
+
+  expect feed.to_pages(at(93_600)).size == 1
+  expect feed.to_pages(at(93_540)).size == 7
+  expect feed.to_pages().size == 8641
+}
+
+fn polled_twice() -> List<Page<Int, Int>> {
+  [
+    answer(latest, [10, 20], time: 1),
+    answer(ascending(:before(31), :end), [], time: 5),
+    answer(ascending(:before(41), :end), [], time: 9),
+  ]
+}
+
+test "a poll at the moment is left out, and one after it still overrules a late page" {
+  pages = polled_twice()
+  var kept = combined(pages)
+  expect kept.to_pages() == pages
+  expect kept.to_pages(at(5)) == [pages[0], pages[2]]
+
+  var rebuilt = Feed.of(kept.to_pages(at(5)))
+  late = answer(ascending(:before(21), :after(50)), [35, 45], time: 7)
+  kept.add(late)
+  rebuilt.add(late)
+  feed = each(kept, rebuilt)
+  expect feed.rows() == [item(10, time: 1), item(20, time: 1), item(35, time: 7), hole_after(50)]
+  expect feed.fetched_at(35) == at(7) and feed.fetched_at(45) == at(9)
+}
+
+test "a page from before the moment is accepted, and shows what a forgotten poll ruled out" {
+  var kept = combined(polled_twice())
+  var rebuilt = Feed.of(kept.to_pages(at(5)))
+  late = answer(ascending(:before(21), :after(50)), [35], time: 4)
+  kept.add(late)
+  rebuilt.add(late)
+  expect kept.status(35) == :deleted and rebuilt.status(35) == :present
+}
+
 test "fetch times keep their microseconds through JSON" {
   var first = answer(latest, [10], time: 1)
   first.fetched_at += 1us
