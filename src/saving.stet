@@ -12,11 +12,19 @@ type Stretch<K: FeedKey> { range: Range<K>, fetched_at: Moment }
 // bring back deleted items there. That takes an empty page unless a stretch ends at that place.
 pub fn Feed.to_pages<K: FeedKey, V: Owned + Copy>(
   self,
-  _oldest_to_come: Moment? = none,
+  oldest_to_come: Moment? = none,
 ) -> List<Page<K, V>> {
   claim every page in result { @agrees_with(page) }
-  claim every key: K { @is_saved_in(result, key) }
+  claim every key: K {
+    @is_saved_in(result, key) or @may_forget(key, oldest_to_come)
+  }
+
   claim are_whole_and_in_order(result)
+
+  // A page that has no keys is saved only if it could overrule one that's still to come.
+  claim if oldest_to_come is some(oldest) {
+    every page in result { not page.range.is_empty() or page.fetched_at > oldest }
+  }
 
   stretches = @stretches()
   var list = PageList<K, V> {}, from = Edge<K>.start
@@ -187,6 +195,14 @@ pub spec fn Feed.is_saved_in(self, pages: [Page<K, V>], key: K) -> Bool {
   @beyond_end.fetched_at(key) is none or any page in pages {
     page.ends_below(key) and @beyond_end.fetched_at(key) == page.fetched_at
   }
+}
+
+// Whether a key is in a hole, and no page that's still to come is older than a finding that it lay
+// beyond the source's end.
+pub spec fn Feed.may_forget(self, key: K, oldest_to_come: Moment?) -> Bool {
+  oldest_to_come is some(oldest)
+    and @fetched_at(key) is none
+    and (@beyond_end.fetched_at(key) else oldest) <= oldest
 }
 
 // Whether the pages are in key order, and no stretch is divided between two of them.

@@ -331,6 +331,27 @@ fn Scale.expect_restarts_to_be_unnoticed(self, fetches: [Fetch]) {
   }
 }
 
+// Saves with each moment, and then goes on with just those of the later fetches that keep to it.
+fn Scale.expect_moments_to_be_unnoticed(self, fetches: [Fetch]) {
+  pages = @pages(fetches)
+  for oldest in 0..=5 {
+    var feed = Feed.of(pages[..pages.size / 2])
+    saved = feed.to_pages(at(oldest))
+    expect saved == feed.to_pages().filter(page => {
+      page.range.from != page.range.to or page.fetched_at > at(oldest)
+    })
+
+    var rebuilt = Feed.of(saved)
+    expect rebuilt.rows() == feed.rows()
+    for page in pages[pages.size / 2..] {
+      if page.fetched_at < at(oldest) { continue }
+      expect rebuilt.add(page) == feed.add(page)
+      expect rebuilt.rows() == feed.rows()
+      for key in @keys { expect rebuilt.fetched_at(key) == feed.fetched_at(key) }
+    }
+  }
+}
+
 test "each key agrees with the model after each page" (fetches: List<Fetch>) {
   Scale.of_neighbors(every_key).expect_keys_to_agree(fetches)
 }
@@ -383,6 +404,12 @@ test "restarts make no difference to what later pages do" (fetches: List<Fetch>)
   Scale.of_neighbors(every_key).expect_restarts_to_be_unnoticed(each(fetches, shortened(fetches)))
 }
 
+test "a moment leaves out just the old empty pages, which no later page misses" (
+  fetches: FewFetches,
+) {
+  Scale.of_neighbors(every_key).expect_moments_to_be_unnoticed(each(fetches, shortened(fetches)))
+}
+
 data Trial { fetches: FewFetches, window: Span, position: Mark, seed: u64 }
 
 fn Scale.expect_all_to_agree(self, trial: Trial) {
@@ -396,6 +423,7 @@ fn Scale.expect_all_to_agree(self, trial: Trial) {
   @expect_saved_pages_to_agree(trial.fetches)
   @expect_saved_pages_to_agree(shortened(trial.fetches))
   @expect_restarts_to_be_unnoticed(shortened(trial.fetches))
+  @expect_moments_to_be_unnoticed(shortened(trial.fetches))
 }
 
 test "u64 keys agree with the model, at each end of their type" (trial: Trial, is_high: Bool) {

@@ -104,11 +104,12 @@ spec fn Stretch.is_apart_from(self, other: Stretch<K>) -> Bool {
 }
 
 // Whether two feeds agree about a key, in all that decides what a later page does to it.
-pub spec fn Feed.stands_in_for(self, other: Feed<K, V>, key: K) -> Bool {
+pub spec fn Feed.stands_in_for(self, other: Feed<K, V>, key: K, oldest_to_come: Moment?) -> Bool {
   identical(@get(key), other.get(key))
     and @fetched_at(key) == other.fetched_at(key)
     and (@fetched_at(key) is not none
-      or @beyond_end.fetched_at(key) == other.beyond_end.fetched_at(key))
+      or @beyond_end.fetched_at(key) == other.beyond_end.fetched_at(key)
+      or (@may_forget(key, oldest_to_come) and other.may_forget(key, oldest_to_come)))
 }
 
 pub proof fn rebuilding_loses_nothing<K: FeedKey, V: Owned>(
@@ -116,8 +117,10 @@ pub proof fn rebuilding_loses_nothing<K: FeedKey, V: Owned>(
   saved: [Page<K, V>],
   rebuilt: Feed<K, V>,
   key: K,
+  oldest_to_come: Moment?,
 ) {
   require every page in saved { feed.agrees_with(page) }
-  require feed.is_saved_in(saved, key), rebuilt.reflects(saved, key)
-  claim rebuilt.stands_in_for(feed, key) and rebuilt.status(key) != :deleted
+  require feed.is_saved_in(saved, key) or feed.may_forget(key, oldest_to_come)
+  require rebuilt.reflects(saved, key)
+  claim rebuilt.stands_in_for(feed, key, oldest_to_come) and rebuilt.status(key) != :deleted
 }
