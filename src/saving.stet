@@ -10,6 +10,10 @@ type Stretch<K: FeedKey> { range: Range<K>, fetched_at: Moment }
 // Each stretch of neighboring covered keys that share a fetch time is one page. If an answer found
 // the source's end below a hole, a page still says so, or an older one that's added later could
 // bring back deleted items there. That takes an empty page unless a stretch ends at that place.
+//
+// `oldest_to_come` is a promise that no page dated before it will be added to the rebuilt feed.
+// Such an empty page is then left out unless it's newer, so that polls of a quiet feed don't pile
+// up.
 pub fn Feed.to_pages<K: FeedKey, V: Owned + Copy>(
   self,
   oldest_to_come: Moment? = none,
@@ -25,6 +29,20 @@ pub fn Feed.to_pages<K: FeedKey, V: Owned + Copy>(
   claim if oldest_to_come is some(oldest) {
     every page in result { not page.range.is_empty() or page.fetched_at > oldest }
   }
+
+  var pages = @all_pages()
+  if oldest_to_come is some(oldest) {
+    pages.retain(page => not page.range.is_empty() or page.fetched_at > oldest)
+  }
+
+  pages
+}
+
+// The pages to save if one of any age may still be added.
+fn Feed.all_pages<K: FeedKey, V: Owned + Copy>(self) -> List<Page<K, V>> {
+  claim every page in result { @agrees_with(page) }
+  claim every key: K { @is_saved_in(result, key) }
+  claim are_whole_and_in_order(result)
 
   stretches = @stretches()
   var list = PageList<K, V> {}, from = Edge<K>.start

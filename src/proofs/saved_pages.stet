@@ -1,4 +1,4 @@
-// What holds partway through `to_pages`, as it works its way up the keys, and why its pages are
+// What holds partway through `all_pages`, as it works its way up the keys, and why its pages are
 // enough to rebuild the feed.
 part of feed
 
@@ -18,7 +18,7 @@ spec fn gained_no_keys<K: FeedKey, V: Owned>(before: [Page<K, V>], after: [Page<
   }
 }
 
-// Whether `to_pages` has done its work as far as an edge.
+// Whether `all_pages` has done its work as far as an edge.
 spec fn Feed.has_pages(self, list: PageList<K, V>, below: Edge<K>) -> Bool {
   pages = list.pages
   (every page in pages { @agrees_with(page) and not below.precedes(page.range.to) })
