@@ -19,8 +19,9 @@ None.
 13. No index or sum in the package can fail.
 14. A key is stale exactly when it's covered and its fetch time is before my cutoff. Stale items are still shown.
 15. No stale key in my window is overlooked, unless `count` nearer requests are proposed.
-16. A feed that's rebuilt from `to_pages` shows the same items, holes and fetch times as the one that I saved, and still does once the same pages are added to both.
+16. A feed that's rebuilt from `to_pages` shows the same items, holes and fetch times as the one that I saved, and still does once the same pages are added to both. If I saved it with a moment, that goes for pages dated at or after the moment, and so do rules 2 and 8 for what the list left out.
 17. The list from `to_pages` has no deleted item, and no value that was overruled.
+18. With a moment, each page of that list is for a stretch or is newer than the moment.
 
 ## Other rules
 - Of two pages with the same fetch time, neither is newer, so neither deletes the other's items. If both list a key, the value that was supplied last is kept.

@@ -45,7 +45,7 @@ demo/main.stet opens a feed after a week away, catches up, finds a deleted messa
 | `feed.get(key)`, `feed.fetched_at(key)` | Give a key's value, and the time of the newest page that covers it. |
 | `feed.status(key)` | Returns `:present`, `:deleted`, `:absent` (covered, but never listed) or `:unknown` (in a hole). |
 | `feed.item_count()`, `feed.deleted_keys()` | Count what's present, and list what's deleted. |
-| `feed.to_pages()` | Gives the feed's contents as a short list of pages to save, in key order. |
+| `feed.to_pages(oldest_to_come)` | Gives the feed's contents as a short list of pages to save, in key order. The optional moment keeps empty polls from piling up in it. |
 | `feed.next_requests(position, count, window, include_end, cutoff)` | Proposes a range and a direction for each of the nearest `count` holes, which is 1 by default. Distance is counted in rows. With a `cutoff`, it asks for the stale ranges too. |
 | `request.page(items, fetched_at, has_more, can_grow)` | Works out what the source's answer covers. It fails on an item from behind the request's beginning, and on an empty answer that has more. |
 
@@ -83,11 +83,40 @@ fn main() {
 ```
 
 - Each *stretch* of neighboring covered keys that share a fetch time is one page, with that time and the present items, in key order. A gap with no room for a key doesn't divide a stretch.
-- **Save every page whole, including the empty ones.** A page's `reached_end` stops a late, older answer from bringing back a deleted message. If a hole was found to be beyond the source's end and no stretch's page says so, as after an empty poll, the list has a page for that, whose range has no keys. Repeating the poll only changes that page's time.
+- **Save every page whole, including the empty ones.** A page's `reached_end` stops a late, older answer from bringing back a deleted message. If a hole was found to be beyond the source's end and no stretch's page says so, as after an empty poll, the list has a page for that, whose range has no keys. Repeating the same poll only changes that page's time, but each that begins higher than the last adds a page, unless you give a moment.
 - The rebuilt feed has the same items, holes and fetch times. It reports a deleted key as `:absent`.
 - Saving and rebuilding a million items takes under a second, or up to three if each is a stretch of its own. You can append answers to the list as they arrive. A thousand small ones, of any ages and in any order, add next to nothing.
 
 A list of all the pages that you added still rebuilds the feed too.
+
+### Saving with a moment
+The feed can't know how old a page you may still add, so it saves each empty poll that could overrule one. If you poll through a moving window, that's all of them. So pass `oldest_to_come`, which is your promise to add no page dated before it to the rebuilt feed. The time at which your oldest unanswered request was sent will do, or the present if there's none:
+
+```stet
+import feeds/patchwork { Feed, Item, Range }
+
+fn main() {
+  var feed = Feed<Moment, Text>.new(), now = Clock.now()
+  nothing = List<Item<Moment, Text>>()
+
+  // The reader shows the last hour, and polls a quiet feed every ten seconds for a day.
+  for _ in 0..8640 {
+    now += 10s
+    window = Range<Moment> { from: :before(now - 1h), to: :end }
+    for request in feed.next_requests(:end, window: window) {
+      feed.add(request.page(nothing, now, has_more: false, can_grow: true))
+    }
+  }
+
+  // One request is still unanswered. Only the 3 polls since it was sent are saved, and not 8,640.
+  unanswered_sent_at = [now - 30s]
+  saved = feed.to_pages(oldest_to_come: unanswered_sent_at.min() else now)
+  Console.print("{saved.size} pages")
+}
+```
+
+- The list leaves out each page that isn't for a stretch and whose time is at or before the moment. The other pages, and their order, are as without it.
+- **The feed doesn't remember the moment.** If you break the promise, the older page is accepted, and may show an item that a forgotten poll ruled out. Pages that you append to the list, or join to it from another device, count as added.
 
 ## The last hole
 The *last hole* is the one that runs to `:end`, if the feed has one. A request for it runs to `:end` too, whatever the window's top is, if it's ascending or the reading position is `:end`. That goes for every source, growing or not. The window still decides which requests there are, their lower edges and their order. So a window that reaches above a growing source's newest message keeps being offered the poll. Every other request is cut to fit the window, as `rows` and `holes` are.
@@ -181,12 +210,13 @@ Below, an *empty gap* is a range that the key type says has no room for a key, s
 - With `can_grow`, a key that's in a hole and above an answer's items stays in a hole, if the request stops below that key or runs to `:end`.
 - The feed's own requests always do one or the other, whatever the window and cutoff are. That relies on every page's range stopping below the key, and on the reading position being below it or at `:end`.
 
-**Saving**
+**Saving, with a moment or without**
 - Each covered key is in one page from `to_pages`, which has the key's fetch time. No key of a hole is in any. The pages are in key order, and no stretch is divided between two of them, even at an empty gap.
 - Each page lists exactly its range's present items, in key order, with their current values. So no deleted item or overruled value is saved.
 - `Feed.of` accepts the list. In the rebuilt feed, each key has the same value, fetch time and status, except that a deleted one is absent. So the same keys are in holes.
-- If the same pages are then added to both feeds, however old they are, each key still has the same value and fetch time in both.
-- **It isn't proved that the list is short,** since no claim limits its pages that have no keys. Empty polls that each begin higher than the last, as with a window of the last hour, add one each.
+- If the same pages are then added to both feeds, each key still has the same value and fetch time in both. They may be of any age, or with a moment, dated at or after it.
+- A moment leaves out exactly the pages whose range has no room for a key, by its type, and that aren't newer than it. The rest keep their order.
+- **It isn't proved that the list is short,** since no claim limits how many pages with no keys are newer than the moment, or how many there are without one.
 
 No index or sum in the package can fail.
 
@@ -198,11 +228,11 @@ No index or sum in the package can fail.
 - Against the model, that each request with a cutoff is for a whole run, and that when nothing is stale, the requests are the same as without one.
 - That u64s, Texts, Moments and pairs call the gap between neighboring keys empty. A pair does so only if the first parts are equal.
 - That a reader of a conversation sees the right messages and has the rest in holes, while people post, edit and delete, the reader restarts, and answers to the feed's own requests arrive late. With any window and cutoff, the only ones that are hidden are those that a bounded request covered before they were posted, at or below a position that the reader gave.
-- Against the model, on every kind of key, that a rebuilt feed's holes have the very same edges, and that each page from `to_pages` is either for a stretch or needed to say where the source ended. That repeating the same empty poll doesn't lengthen the list is tested with Int keys.
+- Against the model, on every kind of key, that a rebuilt feed's holes have the very same edges, that each page from `to_pages` is either for a stretch or needed to say where the source ended, and that a moment leaves out no stretch's page. That repeating the same empty poll doesn't lengthen the list is tested with Int keys.
 - That pages can be saved as JSON and read back, and that those saved without `reached_end` keep their meaning.
 - That of two values with the same fetch time, the one supplied last is kept.
 - Which error a refused page or answer gets.
-- That a new project can add the package, prove its claims and release a program. The shell scripts in test/ do that with an empty cache, for the two examples, the demo, all the calls with each kind of key, each call alone, and a program with claims of its own. slow/every_key.sh repeats the last two with each kind of key.
+- That a new project can add the package, prove its claims and release a program. The shell scripts in test/ do that with an empty cache, for the three examples, the demo, all the calls with each kind of key, each call alone, and a program with claims of its own. slow/every_key.sh repeats the last two with each kind of key.
 - Size: test/large.stet takes a million items, in 20,000 pages, through adding, filling and deleting, and as many through polls of a growing source, catching up, `Feed.of`, refreshing by a cutoff in each direction, and saving and rebuilding. It took about 18 seconds and 300 MB.
 - Late pages: test/late_pages.stet rebuilds from 200,000 stretches, whose times rise, fall or are scattered, followed by a thousand drawn pages of any ages. Each takes about a third of a second.
 - Long histories: test/long_history.stet repeats drawn routines of posts, deletions and fetches for 100,000 pages each. Adding them as they're fetched, or rebuilding from them in any order or from `to_pages`, takes about a tenth of a second.

@@ -11,9 +11,8 @@ type Stretch<K: FeedKey> { range: Range<K>, fetched_at: Moment }
 // the source's end below a hole, a page still says so, or an older one that's added later could
 // bring back deleted items there. That takes an empty page unless a stretch ends at that place.
 //
-// `oldest_to_come` is a promise that no page dated before it will be added to the rebuilt feed.
-// Such an empty page is then left out unless it's newer, so that polls of a quiet feed don't pile
-// up.
+// `oldest_to_come` is a promise that no page dated before it will be added to the rebuilt feed. An
+// empty page of that kind is then left out unless it's newer, so that quiet polls don't pile up.
 pub fn Feed.to_pages<K: FeedKey, V: Owned + Copy>(
   self,
   oldest_to_come: Moment? = none,

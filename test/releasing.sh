@@ -2,15 +2,22 @@
 # Adds the package to a new project, and releases and runs programs that use it there.
 . test/support/new_project.sh
 
-awk '/^```$/ { exit } inside { print } /^```stet$/ { inside = 1 }' "$package/README.md" \
-  > src/main.stet
+# Prints the first example below a heading of README.md.
+example_under() {
+  awk -v heading="$1" '$0 == heading { found = 1 } inside && /^```$/ { exit } inside { print }
+    found && /^```stet$/ { inside = 1 }' "$package/README.md"
+}
+
+example_under '# patchwork' > src/main.stet
 expect_success "proving README.md's example" stet prove
 expect_success "README.md's example" \
   release_prints ... 'post 1' 'post 5' 'post 8' 'post 13' ... 'post 99' ...
 
-awk '/^## Saving/ { found = 1 } inside && /^```$/ { exit } inside { print }
-  found && /^```stet$/ { inside = 1 }' "$package/README.md" > src/main.stet
+example_under '## Saving and rebuilding' > src/main.stet
 expect_success "README.md's example of saving" release_prints '1 page, edit 1000'
+
+example_under '### Saving with a moment' > src/main.stet
+expect_success "README.md's example of saving with a moment" release_prints '3 pages'
 
 sed 's|^import patchwork|import feeds/patchwork|' "$package/demo/main.stet" > src/main.stet
 expect_success 'the demo' release_prints \

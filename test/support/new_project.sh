@@ -87,10 +87,11 @@ fn main() {
   refreshes = feed.next_requests(:end, 9, include_end: false, cutoff: cutoff)
   Console.print("{feed.stale_ranges(cutoff).size} {refreshes.size}")
   Console.print("{Feed.of(feed.to_pages()).rows() == feed.rows()}")
+  Console.print("{Feed.of(feed.to_pages(cutoff)).rows() == feed.rows()}")
 }
 END
   expect_success "all the calls, with $1 keys and $2 values" \
-    release_prints '0 3 0' '4 1 absent' 'true true' '1 1' true
+    release_prints '0 3 0' '4 1 absent' 'true true' '1 1' true true
 }
 
 stet new "$scratch/app" tool > /dev/null
