@@ -41,6 +41,9 @@ preamble() {
     moment) id_type='type Id = Moment' id='Moment.from_ms(n)' ;;
     pair) id_type='type Id = (Moment, Int)' id='(Moment.from_ms(n), n)' ;;
     record) id_type='data Id { shard: Int, serial: Int }' id='Id { shard: 0, serial: n }' ;;
+    list-of-int) id_type='data Id { path: List<Int> }' id='Id { path: [n] }' ;;
+    list-of-text) id_type='data Id { path: List<Text> }' id='Id { path: ["{100 + n}"] }' ;;
+    array-of-int) id_type='data Id { path: [Int; 3] }' id='Id { path: [n; 3] }' ;;
   esac
 
   case $2 in
