@@ -29,38 +29,55 @@ release_prints() {
   stet release && out/main > "$scratch/output" && printf '%s\n' "$@" | diff - "$scratch/output"
 }
 
+# Sets `key_type` to a kind of key, and `key` to an expression that makes one from the number n.
+# Besides those here, a kind may be a record with one field, such as list-of-int or array-of-text.
+choose_key() {
+  case $1 in
+    int) key_type='Int' key='n' ;;
+    u64) key_type='u64' key='u64(n)' ;;
+    text) key_type='Text' key='"{100 + n}"' ;;
+    moment) key_type='Moment' key='Moment.from_ms(n)' ;;
+    pair) key_type='(Moment, Int)' key='(Moment.from_ms(n), n)' ;;
+    record) declare_key Serial 'shard: Int, serial: Int' 'shard: 0, serial: n' ;;
+    mixed)
+      declare_key Mixed \
+        'a: List<Text>, b: [u64; 2], c: List<Moment>, d: Int, e: Text, f: List<Int>' \
+        'a: [], b: [0, 0], c: [], d: n, e: "", f: []' ;;
+    list-of-*)
+      choose_key "${1#list-of-}"
+      declare_key ListKey "path: List<$key_type>" "path: [$key]" ;;
+    array-of-*)
+      choose_key "${1#array-of-}"
+      declare_key ArrayKey "path: [$key_type; 3]" "path: [$key, $key, $key]" ;;
+  esac
+}
+
+# declare_key NAME FIELDS VALUES
+declare_key() {
+  printf '\ndata %s { %s }\n%s is Ordered, patchwork.FeedKey\n' "$1" "$2" "$1"
+  key_type=$1 key="$1 { $3 }"
+}
+
 # Prints the top of a program, for a kind of key and a kind of value. It defines the types Id and
 # Post, and `id`, `item` and `page`, which make the feed's values from numbers. Those are `pub` so
 # that a program needn't call them all.
 preamble() {
   echo 'import feeds/patchwork'
-  case $1 in
-    int) id_type='type Id = Int' id='n' ;;
-    u64) id_type='type Id = u64' id='u64(n)' ;;
-    text) id_type='type Id = Text' id='"{100 + n}"' ;;
-    moment) id_type='type Id = Moment' id='Moment.from_ms(n)' ;;
-    pair) id_type='type Id = (Moment, Int)' id='(Moment.from_ms(n), n)' ;;
-    record) id_type='data Id { shard: Int, serial: Int }' id='Id { shard: 0, serial: n }' ;;
-    list-of-int) id_type='data Id { path: List<Int> }' id='Id { path: [n] }' ;;
-    list-of-text) id_type='data Id { path: List<Text> }' id='Id { path: ["{100 + n}"] }' ;;
-    array-of-int) id_type='data Id { path: [Int; 3] }' id='Id { path: [n; 3] }' ;;
-  esac
-
+  choose_key "$1"
   case $2 in
     int) post_type='type Post = Int' post='n' ;;
     text) post_type='type Post = Text' post='"post {n}"' ;;
     record) post_type='data Post { likes: Int, text: Text }' post='Post { likes: n, text: "hi" }' ;;
   esac
 
-  printf '\n%s\n' "$id_type" "$post_type"
-  case $id_type in data*) printf '\nId is Ordered, patchwork.FeedKey\n' ;; esac
+  printf '\n%s\n' "type Id = $key_type" "$post_type"
   cat <<END
 
 type Feed = patchwork.Feed<Id, Post>
 type Item = patchwork.Item<Id, Post>
 type Page = patchwork.Page<Id, Post>
 
-pub fn id(n: Int) -> Id { $id }
+pub fn id(n: Int) -> Id { $key }
 
 pub fn item(n: Int) -> Item { Item { key: id(n), value: $post } }
 
