@@ -1,9 +1,20 @@
 // The rules in SPEC.md and NOTES.md, as laws about any pages. Users cannot import this file.
 import ./patchwork { Edge, Feed, FeedKey, Item, Page, PageError, Range, Request }
 import ./src/feed as feeds {
-  a_due_key_is_wanted, a_request_stops_below_the_last_hole, rebuilding_loses_nothing,
-  reflections_agree, reflects_in_any_order, reflects_one_more, same_rows,
+  a_due_key_is_wanted, a_request_overlaps_no_page, a_request_stops_below_the_last_hole,
+  rebuilding_loses_nothing, reflections_agree, reflects_in_any_order, reflects_one_more, same_rows,
   when_a_request_runs_to_the_end,
+}
+
+// This is what "covers" means in every other claim, so it's stated by the keys' own order.
+pub proof fn a_range_has_the_keys_between_its_edges<K: FeedKey>(range: Range<K>, key: K) {
+  claim range.has(key)
+    == ((range.from is :start
+        or (range.from is :before(first) and first <= key)
+        or (range.from is :after(low) and low < key))
+      and (range.to is :end
+        or (range.to is :after(last) and key <= last)
+        or (range.to is :before(high) and key < high)))
 }
 
 // Pages that meet at an edge neither share a key nor miss one.
@@ -379,6 +390,7 @@ pub proof fn only_the_last_hole_is_fetched_to_the_end<K: FeedKey, V: Owned + Cop
       and feed.next_requests(position, count, window, include_end) returns requests
       and requests.has(request) {
     when_a_request_runs_to_the_end(feed, pages, request, position, window, include_end)
+    a_request_overlaps_no_page(feed, pages, request, position, window, include_end)
   }
 }
 

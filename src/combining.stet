@@ -126,7 +126,27 @@ pub fn Feed.add(edit self, take page: Page<K, V>) -> ignorable List<K> fails Pag
 
   removed = @outdated_keys(range, fetched_at, listed) + @keys_older_than(beyond_end, fetched_at)
   remove_keys(edit @items, removed)
+  prove every key: K {
+    is_omitted = (range.has(key) and not listed.has(key)) or beyond_end.has(key)
+    if is_omitted and (old self).is_older(key, fetched_at) {
+      @items.get(key) is none
+    } else {
+      identical(@items.get(key), (old @items).get(key))
+    }
+  }
+
+  spec remaining = @items
   put_current(edit @items, items, fetched_at, @coverage, @beyond_end)
+  prove every key: K {
+    if not listed.has(key) or is_overruled(@coverage, @beyond_end, key, fetched_at) {
+      identical(@items.get(key), remaining.get(key))
+    }
+  }
+
+  prove every key: K {
+    if listed.has(key) { range.has(key) and not beyond_end.has(key) }
+  }
+
   @seen.add_all(listed)
   @coverage.add(range, fetched_at)
   @beyond_end.add(beyond_end, fetched_at)
@@ -195,7 +215,17 @@ fn Feed.keys_older_than(self, range: Range<K>, time: Moment) -> List<K> {
   // A source that has been emptied has its whole history beyond its end, with no items in it.
   var entries = @entries_in(range)
   lowest = entries.next() else return []
-  parts = @coverage.older_parts(Range { from: :before(lowest.key), to: range.to }, time)
+  occupied = Range { from: :before(lowest.key), to: range.to }
+  prove every key: K {
+    if @items.has(key) { occupied.has(key) == range.has(key) }
+  } by {
+    @entries_in(range).is_ascending_when_valid()
+    prove range.has(lowest.key)
+    prove if @items.has(key) and range.has(key) { lowest.key <= key }
+    prove occupied.from.is_below(key) == (lowest.key <= key)
+  }
+
+  parts = @coverage.older_parts(occupied, time)
   var older = List<K>()
   for index, part in parts {
     invariant every key: K {

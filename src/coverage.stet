@@ -128,6 +128,7 @@ pub fn Coverage.fetched_above(self, edge: Edge<K>) -> Moment? {
     }
   }
 
+  proof @keys_have_the_times_above_them()
   @segments[@segments[1..].partition_point(segment => not edge.precedes(segment.from))].fetched_at
 }
 
@@ -143,7 +144,23 @@ pub fn Coverage.last_hole_from(self) -> read Edge<K> {
     if result.is_below(key) { @fetched_at(key) is none }
   }
 
+  spec last = @segments.size - 1
+  prove every other: Edge<K> { other.precedes(@segments[last].from) or not @spans(other) }
+  prove every edge: Edge<K> {
+    if @has_whole_holes() and edge.precedes(@segments[last].from) {
+      last > 0
+        and @spans(@segments[last - 1].from)
+        and (@spans(edge) or edge.precedes(@segments[last - 1].from))
+    }
+  }
+
   @segments[@segments.size - 1].from
+}
+
+proof fn Coverage.keys_have_the_times_above_them(self) {
+  claim every key: K { @fetched_at(key) == @time_above(:before(key)) } by {
+    prove @index_of(key) == @index_above(:before(key))
+  }
 }
 
 fn Coverage.index_of(self, key: K) -> Int {
@@ -239,20 +256,21 @@ fn Coverage.cover(edit self, range: Range<K>, time: Moment) {
   first = @split_at(range.from)
   end = @split_at(range.to)
   spec split = self
-  prove if is_forward and (old self).has_whole_holes() {
-    every i in 1..split.segments.size {
-      i == first
-        or i == end
-        or split.segments[i - 1].fetched_at is not none
-        or split.segments[i].fetched_at is not none
+  @renew(first, end, time)
+
+  // These steps keep the proof short for keys with lists in them.
+  proof if is_forward {
+    a_range_is_its_segments(split, range, first, end)
+    prove @is_renewed(old self, range, time)
+    if (old self).has_whole_holes() {
+      holes_are_divided_only_at(split, first, end)
+      prove @has_whole_holes()
     }
   }
 
-  @renew(first, end, time)
-  proof if is_forward { a_range_is_its_segments(split, range, first, end) }
-
   // Otherwise each refresh of a range would visit the edges of all the pages that it has overruled.
   if end - first > 1 and @segments[first..end].all(segment => segment.fetched_at == time) {
+    prove every index in first..end { @segments[index].fetched_at == time }
     @join(first, end)
   }
 }
@@ -297,6 +315,22 @@ proof fn a_range_is_its_segments<K: FeedKey>(
   claim every edge: Edge<K> {
     (not edge.precedes(range.from) and edge.precedes(range.to))
       == (first <= coverage.index_above(edge) < end)
+  }
+}
+
+proof fn holes_are_divided_only_at<K: FeedKey>(coverage: Coverage<K>, first: Int, end: Int) {
+  spec segments = coverage.segments
+
+  require 0 <= first < segments.size, 0 <= end < segments.size
+  require every edge: Edge<K> {
+    if coverage.divides_hole(edge) { edge == segments[first].from or edge == segments[end].from }
+  }
+
+  claim every i in 1..segments.size {
+    i == first
+      or i == end
+      or segments[i - 1].fetched_at is not none
+      or segments[i].fetched_at is not none
   }
 }
 
@@ -371,6 +405,19 @@ pub fn Coverage.parts(self, window: Range<K>) -> List<Part<K>> {
     }
 
     range = @segment_range(index).intersection(window)
+    prove range.is_empty() or @index_above(range.from) == index
+    proof if not window.to.precedes(window.from) {
+      prove not range.to.precedes(range.from)
+      prove if index == first {
+        range.from == window.from
+      } else {
+        range.from == @segments[index].from
+          and range.from == @segment_range(index - 1).intersection(window).to
+      }
+
+      one_more_part(parts, Part { range, fetched_at: @segments[index].fetched_at }, window.from)
+    }
+
     parts.push(Part { range, fetched_at: @segments[index].fetched_at })
   }
 
@@ -388,6 +435,12 @@ pub spec fn are_end_to_end<K: FeedKey>(parts: [Part<K>], from: Edge<K>) -> Bool 
   every i, part in parts {
     part.range.from == top_of(parts[..i], from) and not part.range.to.precedes(part.range.from)
   }
+}
+
+proof fn one_more_part<K: FeedKey>(parts: [Part<K>], next: Part<K>, from: Edge<K>) {
+  require are_end_to_end(parts, from), next.range.from == top_of(parts, from)
+  require not next.range.to.precedes(next.range.from)
+  claim are_end_to_end(parts + [next], from)
 }
 
 // Where the last part ends, or the edge that they'd begin at if there are none.
@@ -514,7 +567,10 @@ pub fn Coverage.older_parts(
         if part.has(key) { is_older(@fetched_at(key), time, with_holes) }
       }
 
+      prove every lower in parts { not part.intersection(window).from.precedes(lower.to) }
+      prove part.intersection(window).is_within(window)
       push_joining(edit parts, part.intersection(window))
+      prove every each in parts { not part.to.precedes(each.to) }
       lowest = index + 1
     }
   }
@@ -561,6 +617,13 @@ pub fn Coverage.edge_since(self, time: Moment) -> Edge<K> {
     segment.from is not :end and is_older(segment.fetched_at, time, with_holes: true)
   })
 
+  prove if @has_rising_times() {
+    every at, segment in @segments {
+      segment.from is :end or is_older(segment.fetched_at, time, with_holes: true) == (at < index)
+    }
+  }
+
+  prove every key: K { @segments[@index_of(key)].from is not :end }
   @segments.get(index)?.from else :end
 }
 
@@ -574,6 +637,8 @@ inline fn Coverage.indexes_in(self, window: Range<K>) -> (Int, Int) {
   claim every index, segment in @segments {
     index < result.1 or not segment.from.precedes(window.to)
   }
+
+  claim every index in 0..result.1 { not window.to.precedes(@segments[index].from) }
 
   first = if window.from is :start {
     0

@@ -63,6 +63,12 @@ fn Feed.entries_in(self, range: Range<K>) -> Iter<K, V> {
     :end => @no_entries()
   }
 
+  prove above.is_valid() and not above.is_reversed()
+  prove every entry in above.entries() { identical(@get(entry.key), some(entry.value)) }
+  prove every key: K {
+    above.entries().any(entry => entry.key == key) == (@items.has(key) and range.from.is_below(key))
+  }
+
   match range.to {
     :start => @no_entries()
     :before(key) => above.less_than(key)
@@ -100,7 +106,22 @@ pub fn Feed.deleted_keys(self) -> List<K> {
     every j in 0..i { result[j] < key }
   }
 
-  @seen.keys().filter(key => not @items.has(key)).sorted()
+  deleted = @seen.keys().filter(key => not @items.has(key))
+  prove every i, key in deleted {
+    every j in 0..i { deleted[j] != key }
+  }
+
+  prove is_strict_weak_order(deleted, (a, b) => a < b)
+  in_order = deleted.sorted()
+  prove every i, key in in_order {
+    every j in 0..i { in_order[j] != key }
+  }
+
+  prove every i, key in in_order {
+    every j in 0..i { in_order[j] <= key }
+  }
+
+  in_order
 }
 
 // The ranges that no page covers, in key order and cut to fit the window.
@@ -147,9 +168,21 @@ fn Feed.due_runs(self, window: Range<K>, cutoff: Moment?) -> List<Range<K>> {
 
   var runs = @coverage.older_parts(below_end, time, with_holes: true)
   holes = @holes(above_end)
+  prove every key: K {
+    if below_end.has(key) { runs.any(run => run.has(key)) == @is_due(key, cutoff) }
+  }
+
+  prove every key: K {
+    if above_end.has(key) { holes.any(hole => hole.has(key)) == @is_due(key, cutoff) }
+  }
+
+  prove every key: K {
+    (runs.any(run => run.has(key)) or holes.any(hole => hole.has(key)))
+      == (window.has(key) and @is_due(key, cutoff))
+  }
+
   prove are_within(holes, above_end) and are_in_order(holes)
   prove are_within(runs, window) and are_within(holes, window)
-  prove not above_end.from.precedes(below_end.to)
   prove every run in runs {
     every hole in holes { not hole.from.precedes(run.to) }
   }
@@ -166,6 +199,9 @@ fn Feed.split_at_end(self, window: Range<K>, cutoff: Moment) -> (Range<K>, Range
     result.0.has(key) == (window.has(key) and not is_refreshed)
       and result.1.has(key) == (window.has(key) and is_refreshed)
   }
+
+  claim result.0.is_within(window) and result.1.is_within(window)
+  claim not result.1.from.precedes(result.0.to)
 
   edge = @beyond_end.edge_since(cutoff)
   below = Range { from: :start, to: edge }.intersection(window)

@@ -39,6 +39,10 @@ internal fn Page.checked_keys(self) -> Set<K> fails PageError {
 
   var listed = Set<K>()
   for index, item in @items {
+    invariant every i in 0..index {
+      @range.has(@items[i].key) and every j in 0..i { @items[j].key != @items[i].key }
+    }
+
     invariant every key: K {
       listed.has(key) == any at in 0..index { @items[at].key == key }
     }
@@ -65,6 +69,7 @@ internal fn Page.is_in_order(self) -> Bool {
 // The keys that lay beyond the source's end, as far as this page knows.
 internal fn Page.beyond_end(self) -> Range<K> {
   claim every key: K { result.has(key) == @ends_below(key) }
+  claim result.to is :end
 
   Range { from: if @reached_end { @range.to } else { :end }, to: :end }
 }

@@ -74,6 +74,7 @@ pub fn Feed.next_requests(
 
   above = @candidates(position, :ascending, count, window, include_end, cutoff)
   below = @candidates(position, :descending, count, window, include_end, cutoff)
+  spec above_all = above
   chosen = nearest(above, below, count)
   requests = chosen.map(candidate => candidate.request)
   prove every candidate in chosen {
@@ -90,6 +91,9 @@ pub fn Feed.next_requests(
       chosen.size == count
         and every candidate in chosen { @is_nearer(candidate.request, other, position, window) }
     }
+  } by {
+    spec side = if other.direction == :ascending { above_all } else { below }
+    one_left_out_is_farther(self, chosen, side, count, other, position, window)
   }
 
   prove every request in requests {
@@ -117,6 +121,7 @@ fn Feed.candidates(
   include_end: Bool,
   cutoff: Moment?,
 ) -> List<Candidate<K>> {
+  claim @due_runs(side_of(position, direction, window), cutoff) returns _
   claim is_one_side(result, direction)
   claim result.size <= count
   claim every candidate in result {
@@ -179,6 +184,17 @@ fn Feed.candidates(
 
   prove every i, candidate in candidates {
     every j in 0..i { wins_tie(candidates[j].request, candidate.request) }
+  }
+
+  prove every candidate in candidates { candidate.request.direction == direction }
+  prove every i, candidate in candidates {
+    every j in 0..i {
+      @is_nearer(candidates[j].request, candidate.request, position, window)
+    }
+  }
+
+  prove every i, candidate in candidates {
+    every j in 0..i { candidates[j].beats(candidate) }
   }
 
   candidates
@@ -264,11 +280,30 @@ inline fn Feed.measure(
 fn count_passed<K: FeedKey>(holes: [Range<K>], request: Request<K>) -> Size {
   claim if are_in_order(holes) { result == holes_passed(holes, request) }
 
-  match request.direction {
-    :ascending => holes.partition_point(hole => hole.to.precedes(request.range.from))
-    :descending =>
-      holes.size - holes.partition_point(hole => not request.range.to.precedes(hole.from))
+  prove if are_in_order(holes) {
+    every i, hole in holes {
+      every j in 0..i {
+        holes[j].to.precedes(hole.to) and holes[j].from.precedes(hole.from)
+      }
+    }
   }
+
+  (first, end) = match request.direction {
+    :ascending => (0, holes.partition_point(hole => hole.to.precedes(request.range.from)))
+    :descending =>
+      (holes.partition_point(hole => not request.range.to.precedes(hole.from)), holes.size)
+  }
+
+  proof if are_in_order(holes) {
+    unfold holes_passed(holes, request)
+    if request.direction == :ascending {
+      count_of_run(holes, first, end, hole => hole.comes_before(request.range))
+    } else {
+      count_of_run(holes, first, end, hole => request.range.comes_before(hole))
+    }
+  }
+
+  end - first
 }
 
 // The request for a run that has been cut to fit the window and one side of the reader. It's empty
@@ -286,6 +321,7 @@ fn Feed.request_for(
   // `is_wanted_with` is stated with this function, so it says for itself that only keys of the last
   // hole are added to the run or taken from it.
   claim result.direction == direction and result.range.from == run.from
+  claim result.range.to == run.to or direction == :ascending or position is :end
   claim result.range.to == run.to
     or if include_end {
       result.range.to is :end

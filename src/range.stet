@@ -1,4 +1,6 @@
 // Ranges of keys, whose ends may be inclusive, exclusive or unbounded.
+part proofs/edge_order
+
 import ./keys { FeedKey }
 
 // A place between keys. It's never on a key, so two ranges that share an edge neither overlap nor
@@ -7,6 +9,8 @@ pub type Edge<K: FeedKey> = start | before(K) | after(K) | end
 
 // Whether the key is on the higher side of this edge.
 pub fn Edge.is_below(self, key: K) -> Bool {
+  claim result == is_lower(self, :after(key)) by { unfold is_lower(self, :after(key)) }
+
   match self {
     :start => true
     :before(own) => own <= key
@@ -17,19 +21,27 @@ pub fn Edge.is_below(self, key: K) -> Bool {
 
 // Whether this edge is strictly lower than the other.
 pub fn Edge.precedes(self, other: Edge<K>) -> Bool {
-  // Edges are ordered by key, and then by side.
-  claim result == match (self, other) {
-    (:end, _) | (_, :start) => false
-    (:start, _) | (_, :end) => true
-    (:before(low), :after(high)) => low <= high
-    (:before(low), :before(high)) | (:after(low), :before(high) | :after(high)) => low < high
-  }
+  claim result == is_lower(self, other) by { unfold is_lower(self, other) }
 
   match other {
     :start => false
     :before(key) => @is_below(key) and self != other
     :after(key) => @is_below(key)
     :end => self is not :end
+  }
+}
+
+// Edges are ordered by key, and then by side.
+//
+// A release may prove the package's claims again for its own key type, whose `<` can be a large
+// formula. So this is opaque, and proofs go by the few laws in proofs/edge_order.stet instead.
+pub spec fn is_lower<K: FeedKey>(a: Edge<K>, b: Edge<K>) -> Bool {
+  opaque
+  match (a, b) {
+    (:end, _) | (_, :start) => false
+    (:start, _) | (_, :end) => true
+    (:before(low), :after(high)) => low <= high
+    (:before(low), :before(high)) | (:after(low), :before(high) | :after(high)) => low < high
   }
 }
 
@@ -45,24 +57,15 @@ pub fn Range.inclusive(take first: K, take last: K) -> Range<K> {
   Range { from: :before(first), to: :after(last) }
 }
 
-pub fn Range.has(self, key: K) -> Bool {
-  // This is what "covers" means in every other claim, so it's stated by the keys' own order.
-  claim result
-    == ((@from is :start
-        or (@from is :before(first) and first <= key)
-        or (@from is :after(low) and low < key))
-      and (@to is :end
-        or (@to is :after(last) and key <= last)
-        or (@to is :before(high) and key < high)))
-
-  @from.is_below(key) and not @to.is_below(key)
-}
+pub fn Range.has(self, key: K) -> Bool { @from.is_below(key) and not @to.is_below(key) }
 
 // Whether there's no room for a key between the edges.
 pub fn Range.is_empty(self) -> Bool {
   claim if result {
     every key: K { not @has(key) }
   }
+
+  claim result or @from.precedes(@to)
 
   if not @from.precedes(@to) { return true }
 
@@ -85,6 +88,9 @@ pub spec fn Range.spans(self, edge: Edge<K>) -> Bool {
 // The keys that are in both ranges.
 internal fn Range.intersection(self, other: Range<K>) -> Range<K> {
   claim every key: K { result.has(key) == (@has(key) and other.has(key)) }
+  claim result.is_within(self) and result.is_within(other)
+  claim identical(result.from, @from) or identical(result.from, other.from)
+  claim identical(result.to, @to) or identical(result.to, other.to)
 
   Range {
     from: if @from.precedes(other.from) { other.from } else { @from },

@@ -104,7 +104,7 @@ fn Feed.push_end(self, edit list: PageList<K, V>, part: Part<K>) {
 }
 
 fn Feed.page_for<K: FeedKey, V: Owned + Copy>(self, stretch: Stretch<K>) -> Page<K, V> {
-  claim result.range == stretch.range and result.fetched_at == stretch.fetched_at
+  claim identical(result.range, stretch.range) and result.fetched_at == stretch.fetched_at
   claim if @is_right_about(stretch) { @agrees_with(result) }
 
   spec entries = @entries_in(stretch.range).entries()

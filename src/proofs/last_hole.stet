@@ -43,6 +43,42 @@ proof fn a_hole_is_wanted_whole<K: FeedKey, V: Owned>(
   require feed.holes(side_of(position, request.direction, window)) returns _
   require feed.is_wanted(request, position, window, include_end)
   claim feed.is_for_a_hole(request, position, window, include_end)
+
+  spec side = side_of(position, request.direction, window)
+  if feed.holes(side).first_where(
+    hole => request == feed.request_for(hole, position, request.direction, include_end)
+  ) is some(hole) {
+    a_hole_is_last_or_lower(feed, side, hole)
+    prove request.range.to == hole.to or (include_end and request.range.to is :end)
+    prove if hole.to is :end { request.direction == :ascending or position is :end }
+    prove include_end or request.range.to is not :end
+  }
+}
+
+// No hole has both a part of the last hole and a place below it.
+proof fn a_hole_is_last_or_lower<K: FeedKey, V: Owned>(
+  feed: Feed<K, V>,
+  window: Range<K>,
+  hole: Range<K>,
+) {
+  spec last_hole_from = feed.coverage.last_hole_from()
+
+  require feed.holes(window) returns _, feed.holes(window).has(hole)
+
+  claim hole.is_within(window)
+  claim last_hole_from.precedes(hole.to) != hole.from.precedes(last_hole_from)
+  claim if last_hole_from.precedes(hole.to) {
+    not Range { from: last_hole_from, to: hole.to }.is_empty()
+  }
+
+  prove hole.spans(hole.from) and not feed.coverage.spans(hole.from)
+  prove every other: Edge<K> {
+    if last_hole_from.precedes(hole.to) {
+      other.precedes(hole.from) or not feed.coverage.spans(other)
+    }
+  } by {
+    prove hole.spans(other) or not other.precedes(last_hole_from)
+  }
 }
 
 pub proof fn a_due_key_is_wanted<K: FeedKey, V: Owned>(
@@ -65,6 +101,17 @@ pub proof fn a_due_key_is_wanted<K: FeedKey, V: Owned>(
   if feed.due_runs(side_of(position, direction, window), cutoff).first_where(run => run.has(key))
       is some(run) {
     spec request = feed.request_for(run, position, direction, include_end)
+    spec last_hole_from = feed.coverage.last_hole_from()
+    prove request.range.has(key)
+      or (not include_end
+        and (position is :end or position.is_below(key))
+        and last_hole_from.is_below(key))
+    prove every higher: K {
+      if last_hole_from.is_below(key) { higher < key or last_hole_from.is_below(higher) }
+    } by {
+      prove Edge<K>.after(higher).precedes(:after(key)) == (higher < key)
+    }
+
     prove feed.is_left_for_the_poll(key, position, include_end)
       or (request.range.has(key)
         and feed.is_wanted_with(request, position, window, include_end, cutoff))
@@ -111,6 +158,53 @@ pub proof fn when_a_request_runs_to_the_end<K: FeedKey, V: Owned>(
 
   claim (request.range.to is :end)
     == (is_in_last_hole and (request.direction == :ascending or position is :end))
+
+  spec last_hole_from = feed.coverage.last_hole_from()
+  prove every page in pages {
+    page.range.is_empty() or not last_hole_from.precedes(page.range.to)
+  } by {
+    prove page.range.spans(page.range.from) and page.range.from.precedes(last_hole_from)
+    prove not feed.coverage.spans(last_hole_from) and not page.range.spans(last_hole_from)
+  }
+
+  prove if is_in_last_hole {
+    every other: Edge<K> {
+      other.precedes(request.range.from) or not feed.coverage.spans(other)
+    }
+  }
+
+  prove is_in_last_hole == not request.range.from.precedes(last_hole_from)
+  if feed.holes(side_of(position, request.direction, window)).first_where(
+    hole => request == feed.request_for(hole, position, request.direction, include_end)
+  ) is some(hole) {
+    a_hole_is_last_or_lower(feed, side_of(position, request.direction, window), hole)
+  }
+}
+
+pub proof fn a_request_overlaps_no_page<K: FeedKey, V: Owned>(
+  feed: Feed<K, V>,
+  pages: [Page<K, V>],
+  request: Request<K>,
+  position: Edge<K>,
+  window: Range<K>,
+  include_end: Bool,
+) {
+  require feed.has_edges_of(pages)
+  require feed.holes(side_of(position, request.direction, window)) returns _
+  require feed.is_wanted(request, position, window, include_end)
+
+  spec range = request.range
+  claim every page in pages {
+    page.range.is_empty()
+      or not range.from.precedes(page.range.to)
+      or not page.range.from.precedes(range.to)
+  } by {
+    when_a_request_runs_to_the_end(feed, pages, request, position, window, include_end)
+    a_hole_is_wanted_whole(feed, request, position, window, include_end)
+    spec edge = if range.from.precedes(page.range.from) { page.range.from } else { range.from }
+    prove page.range.spans(edge) and feed.coverage.spans(edge)
+    prove range.spans(edge) and range.to is not :end
+  }
 }
 
 pub proof fn a_request_stops_below_the_last_hole<K: FeedKey, V: Owned>(

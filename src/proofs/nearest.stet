@@ -34,6 +34,40 @@ spec fn begins_no_nearer<K: FeedKey>(far: Request<K>, near: Request<K>) -> Bool 
   }
 }
 
+// A request that wasn't chosen lost to all that were, or is beyond a whole side of candidates.
+proof fn one_left_out_is_farther<K: FeedKey, V: Owned>(
+  feed: Feed<K, V>,
+  chosen: [Candidate<K>],
+  side: [Candidate<K>],
+  count: Size,
+  other: Request<K>,
+  position: Edge<K>,
+  window: Range<K>,
+) {
+  require every each in chosen {
+    each.distance == feed.distance(each.request, position, window)
+  }
+
+  require every each in side {
+    each.distance == feed.distance(each.request, position, window)
+  }
+
+  require every each in chosen { each.request != other }
+  require every each in side {
+    chosen.has(each) or (chosen.size == count and every winner in chosen { winner.beats(each) })
+  }
+
+  require if side.size == count {
+    chosen.size == count and every each in chosen { each.is_at_most(side[count - 1]) }
+  }
+
+  require (any each in side { each.request == other })
+    or (side.size == count
+      and every each in side { feed.is_nearer(each.request, other, position, window) })
+  claim chosen.size == count
+  claim every each in chosen { feed.is_nearer(each.request, other, position, window) }
+}
+
 proof fn later_runs_are_farther<K: FeedKey, V: Owned>(
   feed: Feed<K, V>,
   near: Request<K>,
@@ -52,8 +86,10 @@ proof fn later_runs_are_farther<K: FeedKey, V: Owned>(
   spec runs = feed.due_runs(side_of(position, near.direction, window), cutoff)
   if near != far
       and near.direction == :descending
-      and runs.find_where(run => run.from == far.range.from) is some(low)
-      and runs.find_where(run => run.from == near.range.from) is some(high) {
+      and runs.find_where(run => far == feed.request_for(run, position, :descending, include_end))
+        is some(low)
+      and runs.find_where(run => near == feed.request_for(run, position, :descending, include_end))
+        is some(high) {
     runs_begin_in_order(runs)
     prove low < high
     a_lower_run_ends_no_higher(feed, runs[low], runs[high], position, include_end)
@@ -133,6 +169,14 @@ proof fn only_holes_on_the_way_count<K: FeedKey, V: Owned>(
   require feed.holes(side) returns _, feed.holes(way) returns _
 
   claim holes_passed(feed.holes(way), near) == holes_passed(feed.holes(side), near)
+
+  prove if near.direction == :ascending {
+    way.from == side.from
+      and (way.to == side.to or (way.to == far.range.from and way.to.precedes(side.to)))
+  } else {
+    way.to == side.to
+      and (way.from == side.from or (way.from == far.range.to and side.from.precedes(way.from)))
+  }
 
   prove every hole: Range<K> {
     if is_passed(hole, near) { feed.holes(way).has(hole) == feed.holes(side).has(hole) }

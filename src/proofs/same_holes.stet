@@ -28,6 +28,10 @@ proof fn same_hole<K: FeedKey>(a: Coverage<K>, b: Coverage<K>, index: Int) {
   claim b.segments[twin].fetched_at is none and b.segment_range(twin) == a.segment_range(index)
 
   prove index == 0 or b.spans(a.segments[index - 1].from)
+  prove b.index_above(b.segments[twin].from) == twin
+  prove a.spans(b.segments[twin].from) == b.spans(b.segments[twin].from)
+  prove not a.spans(b.segments[twin].from)
+  prove index == 0 or a.segments[index - 1].from.precedes(b.segments[twin].from)
   prove a.index_above(b.segments[twin].from) == index
   prove b.segments[twin].from == a.segments[index].from
   prove index + 1 == a.segments.size or b.spans(a.segments[index + 1].from)

@@ -6,7 +6,7 @@ part of feed
 spec fn are_for<K: FeedKey, V: Owned>(pages: [Page<K, V>], stretches: [Stretch<K>]) -> Bool {
   every page in pages {
     page.range.is_empty() or any stretch in stretches {
-      stretch.range == page.range and stretch.fetched_at == page.fetched_at
+      identical(stretch.range, page.range) and stretch.fetched_at == page.fetched_at
     }
   }
 }
