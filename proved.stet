@@ -313,10 +313,6 @@ pub proof fn a_fetch_never_changes_a_later_message<K: FeedKey, V: Owned + Copy>(
   }
 
   if Feed.of(pages) returns feed and Feed.of(others) returns without {
-    prove every at, page in pages {
-      at == index or any other in others { identical(page, other) }
-    }
-
     prove feed.fetched_at(key) == without.fetched_at(key)
     is_present_if_a_newest_page_lists(feed, pages, key)
     is_present_if_a_newest_page_lists(without, others, key)

@@ -86,7 +86,6 @@ pub proof fn reflections_agree<K: FeedKey, V: Owned>(
 
   prove a.coverage.fetched_at(key) == b.coverage.fetched_at(key)
   prove a.beyond_end.fetched_at(key) == b.beyond_end.fetched_at(key)
-  prove (a.get(key) is none) == (b.get(key) is none)
 }
 
 // Adds a page, however old it is, and returns the keys of the items that this removed from the
@@ -219,6 +218,7 @@ fn Feed.keys_older_than(self, range: Range<K>, time: Moment) -> List<K> {
   prove every key: K {
     if @items.has(key) { occupied.has(key) == range.has(key) }
   } by {
+    // No item of the range is below its lowest. Keys with lists in them need these steps.
     @entries_in(range).is_ascending_when_valid()
     prove range.has(lowest.key)
     prove if @items.has(key) and range.has(key) { lowest.key <= key }

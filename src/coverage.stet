@@ -145,7 +145,6 @@ pub fn Coverage.last_hole_from(self) -> read Edge<K> {
   }
 
   spec last = @segments.size - 1
-  prove every other: Edge<K> { other.precedes(@segments[last].from) or not @spans(other) }
   prove every edge: Edge<K> {
     if @has_whole_holes() and edge.precedes(@segments[last].from) {
       last > 0
@@ -158,9 +157,7 @@ pub fn Coverage.last_hole_from(self) -> read Edge<K> {
 }
 
 proof fn Coverage.keys_have_the_times_above_them(self) {
-  claim every key: K { @fetched_at(key) == @time_above(:before(key)) } by {
-    prove @index_of(key) == @index_above(:before(key))
-  }
+  claim every key: K { @fetched_at(key) == @time_above(:before(key)) }
 }
 
 fn Coverage.index_of(self, key: K) -> Int {
@@ -224,11 +221,6 @@ fn Coverage.end_of_newer(self, from: Edge<K>, time: Moment) -> Edge<K> {
   var end = first
   while end + 1 < @segments.size
       and not is_older(@segments[end].fetched_at, time, with_holes: true) {
-    invariant first <= end < @segments.size
-    invariant every at in first..end {
-      not is_older(@segments[at].fetched_at, time, with_holes: true)
-    }
-
     end += 1
   }
 
@@ -270,7 +262,6 @@ fn Coverage.cover(edit self, range: Range<K>, time: Moment) {
 
   // Otherwise each refresh of a range would visit the edges of all the pages that it has overruled.
   if end - first > 1 and @segments[first..end].all(segment => segment.fetched_at == time) {
-    prove every index in first..end { @segments[index].fetched_at == time }
     @join(first, end)
   }
 }
@@ -568,7 +559,6 @@ pub fn Coverage.older_parts(
       }
 
       prove every lower in parts { not part.intersection(window).from.precedes(lower.to) }
-      prove part.intersection(window).is_within(window)
       push_joining(edit parts, part.intersection(window))
       prove every each in parts { not part.to.precedes(each.to) }
       lowest = index + 1

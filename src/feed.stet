@@ -63,7 +63,6 @@ fn Feed.entries_in(self, range: Range<K>) -> Iter<K, V> {
     :end => @no_entries()
   }
 
-  prove above.is_valid() and not above.is_reversed()
   prove every entry in above.entries() { identical(@get(entry.key), some(entry.value)) }
   prove every key: K {
     above.entries().any(entry => entry.key == key) == (@items.has(key) and range.from.is_below(key))

@@ -82,10 +82,6 @@ pub fn Feed.next_requests(
       and requests.has(candidate.request)
   }
 
-  prove every request in requests {
-    @is_wanted_with(request, position, window, include_end, cutoff)
-  }
-
   prove every other: Request<K> {
     if @is_wanted_with(other, position, window, include_end, cutoff) and not requests.has(other) {
       chosen.size == count
@@ -182,11 +178,6 @@ fn Feed.candidates(
     later_runs_are_no_nearer(self, candidate.request, position, window, include_end, cutoff)
   }
 
-  prove every i, candidate in candidates {
-    every j in 0..i { wins_tie(candidates[j].request, candidate.request) }
-  }
-
-  prove every candidate in candidates { candidate.request.direction == direction }
   prove every i, candidate in candidates {
     every j in 0..i {
       @is_nearer(candidates[j].request, candidate.request, position, window)
@@ -294,6 +285,7 @@ fn count_passed<K: FeedKey>(holes: [Range<K>], request: Request<K>) -> Size {
       (holes.partition_point(hole => not request.range.to.precedes(hole.from)), holes.size)
   }
 
+  // The holes that are passed are one run. With lists in the keys, the prover doesn't find that.
   proof if are_in_order(holes) {
     unfold holes_passed(holes, request)
     if request.direction == :ascending {

@@ -9,7 +9,7 @@ pub type Edge<K: FeedKey> = start | before(K) | after(K) | end
 
 // Whether the key is on the higher side of this edge.
 pub fn Edge.is_below(self, key: K) -> Bool {
-  claim result == is_lower(self, :after(key)) by { unfold is_lower(self, :after(key)) }
+  claim result == is_lower(self, :after(key))
 
   match self {
     :start => true
@@ -21,7 +21,7 @@ pub fn Edge.is_below(self, key: K) -> Bool {
 
 // Whether this edge is strictly lower than the other.
 pub fn Edge.precedes(self, other: Edge<K>) -> Bool {
-  claim result == is_lower(self, other) by { unfold is_lower(self, other) }
+  claim result == is_lower(self, other)
 
   match other {
     :start => false

@@ -81,14 +81,7 @@ fn listed_keys<K: FeedKey, V: Owned>(pages: [read Page<K, V>]) -> Set<K> fails P
   }
 
   var listed = Set<K>()
-  for count, page in pages {
-    invariant every done in pages[..count] { done.is_consistent() }
-    invariant every key: K {
-      listed.has(key) == any done in pages[..count] { done.lists(key) }
-    }
-
-    listed.add_all(page.checked_keys())
-  }
+  for page in pages { listed.add_all(page.checked_keys()) }
 
   listed
 }

@@ -7,10 +7,12 @@ proof fn one_edge_is_lower<K: FeedKey>(a: Edge<K>, b: Edge<K>) {
   claim is_lower(a, b) == (a != b and not is_lower(b, a))
   claim if a is :end or b is :start { not is_lower(a, b) }
 
+  // Each law looks inside at once, since a search that tries all else first may not get there.
   unfold is_lower(a, b)
   unfold is_lower(b, a)
 }
 
+// For a record of many fields, this is much quicker to prove of keys than of edges.
 proof fn keys_are_in_order<K: FeedKey>(a: K, b: K, c: K) {
   claim if a <= b and b <= c { a <= c }
   claim if a < b and b <= c { a < c }

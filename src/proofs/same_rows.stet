@@ -36,7 +36,6 @@ proof fn rows_are_among<K: FeedKey, V: Owned + Copy>(
 
   if a.rows(window) returns rows and b.rows(window) returns others {
     same_holes(a.coverage, b.coverage, window)
-    prove every hole in a.holes(window) { b.holes(window).has(hole) }
     prove every row in rows {
       any other in others { identical(row, other) }
     } by {
