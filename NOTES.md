@@ -15,7 +15,7 @@ None.
 9. A message that arrives after a fetch is never deleted by that fetch, or hidden from the holes by it. This relies on four things: my fetch times are in the order in which the source answered, each new key is above all that the source has had, I pass `can_grow: true`, and no reading position or bound that I write is above the keys that the source has reached. `:end` is safe as a position or in a request, but not in a page that I build myself.
 10. While my fetch times are right, new keys rise, and I read at `:start`, `:end` or a key that the source has reached, answering the feed's requests with `can_grow: true` never hides a later message from the holes, whatever my window and cutoff are.
 11. With `include_end: false`, answering the requests comes to an end. If I pass a cutoff, that relies on my keeping to one, and dating the answers at or after it. Nothing in my window is then stale.
-12. From a clean checkout, I can add the package to a new project, prove its claims there, and release a program that makes any of its calls, with any kind of key that README.md lists. That takes no extra options, no edit to the installed copy, and no proofs of my own.
+12. From a clean checkout, I can add the package to a new project, prove its claims there, and release a program that makes any of its calls, with any kind of key that README.md lists, including a record whose fields are lists or arrays of those. That takes no extra options, no edit to the installed copy, and no proofs of my own.
 13. No index or sum in the package can fail.
 14. A key is stale exactly when it's covered and its fetch time is before my cutoff. Stale items are still shown.
 15. No stale key in my window is overlooked, unless `count` nearer requests are proposed.

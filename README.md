@@ -51,7 +51,7 @@ demo/main.stet opens a feed after a week away, catches up, finds a deleted messa
 
 A `window` is an optional Range. A Range lies between two edges, each of which is `:start`, `:before(key)`, `:after(key)` or `:end`. A reading position is an edge too.
 
-A key can be an Int, a u64, a Text, a Moment, or a pair such as `(Moment, Int)`. For a record of your own, write `PostId is Ordered, FeedKey`. An item's key must never change.
+A key can be an Int, a u64, a Text, a Moment, or a pair such as `(Moment, Int)`. For a record of your own, write `PostId is Ordered, FeedKey`. Its fields can be such keys, or lists or arrays of them, as in `data PostId { path: List<Int> }`. An item's key must never change.
 
 `add` takes time in proportion to the pages above the new one, which scrolling back pays for: 25,000 such pages take under a second in all, but 200,000 take from 15 seconds to a minute. `Feed.of` doesn't have that cost, in whatever order the pages are. It's only slowed by tens of thousands of pages that all overlap, and that end lower the newer they are.
 
@@ -170,7 +170,7 @@ So if the latest page had 10, 20 and 30, and now has 10 and 20, then 30 is remov
 
 If you ask for proofs of your own, there are three limits:
 - **`must not panic` can't cover code that uses a feed,** because Stet's sorted map has a call of `panic`. Write `must only panic explicitly` there instead.
-- **A program that has claims proves some of the package's again,** for its own types, which adds up to about a minute to its first release. A `FeedKey` line counts, since that trait has claims. Commit any proofs/found that this writes.
+- **A program that has claims proves some of the package's again,** for its own types, which adds about 20 seconds to its first release, or a minute if its claims rely on the package's. A `FeedKey` line counts, since that trait has claims. Commit any proofs/found that this writes.
 - **If you replace one of `FeedKey`'s defaults,** your release has to prove that member's claim in src/keys.stet. If it can't, add a proof step, or keep the default.
 
 ## What's proved
@@ -232,7 +232,7 @@ No index or sum in the package can fail.
 - That pages can be saved as JSON and read back, and that those saved without `reached_end` keep their meaning.
 - That of two values with the same fetch time, the one supplied last is kept.
 - Which error a refused page or answer gets.
-- That a new project can add the package, prove its claims and release a program. The shell scripts in test/ do that with an empty cache, for the three examples, the demo, all the calls with each kind of key, each call alone, and a program with claims of its own. slow/every_key.sh repeats the last two with each kind of key.
+- That a new project can add the package, prove its claims and release a program. The shell scripts in test/ do that with an empty cache, for the three examples, the demo, all the calls with each kind of key, each call alone, and a program with claims of its own. slow/every_key.sh repeats the last two with each kind of key. Records with a list of Ints or Texts, or an array of Ints, are released too, and slow/every_record.sh does that for lists and arrays of each kind of key, nested ones, and a record of six fields. No record is known to fail, but a release searches for its own proofs, so no test can cover them all.
 - Size: test/large.stet takes a million items, in 20,000 pages, through adding, filling and deleting, and as many through polls of a growing source, catching up, `Feed.of`, refreshing by a cutoff in each direction, and saving and rebuilding. It took about 18 seconds and 300 MB.
 - Late pages: test/late_pages.stet rebuilds from 200,000 stretches, whose times rise, fall or are scattered, followed by a thousand drawn pages of any ages. Each takes about a third of a second.
 - Long histories: test/long_history.stet repeats drawn routines of posts, deletions and fetches for 100,000 pages each. Adding them as they're fetched, or rebuilding from them in any order or from `to_pages`, takes about a tenth of a second.

@@ -8,7 +8,12 @@ for kind in int u64 text moment pair record; do
   test/record_keys.sh "array-of-$kind" || status=1
 done
 
-for kind in list-of-array-of-int mixed; do test/record_keys.sh "$kind" || status=1; done
-for kind in list-of-int list-of-text array-of-int mixed; do test/own_claims.sh "$kind" || status=1; done
+for kind in list-of-array-of-int list-of-list-of-text mixed; do
+  test/record_keys.sh "$kind" || status=1
+done
+
+for kind in list-of-int list-of-text array-of-int mixed; do
+  test/own_claims.sh "$kind" || status=1
+done
 
 exit $status

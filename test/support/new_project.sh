@@ -31,6 +31,7 @@ release_prints() {
 
 # Sets `key_type` to a kind of key, and `key` to an expression that makes one from the number n.
 # Besides those here, a kind may be a record with one field, such as list-of-int or array-of-text.
+# Those can nest, so each record's name has its kind's length.
 choose_key() {
   case $1 in
     int) key_type='Int' key='n' ;;
@@ -45,10 +46,10 @@ choose_key() {
         'a: [], b: [0, 0], c: [], d: n, e: "", f: []' ;;
     list-of-*)
       choose_key "${1#list-of-}"
-      declare_key ListKey "path: List<$key_type>" "path: [$key]" ;;
+      declare_key "Path${#1}" "path: List<$key_type>" "path: [$key]" ;;
     array-of-*)
       choose_key "${1#array-of-}"
-      declare_key ArrayKey "path: [$key_type; 3]" "path: [$key, $key, $key]" ;;
+      declare_key "Path${#1}" "path: [$key_type; 3]" "path: [$key, $key, $key]" ;;
   esac
 }
 
