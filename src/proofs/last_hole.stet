@@ -66,19 +66,23 @@ proof fn a_hole_is_last_or_lower<K: FeedKey, V: Owned>(
   require feed.holes(window) returns _, feed.holes(window).has(hole)
 
   claim hole.is_within(window)
-  claim last_hole_from.precedes(hole.to) != hole.from.precedes(last_hole_from)
-  claim if last_hole_from.precedes(hole.to) {
-    not Range { from: last_hole_from, to: hole.to }.is_empty()
-  }
+  claim hole.to.precedes(last_hole_from) == hole.from.precedes(last_hole_from)
+  claim hole.to.precedes(last_hole_from)
+    or not Range { from: last_hole_from, to: hole.to }.is_empty()
 
-  prove hole.spans(hole.from) and not feed.coverage.spans(hole.from)
-  prove every other: Edge<K> {
-    if last_hole_from.precedes(hole.to) {
-      other.precedes(hole.from) or not feed.coverage.spans(other)
+  if not hole.to.precedes(last_hole_from) {
+    prove every other: Edge<K> { other.precedes(hole.from) or not feed.coverage.spans(other) } by {
+      prove hole.spans(other) or not other.precedes(last_hole_from)
     }
-  } by {
-    prove hole.spans(other) or not other.precedes(last_hole_from)
+
+    prove not hole.from.precedes(last_hole_from)
+    more_has_room(hole, last_hole_from)
   }
+}
+
+proof fn more_has_room<K: FeedKey>(range: Range<K>, lower: Edge<K>) {
+  require not range.is_empty(), not range.from.precedes(lower)
+  claim not Range { from: lower, to: range.to }.is_empty()
 }
 
 pub proof fn a_due_key_is_wanted<K: FeedKey, V: Owned>(
