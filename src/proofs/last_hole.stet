@@ -31,6 +31,25 @@ proof fn a_wanted_request_is_due<K: FeedKey, V: Owned>(
   claim every key: K {
     if request.range.has(key) { feed.may_ask_for(key, request, window, cutoff) }
   }
+
+  // A key of the request is in its run, or else in the last hole. Text keys need these steps.
+  spec side = side_of(position, request.direction, window)
+  spec last_hole_from = feed.coverage.last_hole_from()
+  if feed.due_runs(side, cutoff).first_where(
+    run => request == feed.request_for(run, position, request.direction, include_end)
+  ) is some(run) {
+    prove run.is_within(side) and not run.from.precedes(window.from)
+    prove request.range.to == run.to or last_hole_from.precedes(run.to)
+    prove every key: K {
+      if run.has(key) { window.has(key) and feed.is_due(key, cutoff) }
+    }
+
+    prove every key: K {
+      if request.range.has(key) and not run.has(key) {
+        request.range.to is :end and last_hole_from.is_below(key) and window.from.is_below(key)
+      }
+    }
+  }
 }
 
 proof fn a_hole_is_wanted_whole<K: FeedKey, V: Owned>(
