@@ -1,27 +1,36 @@
 # Notes
 
-## Open questions
-None.
-
 ## Rules that must always hold
+
+**Combining pages**
+
 1. An item is deleted only when a newer page covers its key and omits it.
-2. I see what the newest page that covers a key says. A late, older page never undoes an edit or brings back a deleted item.
+2. I see what the newest page that covers a key says. A late, older page never undoes an edit or brings back a deleted item. Once a newer answer has shown that the source ends below an item, I don't see that item.
 3. The holes are exactly the keys that no page covers.
 4. With distinct fetch times, the order in which I supply the pages makes no difference.
 5. The list is in key order, with each item once and each hole in its place.
-6. A proposed request asks only for keys that are in a hole, or stale by my cutoff, and so never for a fresh one. Requests are nearest first, and answering the requests fills every hole. Only a growing source's last hole stays, above its highest item, because rule 9 needs it.
-7. A page that's refused changes nothing.
-8. Once a newer answer has shown that the source ends below an item, I don't see that item.
-9. A message that arrives after a fetch is never deleted by that fetch, or hidden from the holes by it. This relies on four things: my fetch times are in the order in which the source answered, each new key is above all that the source has had, I pass `can_grow: true`, and no reading position or bound that I write is above the keys that the source has reached. `:end` is safe as a position or in a request, but not in a page that I build myself.
-10. While my fetch times are right, new keys rise, and I read at `:start`, `:end` or a key that the source has reached, answering the feed's requests with `can_grow: true` never hides a later message from the holes, whatever my window and cutoff are.
-11. With `include_end: false`, answering the requests comes to an end. If I pass a cutoff, that relies on my keeping to one, and dating the answers at or after it. Nothing in my window is then stale.
-12. From a clean checkout, I can add the package to a new project, prove its claims there, and release a program that makes any of its calls, with any kind of key that README.md lists, including a record whose fields are lists or arrays of those. That takes no extra options, no edit to the installed copy, and no proofs of my own.
-13. No index or sum in the package can fail.
-14. A key is stale exactly when it's covered and its fetch time is before my cutoff. Stale items are still shown.
-15. No stale key in my window is overlooked, unless `count` nearer requests are proposed.
-16. A feed that's rebuilt from `to_pages` shows the same items, holes and fetch times as the one that I saved, and still does once the same pages are added to both. If I saved it with a moment, that goes for pages dated at or after the moment, and so do rules 2 and 8 for what the list left out.
-17. The list from `to_pages` has no deleted item, and no value that was overruled.
-18. With a moment, each page of that list is for a stretch or is newer than the moment.
+6. A page that's refused changes nothing.
+
+**Requests and answers**
+
+7. A key is stale exactly when it's covered and its fetch time is before my cutoff. Stale items are still shown.
+8. A proposed request asks only for keys that are in a hole or stale, and so never for a fresh one. Requests are nearest first, and no stale key in my window is overlooked, unless `count` nearer requests are proposed.
+9. Answering the requests fills every hole. Only a growing source's last hole stays, above its highest item, because rule 10 needs it. With `include_end: false`, the answering comes to an end, and nothing in my window is then stale. If I pass a cutoff, that relies on my keeping to one, and dating the answers at or after it.
+10. A message that arrives after a fetch is never deleted by that fetch, or hidden from the holes by it. That goes for the answers to the feed's own requests too, whatever my window and cutoff are. It relies on four things:
+    - My fetch times are in the order in which the source answered.
+    - Each new key is above all that the source has had.
+    - I pass `can_grow: true`.
+    - No reading position or bound that I write is above the keys that the source has reached. `:end` is safe as a position or in a request, but not in a page that I build myself.
+
+**Saving**
+
+11. A feed that's rebuilt from `to_pages` shows the same items, holes and fetch times as the one that I saved, and still does once the same pages are added to both. If I saved it with a moment, that goes for pages dated at or after the moment, and so does rule 2 for what the list left out.
+12. The list from `to_pages` has no deleted item, and no value that was overruled. With a moment, each of its pages is for a stretch or is newer than the moment.
+
+**Using the package**
+
+13. From a clean checkout, I can add the package to a new project, prove its claims there, and release a program that makes any of its calls, with any kind of key that README.md lists, including a record whose fields are lists or arrays of those. That takes no extra options, no edit to the installed copy, and no proofs of my own.
+14. No index or sum in the package can fail.
 
 ## Other rules
 - Of two pages with the same fetch time, neither is newer, so neither deletes the other's items. If both list a key, the value that was supplied last is kept.
@@ -29,13 +38,10 @@ None.
 - Fetch times are believed, with no margin, even when a clock goes back or requests cross. So a message counts as deleted by any page with a later time that reached the end below it. Polling doesn't find it again, though the latest page does.
 - A page that's dated far in the future overrules every page until then, and the only cure is to combine the pages again without it. If it reached the end, later messages count as deleted. A list from `to_pages` no longer has what it overruled, so leaving out that list's future pages leaves holes, to be fetched again.
 - A new message whose key is already covered, as when a source reuses its deleted last key, is in no hole. Polling misses it until its key is fetched again, as by the latest page.
-- A gap with no room for a key, such as the one between pages of 1 to 50 and 51 to 100, isn't a hole. If the key type doesn't say that a gap has no room, it's a hole until a page covers it.
+- A gap with no room for a key, such as the one between pages of 1 to 50 and 51 to 100, isn't a hole. If the key type doesn't say that a gap has no room, it's a hole until a page covers it, and can then be stale or fresh like any other range.
 - A page whose range has no keys is accepted, unless it's backward, as `Range.inclusive(5, 4)` is. If the key type says that the range has no room, the page changes nothing unless it reached the end.
 - If several pages are refused, `Feed.of` fails with the oldest one's error.
-- Scrolling back may cost as much as README.md says.
-- A deleted item comes back if a page lists it and no newer page covers it.
-- A deleted item's value is dropped, but its key is remembered for as long as the feed is.
+- A deleted item's value is dropped, but its key is remembered for as long as the feed is. It comes back if a page lists it and no newer page covers it.
 - Each request begins on the reader's side of its hole, or with a cutoff, its run of due keys. A reader who's inside one gets a request in each direction.
 - A stale range, a request for one, or a page from `to_pages` may take in a gap with no room at either end. So one that ends at 50 may end after 50 or before 51.
-- If the key type doesn't say that a gap has no room, it can be stale or fresh like any other range.
 - The feed doesn't know which requests are under way, and proposes each until its page is added.
