@@ -1,4 +1,4 @@
-import patchwork { Feed, Item, Page, Range }
+import patchwork { Feed, Item, NoProgress, Page, PageError, Range }
 import ./helpers { at, combined, page }
 
 fn in_either_order(a: Page<Int, Text>, b: Page<Int, Text>, is_swapped: Bool) -> Feed<Int, Text> {
@@ -25,6 +25,12 @@ test "pages with the same time delete nothing, and the value supplied last is ke
   second.items[1].value = "edited"
   feed = combined([page(1, 9, [2, 5]), second])
   expect feed.item_count() == 3 and feed.get(5) == "edited"
+}
+
+test "the value supplied last wins a tie, whichever page begins lower" {
+  a = Page { ..page(5, 10, [], time: 3), items: [Item { key: 7, value: "a" }] }
+  b = Page { ..page(1, 10, [], time: 3), items: [Item { key: 7, value: "b" }] }
+  expect combined([a, b]).get(7) == "b" and combined([b, a]).get(7) == "a"
 }
 
 test "only a page as new as the deletion brings an item back" {
@@ -63,6 +69,19 @@ test "that's so even if the pages are in key order" {
   newer =
     each(page(1, 9, [2, 2], time: 20), page(1, 9, [2, 10], time: 20), page(9, 1, [], time: 20))
   expect Feed.of([newer, page(11, 19, [20], time: 10)]) fails :outside_range(0)
+}
+
+test "of two bad pages with one time, the first gives the error" {
+  (repeating, backward) = (page(1, 9, [2, 2], time: 5), page(9, 1, [], time: 5))
+  expect Feed.of([repeating, backward]) fails :repeated_key(1)
+  expect Feed.of([backward, repeating]) fails :backward_range
+}
+
+test "each error says what's wrong with the page or the answer" {
+  expect "{PageError.repeated_key(1)}" == "item 1 has the same key as an earlier item"
+  expect "{PageError.backward_range}" == "the page's range ends before it begins"
+  expect "{PageError.outside_range(1)}" == "item 1 is outside the page's range"
+  expect "{NoProgress {}}" == "the source has more items, but returned none"
 }
 
 test "rows put each hole between the items around it" {

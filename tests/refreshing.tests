@@ -109,6 +109,23 @@ test "a run with some of the last hole runs to the end, or stops where that begi
     == "16 to 30 down"
 }
 
+test "a reader inside the last hole gets the poll, and a refresh of all that's below them" {
+  feed = Feed.of([answer(descending(:start, :end), [10, 20, 30], time: 1)])
+  expect plan(feed.next_requests(:after(50), 9, cutoff: at(5))) == "51 to end up, start to 50 down"
+  expect plan(feed.next_requests(:after(50), 9, include_end: false, cutoff: at(5)))
+    == "start to 50 down"
+  expect feed.next_requests(:after(50), 0, cutoff: at(5)).is_empty()
+}
+
+test "a window cuts a run below the reader, but not the poll above them" {
+  feed = Feed.of([page(1, 10, [5], time: 1), page(21, 30, [25], time: 6)])
+  window = Range.inclusive(8, 40)
+  expect plan(feed.next_requests(:after(25), 9, window, cutoff: at(5)))
+    == "31 to end up, 8 to 20 down"
+  expect plan(feed.next_requests(:after(25), 9, window, include_end: false, cutoff: at(5)))
+    == "8 to 20 down"
+}
+
 test "a window with no key of the last hole cuts the run" {
   window = Range<Int> { from: :before(16), to: each(:after(30), :before(31)) }
   expect plan(one_page().next_requests(:after(15), 9, window, cutoff: at(5))) == "16 to 30 up"

@@ -58,6 +58,22 @@ test "a newer page divides an older one, and what it overruled isn't saved" {
   expect rebuilt.stale_ranges(at(4)) == [below, above]
 }
 
+test "three nested pages save the same list in each of their orders" {
+  newest = page(20, 80, [50], time: 3)
+  var left: List<Page<Int, Text>> = [page(1, 100, [10, 50, 90], 1), newest, page(40, 60, [45], 2)]
+  first = left.remove(each(0..3))
+  second = left.remove(each(0..2))
+  feed = combined([first, second, left[0]])
+  below = Page { ..page(1, 19, [10], time: 1), range: Range { from: :before(1), to: :before(20) } }
+  above = Page {
+    ..page(81, 100, [90], time: 1),
+    range: Range { from: :after(80), to: :after(100) },
+  }
+
+  expect feed.deleted_keys() == [45]
+  expect each(feed, Feed.of([first, second, left[0]])).to_pages(at(9)) == [below, newest, above]
+}
+
 test "a page with no items is saved, and holes stay holes" {
   pages = [page(1, 10, [5], time: 1), page(41, 50, [], time: 1)]
   saved = combined(pages).to_pages()
@@ -202,6 +218,13 @@ test "a poll at the moment is left out, and one after it still overrules a late 
   feed = each(kept, rebuilt)
   expect feed.rows() == [item(10, time: 1), item(20, time: 1), item(35, time: 7), hole_after(50)]
   expect feed.fetched_at(35) == at(7) and feed.fetched_at(45) == at(9)
+}
+
+test "a rebuilt feed saves the polls that it was given, and a later moment leaves out both" {
+  pages = polled_twice()
+  feed = Feed.of(pages)
+  expect Feed.of(feed.to_pages(at(5))).to_pages() == [pages[0], pages[2]]
+  expect feed.to_pages(at(9)) == [pages[0]] and pages[0].reached_end
 }
 
 test "a page from before the moment is accepted, and shows what a forgotten poll ruled out" {
