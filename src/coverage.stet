@@ -40,9 +40,10 @@ pub fn Coverage.fetched_above(self, edge: Edge<K>) -> Moment? {
   }
 
   proof @keys_have_the_times_above_them()
-  @segments[@segments[1..].partition_point(segment => not edge.precedes(segment.from))].fetched_at
+  @segments[@search_above(edge)].fetched_at
 }
 
+// The index of the segment that has the key.
 fn Coverage.index_of(self, key: K) -> Int {
   claim 0 <= result < @segments.size
   claim every index in 0..@segments.size {
@@ -51,6 +52,17 @@ fn Coverage.index_of(self, key: K) -> Int {
 
   // The first segment begins below every key.
   @segments[1..].partition_point(segment => segment.from.is_below(key))
+}
+
+// The index of the segment that has the place just above an edge.
+fn Coverage.search_above(self, edge: Edge<K>) -> Int {
+  claim 0 <= result < @segments.size
+  claim every index in 0..@segments.size {
+    edge.precedes(@segments[index].from) == (index > result)
+  }
+
+  // No edge is below the first segment.
+  @segments[1..].partition_point(segment => not edge.precedes(segment.from))
 }
 
 fn is_older(fetched_at: Moment?, time: Moment, with_holes: Bool) -> Bool {
@@ -84,6 +96,7 @@ spec fn Coverage.time_above(self, edge: Edge<K>) -> Moment? {
   @segments[@index_above(edge)].fetched_at
 }
 
+// What `search_above` finds, by looking at each segment in turn.
 spec fn Coverage.index_above(self, edge: Edge<K>) -> Int {
   claim 0 <= result < @segments.size
   claim every index in 0..@segments.size {

@@ -283,12 +283,7 @@ inline fn Coverage.indexes_in(self, window: Range<K>) -> (Int, Int) {
 
   claim every index in 0..result.1 { not window.to.precedes(@segments[index].from) }
 
-  first = if window.from is :start {
-    0
-  } else {
-    @segments[1..].partition_point(segment => not window.from.precedes(segment.from))
-  }
-
+  first = if window.from is :start { 0 } else { @search_above(window.from) }
   if window.to is :end { return (first, @segments.size) }
   (first, @segments.partition_point(segment => segment.from.precedes(window.to)))
 }

@@ -81,7 +81,7 @@ fn Coverage.end_of_newer(self, from: Edge<K>, time: Moment) -> Edge<K> {
     }
   }
 
-  first = @segments[1..].partition_point(segment => not from.precedes(segment.from))
+  first = @search_above(from)
   var end = first
   while end + 1 < @segments.size
       and not is_older(@segments[end].fetched_at, time, with_holes: true) {
@@ -131,7 +131,7 @@ fn Coverage.split_at(edit self, edge: Edge<K>) -> Int {
     if @divides_hole(other) { other == edge or (old self).divides_hole(other) }
   }
 
-  index = @segments[1..].partition_point(segment => not edge.precedes(segment.from))
+  index = @search_above(edge)
   if @segments[index].from == edge { return index }
 
   @segments.insert(index + 1, Segment { from: edge, fetched_at: @segments[index].fetched_at })
