@@ -50,20 +50,16 @@ pub fn Coverage.of(take fetches: List<Fetch<K>>) -> Coverage<K> {
     invariant coverage.has_whole_holes()
     invariant if every each in fetches { each.range.to is :end } { coverage.has_rising_times() }
 
-    coverage.add_past_newer(fetch.range, fetch.time)
+    // The ranges so far began no higher than this one, so from here upward the times only fall.
+    // Passing over what's as new leaves older segments, which `cover` joins. With `add` they'd stay
+    // apart, and each later range would visit them again.
+    rest = Range { from: coverage.end_of_newer(fetch.range.from, fetch.time), to: fetch.range.to }
+    spec before = coverage
+    if rest.from.precedes(rest.to) { coverage.cover(rest, fetch.time) }
+    prove coverage.is_renewed(before, fetch.range, fetch.time)
   }
 
   coverage
-}
-
-// Does the same even for a range with no room for a key, but passes over its first segments if
-// they're as new. In `Coverage.of` the rest are then all older, and so become one.
-fn Coverage.add_past_newer(edit self, range: Range<K>, time: Moment) {
-  claim @is_renewed(old self, range, time)
-  claim if (old self).has_whole_holes() { @has_whole_holes() }
-
-  rest = Range { from: @end_of_newer(range.from, time), to: range.to }
-  if rest.from.precedes(rest.to) { @cover(rest, time) }
 }
 
 // How far above an edge all was fetched at a time or later.
