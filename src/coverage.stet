@@ -9,8 +9,8 @@ import ./range { Edge, Range, are_apart, are_within, push_joining }
 // them. A segment with no time is a hole.
 type Segment<K: FeedKey> { from: Edge<K>, fetched_at: Moment? }
 
-// A range, and when a page spoke of it.
-pub data Fetch<K: FeedKey> { range: Range<K>, time: Moment }
+// A range whose keys all have one time.
+pub data DatedRange<K: FeedKey> { range: Range<K>, fetched_at: Moment }
 
 pub type Coverage<K: FeedKey> { segments: List<Segment<K>> } where segments.size > 0
   claim @segments[0].from is :start

@@ -53,11 +53,11 @@ type Key = Int where 0 <= it <= 12
 test "many ranges at once leave just the edges that adding the oldest first does" (
   ends: List<(Key, Key)>,
 ) {
-  var in_turn = Coverage<Int>.new(), fetches = List<Fetch<Int>>()
+  var in_turn = Coverage<Int>.new(), fetches = List<DatedRange<Int>>()
   for time, (a, b) in ends {
     range = Range.inclusive(Int(min(a, b)), Int(max(a, b)))
     in_turn.add(range, at(time))
-    fetches.push(Fetch { range, time: at(time) })
+    fetches.push(DatedRange { range, fetched_at: at(time) })
   }
 
   expect Coverage.of(each(fetches, fetches.reversed())).segments == in_turn.segments

@@ -3,7 +3,7 @@ part combining, planning, rebuilding, rows, saving
 part proofs/last_hole, proofs/nearest, proofs/same_rows, proofs/saved_pages
 
 import sorted { Entry, Iter, SortedMap }
-import ./coverage { Coverage, Fetch, Part, a_hole_is_in_both, same_holes, top_of }
+import ./coverage { Coverage, DatedRange, Part, a_hole_is_in_both, same_holes, top_of }
 import ./keys { FeedKey }
 import ./page { Item, Page, PageError }
 import ./range { Edge, Range, append_joining, are_apart, are_in_order, are_within }

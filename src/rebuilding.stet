@@ -94,14 +94,17 @@ fn coverage_of<K: FeedKey, V: Owned>(pages: [read Page<K, V>]) -> Coverage<K> {
 
   claim result.has_whole_holes()
 
-  Coverage.of(pages.map(page => Fetch { range: page.range, time: page.fetched_at }))
+  Coverage.of(pages.map(page => DatedRange { range: page.range, fetched_at: page.fetched_at }))
 }
 
 fn beyond_end_of<K: FeedKey, V: Owned>(pages: [read Page<K, V>]) -> Coverage<K> {
   claim every key: K { is_end_time(result.fetched_at(key), pages, key) }
   claim result.has_rising_times()
 
-  Coverage.of(pages.map(page => Fetch { range: page.beyond_end(), time: page.fetched_at }))
+  Coverage.of(pages.map(page => DatedRange {
+    range: page.beyond_end(),
+    fetched_at: page.fetched_at,
+  }))
 }
 
 // The items that no newer page overrules. Of two values for a key, the later page's is kept.

@@ -1,9 +1,6 @@
 // Turns a feed back into a short list of pages, to save in place of all that were added.
 part of feed
 
-// Neighboring covered keys that share a fetch time.
-type Stretch<K: FeedKey> { range: Range<K>, fetched_at: Moment }
-
 // The feed's contents as pages, in key order. `Feed.of` makes a feed from them that has the same
 // items, holes and fetch times, though it doesn't know which keys were deleted.
 //
@@ -103,7 +100,7 @@ fn Feed.push_end(self, edit list: PageList<K, V>, part: Part<K>) {
   list.push(Page { range, fetched_at, items: [], reached_end: true })
 }
 
-fn Feed.page_for<K: FeedKey, V: Owned + Copy>(self, stretch: Stretch<K>) -> Page<K, V> {
+fn Feed.page_for<K: FeedKey, V: Owned + Copy>(self, stretch: DatedRange<K>) -> Page<K, V> {
   claim identical(result.range, stretch.range) and result.fetched_at == stretch.fetched_at
   claim if @is_right_about(stretch) { @agrees_with(result) }
 
@@ -129,10 +126,10 @@ fn Feed.page_for<K: FeedKey, V: Owned + Copy>(self, stretch: Stretch<K>) -> Page
 }
 
 // The covered keys, in order, divided wherever there's a hole or their fetch time changes.
-fn Feed.stretches(self) -> List<Stretch<K>> {
+fn Feed.stretches(self) -> List<DatedRange<K>> {
   claim @has_stretches(result, below: :end)
 
-  var stretches = List<Stretch<K>>()
+  var stretches = List<DatedRange<K>>()
   segments = @coverage.parts(Range.all())
   for index, segment in segments {
     invariant @has_stretches(stretches, below: top_of(segments[..index], :start))
@@ -145,7 +142,7 @@ fn Feed.stretches(self) -> List<Stretch<K>> {
 
 // Adds the stretches of a range that has one time in `coverage`. Parts of it may since have been
 // found to be beyond the source's end, and then have that later time.
-fn Feed.push_covered(self, edit stretches: List<Stretch<K>>, range: Range<K>, time: Moment) {
+fn Feed.push_covered(self, edit stretches: List<DatedRange<K>>, range: Range<K>, time: Moment) {
   spec is_next = @has_stretches(old stretches, below: range.from)
     and not range.to.precedes(range.from)
     and @coverage.is_right_about(Part { range, fetched_at: time })
@@ -157,7 +154,7 @@ fn Feed.push_covered(self, edit stretches: List<Stretch<K>>, range: Range<K>, ti
       @has_stretches(stretches, below: top_of(parts[..index], range.from))
     }
 
-    next = Stretch { range: part.range, fetched_at: max(time, part.fetched_at else time) }
+    next = DatedRange { range: part.range, fetched_at: max(time, part.fetched_at else time) }
     prove if is_next { @is_right_about(next) }
     @push_stretch(edit stretches, next)
   }
@@ -165,7 +162,7 @@ fn Feed.push_covered(self, edit stretches: List<Stretch<K>>, range: Range<K>, ti
 
 // Adds a stretch above the others, or joins it to the last. One with no room for a key joins its
 // neighbor whatever its time is, since leaving it out could move a hole's edge.
-fn Feed.push_stretch(self, edit stretches: List<Stretch<K>>, next: Stretch<K>) {
+fn Feed.push_stretch(self, edit stretches: List<DatedRange<K>>, next: DatedRange<K>) {
   claim if @has_stretches(old stretches, below: next.range.from) and @is_right_about(next) {
     @has_stretches(stretches, below: next.range.to)
   }

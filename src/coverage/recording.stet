@@ -25,7 +25,7 @@ pub fn Coverage.add(edit self, range: Range<K>, time: Moment) {
 
 // Records many ranges, in any order. They go in by their lower edges, so that the only segments
 // above each are from ranges that overlap it.
-pub fn Coverage.of(take fetches: List<Fetch<K>>) -> Coverage<K> {
+pub fn Coverage.of(take fetches: List<DatedRange<K>>) -> Coverage<K> {
   claim every key: K { result.is_newest_of(old fetches, key) }
   claim every edge: Edge<K> {
     result.spans(edge) == any fetch in old fetches { fetch.range.spans(edge) }
@@ -53,10 +53,14 @@ pub fn Coverage.of(take fetches: List<Fetch<K>>) -> Coverage<K> {
     // The ranges so far began no higher than this one, so from here upward the times only fall.
     // Passing over what's as new leaves older segments, which `cover` joins. With `add` they'd stay
     // apart, and each later range would visit them again.
-    rest = Range { from: coverage.end_of_newer(fetch.range.from, fetch.time), to: fetch.range.to }
+    rest = Range {
+      from: coverage.end_of_newer(fetch.range.from, fetch.fetched_at),
+      to: fetch.range.to,
+    }
+
     spec before = coverage
-    if rest.from.precedes(rest.to) { coverage.cover(rest, fetch.time) }
-    prove coverage.is_renewed(before, fetch.range, fetch.time)
+    if rest.from.precedes(rest.to) { coverage.cover(rest, fetch.fetched_at) }
+    prove coverage.is_renewed(before, fetch.range, fetch.fetched_at)
   }
 
   coverage
@@ -179,10 +183,10 @@ fn Coverage.join(edit self, first: Int, end: Int) {
 }
 
 // Whether a key has the time of the newest fetch that has it, or none if no fetch does.
-pub spec fn Coverage.is_newest_of(self, fetches: [Fetch<K>], key: K) -> Bool {
+pub spec fn Coverage.is_newest_of(self, fetches: [DatedRange<K>], key: K) -> Bool {
   if @fetched_at(key) is some(time) {
-    (any fetch in fetches { fetch.range.has(key) and fetch.time == time })
-      and not any fetch in fetches { fetch.range.has(key) and fetch.time > time }
+    (any fetch in fetches { fetch.range.has(key) and fetch.fetched_at == time })
+      and not any fetch in fetches { fetch.range.has(key) and fetch.fetched_at > time }
   } else {
     not any fetch in fetches { fetch.range.has(key) }
   }

@@ -3,7 +3,7 @@
 part of feed
 
 // Whether each page that has room for a key is for one of the stretches.
-spec fn are_for<K: FeedKey, V: Owned>(pages: [Page<K, V>], stretches: [Stretch<K>]) -> Bool {
+spec fn are_for<K: FeedKey, V: Owned>(pages: [Page<K, V>], stretches: [DatedRange<K>]) -> Bool {
   every page in pages {
     page.range.is_empty() or any stretch in stretches {
       identical(stretch.range, page.range) and stretch.fetched_at == page.fetched_at
@@ -47,7 +47,7 @@ proof fn Feed.one_more_page(
 }
 
 // No key is covered between a stretch and the one below it, or beyond the outermost.
-proof fn Feed.a_hole_is_between(self, stretches: [Stretch<K>], index: Int, gap: Range<K>) {
+proof fn Feed.a_hole_is_between(self, stretches: [DatedRange<K>], index: Int, gap: Range<K>) {
   require @has_stretches(stretches, below: :end), 0 <= index <= stretches.size
   require gap.from == if index == 0 { :start } else { stretches[index - 1].range.to }
   require gap.to == if index == stretches.size { :end } else { stretches[index].range.from }
@@ -73,7 +73,7 @@ spec fn Feed.is_in_a_hole(self, part: Part<K>) -> Bool {
 }
 
 // Whether the stretches have just the covered keys below an edge, each with its fetch time.
-spec fn Feed.has_stretches(self, stretches: [Stretch<K>], below: Edge<K>) -> Bool {
+spec fn Feed.has_stretches(self, stretches: [DatedRange<K>], below: Edge<K>) -> Bool {
   are_right = every stretch in stretches {
     @is_right_about(stretch) and not below.precedes(stretch.range.to)
   }
@@ -85,22 +85,24 @@ spec fn Feed.has_stretches(self, stretches: [Stretch<K>], below: Edge<K>) -> Boo
   }
 
   are_right and are_complete and every i, stretch in stretches {
-    every j in 0..i { stretches[j].is_apart_from(stretch) }
+    every j in 0..i { is_apart_from(stretches[j], stretch) }
   }
 }
 
-spec fn Feed.is_right_about(self, stretch: Stretch<K>) -> Bool {
+spec fn Feed.is_right_about(self, stretch: DatedRange<K>) -> Bool {
   not stretch.range.to.precedes(stretch.range.from) and every key: K {
     if stretch.range.has(key) { @fetched_at(key) == stretch.fetched_at }
   }
 }
 
-// Whether the other stretch is higher, and couldn't be joined to this one.
-spec fn Stretch.is_apart_from(self, other: Stretch<K>) -> Bool {
-  gap = Range { from: @range.to, to: other.range.from }
+// Whether the second stretch is higher, and couldn't be joined to the first.
+spec fn is_apart_from<K: FeedKey>(low: DatedRange<K>, high: DatedRange<K>) -> Bool {
+  gap = Range { from: low.range.to, to: high.range.from }
   not gap.to.precedes(gap.from)
     and (not gap.is_empty()
-      or (@fetched_at != other.fetched_at and not @range.is_empty() and not other.range.is_empty()))
+      or (low.fetched_at != high.fetched_at
+        and not low.range.is_empty()
+        and not high.range.is_empty()))
 }
 
 // Whether two feeds agree about a key, in all that decides what a later page does to it.
