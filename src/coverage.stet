@@ -1,11 +1,17 @@
-// Records which keys have been fetched, and how recently.
+// A coverage records dated ranges, and gives each key the time of the newest one that has it. A key
+// that one has is covered, and the others are in holes.
+//
+// A feed has two. Its `coverage` records the pages' ranges, so those holes are the ones that a
+// reader sees. Its `beyond_end` records the ranges that pages found to be above the source's end.
+// Each of those runs to `:end`, so its times rise with the keys, and a hole there only means that
+// no page has ended below it.
 part coverage/reading, coverage/recording
 part proofs/same_holes, proofs/segments
 
 import ./keys { FeedKey }
 import ./range { Edge, Range, are_apart, are_within, push_joining }
 
-// The keys from one edge up to the next segment's, and the time of the newest page that covers
+// The keys from one edge up to the next segment's, and the time of the newest range that has
 // them. A segment with no time is a hole.
 type Segment<K: FeedKey> { from: Edge<K>, fetched_at: Moment? }
 
@@ -27,7 +33,7 @@ pub fn Coverage.new() -> Coverage<K> {
   Coverage { segments: [Segment { from: :start, fetched_at: none }] }
 }
 
-// The time of the newest page that covers the key, or none if no page does.
+// The time of the newest range that has the key, or none if no range does.
 pub fn Coverage.fetched_at(self, key: K) -> Moment? { @segments[@index_of(key)].fetched_at }
 
 // The same for the place just above an edge.
@@ -65,19 +71,20 @@ fn Coverage.search_above(self, edge: Edge<K>) -> Int {
   @segments[1..].partition_point(segment => not edge.precedes(segment.from))
 }
 
+// Whether a segment's time is before another. `with_holes` is the answer for a hole.
 fn is_older(fetched_at: Moment?, time: Moment, with_holes: Bool) -> Bool {
   if fetched_at is some(newest) { newest < time } else { with_holes }
 }
 
-// Every edge but the first came from a page, and so has covered keys on one side. That's why two
-// holes are never neighbors. It's false partway through `add`.
+// Every edge but the first came from a range, and so is covered on one side. That's why two holes
+// are never neighbors. It's false partway through `cover`.
 pub spec fn Coverage.has_whole_holes(self) -> Bool {
   every i in 1..@segments.size {
     @segments[i - 1].fetched_at is not none or @segments[i].fetched_at is not none
   }
 }
 
-// Whether all that's above a covered place is covered too, and no older.
+// Whether all that's above a covered place is covered too, and no older, as in `beyond_end`.
 pub spec fn Coverage.has_rising_times(self) -> Bool {
   every low: Edge<K> {
     every high: Edge<K> {

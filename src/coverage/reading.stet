@@ -72,7 +72,7 @@ pub spec fn top_of<K: FeedKey>(parts: [Part<K>], from: Edge<K>) -> Edge<K> {
   if parts.size == 0 { from } else { parts[parts.size - 1].range.to }
 }
 
-// The parts of a window that no page covers, in key order.
+// The parts of a window that aren't covered, in key order.
 pub fn Coverage.holes(self, window: Range<K>) -> List<Range<K>> {
   claim every key: K {
     result.any(hole => hole.has(key)) == (window.has(key) and @fetched_at(key) is none)
@@ -170,8 +170,8 @@ pub fn Coverage.last_hole_from(self) -> read Edge<K> {
   @segments[@segments.size - 1].from
 }
 
-// The parts of a window that were last fetched before a time, or with `with_holes`, that haven't
-// been fetched since. They're in key order, and neighbors are joined.
+// The parts of a window whose time is before this one, and with `with_holes`, its holes too.
+// They're in key order, and neighbors are joined.
 pub fn Coverage.older_parts(
   self,
   window: Range<K>,
@@ -246,8 +246,8 @@ pub fn Coverage.has_older(self, window: Range<K>, time: Moment) -> Bool {
   false
 }
 
-// The edge above which all was fetched at a time or later, if each range that was added ran to the
-// end. The times then rise with the keys.
+// The edge above which every key has this time or a later one. It's for a coverage whose times rise
+// with the keys, as those of `beyond_end` do.
 pub fn Coverage.edge_since(self, time: Moment) -> Edge<K> {
   claim if @has_rising_times() {
     every key: K {

@@ -1,7 +1,7 @@
 // Records ranges in a coverage, one at a time or many at once.
 part of coverage
 
-// Records that a range was fetched at a time. Keys that were fetched more recently keep their time.
+// Records one more range. Keys that already have a later time keep it.
 pub fn Coverage.add(edit self, range: Range<K>, time: Moment) {
   claim every key: K {
     before = (old self).fetched_at(key)
@@ -66,7 +66,7 @@ pub fn Coverage.of(take fetches: List<DatedRange<K>>) -> Coverage<K> {
   coverage
 }
 
-// How far above an edge all was fetched at a time or later.
+// How far above an edge everything has a time that's at least this one.
 fn Coverage.end_of_newer(self, from: Edge<K>, time: Moment) -> Edge<K> {
   claim not result.precedes(from)
   claim every key: K {
@@ -112,7 +112,7 @@ fn Coverage.cover(edit self, range: Range<K>, time: Moment) {
     }
   }
 
-  // Otherwise each refresh of a range would visit the edges of all the pages that it has overruled.
+  // Otherwise recording a range again would visit the edges of all those that it has overruled.
   if end - first > 1 and @segments[first..end].all(segment => segment.fetched_at == time) {
     @join(first, end)
   }
@@ -162,7 +162,7 @@ fn Coverage.renew(edit self, first: Int, end: Int, time: Moment) {
   }
 }
 
-// Makes one segment of a run that was all fetched at the same time.
+// Makes one segment of several that have the same time.
 fn Coverage.join(edit self, first: Int, end: Int) {
   require 0 <= first < end < @segments.size
   spec has_one_time = every index in first..end {
