@@ -191,6 +191,52 @@ fn Feed.candidates(
   candidates
 }
 
+// The runs of keys in a window that are stale or in a hole, in key order.
+fn Feed.due_runs(self, window: Range<K>, cutoff: Moment?) -> List<Range<K>> {
+  claim every key: K {
+    result.any(run => run.has(key)) == (window.has(key) and @is_due(key, cutoff))
+  }
+
+  claim are_in_order(result)
+  claim are_within(result, window)
+  claim if cutoff is none { result == @holes(window) }
+  claim are_apart(result) or result == @holes(window)
+
+  // Without a cutoff, nothing can be stale.
+  time = cutoff else return @holes(window)
+
+  // If nothing is stale, the requests have to be the very same as without a cutoff. The joining
+  // below could move a hole's edge, by taking in an old gap that has no room for a key.
+  (below_end, above_end) = @split_at_end(window, time)
+  if not @coverage.has_older(below_end, time) { return @holes(window) }
+
+  // A page has refreshed all that's covered in `above_end`, however old it is in `coverage`. So
+  // only the holes are due there.
+  var runs = @coverage.older_parts(below_end, time, with_holes: true)
+  holes = @holes(above_end)
+  prove every key: K {
+    if below_end.has(key) { runs.any(run => run.has(key)) == @is_due(key, cutoff) }
+  }
+
+  prove every key: K {
+    if above_end.has(key) { holes.any(hole => hole.has(key)) == @is_due(key, cutoff) }
+  }
+
+  prove every key: K {
+    (runs.any(run => run.has(key)) or holes.any(hole => hole.has(key)))
+      == (window.has(key) and @is_due(key, cutoff))
+  }
+
+  prove are_within(holes, above_end) and are_in_order(holes)
+  prove are_within(runs, window) and are_within(holes, window)
+  prove every run in runs {
+    every hole in holes { not hole.from.precedes(run.to) }
+  }
+
+  append_joining(edit runs, holes)
+  runs
+}
+
 // The first `count` requests for the runs on one side of the reader, yet to be measured.
 fn Feed.first_candidates(
   self,
