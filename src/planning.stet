@@ -29,19 +29,14 @@ pub fn Feed.next_requests(
   // Nothing that's fresh is fetched again, and nothing that's due is overlooked.
   claim every request in result {
     every key: K {
-      if request.range.has(key) {
-        (window.has(key) and @is_due(key, cutoff))
-          or (@status(key) == :unknown and request.range.to is :end and window.from.is_below(key))
-      }
+      if request.range.has(key) { @may_ask_for(key, request, window, cutoff) }
     }
   }
 
   claim if count > 0 and result.is_empty() {
     every key: K {
       if window.has(key) and @is_due(key, cutoff) {
-        not include_end
-          and (position is :end or position.is_below(key))
-          and every higher: K { higher < key or @status(higher) == :unknown }
+        @is_left_for_the_poll(key, position, include_end)
       }
     }
   }
@@ -450,6 +445,26 @@ type Candidate<K: FeedKey> { distance: Int, request: Request<K> }
 // Whether a key is stale or in a hole.
 pub spec fn Feed.is_due(self, key: K, cutoff: Moment?) -> Bool {
   @status(key) == :unknown or (cutoff is some(time) and @is_stale(key, time))
+}
+
+// Whether a key is due and in the window, or is in a hole above the window's bottom and the request
+// runs to the end.
+spec fn Feed.may_ask_for(
+  self,
+  key: K,
+  request: Request<K>,
+  window: Range<K>,
+  cutoff: Moment?,
+) -> Bool {
+  (window.has(key) and @is_due(key, cutoff))
+    or (@status(key) == :unknown and request.range.to is :end and window.from.is_below(key))
+}
+
+// Whether a key is in the last hole, and `include_end` leaves out the request that would have it.
+spec fn Feed.is_left_for_the_poll(self, key: K, position: Edge<K>, include_end: Bool) -> Bool {
+  not include_end
+    and (position is :end or position.is_below(key))
+    and every higher: K { higher < key or @status(higher) == :unknown }
 }
 
 // Whether a request is for one of the runs that lie in its direction from the reader, and isn't

@@ -1,23 +1,6 @@
 // The lemmas about which keys a request has, and which requests run to the end.
 part of feed
 
-spec fn Feed.may_ask_for(
-  self,
-  key: K,
-  request: Request<K>,
-  window: Range<K>,
-  cutoff: Moment?,
-) -> Bool {
-  (window.has(key) and @is_due(key, cutoff))
-    or (@status(key) == :unknown and request.range.to is :end and window.from.is_below(key))
-}
-
-spec fn Feed.is_left_for_the_poll(self, key: K, position: Edge<K>, include_end: Bool) -> Bool {
-  not include_end
-    and (position is :end or position.is_below(key))
-    and every higher: K { higher < key or @status(higher) == :unknown }
-}
-
 proof fn a_wanted_request_is_due<K: FeedKey, V: Owned>(
   feed: Feed<K, V>,
   request: Request<K>,
