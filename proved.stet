@@ -1,7 +1,7 @@
 // The rules in SPEC.md and NOTES.md, as laws about any pages. Users cannot import this file.
 import ./patchwork { Edge, Feed, FeedKey, Item, Page, PageError, Range, Request }
 import ./src/feed as feeds {
-  a_due_key_is_wanted, a_request_overlaps_no_page, a_request_stops_below_the_last_hole,
+  Query, a_due_key_is_wanted, a_request_overlaps_no_page, a_request_stops_below_the_last_hole,
   rebuilding_loses_nothing, reflections_agree, reflects_in_any_order, reflects_one_more, same_rows,
   when_a_request_runs_to_the_end,
 }
@@ -385,8 +385,9 @@ pub proof fn only_the_last_hole_is_fetched_to_the_end<K: FeedKey, V: Owned + Cop
   if Feed.of(pages) returns feed
       and feed.next_requests(position, count, window, include_end) returns requests
       and requests.has(request) {
-    when_a_request_runs_to_the_end(feed, pages, request, position, window, include_end)
-    a_request_overlaps_no_page(feed, pages, request, position, window, include_end)
+    spec query = Query { position, window, include_end }
+    when_a_request_runs_to_the_end(feed, pages, request, query)
+    a_request_overlaps_no_page(feed, pages, request, query)
   }
 }
 
@@ -419,9 +420,8 @@ pub proof fn following_requests_never_hides_a_later_message<K: FeedKey, V: Owned
   if Feed.of(pages) returns feed
       and feed.next_requests(position, count, window, include_end, cutoff) returns requests
       and requests.has(request) {
-    a_request_stops_below_the_last_hole(
-      feed, pages, request, position, window, include_end, cutoff, key,
-    )
+    spec query = Query { position, window, include_end, cutoff }
+    a_request_stops_below_the_last_hole(feed, pages, request, query, key)
   }
 }
 
@@ -465,7 +465,7 @@ pub proof fn no_stale_key_is_overlooked<K: FeedKey, V: Owned + Copy>(
   }
 
   if feed.next_requests(position, count, window, include_end, cutoff) returns _ {
-    a_due_key_is_wanted(feed, key, position, window, include_end, cutoff)
+    a_due_key_is_wanted(feed, key, Query { position, window, include_end, cutoff })
   }
 }
 
@@ -492,9 +492,8 @@ pub proof fn a_run_into_the_last_hole_is_fetched_to_the_end<K: FeedKey, V: Owned
   if Feed.of(pages) returns feed
       and feed.next_requests(position, count, window, include_end, cutoff) returns requests
       and requests.has(request) {
-    a_request_stops_below_the_last_hole(
-      feed, pages, request, position, window, include_end, cutoff, key,
-    )
+    spec query = Query { position, window, include_end, cutoff }
+    a_request_stops_below_the_last_hole(feed, pages, request, query, key)
   }
 }
 

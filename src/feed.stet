@@ -1,5 +1,5 @@
 // A feed's state, and the ways to read it.
-part combining, planning, rebuilding, rows, saving
+part caller_terms, combining, planning, rebuilding, rows, saving
 part proofs/last_hole, proofs/nearest, proofs/same_rows, proofs/saved_pages
 
 import sorted { Entry, Iter, SortedMap }

@@ -24,158 +24,163 @@ pub fn Feed.next_requests(
   include_end: Bool = true,
   cutoff: Moment? = none,
 ) -> List<Request<K>> {
+  spec asked = Query { position, window, include_end, cutoff }
   claim result.size <= count
 
   // Nothing that's fresh is fetched again, and nothing that's due is overlooked.
   claim every request in result {
     every key: K {
-      if request.range.has(key) { @may_ask_for(key, request, window, cutoff) }
+      if request.range.has(key) { @may_ask_for(key, request, asked) }
     }
   }
 
   claim if count > 0 and result.is_empty() {
     every key: K {
-      if window.has(key) and @is_due(key, cutoff) {
-        @is_left_for_the_poll(key, position, include_end)
-      }
+      if window.has(key) and @is_due(key, cutoff) { @is_left_for_the_poll(key, asked) }
     }
   }
 
   // Each asks for all of a run on one side of the reader, going away from them.
-  claim every request in result {
-    @is_wanted_with(request, position, window, include_end, cutoff)
-  }
+  claim every request in result { @wants(request, asked) }
 
   // Without a cutoff, that's all of one hole.
   claim if cutoff is none {
     every request in result { @is_for_a_hole(request, position, window, include_end) }
   } by {
     prove every request in result { @is_for_a_hole(request, position, window, include_end) } by {
-      a_hole_is_wanted_whole(self, request, position, window, include_end)
+      a_hole_is_wanted_whole(self, request, asked)
     }
   }
 
   // They're nearest first, and a run is left out only if `count` others are nearer.
   claim every i, request in result {
-    every j in 0..i { @is_nearer(result[j], request, position, window) }
+    every j in 0..i { @comes_first(result[j], request, asked) }
   }
 
   claim every other: Request<K> {
-    if @is_wanted_with(other, position, window, include_end, cutoff) and not result.has(other) {
-      result.size == count
-        and every request in result { @is_nearer(request, other, position, window) }
+    if @wants(other, asked) and not result.has(other) {
+      result.size == count and every request in result { @comes_first(request, other, asked) }
     }
   }
 
-  above = @candidates(position, :ascending, count, window, include_end, cutoff)
-  below = @candidates(position, :descending, count, window, include_end, cutoff)
+  query = Query { position, window, include_end, cutoff }
+  above = @candidates(query, :ascending, count)
+  below = @candidates(query, :descending, count)
   spec above_all = above
   chosen = nearest(above, below, count)
   requests = chosen.map(candidate => candidate.request)
   prove every candidate in chosen {
-    @is_measured(candidate, position, window, include_end, cutoff)
-      and requests.has(candidate.request)
+    @is_measured(candidate, query) and requests.has(candidate.request)
   }
 
   prove every other: Request<K> {
-    if @is_wanted_with(other, position, window, include_end, cutoff) and not requests.has(other) {
+    if @wants(other, query) and not requests.has(other) {
       chosen.size == count
-        and every candidate in chosen { @is_nearer(candidate.request, other, position, window) }
+        and every candidate in chosen { @comes_first(candidate.request, other, query) }
     }
   } by {
     spec side = if other.direction == :ascending { above_all } else { below }
-    one_left_out_is_farther(self, chosen, side, count, other, position, window)
+    one_left_out_is_farther(self, chosen, side, count, other, query)
   }
 
   prove every request in requests {
     every key: K {
-      if request.range.has(key) { @may_ask_for(key, request, window, cutoff) }
+      if request.range.has(key) { @may_ask_for(key, request, query) }
     }
   } by {
-    a_wanted_request_is_due(self, request, position, window, include_end, cutoff)
+    a_wanted_request_is_due(self, request, query)
   }
 
-  proof if count > 0 and requests.is_empty() {
-    only_the_poll_is_left(self, position, window, include_end, cutoff)
-  }
+  proof if count > 0 and requests.is_empty() { only_the_poll_is_left(self, query) }
 
   requests
 }
 
-// The first `count` requests in one direction from the reader, with their distances.
-fn Feed.candidates(
-  self,
-  position: Edge<K>,
-  direction: Direction,
-  count: Size,
-  window: Range<K>,
-  include_end: Bool,
-  cutoff: Moment?,
-) -> List<Candidate<K>> {
-  claim @due_runs(side_of(position, direction, window), cutoff) returns _
-  claim is_one_side(result, direction)
-  claim result.size <= count
-  claim every candidate in result {
-    @is_measured(candidate, position, window, include_end, cutoff)
+// The arguments of `next_requests` that decide which requests there are, and in what order.
+pub data Query<K: FeedKey> {
+  position: read Edge<K>,
+  window: read Range<K>,
+  include_end: Bool = true,
+  cutoff: Moment? = none,
+}
+
+// The part of the window that's in one direction from the reader.
+fn Query.side(self, direction: Direction) -> Range<K> {
+  claim every key: K {
+    result.has(key) == (@window.has(key) and @position.is_below(key) == (direction == :ascending))
   }
 
+  match direction {
+    :ascending => Range { from: @position, to: :end }.intersection(@window)
+    :descending => Range { from: :start, to: @position }.intersection(@window)
+  }
+}
+
+// The keys between the reader and the beginning of a request.
+fn Query.way_to(self, request: Request<K>) -> Range<K> {
+  match request.direction {
+    :ascending => Range { from: @position, to: request.range.from }
+    :descending => Range { from: request.range.to, to: @position }
+  }
+}
+
+// The first `count` requests in one direction from the reader, with their distances.
+fn Feed.candidates(self, query: Query<K>, direction: Direction, count: Size) -> List<Candidate<K>> {
+  claim @due_runs(query.side(direction), query.cutoff) returns _
+  claim is_one_side(result, direction)
+  claim result.size <= count
+  claim every candidate in result { @is_measured(candidate, query) }
+
   claim every other: Request<K> {
-    if other.direction == direction
-        and @is_wanted_with(other, position, window, include_end, cutoff) {
+    if other.direction == direction and @wants(other, query) {
       (any candidate in result { candidate.request == other })
         or (result.size == count
-          and every candidate in result { @is_nearer(candidate.request, other, position, window) })
+          and every candidate in result { @comes_first(candidate.request, other, query) })
     }
   }
 
-  runs = @due_runs(side_of(position, direction, window), cutoff)
-  var candidates = @first_candidates(runs, position, direction, count, include_end)
+  runs = @due_runs(query.side(direction), query.cutoff)
+  var candidates = @first_candidates(runs, query, direction, count)
   farthest = candidates.last() else return candidates
 
   // A run may have thousands of holes, so this lists only those that are on the way.
-  holes = if cutoff is none {
+  holes = if query.cutoff is none {
     runs
   } else {
-    @holes(way_to(farthest.request, position).intersection(window))
+    @holes(query.way_to(farthest.request).intersection(query.window))
   }
 
   spec unfinished = candidates
-  prove every candidate in unfinished {
-    @is_wanted_with(candidate.request, position, window, include_end, cutoff)
-  }
+  prove every candidate in unfinished { @wants(candidate.request, query) }
 
   prove every candidate in unfinished {
     holes_passed(holes, candidate.request)
-      == holes_passed(@holes(side_of(position, direction, window)), candidate.request)
+      == holes_passed(@holes(query.side(direction)), candidate.request)
   } by {
-    if cutoff is not none {
-      later_runs_are_farther(
-        self, candidate.request, farthest.request, position, window, include_end, cutoff,
-      )
-      only_holes_on_the_way_count(self, candidate.request, farthest.request, position, window)
+    if query.cutoff is not none {
+      later_runs_are_farther(self, candidate.request, farthest.request, query)
+      only_holes_on_the_way_count(self, candidate.request, farthest.request, query)
     }
   }
 
-  @measure(edit candidates, holes, position)
-  prove every candidate in candidates {
-    @is_measured(candidate, position, window, include_end, cutoff)
-  }
+  @measure(edit candidates, holes, query)
+  prove every candidate in candidates { @is_measured(candidate, query) }
 
   prove every candidate in candidates {
     every other: Request<K> {
       if other.direction == direction
-          and @is_wanted_with(other, position, window, include_end, cutoff)
+          and @wants(other, query)
           and wins_tie(candidate.request, other) {
-        @is_nearer(candidate.request, other, position, window)
+        @comes_first(candidate.request, other, query)
       }
     }
   } by {
-    later_runs_are_no_nearer(self, candidate.request, position, window, include_end, cutoff)
+    later_runs_are_no_nearer(self, candidate.request, query)
   }
 
   prove every i, candidate in candidates {
     every j in 0..i {
-      @is_nearer(candidates[j].request, candidate.request, position, window)
+      @comes_first(candidates[j].request, candidate.request, query)
     }
   }
 
@@ -236,16 +241,14 @@ fn Feed.due_runs(self, window: Range<K>, cutoff: Moment?) -> List<Range<K>> {
 fn Feed.first_candidates(
   self,
   runs: [Range<K>],
-  position: Edge<K>,
+  query: Query<K>,
   direction: Direction,
   count: Size,
-  include_end: Bool,
 ) -> List<Candidate<K>> {
   claim result.size <= count
   claim every candidate in result {
-    not candidate.request.range.is_empty() and any run in runs {
-      candidate.request == @request_for(run, position, direction, include_end)
-    }
+    not candidate.request.range.is_empty()
+      and any run in runs { candidate.request == @request_for(run, query, direction) }
   }
 
   claim if are_in_order(runs) {
@@ -256,7 +259,7 @@ fn Feed.first_candidates(
 
   claim if are_in_order(runs) {
     every run in runs {
-      other = @request_for(run, position, direction, include_end)
+      other = @request_for(run, query, direction)
       other.range.is_empty()
         or (any candidate in result { candidate.request == other })
         or (result.size == count
@@ -268,7 +271,7 @@ fn Feed.first_candidates(
   for step in 0..runs.size {
     invariant if are_in_order(runs) {
       every at, run in runs {
-        other = @request_for(run, position, direction, include_end)
+        other = @request_for(run, query, direction)
         if (if direction == :ascending { at } else { runs.size - 1 - at }) < step {
           other.range.is_empty() or any candidate in candidates { candidate.request == other }
         } else {
@@ -279,7 +282,7 @@ fn Feed.first_candidates(
 
     if candidates.size == count { break }
     run = runs[if direction == :ascending { step } else { runs.size - 1 - step }]
-    request = @request_for(run, position, direction, include_end)
+    request = @request_for(run, query, direction)
     if not request.range.is_empty() { candidates.push(Candidate { distance: 0, request }) }
   }
 
@@ -287,22 +290,17 @@ fn Feed.first_candidates(
 }
 
 // Sets each candidate's distance, given the holes on the way to the farthest.
-inline fn Feed.measure(
-  self,
-  edit candidates: [Candidate<K>],
-  holes: [Range<K>],
-  position: Edge<K>,
-) {
+inline fn Feed.measure(self, edit candidates: [Candidate<K>], holes: [Range<K>], query: Query<K>) {
   claim if are_in_order(holes) {
     every i, before in old candidates {
       candidates[i].request == before.request
         and candidates[i].distance
-          == holes_passed(holes, before.request) + @count_in(way_to(before.request, position))
+          == holes_passed(holes, before.request) + @count_in(query.way_to(before.request))
     }
   }
 
   for edit candidate in candidates {
-    way = way_to(candidate.request, position)
+    way = query.way_to(candidate.request)
     proof entries_are_counted(self, way)
     candidate.distance = count_passed(holes, candidate.request) + @entries_in(way).count()
   }
@@ -344,29 +342,23 @@ fn count_passed<K: FeedKey>(holes: [Range<K>], request: Request<K>) -> Size {
 //
 // A window's top may be above a growing source's newest key. If it bounded a request for the last
 // hole, the answer would cover the keys of messages that are still to come.
-fn Feed.request_for(
-  self,
-  run: Range<K>,
-  position: Edge<K>,
-  direction: Direction,
-  include_end: Bool,
-) -> Request<K> {
-  // `is_wanted_with` is stated with this function, so it says for itself that only keys of the last
-  // hole are added to the run or taken from it.
+fn Feed.request_for(self, run: Range<K>, query: Query<K>, direction: Direction) -> Request<K> {
+  // `wants` is stated with this function, so it says for itself that only keys of the last hole are
+  // added to the run or taken from it.
   claim result.direction == direction and result.range.from == run.from
-  claim result.range.to == run.to or direction == :ascending or position is :end
+  claim result.range.to == run.to or direction == :ascending or query.position is :end
   claim result.range.to == run.to
-    or if include_end {
+    or if query.include_end {
       result.range.to is :end
     } else {
       result.range.to == @coverage.last_hole_from()
     }
 
   last_hole_from = @coverage.last_hole_from()
-  is_open = (direction == :ascending or position is :end)
+  is_open = (direction == :ascending or query.position is :end)
     and last_hole_from.precedes(run.to)
     and not Range { from: last_hole_from, to: run.to }.is_empty()
-  to: Edge<K> = if not is_open { run.to } else if include_end { :end } else { last_hole_from }
+  to: Edge<K> = if not is_open { run.to } else if query.include_end { :end } else { last_hole_from }
   Request { range: Range { from: run.from, to }, direction }
 }
 
@@ -420,26 +412,6 @@ fn nearest<K: FeedKey>(
   both
 }
 
-// The part of a window that's in one direction from the reader.
-fn side_of<K: FeedKey>(position: Edge<K>, direction: Direction, window: Range<K>) -> Range<K> {
-  claim every key: K {
-    result.has(key) == (window.has(key) and position.is_below(key) == (direction == :ascending))
-  }
-
-  match direction {
-    :ascending => Range { from: position, to: :end }.intersection(window)
-    :descending => Range { from: :start, to: position }.intersection(window)
-  }
-}
-
-// The keys between the reader and the beginning of a request.
-fn way_to<K: FeedKey>(request: Request<K>, position: Edge<K>) -> Range<K> {
-  match request.direction {
-    :ascending => Range { from: position, to: request.range.from }
-    :descending => Range { from: request.range.to, to: position }
-  }
-}
-
 type Candidate<K: FeedKey> { distance: Int, request: Request<K> }
 
 // Whether a key is stale or in a hole.
@@ -449,49 +421,25 @@ pub spec fn Feed.is_due(self, key: K, cutoff: Moment?) -> Bool {
 
 // Whether a key is due and in the window, or is in a hole above the window's bottom and the request
 // runs to the end.
-spec fn Feed.may_ask_for(
-  self,
-  key: K,
-  request: Request<K>,
-  window: Range<K>,
-  cutoff: Moment?,
-) -> Bool {
-  (window.has(key) and @is_due(key, cutoff))
-    or (@status(key) == :unknown and request.range.to is :end and window.from.is_below(key))
+spec fn Feed.may_ask_for(self, key: K, request: Request<K>, query: Query<K>) -> Bool {
+  (query.window.has(key) and @is_due(key, query.cutoff))
+    or (@status(key) == :unknown and request.range.to is :end and query.window.from.is_below(key))
 }
 
 // Whether a key is in the last hole, and `include_end` leaves out the request that would have it.
-spec fn Feed.is_left_for_the_poll(self, key: K, position: Edge<K>, include_end: Bool) -> Bool {
-  not include_end
-    and (position is :end or position.is_below(key))
+spec fn Feed.is_left_for_the_poll(self, key: K, query: Query<K>) -> Bool {
+  not query.include_end
+    and (query.position is :end or query.position.is_below(key))
     and every higher: K { higher < key or @status(higher) == :unknown }
 }
 
 // Whether a request is for one of the runs that lie in its direction from the reader, and isn't
 // left out for being all in the last hole.
-pub spec fn Feed.is_wanted_with(
-  self,
-  request: Request<K>,
-  position: Edge<K>,
-  window: Range<K>,
-  include_end: Bool,
-  cutoff: Moment?,
-) -> Bool {
+spec fn Feed.wants(self, request: Request<K>, query: Query<K>) -> Bool {
   not request.range.is_empty()
-    and any run in @due_runs(side_of(position, request.direction, window), cutoff) {
-      request == @request_for(run, position, request.direction, include_end)
+    and any run in @due_runs(query.side(request.direction), query.cutoff) {
+      request == @request_for(run, query, request.direction)
     }
-}
-
-// The same without a cutoff, when the runs are the holes.
-pub spec fn Feed.is_wanted(
-  self,
-  request: Request<K>,
-  position: Edge<K>,
-  window: Range<K>,
-  include_end: Bool,
-) -> Bool {
-  @is_wanted_with(request, position, window, include_end, cutoff: none)
 }
 
 // Whether a request is for all of a hole in its direction, and for more only if it runs to the end.
@@ -503,20 +451,14 @@ pub spec fn Feed.is_for_a_hole(
   include_end: Bool,
 ) -> Bool {
   (include_end or request.range.to is not :end)
-    and any hole in @holes(side_of(position, request.direction, window)) {
+    and any hole in @holes(Query { position, window }.side(request.direction)) {
       request.range.from == hole.from and (request.range.to == hole.to or request.range.to is :end)
     }
 }
 
 // Whether `a` has fewer rows on the way to it than `b`, or as many and wins the tie.
-pub spec fn Feed.is_nearer(
-  self,
-  a: Request<K>,
-  b: Request<K>,
-  position: Edge<K>,
-  window: Range<K>,
-) -> Bool {
-  lead = @distance(b, position, window) - @distance(a, position, window)
+spec fn Feed.comes_first(self, a: Request<K>, b: Request<K>, query: Query<K>) -> Bool {
+  lead = @distance(b, query) - @distance(a, query)
   lead > 0 or (lead == 0 and wins_tie(a, b))
 }
 
@@ -531,11 +473,11 @@ spec fn wins_tie<K: FeedKey>(a: Request<K>, b: Request<K>) -> Bool {
 }
 
 // The number of items and holes that the reader would scroll past to get to a request.
-spec fn Feed.distance(self, request: Request<K>, position: Edge<K>, window: Range<K>) -> Int {
-  holes = @holes(side_of(position, request.direction, window))
+spec fn Feed.distance(self, request: Request<K>, query: Query<K>) -> Int {
+  holes = @holes(query.side(request.direction))
   holes_passed(holes, request) + match request.direction {
-    :ascending => @count_in(Range { from: position, to: request.range.from })
-    :descending => @count_in(Range { from: request.range.to, to: position })
+    :ascending => @count_in(Range { from: query.position, to: request.range.from })
+    :descending => @count_in(Range { from: request.range.to, to: query.position })
   }
 }
 

@@ -1,35 +1,38 @@
 // The lemmas about which keys a request has, and which requests run to the end.
 part of feed
 
+// The run that a wanted request is for.
+spec fn Feed.run_of(self, request: Request<K>, query: Query<K>) -> Range<K>? {
+  runs = @due_runs(query.side(request.direction), query.cutoff)
+  runs.first_where(run => request == @request_for(run, query, request.direction))
+}
+
 proof fn a_wanted_request_is_due<K: FeedKey, V: Owned>(
   feed: Feed<K, V>,
   request: Request<K>,
-  position: Edge<K>,
-  window: Range<K>,
-  include_end: Bool,
-  cutoff: Moment?,
+  query: Query<K>,
 ) {
-  require feed.due_runs(side_of(position, request.direction, window), cutoff) returns _
-  require feed.is_wanted_with(request, position, window, include_end, cutoff)
+  require feed.due_runs(query.side(request.direction), query.cutoff) returns _
+  require feed.wants(request, query)
   claim every key: K {
-    if request.range.has(key) { feed.may_ask_for(key, request, window, cutoff) }
+    if request.range.has(key) { feed.may_ask_for(key, request, query) }
   }
 
   // A key of the request is in its run, or else in the last hole. Text keys need these steps.
-  spec side = side_of(position, request.direction, window)
+  spec side = query.side(request.direction)
   spec last_hole_from = feed.coverage.last_hole_from()
-  if feed.due_runs(side, cutoff).first_where(
-    run => request == feed.request_for(run, position, request.direction, include_end)
-  ) is some(run) {
-    prove run.is_within(side) and not run.from.precedes(window.from)
+  if feed.run_of(request, query) is some(run) {
+    prove run.is_within(side) and not run.from.precedes(query.window.from)
     prove request.range.to == run.to or last_hole_from.precedes(run.to)
     prove every key: K {
-      if run.has(key) { window.has(key) and feed.is_due(key, cutoff) }
+      if run.has(key) { query.window.has(key) and feed.is_due(key, query.cutoff) }
     }
 
     prove every key: K {
       if request.range.has(key) and not run.has(key) {
-        request.range.to is :end and last_hole_from.is_below(key) and window.from.is_below(key)
+        request.range.to is :end
+          and last_hole_from.is_below(key)
+          and query.window.from.is_below(key)
       }
     }
   }
@@ -38,22 +41,18 @@ proof fn a_wanted_request_is_due<K: FeedKey, V: Owned>(
 proof fn a_hole_is_wanted_whole<K: FeedKey, V: Owned>(
   feed: Feed<K, V>,
   request: Request<K>,
-  position: Edge<K>,
-  window: Range<K>,
-  include_end: Bool,
+  query: Query<K>,
 ) {
-  require feed.holes(side_of(position, request.direction, window)) returns _
-  require feed.is_wanted(request, position, window, include_end)
-  claim feed.is_for_a_hole(request, position, window, include_end)
+  require feed.holes(query.side(request.direction)) returns _
+  require query.cutoff is none, feed.wants(request, query)
+  claim feed.is_for_a_hole(request, query.position, query.window, query.include_end)
 
-  spec side = side_of(position, request.direction, window)
-  if feed.holes(side).first_where(
-    hole => request == feed.request_for(hole, position, request.direction, include_end)
-  ) is some(hole) {
+  spec side = query.side(request.direction)
+  if feed.run_of(request, query) is some(hole) {
     a_hole_is_last_or_lower(feed, side, hole)
-    prove request.range.to == hole.to or (include_end and request.range.to is :end)
-    prove if hole.to is :end { request.direction == :ascending or position is :end }
-    prove include_end or request.range.to is not :end
+    prove request.range.to == hole.to or (query.include_end and request.range.to is :end)
+    prove if hole.to is :end { request.direction == :ascending or query.position is :end }
+    prove query.include_end or request.range.to is not :end
   }
 }
 
@@ -87,30 +86,23 @@ proof fn more_has_room<K: FeedKey>(range: Range<K>, lower: Edge<K>) {
   claim not Range { from: lower, to: range.to }.is_empty()
 }
 
-pub proof fn a_due_key_is_wanted<K: FeedKey, V: Owned>(
-  feed: Feed<K, V>,
-  key: K,
-  position: Edge<K>,
-  window: Range<K>,
-  include_end: Bool,
-  cutoff: Moment?,
-) {
-  spec direction = if position.is_below(key) { Direction.ascending } else { Direction.descending }
+pub proof fn a_due_key_is_wanted<K: FeedKey, V: Owned>(feed: Feed<K, V>, key: K, query: Query<K>) {
+  spec is_above = query.position.is_below(key)
+  spec direction = if is_above { Direction.ascending } else { Direction.descending }
 
-  require feed.due_runs(side_of(position, direction, window), cutoff) returns _
-  require window.has(key), feed.is_due(key, cutoff)
+  require feed.due_runs(query.side(direction), query.cutoff) returns _
+  require query.window.has(key), feed.is_due(key, query.cutoff)
 
-  claim feed.is_left_for_the_poll(key, position, include_end) or any other: Request<K> {
-    other.range.has(key) and feed.is_wanted_with(other, position, window, include_end, cutoff)
-  }
+  claim feed.is_left_for_the_poll(key, query)
+    or any other: Request<K> { other.range.has(key) and feed.wants(other, query) }
 
-  if feed.due_runs(side_of(position, direction, window), cutoff).first_where(run => run.has(key))
+  if feed.due_runs(query.side(direction), query.cutoff).first_where(run => run.has(key))
       is some(run) {
-    spec request = feed.request_for(run, position, direction, include_end)
+    spec request = feed.request_for(run, query, direction)
     spec last_hole_from = feed.coverage.last_hole_from()
     prove request.range.has(key)
-      or (not include_end
-        and (position is :end or position.is_below(key))
+      or (not query.include_end
+        and (query.position is :end or query.position.is_below(key))
         and last_hole_from.is_below(key))
     prove every higher: K {
       if last_hole_from.is_below(key) { higher < key or last_hole_from.is_below(higher) }
@@ -118,31 +110,22 @@ pub proof fn a_due_key_is_wanted<K: FeedKey, V: Owned>(
       prove Edge<K>.after(higher).precedes(:after(key)) == (higher < key)
     }
 
-    prove feed.is_left_for_the_poll(key, position, include_end)
-      or (request.range.has(key)
-        and feed.is_wanted_with(request, position, window, include_end, cutoff))
+    prove feed.is_left_for_the_poll(key, query)
+      or (request.range.has(key) and feed.wants(request, query))
   }
 }
 
-proof fn only_the_poll_is_left<K: FeedKey, V: Owned>(
-  feed: Feed<K, V>,
-  position: Edge<K>,
-  window: Range<K>,
-  include_end: Bool,
-  cutoff: Moment?,
-) {
-  require feed.due_runs(side_of(position, :ascending, window), cutoff) returns _
-  require feed.due_runs(side_of(position, :descending, window), cutoff) returns _
-  require every other: Request<K> {
-    not feed.is_wanted_with(other, position, window, include_end, cutoff)
-  }
+proof fn only_the_poll_is_left<K: FeedKey, V: Owned>(feed: Feed<K, V>, query: Query<K>) {
+  require feed.due_runs(query.side(:ascending), query.cutoff) returns _
+  require feed.due_runs(query.side(:descending), query.cutoff) returns _
+  require every other: Request<K> { not feed.wants(other, query) }
 
   claim every key: K {
-    if window.has(key) and feed.is_due(key, cutoff) {
-      feed.is_left_for_the_poll(key, position, include_end)
+    if query.window.has(key) and feed.is_due(key, query.cutoff) {
+      feed.is_left_for_the_poll(key, query)
     }
   } by {
-    a_due_key_is_wanted(feed, key, position, window, include_end, cutoff)
+    a_due_key_is_wanted(feed, key, query)
   }
 }
 
@@ -150,20 +133,18 @@ pub proof fn when_a_request_runs_to_the_end<K: FeedKey, V: Owned>(
   feed: Feed<K, V>,
   pages: [Page<K, V>],
   request: Request<K>,
-  position: Edge<K>,
-  window: Range<K>,
-  include_end: Bool,
+  query: Query<K>,
 ) {
   require feed.has_edges_of(pages)
-  require feed.holes(side_of(position, request.direction, window)) returns _
-  require feed.is_wanted(request, position, window, include_end)
+  require feed.holes(query.side(request.direction)) returns _
+  require query.cutoff is none, feed.wants(request, query)
 
   spec is_in_last_hole = every page in pages {
     page.range.is_empty() or not request.range.from.precedes(page.range.to)
   }
 
   claim (request.range.to is :end)
-    == (is_in_last_hole and (request.direction == :ascending or position is :end))
+    == (is_in_last_hole and (request.direction == :ascending or query.position is :end))
 
   spec last_hole_from = feed.coverage.last_hole_from()
   prove every page in pages {
@@ -180,10 +161,8 @@ pub proof fn when_a_request_runs_to_the_end<K: FeedKey, V: Owned>(
   }
 
   prove is_in_last_hole == not request.range.from.precedes(last_hole_from)
-  if feed.holes(side_of(position, request.direction, window)).first_where(
-    hole => request == feed.request_for(hole, position, request.direction, include_end)
-  ) is some(hole) {
-    a_hole_is_last_or_lower(feed, side_of(position, request.direction, window), hole)
+  if feed.run_of(request, query) is some(hole) {
+    a_hole_is_last_or_lower(feed, query.side(request.direction), hole)
   }
 }
 
@@ -191,13 +170,11 @@ pub proof fn a_request_overlaps_no_page<K: FeedKey, V: Owned>(
   feed: Feed<K, V>,
   pages: [Page<K, V>],
   request: Request<K>,
-  position: Edge<K>,
-  window: Range<K>,
-  include_end: Bool,
+  query: Query<K>,
 ) {
   require feed.has_edges_of(pages)
-  require feed.holes(side_of(position, request.direction, window)) returns _
-  require feed.is_wanted(request, position, window, include_end)
+  require feed.holes(query.side(request.direction)) returns _
+  require query.cutoff is none, feed.wants(request, query)
 
   spec range = request.range
   claim every page in pages {
@@ -205,8 +182,8 @@ pub proof fn a_request_overlaps_no_page<K: FeedKey, V: Owned>(
       or not range.from.precedes(page.range.to)
       or not page.range.from.precedes(range.to)
   } by {
-    when_a_request_runs_to_the_end(feed, pages, request, position, window, include_end)
-    a_hole_is_wanted_whole(feed, request, position, window, include_end)
+    when_a_request_runs_to_the_end(feed, pages, request, query)
+    a_hole_is_wanted_whole(feed, request, query)
     spec edge = if range.from.precedes(page.range.from) { page.range.from } else { range.from }
     prove page.range.spans(edge) and feed.coverage.spans(edge)
     prove range.spans(edge) and range.to is not :end
@@ -217,24 +194,29 @@ pub proof fn a_request_stops_below_the_last_hole<K: FeedKey, V: Owned>(
   feed: Feed<K, V>,
   pages: [Page<K, V>],
   request: Request<K>,
-  position: Edge<K>,
-  window: Range<K>,
-  include_end: Bool,
-  cutoff: Moment?,
+  query: Query<K>,
   key: K,
 ) {
   require feed.has_edges_of(pages)
   require every page in pages { page.range.is_empty() or page.range.to.is_below(key) }
-  require feed.due_runs(side_of(position, request.direction, window), cutoff) returns _
-  require feed.is_wanted_with(request, position, window, include_end, cutoff)
+  require feed.due_runs(query.side(request.direction), query.cutoff) returns _
+  require feed.wants(request, query)
 
-  claim if request.direction == :ascending or position is :end {
-    if request.range.to is :end { include_end } else { request.range.to.is_below(key) }
+  claim if request.direction == :ascending or query.position is :end {
+    if request.range.to is :end { query.include_end } else { request.range.to.is_below(key) }
   } else {
-    not position.precedes(request.range.to)
+    not query.position.precedes(request.range.to)
   }
 
   prove every other: Edge<K> {
     other.precedes(:before(key)) or not feed.coverage.spans(other)
+  }
+
+  // The key is in the last hole, so a run that goes past it has some of that hole.
+  spec last_hole_from = feed.coverage.last_hole_from()
+  prove last_hole_from.is_below(key)
+  if feed.run_of(request, query) is some(run) {
+    prove run.is_within(query.side(request.direction))
+    prove run.to.is_below(key) or Range { from: last_hole_from, to: run.to }.has(key)
   }
 }

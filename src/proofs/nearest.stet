@@ -1,16 +1,8 @@
 // The terms and lemmas for proving that requests are for the nearest holes.
 part of feed
 
-spec fn Feed.is_measured(
-  self,
-  candidate: Candidate<K>,
-  position: Edge<K>,
-  window: Range<K>,
-  include_end: Bool,
-  cutoff: Moment?,
-) -> Bool {
-  @is_wanted_with(candidate.request, position, window, include_end, cutoff)
-    and candidate.distance == @distance(candidate.request, position, window)
+spec fn Feed.is_measured(self, candidate: Candidate<K>, query: Query<K>) -> Bool {
+  @wants(candidate.request, query) and candidate.distance == @distance(candidate.request, query)
 }
 
 // Whether the candidates all go one way, nearest first.
@@ -41,17 +33,10 @@ proof fn one_left_out_is_farther<K: FeedKey, V: Owned>(
   side: [Candidate<K>],
   count: Size,
   other: Request<K>,
-  position: Edge<K>,
-  window: Range<K>,
+  query: Query<K>,
 ) {
-  require every each in chosen {
-    each.distance == feed.distance(each.request, position, window)
-  }
-
-  require every each in side {
-    each.distance == feed.distance(each.request, position, window)
-  }
-
+  require every each in chosen { each.distance == feed.distance(each.request, query) }
+  require every each in side { each.distance == feed.distance(each.request, query) }
   require every each in chosen { each.request != other }
   require every each in side {
     chosen.has(each) or (chosen.size == count and every winner in chosen { winner.beats(each) })
@@ -62,37 +47,30 @@ proof fn one_left_out_is_farther<K: FeedKey, V: Owned>(
   }
 
   require (any each in side { each.request == other })
-    or (side.size == count
-      and every each in side { feed.is_nearer(each.request, other, position, window) })
+    or (side.size == count and every each in side { feed.comes_first(each.request, other, query) })
   claim chosen.size == count
-  claim every each in chosen { feed.is_nearer(each.request, other, position, window) }
+  claim every each in chosen { feed.comes_first(each.request, other, query) }
 }
 
 proof fn later_runs_are_farther<K: FeedKey, V: Owned>(
   feed: Feed<K, V>,
   near: Request<K>,
   far: Request<K>,
-  position: Edge<K>,
-  window: Range<K>,
-  include_end: Bool,
-  cutoff: Moment?,
+  query: Query<K>,
 ) {
-  require feed.due_runs(side_of(position, near.direction, window), cutoff) returns _
+  require feed.due_runs(query.side(near.direction), query.cutoff) returns _
   require near.direction == far.direction, near == far or wins_tie(near, far)
-  require feed.is_wanted_with(near, position, window, include_end, cutoff)
-  require feed.is_wanted_with(far, position, window, include_end, cutoff)
+  require feed.wants(near, query), feed.wants(far, query)
   claim begins_no_nearer(far, near)
 
-  spec runs = feed.due_runs(side_of(position, near.direction, window), cutoff)
+  spec runs = feed.due_runs(query.side(near.direction), query.cutoff)
   if near != far
       and near.direction == :descending
-      and runs.find_where(run => far == feed.request_for(run, position, :descending, include_end))
-        is some(low)
-      and runs.find_where(run => near == feed.request_for(run, position, :descending, include_end))
-        is some(high) {
+      and runs.find_where(run => far == feed.request_for(run, query, :descending)) is some(low)
+      and runs.find_where(run => near == feed.request_for(run, query, :descending)) is some(high) {
     runs_begin_in_order(runs)
     prove low < high
-    a_lower_run_ends_no_higher(feed, runs[low], runs[high], position, include_end)
+    a_lower_run_ends_no_higher(feed, runs[low], runs[high], query)
   }
 }
 
@@ -107,11 +85,10 @@ proof fn a_lower_run_ends_no_higher<K: FeedKey, V: Owned>(
   feed: Feed<K, V>,
   low: Range<K>,
   high: Range<K>,
-  position: Edge<K>,
-  include_end: Bool,
+  query: Query<K>,
 ) {
-  spec far = feed.request_for(low, position, :descending, include_end)
-  spec near = feed.request_for(high, position, :descending, include_end)
+  spec far = feed.request_for(low, query, :descending)
+  spec near = feed.request_for(high, query, :descending)
 
   require low.comes_before(high), not high.is_empty(), not near.range.is_empty()
 
@@ -121,22 +98,17 @@ proof fn a_lower_run_ends_no_higher<K: FeedKey, V: Owned>(
 proof fn later_runs_are_no_nearer<K: FeedKey, V: Owned>(
   feed: Feed<K, V>,
   near: Request<K>,
-  position: Edge<K>,
-  window: Range<K>,
-  include_end: Bool,
-  cutoff: Moment?,
+  query: Query<K>,
 ) {
-  require feed.due_runs(side_of(position, near.direction, window), cutoff) returns _
-  require feed.is_wanted_with(near, position, window, include_end, cutoff)
+  require feed.due_runs(query.side(near.direction), query.cutoff) returns _
+  require feed.wants(near, query)
   claim every far: Request<K> {
-    if near.direction == far.direction
-        and feed.is_wanted_with(far, position, window, include_end, cutoff)
-        and wins_tie(near, far) {
-      feed.is_nearer(near, far, position, window)
+    if near.direction == far.direction and feed.wants(far, query) and wins_tie(near, far) {
+      feed.comes_first(near, far, query)
     }
   } by {
-    later_runs_are_farther(feed, near, far, position, window, include_end, cutoff)
-    farther_has_more(feed, near, far, position, window)
+    later_runs_are_farther(feed, near, far, query)
+    farther_has_more(feed, near, far, query)
   }
 }
 
@@ -144,26 +116,24 @@ proof fn farther_has_more<K: FeedKey, V: Owned>(
   feed: Feed<K, V>,
   near: Request<K>,
   far: Request<K>,
-  position: Edge<K>,
-  window: Range<K>,
+  query: Query<K>,
 ) {
   require begins_no_nearer(far, near)
-  claim feed.distance(near, position, window) <= feed.distance(far, position, window)
+  claim feed.distance(near, query) <= feed.distance(far, query)
 
-  spec holes = feed.holes(side_of(position, near.direction, window))
+  spec holes = feed.holes(query.side(near.direction))
   prove holes_passed(holes, near) <= holes_passed(holes, far)
-  prove feed.count_in(way_to(near, position)) <= feed.count_in(way_to(far, position))
+  prove feed.count_in(query.way_to(near)) <= feed.count_in(query.way_to(far))
 }
 
 proof fn only_holes_on_the_way_count<K: FeedKey, V: Owned>(
   feed: Feed<K, V>,
   near: Request<K>,
   far: Request<K>,
-  position: Edge<K>,
-  window: Range<K>,
+  query: Query<K>,
 ) {
-  spec side = side_of(position, near.direction, window)
-  spec way = way_to(far, position).intersection(window)
+  spec side = query.side(near.direction)
+  spec way = query.way_to(far).intersection(query.window)
 
   require begins_no_nearer(far, near)
   require feed.holes(side) returns _, feed.holes(way) returns _
