@@ -61,7 +61,7 @@ fn Coverage.index_of(self, key: K) -> Int {
 }
 
 // The index of the segment that has the place just above an edge.
-fn Coverage.search_above(self, edge: Edge<K>) -> Int {
+inline fn Coverage.search_above(self, edge: Edge<K>) -> Int {
   claim 0 <= result < @segments.size
   claim every index in 0..@segments.size {
     edge.precedes(@segments[index].from) == (index > result)

@@ -64,23 +64,17 @@ pub fn Feed.next_requests(
   }
 
   query = Query { position, window, include_end, cutoff }
-  above = @candidates(query, :ascending, count)
-  below = @candidates(query, :descending, count)
-  spec above_all = above
-  chosen = nearest(above, below, count)
-  requests = chosen.map(candidate => candidate.request)
-  prove every candidate in chosen {
-    @is_measured(candidate, query) and requests.has(candidate.request)
-  }
-
+  above = @plan_side(query, :ascending, count)
+  below = @plan_side(query, :descending, count)
+  requests = @nearest(above, below, query, count)
+  prove every request in requests { @wants(request, query) }
   prove every other: Request<K> {
     if @wants(other, query) and not requests.has(other) {
-      chosen.size == count
-        and every candidate in chosen { @comes_first(candidate.request, other, query) }
+      requests.size == count and every request in requests { @comes_first(request, other, query) }
     }
   } by {
-    spec side = if other.direction == :ascending { above_all } else { below }
-    one_left_out_is_farther(self, chosen, side, count, other, query)
+    spec side = if other.direction == :ascending { above.requests } else { below.requests }
+    one_left_out_is_farther(self, requests, side, count, other, query)
   }
 
   prove every request in requests {
@@ -124,71 +118,48 @@ fn Query.way_to(self, request: Request<K>) -> Range<K> {
   }
 }
 
-// The first `count` requests in one direction from the reader, with their distances.
-fn Feed.candidates(self, query: Query<K>, direction: Direction, count: Size) -> List<Candidate<K>> {
-  claim @due_runs(query.side(direction), query.cutoff) returns _
-  claim is_one_side(result, direction)
-  claim result.size <= count
-  claim every candidate in result { @is_measured(candidate, query) }
+// The first requests in one direction from the reader, and the holes on the way to the farthest.
+type Side<K: FeedKey> { requests: List<Request<K>>, holes: List<Range<K>> }
 
+fn Feed.plan_side(self, query: Query<K>, direction: Direction, count: Size) -> Side<K> {
+  claim @due_runs(query.side(direction), query.cutoff) returns _
+  claim @is_side(result, query, direction)
+  claim every request in result.requests { @wants(request, query) }
   claim every other: Request<K> {
     if other.direction == direction and @wants(other, query) {
-      (any candidate in result { candidate.request == other })
-        or (result.size == count
-          and every candidate in result { @comes_first(candidate.request, other, query) })
+      result.requests.has(other)
+        or (result.requests.size == count
+          and every request in result.requests { @comes_first(request, other, query) })
     }
   }
 
   runs = @due_runs(query.side(direction), query.cutoff)
-  var candidates = @first_candidates(runs, query, direction, count)
-  farthest = candidates.last() else return candidates
-
-  // A run may have thousands of holes, so this lists only those that are on the way.
-  holes = if query.cutoff is none {
-    runs
-  } else {
-    @holes(query.way_to(farthest.request).intersection(query.window))
-  }
-
-  spec unfinished = candidates
-  prove every candidate in unfinished { @wants(candidate.request, query) }
-
-  prove every candidate in unfinished {
-    holes_passed(holes, candidate.request)
-      == holes_passed(@holes(query.side(direction)), candidate.request)
-  } by {
-    if query.cutoff is not none {
-      later_runs_are_farther(self, candidate.request, farthest.request, query)
-      only_holes_on_the_way_count(self, candidate.request, farthest.request, query)
-    }
-  }
-
-  @measure(edit candidates, holes, query)
-  prove every candidate in candidates { @is_measured(candidate, query) }
-
-  prove every candidate in candidates {
+  requests = @first_requests(runs, query, direction, count)
+  prove every request in requests { @wants(request, query) }
+  prove every request in requests {
     every other: Request<K> {
-      if other.direction == direction
-          and @wants(other, query)
-          and wins_tie(candidate.request, other) {
-        @comes_first(candidate.request, other, query)
+      if other.direction == direction and @wants(other, query) and wins_tie(request, other) {
+        @comes_first(request, other, query)
       }
     }
   } by {
-    later_runs_are_no_nearer(self, candidate.request, query)
+    later_runs_are_no_nearer(self, request, query)
   }
 
-  prove every i, candidate in candidates {
-    every j in 0..i {
-      @comes_first(candidates[j].request, candidate.request, query)
-    }
+  prove @are_nearest_first(requests, query)
+  if query.cutoff is none { return Side { requests, holes: runs } }
+
+  // A run may have thousands of holes, so this lists only those that are on the way.
+  farthest = requests.last() else return Side { requests, holes: [] }
+  holes = @holes(query.way_to(farthest).intersection(query.window))
+  prove every request in requests {
+    holes_passed(holes, request) == holes_passed(@holes(query.side(direction)), request)
+  } by {
+    later_runs_are_farther(self, request, farthest, query)
+    only_holes_on_the_way_count(self, request, farthest, query)
   }
 
-  prove every i, candidate in candidates {
-    every j in 0..i { candidates[j].beats(candidate) }
-  }
-
-  candidates
+  Side { requests, holes }
 }
 
 // The runs of keys in a window that are stale or in a hole, in key order.
@@ -237,23 +208,23 @@ fn Feed.due_runs(self, window: Range<K>, cutoff: Moment?) -> List<Range<K>> {
   runs
 }
 
-// The first `count` requests for the runs on one side of the reader, yet to be measured.
-fn Feed.first_candidates(
+// The first `count` requests for the runs on one side of the reader.
+fn Feed.first_requests(
   self,
   runs: [Range<K>],
   query: Query<K>,
   direction: Direction,
   count: Size,
-) -> List<Candidate<K>> {
+) -> List<Request<K>> {
   claim result.size <= count
-  claim every candidate in result {
-    not candidate.request.range.is_empty()
-      and any run in runs { candidate.request == @request_for(run, query, direction) }
+  claim every request in result {
+    not request.range.is_empty()
+      and any run in runs { request == @request_for(run, query, direction) }
   }
 
   claim if are_in_order(runs) {
-    every i, candidate in result {
-      every j in 0..i { wins_tie(result[j].request, candidate.request) }
+    every i, request in result {
+      every j in 0..i { wins_tie(result[j], request) }
     }
   }
 
@@ -261,49 +232,109 @@ fn Feed.first_candidates(
     every run in runs {
       other = @request_for(run, query, direction)
       other.range.is_empty()
-        or (any candidate in result { candidate.request == other })
-        or (result.size == count
-          and every candidate in result { wins_tie(candidate.request, other) })
+        or result.has(other)
+        or (result.size == count and every request in result { wins_tie(request, other) })
     }
   }
 
-  var candidates = List<Candidate<K>>()
+  var requests = List<Request<K>>()
   for step in 0..runs.size {
     invariant if are_in_order(runs) {
       every at, run in runs {
         other = @request_for(run, query, direction)
         if (if direction == :ascending { at } else { runs.size - 1 - at }) < step {
-          other.range.is_empty() or any candidate in candidates { candidate.request == other }
+          other.range.is_empty() or requests.has(other)
         } else {
-          every candidate in candidates { wins_tie(candidate.request, other) }
+          every request in requests { wins_tie(request, other) }
         }
       }
     }
 
-    if candidates.size == count { break }
+    if requests.size == count { break }
     run = runs[if direction == :ascending { step } else { runs.size - 1 - step }]
     request = @request_for(run, query, direction)
-    if not request.range.is_empty() { candidates.push(Candidate { distance: 0, request }) }
+    if not request.range.is_empty() { requests.push(request) }
   }
 
-  candidates
+  requests
 }
 
-// Sets each candidate's distance, given the holes on the way to the farthest.
-inline fn Feed.measure(self, edit candidates: [Candidate<K>], holes: [Range<K>], query: Query<K>) {
-  claim if are_in_order(holes) {
-    every i, before in old candidates {
-      candidates[i].request == before.request
-        and candidates[i].distance
-          == holes_passed(holes, before.request) + @count_in(query.way_to(before.request))
+// Merges the two sides' requests, nearest first, as far as `count`.
+fn Feed.nearest(
+  self,
+  above: Side<K>,
+  below: Side<K>,
+  query: Query<K>,
+  count: Size,
+) -> List<Request<K>> {
+  spec are_sides = @is_side(above, query, :ascending) and @is_side(below, query, :descending)
+  claim result.size == min(count, above.requests.size + below.requests.size)
+  claim every request in result { above.requests.has(request) or below.requests.has(request) }
+  claim if are_sides { @are_nearest_first(result, query) }
+  claim if are_sides {
+    @is_merged_into(above.requests, result, count, query)
+      and @is_merged_into(below.requests, result, count, query)
+  }
+
+  var chosen = List<Request<K>>(), up = 0, down = 0
+  var up_distance = @measure(above, up, query), down_distance = @measure(below, down, query)
+  while chosen.size < count {
+    invariant 0 <= up <= above.requests.size and 0 <= down <= below.requests.size
+    invariant chosen.size == up + down <= count
+    invariant (up_distance is none) == (up == above.requests.size)
+    invariant (down_distance is none) == (down == below.requests.size)
+    invariant if are_sides and up < above.requests.size {
+      up_distance == @distance(above.requests[up], query)
+    }
+
+    invariant if are_sides and down < below.requests.size {
+      down_distance == @distance(below.requests[down], query)
+    }
+
+    invariant every request in chosen {
+      above.requests[..up].has(request) or below.requests[..down].has(request)
+    }
+
+    invariant every at in 0..up { chosen.has(above.requests[at]) }
+    invariant every at in 0..down { chosen.has(below.requests[at]) }
+    invariant if are_sides { @are_nearest_first(chosen, query) }
+    invariant if are_sides {
+      every request in chosen {
+        (every at in up..above.requests.size { @comes_first(request, above.requests[at], query) })
+          and every at in down..below.requests.size {
+            @comes_first(request, below.requests[at], query)
+          }
+      }
+    }
+
+    if up_distance is some(distance) and distance <= (down_distance else distance) {
+      chosen.push(above.requests[up])
+      up += 1
+      up_distance = @measure(above, up, query)
+    } else if down_distance is not none {
+      chosen.push(below.requests[down])
+      down += 1
+      down_distance = @measure(below, down, query)
+    } else {
+      break
     }
   }
 
-  for edit candidate in candidates {
-    way = query.way_to(candidate.request)
-    proof entries_are_counted(self, way)
-    candidate.distance = count_passed(holes, candidate.request) + @entries_in(way).count()
+  chosen
+}
+
+// The distance of one of a side's requests, or none if it has no more.
+fn Feed.measure(self, side: Side<K>, index: Size, query: Query<K>) -> Int? {
+  claim (result is none) == (index >= side.requests.size)
+  claim if index < side.requests.size and are_in_order(side.holes) {
+    request = side.requests[index]
+    result == holes_passed(side.holes, request) + @count_in(query.way_to(request))
   }
+
+  request = try side.requests.get(index)
+  way = query.way_to(request)
+  proof entries_are_counted(self, way)
+  count_passed(side.holes, request) + @entries_in(way).count()
 }
 
 // The number of holes between the reader and a request. They're in key order.
@@ -361,58 +392,6 @@ fn Feed.request_for(self, run: Range<K>, query: Query<K>, direction: Direction) 
   to: Edge<K> = if not is_open { run.to } else if query.include_end { :end } else { last_hole_from }
   Request { range: Range { from: run.from, to }, direction }
 }
-
-// The nearest `count` candidates from both sides. The sort is stable, so `above` wins a tie, and
-// each side keeps its order.
-fn nearest<K: FeedKey>(
-  take above: List<Candidate<K>>,
-  below: [Candidate<K>],
-  count: Size,
-) -> List<Candidate<K>> {
-  spec are_sides = is_one_side(old above, :ascending) and is_one_side(below, :descending)
-  claim result.size == min(count, (old above).size + below.size)
-  claim every candidate in result { (old above).has(candidate) or below.has(candidate) }
-  claim if are_sides {
-    every i, candidate in result {
-      every j in 0..i { result[j].beats(candidate) }
-    }
-  }
-
-  claim if are_sides {
-    every other in (old above) + below {
-      result.has(other)
-        or (result.size == count and every candidate in result { candidate.beats(other) })
-    }
-  }
-
-  // A side that has `count` candidates can fill the result, so its farther runs aren't needed.
-  claim if are_sides and (old above).size == count {
-    every candidate in result { candidate.is_at_most((old above)[count - 1]) }
-  }
-
-  claim if are_sides and below.size == count {
-    every candidate in result { candidate.is_at_most(below[count - 1]) }
-  }
-
-  var both = above
-  both.extend(below)
-
-  // Candidates that tie are in the right order already, and the sort keeps them so.
-  prove if are_sides {
-    every i, candidate in both {
-      every j in 0..i {
-        both[j].distance != candidate.distance or both[j].beats(candidate)
-      }
-    }
-  }
-
-  both.sort_by(candidate => candidate.distance)
-  proof if are_sides { a_side_limits_the_nearest(old above, below, both) }
-  both.truncate(count)
-  both
-}
-
-type Candidate<K: FeedKey> { distance: Int, request: Request<K> }
 
 // Whether a key is stale or in a hole.
 pub spec fn Feed.is_due(self, key: K, cutoff: Moment?) -> Bool {

@@ -1,22 +1,44 @@
 // The terms and lemmas for proving that requests are for the nearest holes.
 part of feed
 
-spec fn Feed.is_measured(self, candidate: Candidate<K>, query: Query<K>) -> Bool {
-  @wants(candidate.request, query) and candidate.distance == @distance(candidate.request, query)
+// Whether the requests all go one way, nearest first, and the holes are enough to measure them by.
+spec fn Feed.is_side(self, side: Side<K>, query: Query<K>, direction: Direction) -> Bool {
+  are_in_order(side.holes)
+    and @are_nearest_first(side.requests, query)
+    and every request in side.requests {
+      request.direction == direction
+        and holes_passed(side.holes, request)
+          == holes_passed(@holes(query.side(direction)), request)
+    }
 }
 
-// Whether the candidates all go one way, nearest first.
-spec fn is_one_side<K: FeedKey>(candidates: [Candidate<K>], direction: Direction) -> Bool {
-  every i, candidate in candidates {
-    candidate.request.direction == direction and every j in 0..i { candidates[j].beats(candidate) }
+spec fn Feed.are_nearest_first(self, requests: [Request<K>], query: Query<K>) -> Bool {
+  every i, request in requests {
+    every j in 0..i { @comes_first(requests[j], request, query) }
   }
 }
 
-spec fn Candidate.beats(self, other: Candidate<K>) -> Bool {
-  @distance < other.distance or (@distance == other.distance and wins_tie(@request, other.request))
-}
+// Whether each of a side's requests was chosen, or lost to `count` others. A side that has `count`
+// requests could fill the list, so none that's chosen is beyond its last.
+spec fn Feed.is_merged_into(
+  self,
+  side: [Request<K>],
+  chosen: [Request<K>],
+  count: Size,
+  query: Query<K>,
+) -> Bool {
+  are_rest_farther = every other in side {
+    chosen.has(other)
+      or (chosen.size == count and every request in chosen { @comes_first(request, other, query) })
+  }
 
-spec fn Candidate.is_at_most(self, other: Candidate<K>) -> Bool { self == other or @beats(other) }
+  are_rest_farther
+    and if side.size == count {
+      chosen.size == count and every request in chosen {
+        any other in side { request == other or @comes_first(request, other, query) }
+      }
+    }
+}
 
 // Whether `far` goes the same way as `near`, and begins no nearer to the reader.
 spec fn begins_no_nearer<K: FeedKey>(far: Request<K>, near: Request<K>) -> Bool {
@@ -26,30 +48,22 @@ spec fn begins_no_nearer<K: FeedKey>(far: Request<K>, near: Request<K>) -> Bool 
   }
 }
 
-// A request that wasn't chosen lost to all that were, or is beyond a whole side of candidates.
+// A request that wasn't chosen lost to all that were, or is beyond a whole side.
 proof fn one_left_out_is_farther<K: FeedKey, V: Owned>(
   feed: Feed<K, V>,
-  chosen: [Candidate<K>],
-  side: [Candidate<K>],
+  chosen: [Request<K>],
+  side: [Request<K>],
   count: Size,
   other: Request<K>,
   query: Query<K>,
 ) {
-  require every each in chosen { each.distance == feed.distance(each.request, query) }
-  require every each in side { each.distance == feed.distance(each.request, query) }
-  require every each in chosen { each.request != other }
-  require every each in side {
-    chosen.has(each) or (chosen.size == count and every winner in chosen { winner.beats(each) })
-  }
-
-  require if side.size == count {
-    chosen.size == count and every each in chosen { each.is_at_most(side[count - 1]) }
-  }
-
-  require (any each in side { each.request == other })
-    or (side.size == count and every each in side { feed.comes_first(each.request, other, query) })
+  require not chosen.has(other),
+    chosen.size <= count,
+    feed.is_merged_into(side, chosen, count, query)
+  require side.has(other)
+    or (side.size == count and every each in side { feed.comes_first(each, other, query) })
   claim chosen.size == count
-  claim every each in chosen { feed.comes_first(each.request, other, query) }
+  claim every each in chosen { feed.comes_first(each, other, query) }
 }
 
 proof fn later_runs_are_farther<K: FeedKey, V: Owned>(
@@ -235,49 +249,5 @@ proof fn part_is_counted<K: FeedKey, V: Owned>(
     } else {
       part_is_counted(part, all[..all.size - 1], range)
     }
-  }
-}
-
-proof fn a_side_limits_the_nearest<K: FeedKey>(
-  above: [Candidate<K>],
-  below: [Candidate<K>],
-  both: [Candidate<K>],
-) {
-  require is_one_side(above, :ascending), is_one_side(below, :descending)
-  require is_permutation(both, above + below)
-  require every i, candidate in both {
-    every j in 0..i { both[j].beats(candidate) }
-  }
-
-  claim every i, candidate in both {
-    if i < above.size { candidate.is_at_most(above[above.size - 1]) }
-  }
-
-  claim every i, candidate in both {
-    if i < below.size { candidate.is_at_most(below[below.size - 1]) }
-  }
-
-  if above.last() is some(last) {
-    count_of_run(above, 0, above.size, candidate => candidate.is_at_most(last))
-    near_ones_come_first(both, last)
-  }
-
-  if below.last() is some(last) {
-    count_of_run(below, 0, below.size, candidate => candidate.is_at_most(last))
-    near_ones_come_first(both, last)
-  }
-}
-
-proof fn near_ones_come_first<K: FeedKey>(candidates: [Candidate<K>], limit: Candidate<K>) {
-  require every i, candidate in candidates {
-    every j in 0..i { candidates[j].beats(candidate) }
-  }
-
-  claim every i, candidate in candidates {
-    if i < candidates.count(each => each.is_at_most(limit)) { candidate.is_at_most(limit) }
-  }
-
-  if candidates.size > 0 {
-    near_ones_come_first(candidates[..candidates.size - 1], limit)
   }
 }
