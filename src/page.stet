@@ -55,17 +55,6 @@ internal fn Page.checked_keys(self) -> Set<K> fails PageError {
   listed
 }
 
-// Whether the page's edges and items are all in key order. A feed never refuses such a page.
-internal fn Page.is_in_order(self) -> Bool {
-  for index, item in @items {
-    if not @range.has(item.key) or (index > 0 and item.key <= @items[index - 1].key) {
-      return false
-    }
-  }
-
-  not @range.to.precedes(@range.from)
-}
-
 // The keys that lay beyond the source's end, as far as this page knows.
 internal fn Page.beyond_end(self) -> Range<K> {
   claim every key: K { result.has(key) == @ends_below(key) }

@@ -1,7 +1,8 @@
 // Makes a feed from a whole list of pages at once.
 part of feed
 
-// Combines pages, which may be in any order. It fails if `add` would refuse any of them.
+// Combines pages, which may be in any order. If `add` would refuse any of them, it fails with the
+// oldest one's error.
 pub fn Feed.of<K: FeedKey, V: Owned + Copy>(pages: [Page<K, V>]) -> Feed<K, V> fails PageError {
   claim succeeds == every page in pages { page.is_consistent() }
   claim if succeeds {
@@ -10,9 +11,9 @@ pub fn Feed.of<K: FeedKey, V: Owned + Copy>(pages: [Page<K, V>]) -> Feed<K, V> f
 
   claim if succeeds { result.has_edges_of(pages) }
 
-  // The oldest go first, so that theirs is the error that's reported. That also puts a history near
-  // key order, in which items are quickest to store. Pages with the same time stay in their order,
-  // which decides whose values are kept.
+  // The pages are rearranged only for speed. Ranges and items are quickest to store in key order,
+  // and sorting a history by time puts it near that. Pages with the same time have to stay in their
+  // order, which decides whose value or error is kept, so they can't just be sorted by key.
   var in_turn = List<read Page<K, V>>.filled_by(pages.size, index => pages[index])
   in_turn[presorted_count(pages)..].sort_by(page => page.fetched_at)
   prove every page in pages {
@@ -31,14 +32,21 @@ pub fn Feed.of<K: FeedKey, V: Owned + Copy>(pages: [Page<K, V>]) -> Feed<K, V> f
   feed
 }
 
-// How many of the first pages are better left unsorted, because they're in key order already and
-// outnumber the late ones after them. A list from `to_pages` may have its times in any order.
+// How many of the first pages to leave unsorted, because they're in key order already. A
+// list from `to_pages` is like that, but its times may be scattered. Sorting it by them would
+// scatter its keys, and rebuilding would take two or three times as long.
+//
+// It's 0 if as many older pages follow, since the list is then more like a shuffled history.
 fn presorted_count<K: FeedKey, V: Owned>(pages: [Page<K, V>]) -> Int {
   claim 0 <= result <= pages.size
 
   var count = 0
-  while count < pages.size and pages[count].is_in_order() {
-    if count > 0 and pages[count].range.from.precedes(pages[count - 1].range.to) { break }
+  while count < pages.size {
+    page = pages[count]
+    if count > 0 and page.range.from.precedes(pages[count - 1].range.to) { break }
+
+    // The answers from scrolling back run downward, and are quicker to store in time order.
+    if page.items is [first, second, ..] and second.key < first.key { break }
     count += 1
   }
 
@@ -71,7 +79,8 @@ fn combine<K: FeedKey, V: Owned + Copy>(pages: [read Page<K, V>]) -> Feed<K, V> 
   feed
 }
 
-// Every key that a page lists. It fails with the error of the first page that's refused.
+// Every key that a page lists. If any pages are refused, it fails with the error of the oldest, or
+// in a tie the first.
 fn listed_keys<K: FeedKey, V: Owned>(pages: [read Page<K, V>]) -> Set<K> fails PageError {
   claim succeeds == every page in pages { page.is_consistent() }
   claim if succeeds {
@@ -80,11 +89,31 @@ fn listed_keys<K: FeedKey, V: Owned>(pages: [read Page<K, V>]) -> Set<K> fails P
     }
   }
 
-  var listed = Set<K>()
-  for page in pages { listed.add_all(page.checked_keys()) }
+  var listed = Set<K>(), oldest: Refusal? = none
+  for count, page in pages {
+    invariant (oldest is none) == every done in pages[..count] { done.is_consistent() }
+    invariant if oldest is none {
+      every key: K {
+        listed.has(key) == any done in pages[..count] { done.lists(key) }
+      }
+    }
 
+    keys = page.checked_keys() catch error {
+      if oldest is not some(refusal) or page.fetched_at < refusal.fetched_at {
+        oldest = Refusal { fetched_at: page.fetched_at, error }
+      }
+
+      continue
+    }
+
+    listed.add_all(keys)
+  }
+
+  if oldest is some(refusal) { fail refusal.error }
   listed
 }
+
+type Refusal { fetched_at: Moment, error: PageError }
 
 fn coverage_of<K: FeedKey, V: Owned>(pages: [read Page<K, V>]) -> Coverage<K> {
   claim every key: K { is_range_time(result.fetched_at(key), pages, key) }

@@ -71,6 +71,13 @@ test "that's so even if the pages are in key order" {
   expect Feed.of([newer, page(11, 19, [20], time: 10)]) fails :outside_range(0)
 }
 
+test "the oldest bad page gives the error, wherever it is among pages in key order" {
+  var pages = [0, 1, 2, 3].map(index => page(10 * index, 10 * index + 9, [99], time: 20))
+  oldest = each(0..4)
+  pages[oldest] = page(10 * oldest, 10 * oldest + 9, [10 * oldest, 10 * oldest], time: 10)
+  expect Feed.of(pages) fails :repeated_key(1)
+}
+
 test "of two bad pages with one time, the first gives the error" {
   (repeating, backward) = (page(1, 9, [2, 2], time: 5), page(9, 1, [], time: 5))
   expect Feed.of([repeating, backward]) fails :repeated_key(1)
