@@ -1,93 +1,6 @@
 // Adds pages to a feed, letting newer ones overrule older ones.
 part of feed
 
-// Whether the feed says of a key what the newest pages that cover it do.
-pub spec fn Feed.reflects(self, pages: [Page<K, V>], key: K) -> Bool {
-  has_right_value = if @get(key) is some(value) {
-    any page in pages {
-      @fetched_at(key) == page.fetched_at and page.gives(key, value)
-    }
-  } else {
-    not any page in pages { @fetched_at(key) == page.fetched_at and page.lists(key) }
-  }
-
-  is_range_time(@coverage.fetched_at(key), pages, key)
-    and is_end_time(@beyond_end.fetched_at(key), pages, key)
-    and has_right_value
-    and @seen.has(key) == any page in pages { page.lists(key) }
-}
-
-// Whether it's the time of the newest page whose range has the key, or none if there isn't one.
-spec fn is_range_time<K: FeedKey, V: Owned>(newest: Moment?, pages: [Page<K, V>], key: K) -> Bool {
-  if newest is some(time) {
-    (any page in pages { page.range.has(key) and page.fetched_at == time })
-      and not any page in pages { page.range.has(key) and page.fetched_at > time }
-  } else {
-    not any page in pages { page.range.has(key) }
-  }
-}
-
-// The same for the pages that found the source's end below the key.
-spec fn is_end_time<K: FeedKey, V: Owned>(newest: Moment?, pages: [Page<K, V>], key: K) -> Bool {
-  if newest is some(time) {
-    (any page in pages { page.ends_below(key) and page.fetched_at == time })
-      and not any page in pages { page.ends_below(key) and page.fetched_at > time }
-  } else {
-    not any page in pages { page.ends_below(key) }
-  }
-}
-
-// Whether the feed's covered parts begin and end just where the pages' ranges do.
-pub spec fn Feed.has_edges_of(self, pages: [Page<K, V>]) -> Bool {
-  every edge: Edge<K> {
-    @coverage.spans(edge) == any page in pages { page.range.spans(edge) }
-  }
-}
-
-pub proof fn reflects_one_more<K: FeedKey, V: Owned>(
-  before: Feed<K, V>,
-  after: Feed<K, V>,
-  pages: [Page<K, V>],
-  index: Int,
-  key: K,
-) {
-  require 0 <= index < pages.size, every page in pages[..index + 1] { page.is_consistent() }
-  require before.reflects(pages[..index], key), follows_page(before, after, pages[index], key)
-  claim after.reflects(pages[..index + 1], key)
-}
-
-pub proof fn reflects_in_any_order<K: FeedKey, V: Owned>(
-  feed: Feed<K, V>,
-  pages: [Page<K, V>],
-  shuffled: [Page<K, V>],
-  key: K,
-) {
-  require every page in pages {
-    any other in shuffled { identical(page, other) }
-  }
-
-  require every page in shuffled {
-    any other in pages { identical(page, other) }
-  }
-
-  require feed.reflects(pages, key)
-  claim feed.reflects(shuffled, key)
-}
-
-// Two feeds that reflect the same pages can differ only in which value of a tie they kept.
-pub proof fn reflections_agree<K: FeedKey, V: Owned>(
-  a: Feed<K, V>,
-  b: Feed<K, V>,
-  pages: [Page<K, V>],
-  key: K,
-) {
-  require a.reflects(pages, key), b.reflects(pages, key)
-  claim a.status(key) == b.status(key) and a.fetched_at(key) == b.fetched_at(key)
-
-  prove a.coverage.fetched_at(key) == b.coverage.fetched_at(key)
-  prove a.beyond_end.fetched_at(key) == b.beyond_end.fetched_at(key)
-}
-
 // Adds a page, however old it is, and returns the keys of the items that this removed from the
 // feed, in order. A page that's refused changes nothing.
 pub fn Feed.add(edit self, take page: Page<K, V>) -> ignorable List<K> fails PageError {

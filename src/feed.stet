@@ -1,6 +1,6 @@
 // A feed's state, and the ways to read it.
 part caller_terms, combining, planning, rebuilding, rows, saving
-part proofs/last_hole, proofs/nearest, proofs/same_rows, proofs/saved_pages
+part proofs/last_hole, proofs/nearest, proofs/reflecting, proofs/same_rows, proofs/saved_pages
 
 import sorted { Entry, Iter, SortedMap }
 import ./coverage { Coverage, DatedRange, Part, a_hole_is_in_both, same_holes, top_of }

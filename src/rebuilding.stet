@@ -186,11 +186,45 @@ spec fn has_value_of<K: FeedKey, V: Owned>(
   }
 }
 
-proof fn reflects_its_parts<K: FeedKey, V: Owned>(feed: Feed<K, V>, pages: [Page<K, V>], key: K) {
-  require every page in pages { page.is_consistent() }
-  require is_range_time(feed.coverage.fetched_at(key), pages, key)
-  require is_end_time(feed.beyond_end.fetched_at(key), pages, key)
-  require has_value_of(feed.items, pages, feed.coverage, feed.beyond_end, key)
-  require feed.seen.has(key) == any page in pages { page.lists(key) }
-  claim feed.reflects(pages, key)
+// Whether the feed says of a key what the newest pages that cover it do.
+pub spec fn Feed.reflects(self, pages: [Page<K, V>], key: K) -> Bool {
+  has_right_value = if @get(key) is some(value) {
+    any page in pages {
+      @fetched_at(key) == page.fetched_at and page.gives(key, value)
+    }
+  } else {
+    not any page in pages { @fetched_at(key) == page.fetched_at and page.lists(key) }
+  }
+
+  is_range_time(@coverage.fetched_at(key), pages, key)
+    and is_end_time(@beyond_end.fetched_at(key), pages, key)
+    and has_right_value
+    and @seen.has(key) == any page in pages { page.lists(key) }
+}
+
+// Whether it's the time of the newest page whose range has the key, or none if there isn't one.
+spec fn is_range_time<K: FeedKey, V: Owned>(newest: Moment?, pages: [Page<K, V>], key: K) -> Bool {
+  if newest is some(time) {
+    (any page in pages { page.range.has(key) and page.fetched_at == time })
+      and not any page in pages { page.range.has(key) and page.fetched_at > time }
+  } else {
+    not any page in pages { page.range.has(key) }
+  }
+}
+
+// The same for the pages that found the source's end below the key.
+spec fn is_end_time<K: FeedKey, V: Owned>(newest: Moment?, pages: [Page<K, V>], key: K) -> Bool {
+  if newest is some(time) {
+    (any page in pages { page.ends_below(key) and page.fetched_at == time })
+      and not any page in pages { page.ends_below(key) and page.fetched_at > time }
+  } else {
+    not any page in pages { page.ends_below(key) }
+  }
+}
+
+// Whether the feed's covered parts begin and end just where the pages' ranges do.
+pub spec fn Feed.has_edges_of(self, pages: [Page<K, V>]) -> Bool {
+  every edge: Edge<K> {
+    @coverage.spans(edge) == any page in pages { page.range.spans(edge) }
+  }
 }
