@@ -2,8 +2,8 @@
 import ./patchwork { Edge, Feed, FeedKey, Item, Page, PageError, Range, Request }
 import ./src/feed as feeds {
   Query, a_due_key_is_wanted, a_request_overlaps_no_page, a_request_stops_below_the_last_hole,
-  rebuilding_loses_nothing, reflections_agree, reflects_in_any_order, reflects_one_more, same_rows,
-  when_a_request_runs_to_the_end,
+  is_present_if_a_newest_page_lists, rebuilding_loses_nothing, reflections_agree,
+  reflects_in_any_order, reflects_one_more, same_rows, when_a_request_runs_to_the_end,
 }
 
 // This is what "covers" means in every other claim, so it's stated by the keys' own order.
@@ -53,6 +53,12 @@ pub proof fn only_a_newer_page_deletes<K: FeedKey, V: Owned + Copy>(
           and page.covers(key, pages)
           and not page.lists(key)
       })
+  }
+
+  if Feed.of(pages) returns feed {
+    a_key_has_the_time_of_its_newest_page(pages, key)
+    is_present_if_a_newest_page_lists(feed, pages, key)
+    prove pages[index].covers(key, pages) and pages[index].range.has(key)
   }
 }
 
@@ -217,7 +223,10 @@ pub proof fn adding_pages_gives_the_same_rows<K: FeedKey, V: Owned + Copy>(
   }
 
   if Feed.of(pages) returns feed and added_in_turn(pages, saved_count) returns added {
-    prove every key: K { identical(feed.get(key), added.get(key)) }
+    prove every key: K { identical(feed.get(key), added.get(key)) } by {
+      reflections_agree(feed, added, pages, key)
+    }
+
     same_rows(feed, added, window)
   }
 }
@@ -243,6 +252,8 @@ pub proof fn an_omitted_item_is_not_shown<K: FeedKey, V: Owned + Copy>(
       feed.status(key) != :present
     }
   }
+
+  if Feed.of(pages) returns feed { is_present_if_a_newest_page_lists(feed, pages, key) }
 }
 
 // An answer to a proposed request is never refused, if its items are from the request's range.
@@ -287,6 +298,8 @@ pub proof fn an_answer_fills_the_holes_that_it_reaches<K: FeedKey, V: Owned + Co
       not feed.holes().any(hole => hole.has(key))
     }
   }
+
+  holes_are_what_no_page_covers(pages, key)
 }
 
 // A slow answer neither deletes a later message nor undoes a later edit. If a page that's newer
@@ -319,16 +332,6 @@ pub proof fn a_fetch_never_changes_a_later_message<K: FeedKey, V: Owned + Copy>(
 
     prove (feed.get(key) is none) == (without.get(key) is none)
   }
-}
-
-proof fn is_present_if_a_newest_page_lists<K: FeedKey, V: Owned + Copy>(
-  feed: Feed<K, V>,
-  pages: [Page<K, V>],
-  key: K,
-) {
-  require feed.reflects(pages, key)
-  claim (feed.get(key) is not none)
-    == any page in pages { feed.fetched_at(key) == page.fetched_at and page.lists(key) }
 }
 
 // A later message's key is above all of the answer's items. If no other page's range has that key,

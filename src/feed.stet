@@ -3,7 +3,9 @@ part caller_terms, combining, planning, rebuilding, rows, saving
 part proofs/last_hole, proofs/nearest, proofs/reflecting, proofs/same_rows, proofs/saved_pages
 
 import sorted { Entry, Iter, SortedMap }
-import ./coverage { Coverage, DatedRange, Part, a_hole_is_in_both, same_holes, top_of }
+import ./coverage {
+  Coverage, DatedRange, Part, a_hole_is_in_both, is_newest_time, same_holes, top_of,
+}
 import ./keys { FeedKey }
 import ./page { Item, Page, PageError }
 import ./range { Edge, Range, append_joining, are_apart, are_in_order, are_within }

@@ -204,22 +204,12 @@ pub spec fn Feed.reflects(self, pages: [Page<K, V>], key: K) -> Bool {
 
 // Whether it's the time of the newest page whose range has the key, or none if there isn't one.
 spec fn is_range_time<K: FeedKey, V: Owned>(newest: Moment?, pages: [Page<K, V>], key: K) -> Bool {
-  if newest is some(time) {
-    (any page in pages { page.range.has(key) and page.fetched_at == time })
-      and not any page in pages { page.range.has(key) and page.fetched_at > time }
-  } else {
-    not any page in pages { page.range.has(key) }
-  }
+  is_newest_time(newest, pages, page => page.range.has(key), page => page.fetched_at)
 }
 
 // The same for the pages that found the source's end below the key.
 spec fn is_end_time<K: FeedKey, V: Owned>(newest: Moment?, pages: [Page<K, V>], key: K) -> Bool {
-  if newest is some(time) {
-    (any page in pages { page.ends_below(key) and page.fetched_at == time })
-      and not any page in pages { page.ends_below(key) and page.fetched_at > time }
-  } else {
-    not any page in pages { page.ends_below(key) }
-  }
+  is_newest_time(newest, pages, page => page.ends_below(key), page => page.fetched_at)
 }
 
 // Whether the feed's covered parts begin and end just where the pages' ranges do.

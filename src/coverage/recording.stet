@@ -182,14 +182,29 @@ fn Coverage.join(edit self, first: Int, end: Int) {
   @segments.remove_range(first + 1, end)
 }
 
+// Whether `newest` is the latest time of the records that count, or none if none of them does.
+pub spec fn is_newest_time<T: Exact>(
+  newest: Moment?,
+  records: [T],
+  counts: fn(T) -> Bool,
+  time_of: fn(T) -> Moment,
+) -> Bool {
+  if newest is some(time) {
+    (any record in records { counts(record) and time_of(record) == time })
+      and not any record in records { counts(record) and time_of(record) > time }
+  } else {
+    not any record in records { counts(record) }
+  }
+}
+
 // Whether a key has the time of the newest fetch that has it, or none if no fetch does.
 pub spec fn Coverage.is_newest_of(self, fetches: [DatedRange<K>], key: K) -> Bool {
-  if @fetched_at(key) is some(time) {
-    (any fetch in fetches { fetch.range.has(key) and fetch.fetched_at == time })
-      and not any fetch in fetches { fetch.range.has(key) and fetch.fetched_at > time }
-  } else {
-    not any fetch in fetches { fetch.range.has(key) }
-  }
+  is_newest_time(
+    @fetched_at(key),
+    fetches,
+    fetch => fetch.range.has(key),
+    fetch => fetch.fetched_at,
+  )
 }
 
 // Whether all that's between a range's edges has been given a time, and nothing else has changed.

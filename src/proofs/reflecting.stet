@@ -53,3 +53,13 @@ pub proof fn reflections_agree<K: FeedKey, V: Owned>(
   prove a.coverage.fetched_at(key) == b.coverage.fetched_at(key)
   prove a.beyond_end.fetched_at(key) == b.beyond_end.fetched_at(key)
 }
+
+pub proof fn is_present_if_a_newest_page_lists<K: FeedKey, V: Owned + Copy>(
+  feed: Feed<K, V>,
+  pages: [Page<K, V>],
+  key: K,
+) {
+  require feed.reflects(pages, key)
+  claim (feed.get(key) is not none)
+    == any page in pages { feed.fetched_at(key) == page.fetched_at and page.lists(key) }
+}
