@@ -1,6 +1,7 @@
 // A feed's state, and the ways to read it.
 part caller_terms, combining, planning, rebuilding, rows, saving
-part proofs/last_hole, proofs/nearest, proofs/reflecting, proofs/same_rows, proofs/saved_pages
+part proofs/counting, proofs/due_keys, proofs/last_hole, proofs/nearest, proofs/reflecting
+part proofs/same_rows, proofs/saved_pages
 
 import sorted { Entry, Iter, SortedMap }
 import ./coverage {

@@ -37,20 +37,3 @@ proof fn same_hole<K: FeedKey>(a: Coverage<K>, b: Coverage<K>, index: Int) {
   prove index + 1 == a.segments.size or b.spans(a.segments[index + 1].from)
   prove twin + 1 == b.segments.size or a.spans(b.segments[twin + 1].from)
 }
-
-// Two windows give the same hole, if it stops short of each edge that they don't share.
-pub proof fn a_hole_is_in_both<K: FeedKey>(
-  coverage: Coverage<K>,
-  hole: Range<K>,
-  a: Range<K>,
-  b: Range<K>,
-) {
-  require coverage.holes(a) returns _, coverage.holes(b) returns _
-  require a.from == b.from or (a.from.precedes(hole.from) and b.from.precedes(hole.from))
-  require a.to == b.to or (hole.to.precedes(a.to) and hole.to.precedes(b.to))
-  claim coverage.holes(a).has(hole) == coverage.holes(b).has(hole)
-
-  prove every index in 0..coverage.segments.size {
-    coverage.gives_hole(index, a, hole) == coverage.gives_hole(index, b, hole)
-  }
-}

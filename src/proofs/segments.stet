@@ -1,4 +1,4 @@
-// The lemmas about how a coverage's segments stand for its keys and ranges.
+// The lemmas about how a coverage's segments stand for its keys, ranges and windows.
 part of coverage
 
 proof fn Coverage.keys_have_the_times_above_them(self) {
@@ -40,4 +40,21 @@ proof fn one_more_part<K: FeedKey>(parts: [Part<K>], next: Part<K>, from: Edge<K
   require are_end_to_end(parts, from), next.range.from == top_of(parts, from)
   require not next.range.to.precedes(next.range.from)
   claim are_end_to_end(parts + [next], from)
+}
+
+// Two windows give the same hole, if it stops short of each edge that they don't share.
+pub proof fn a_hole_is_in_both<K: FeedKey>(
+  coverage: Coverage<K>,
+  hole: Range<K>,
+  a: Range<K>,
+  b: Range<K>,
+) {
+  require coverage.holes(a) returns _, coverage.holes(b) returns _
+  require a.from == b.from or (a.from.precedes(hole.from) and b.from.precedes(hole.from))
+  require a.to == b.to or (hole.to.precedes(a.to) and hole.to.precedes(b.to))
+  claim coverage.holes(a).has(hole) == coverage.holes(b).has(hole)
+
+  prove every index in 0..coverage.segments.size {
+    coverage.gives_hole(index, a, hole) == coverage.gives_hole(index, b, hole)
+  }
 }
