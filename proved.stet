@@ -2,7 +2,7 @@
 import ./patchwork { Edge, Feed, FeedKey, Item, Page, PageError, Range, Request }
 import ./src/feed as feeds {
   Query, a_due_key_is_wanted, a_request_overlaps_no_page, a_request_stops_below_the_last_hole,
-  is_present_if_a_newest_page_lists, rebuilding_loses_nothing, reflections_agree,
+  is_in_last_hole, is_present_if_a_newest_page_lists, rebuilding_loses_nothing, reflections_agree,
   reflects_in_any_order, reflects_one_more, same_rows, when_a_request_runs_to_the_end,
 }
 
@@ -364,10 +364,6 @@ pub proof fn only_the_last_hole_is_fetched_to_the_end<K: FeedKey, V: Owned + Cop
   include_end: Bool,
   request: Request<K>,
 ) {
-  spec is_in_last_hole = every page in pages {
-    page.range.is_empty() or not request.range.from.precedes(page.range.to)
-  }
-
   claim if Feed.of(pages) returns feed
       and feed.next_requests(position, count, window, include_end) returns requests
       and requests.has(request) {
@@ -382,7 +378,7 @@ pub proof fn only_the_last_hole_is_fetched_to_the_end<K: FeedKey, V: Owned + Cop
       and feed.next_requests(position, count, window, include_end) returns requests
       and requests.has(request) {
     (request.range.to is :end)
-      == (is_in_last_hole and (request.direction == :ascending or position is :end))
+      == (is_in_last_hole(request, pages) and (request.direction == :ascending or position is :end))
   }
 
   if Feed.of(pages) returns feed

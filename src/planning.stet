@@ -435,6 +435,16 @@ pub spec fn Feed.is_for_a_hole(
     }
 }
 
+// Whether a request begins above every page that has room for a key.
+pub spec fn is_in_last_hole<K: FeedKey, V: Owned>(
+  request: Request<K>,
+  pages: [Page<K, V>],
+) -> Bool {
+  every page in pages {
+    page.range.is_empty() or not request.range.from.precedes(page.range.to)
+  }
+}
+
 // Whether `a` has fewer rows on the way to it than `b`, or as many and wins the tie.
 spec fn Feed.comes_first(self, a: Request<K>, b: Request<K>, query: Query<K>) -> Bool {
   lead = @distance(b, query) - @distance(a, query)

@@ -26,12 +26,7 @@ pub fn Feed.rows<K: FeedKey, V: Owned + Copy>(
 
   holes = @holes(window)
   spec entries = @entries_in(window).entries()
-  prove every i, entry in entries {
-    every j in 0..i { entries[j].key < entry.key }
-  } by {
-    @entries_in(window).is_ascending_when_valid()
-  }
-
+  proof iterated_keys_rise(@entries_in(window))
   prove every entry in entries {
     window.has(entry.key) and every hole in holes { not hole.has(entry.key) }
   }

@@ -105,12 +105,7 @@ fn Feed.page_for<K: FeedKey, V: Owned + Copy>(self, stretch: DatedRange<K>) -> P
   claim if @is_right_about(stretch) { @agrees_with(result) }
 
   spec entries = @entries_in(stretch.range).entries()
-  prove every i, entry in entries {
-    every j in 0..i { entries[j].key < entry.key }
-  } by {
-    @entries_in(stretch.range).is_ascending_when_valid()
-  }
-
+  proof iterated_keys_rise(@entries_in(stretch.range))
   var items = List<Item<K, V>>()
   for entry in @entries_in(stretch.range) {
     invariant items.size <= entries.size and identical(_rest.entries(), entries[items.size..])

@@ -59,12 +59,9 @@ pub proof fn when_a_request_runs_to_the_end<K: FeedKey, V: Owned>(
   require feed.holes(query.side(request.direction)) returns _
   require query.cutoff is none, feed.wants(request, query)
 
-  spec is_in_last_hole = every page in pages {
-    page.range.is_empty() or not request.range.from.precedes(page.range.to)
-  }
-
   claim (request.range.to is :end)
-    == (is_in_last_hole and (request.direction == :ascending or query.position is :end))
+    == (is_in_last_hole(request, pages)
+      and (request.direction == :ascending or query.position is :end))
 
   spec last_hole_from = feed.coverage.last_hole_from()
   prove every page in pages {
@@ -74,13 +71,13 @@ pub proof fn when_a_request_runs_to_the_end<K: FeedKey, V: Owned>(
     prove not feed.coverage.spans(last_hole_from) and not page.range.spans(last_hole_from)
   }
 
-  prove if is_in_last_hole {
+  prove if is_in_last_hole(request, pages) {
     every other: Edge<K> {
       other.precedes(request.range.from) or not feed.coverage.spans(other)
     }
   }
 
-  prove is_in_last_hole == not request.range.from.precedes(last_hole_from)
+  prove is_in_last_hole(request, pages) == not request.range.from.precedes(last_hole_from)
   if feed.run_of(request, query) is some(hole) {
     a_hole_is_last_or_lower(feed, query.side(request.direction), hole)
   }
