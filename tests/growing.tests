@@ -1,19 +1,9 @@
 // What an answer that reached the end of a growing source says about the keys above it.
 import json { Json }
-import patchwork { Feed, Item, Page, Range, Request, Row }
-import ./helpers { answer, ascending, at, combined }
-
-const latest = Request<Int> { range: Range.all(), direction: :descending }
-
-fn newer_than(key: Int) -> Request<Int> {
-  Request { range: Range { from: :after(key), to: :end }, direction: :ascending }
-}
+import patchwork { Feed, Page, Range, Request }
+import ./helpers { answer, ascending, at, combined, hole_after, item, latest }
 
 fn first_page() -> Page<Int, Int> { answer(latest, [10, 20, 30], time: 1) }
-
-fn item(key: Int, time: Int) -> Row<Int, Int> { :item(Item { key, value: time }) }
-
-fn hole_after(key: Int) -> Row<Int, Int> { :hole(Range { from: :after(key), to: :end }) }
 
 fn expect_30_deleted_at_time_2(feed: Feed<Int, Int>) {
   expect feed.rows() == [item(10, time: 2), item(20, time: 2), hole_after(30)]
@@ -50,14 +40,14 @@ test "an empty latest page removes everything" {
 
 test "an ascending answer reaches the end only if there's no more" {
   var feed = Feed.of([first_page()])
-  expect feed.add(answer(newer_than(10), [20], time: 2, has_more: true)).is_empty()
-  expect feed.add(answer(newer_than(10), [20], time: 2)) == [30]
+  expect feed.add(answer(ascending(:after(10), :end), [20], time: 2, has_more: true)).is_empty()
+  expect feed.add(answer(ascending(:after(10), :end), [20], time: 2)) == [30]
 }
 
 test "an empty poll removes only what's after its beginning" {
   var feed = Feed.of([first_page()])
-  expect feed.add(answer(newer_than(30), [], time: 2)).is_empty()
-  expect feed.add(answer(newer_than(20), [], time: 3)) == [30]
+  expect feed.add(answer(ascending(:after(30), :end), [], time: 2)).is_empty()
+  expect feed.add(answer(ascending(:after(20), :end), [], time: 3)) == [30]
 }
 
 test "an answer to a bounded request doesn't reach the end" {
@@ -93,15 +83,17 @@ test "a latest page with more removes what's above it, and not what's below" {
 
 test "a message that arrives after the deletion is found by polling" {
   var feed = Feed.of([first_page(), answer(latest, [10, 20], time: 2)])
-  expect feed.next_requests(:after(20)) == [newer_than(30)]
-  feed.add(answer(newer_than(30), [40], time: 3))
+  expect feed.next_requests(:after(20)) == [ascending(:after(30), :end)]
+  feed.add(answer(ascending(:after(30), :end), [40], time: 3))
   expect feed.rows() == [item(10, time: 2), item(20, time: 2), item(40, time: 3), hole_after(40)]
   expect feed.status(30) == :deleted
 }
 
 test "a latest page from far in the future is believed about later messages too" {
-  feed =
-    combined([answer(latest, [10], time: 500_000_000_000), answer(newer_than(10), [20], time: 2)])
+  feed = combined([
+    answer(latest, [10], time: 500_000_000_000),
+    answer(ascending(:after(10), :end), [20], time: 2),
+  ])
   expect feed.status(20) == :deleted
 }
 
@@ -109,7 +101,8 @@ test "a position or a caller's bound above the newest message hides later ones u
   var feed = Feed.of([first_page()])
   request = each(feed.next_requests(:after(50), 2)[1], ascending(:after(30), :after(50)))
   feed.add(answer(request, [], time: 2))
-  expect feed.status(40) == :absent and feed.next_requests(:after(30)) == [newer_than(50)]
+  expect feed.status(40) == :absent
+    and feed.next_requests(:after(30)) == [ascending(:after(50), :end)]
   feed.add(answer(latest, [30, 40], time: 3, has_more: true))
   expect feed.status(40) == :present
 }
@@ -120,14 +113,15 @@ test "a message whose page is older than an empty poll is lost until it's refetc
   gap = Request<Int> { range: Range { from: :after(30), to: :before(80) }, direction: :ascending }
   late = each(
     // The clock was set back between two polls, or the two crossed.
-    answer(newer_than(90), [100], time: 3),
+    answer(ascending(:after(90), :end), [100], time: 3),
     // A request for an older hole crossed the poll, and its answer went on past the far edge.
     answer(gap, [40, 80, 90, 100], time: 3),
   )
 
   fresh = answer(latest, [80, 90], time: 2, has_more: true)
-  var feed = combined([first_page(), fresh, answer(newer_than(90), [], time: 4), late])
-  expect feed.status(100) == :deleted and feed.next_requests(:after(90)) == [newer_than(100)]
+  var feed = combined([first_page(), fresh, answer(ascending(:after(90), :end), [], time: 4), late])
+  expect feed.status(100) == :deleted
+    and feed.next_requests(:after(90)) == [ascending(:after(100), :end)]
   feed.add(answer(latest, [90, 100], time: 5, has_more: true))
   expect feed.status(100) == :present
 }

@@ -1,4 +1,4 @@
-import patchwork { Edge, Feed, FeedKey, Item, Page, Range, Request }
+import patchwork { Edge, Feed, FeedKey, Item, Page, Range, Request, Row }
 
 pub fn at(seconds: Int) -> Moment { Moment.from_seconds(seconds) }
 
@@ -25,6 +25,9 @@ pub fn descending(from: Edge<Int>, to: Edge<Int>) -> Request<Int> {
   Request { range: Range { from, to }, direction: :descending }
 }
 
+// The request for a source's latest page.
+pub const latest = Request<Int> { range: Range.all(), direction: :descending }
+
 // Each value is the time of its answer.
 pub fn answer(
   request: Request<Int>,
@@ -34,3 +37,8 @@ pub fn answer(
 ) -> Page<Int, Int> {
   request.page(keys.map(key => Item { key, value: time }), at(time), has_more, can_grow: true)
 }
+
+// The row for an item from an `answer` at a time.
+pub fn item(key: Int, time: Int) -> Row<Int, Int> { :item(Item { key, value: time }) }
+
+pub fn hole_after(key: Int) -> Row<Int, Int> { :hole(Range { from: :after(key), to: :end }) }

@@ -1,8 +1,8 @@
 import bytes { Bytes }
 import codec
 import json { Json }
-import patchwork { Feed, FeedKey, Item, Page, Range, Request, Row }
-import ./helpers { answer, ascending, at, combined, page }
+import patchwork { Feed, FeedKey, Item, Page, Range, Request }
+import ./helpers { answer, ascending, at, combined, hole_after, item, latest, page }
 
 data Saved is Json, Bytes { pages: List<Page<Int, Text>> }
 
@@ -26,8 +26,6 @@ test "a page that was saved without reached_end covers only its range" {
   var feed = Feed.of([page(1, 30, [5, 10, 30], time: 1)])
   expect feed.add(saved.pages[0]) == [5]
 }
-
-const latest = Request<Int> { range: Range.all(), direction: :descending }
 
 fn lettered(take range: Range<Int>, time: Int, items: [(Int, Str)]) -> Page<Int, Text> {
   Page { range, fetched_at: at(time), items: items.map(((key, value)) => Item { key, value }) }
@@ -122,10 +120,6 @@ data SavedAnswers is Json { pages: List<Page<Int, Int>> }
 fn restarted(feed: Feed<Int, Int>) -> Feed<Int, Int> {
   Feed.of(json.decode<SavedAnswers>(json.encode(SavedAnswers { pages: feed.to_pages() })).pages)
 }
-
-fn item(key: Int, time: Int) -> Row<Int, Int> { :item(Item { key, value: time }) }
-
-fn hole_after(key: Int) -> Row<Int, Int> { :hole(Range { from: :after(key), to: :end }) }
 
 test "a deleted last message stays gone after a restart, and polling carries on" {
   pages = [answer(latest, [10, 20, 30], time: 1), answer(latest, [10, 20], time: 5)]
