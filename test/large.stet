@@ -87,8 +87,7 @@ fn catch_up() {
   )
 }
 
-// `stet prove` reports on each program in turn. If this one didn't call `Feed.of`, it would list
-// that function's steps as not proved here, though proved.stet proves them.
+// An app may have saved every poll, in place of the list from `to_pages`.
 fn rebuild() {
   now = Clock.now()
   saved = List.filled_by(page_count, index => poll(index, now))

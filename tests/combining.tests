@@ -65,7 +65,7 @@ test "rebuilding from several bad pages fails with the oldest one's error" {
   expect Feed.of([page(9, 1, [], time: 20), page(1, 9, [10], time: 10)]) fails :outside_range(0)
 }
 
-test "that's so even if the pages are in key order" {
+test "the oldest bad page gives the error, whatever is wrong with a newer one below it" {
   newer =
     each(page(1, 9, [2, 2], time: 20), page(1, 9, [2, 10], time: 20), page(9, 1, [], time: 20))
   expect Feed.of([newer, page(11, 19, [20], time: 10)]) fails :outside_range(0)

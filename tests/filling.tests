@@ -1,5 +1,5 @@
 // Answers a feed's requests from a source that stays the same, until there's nothing left to fill
-// or refresh.
+// or refresh. Only a growing source's last hole may stay.
 import patchwork { Edge, Feed, FeedKey, Item, Page, Range, Request, Row }
 import ./helpers { at }
 
@@ -117,7 +117,7 @@ fn expect_holes_to_fill<K: FeedKey>(keys: [K], position: Edge<K>, limit: Limit) 
   expect_refreshing_to_end(keys, position, limit)
 }
 
-test "answering the requests fills every hole, but for a growing source's last" (
+test "answering the requests fills the holes, with Int keys" (
   keys: List<Int>,
   position: Edge<Int>,
   limit: Limit,
@@ -125,19 +125,31 @@ test "answering the requests fills every hole, but for a growing source's last" 
   expect_holes_to_fill(keys, position, limit)
 }
 
-test "it does for u64 keys too" (keys: List<u64>, position: Edge<u64>, limit: Limit) {
+test "answering the requests fills the holes, with u64 keys" (
+  keys: List<u64>,
+  position: Edge<u64>,
+  limit: Limit,
+) {
   expect_holes_to_fill(keys, position, limit)
 }
 
-test "it does for text keys too" (keys: List<Text>, position: Edge<Text>, limit: Limit) {
+test "answering the requests fills the holes, with Text keys" (
+  keys: List<Text>,
+  position: Edge<Text>,
+  limit: Limit,
+) {
   expect_holes_to_fill(keys, position, limit)
 }
 
-test "it does for Moments too" (keys: List<Moment>, position: Edge<Moment>, limit: Limit) {
+test "answering the requests fills the holes, with Moment keys" (
+  keys: List<Moment>,
+  position: Edge<Moment>,
+  limit: Limit,
+) {
   expect_holes_to_fill(keys, position, limit)
 }
 
-test "it does for pairs too" (
+test "answering the requests fills the holes, with pairs as keys" (
   keys: List<(Moment, Int)>,
   position: Edge<(Moment, Int)>,
   limit: Limit,
@@ -148,7 +160,7 @@ test "it does for pairs too" (
 data Ticket { desk: Bool, number: u8 }
 Ticket is Ordered, FeedKey
 
-test "it does for a user's own keys too" (
+test "answering the requests fills the holes, with a user's own keys" (
   keys: List<Ticket>,
   position: Edge<Ticket>,
   limit: Limit,
@@ -169,15 +181,15 @@ fn expect_each_subset_to_fill<K: FeedKey>(neighbors: [K]) {
   }
 }
 
-test "it does for Moments that are a microsecond apart" {
+test "answering the requests fills the holes, with Moments a microsecond apart" {
   expect_each_subset_to_fill([0us, 1us, 2us, 4us].map(offset => at(0) + offset))
 }
 
-test "it does for pairs that share a time or an id" {
+test "answering the requests fills the holes, with pairs that share a time or an id" {
   expect_each_subset_to_fill([(at(0), 1), (at(0), 2), (at(0) + 1us, 2), (at(0) + 1us, 3)])
 }
 
-test "it does for a type's lowest and highest keys" {
+test "answering the requests fills the holes, with a type's lowest and highest keys" {
   expect_each_subset_to_fill<u64>([0, 1, u64.max_value() - 1, u64.max_value()])
 }
 

@@ -17,7 +17,7 @@ test "a deleted last message is removed by the next latest page" {
   expect_30_deleted_at_time_2(feed)
 }
 
-test "it's never shown if the older page comes second" {
+test "a deleted last message is never shown if the older page comes second" {
   var feed = Feed<Int, Int>.new()
   expect feed.add(answer(latest, [10, 20], time: 2)).is_empty()
   expect feed.add(first_page()).is_empty()
@@ -26,7 +26,7 @@ test "it's never shown if the older page comes second" {
 
 data Saved is Json { pages: List<Page<Int, Int>> }
 
-test "it stays deleted when the pages are saved and read back" {
+test "a deleted last message stays deleted when the pages are saved and read back" {
   var saved = Saved { pages: [first_page(), answer(latest, [10, 20], time: 2)] }
   if each(false, true) { saved.pages.reverse() }
   expect_30_deleted_at_time_2(combined(json.decode<Saved>(json.encode(saved)).pages))

@@ -164,7 +164,7 @@ test "a gap with no room neither gets a request nor divides a run" {
   expect plan(feed.next_requests(:start, 9, window, cutoff: at(6))) == "1 to 100 up"
 }
 
-test "a fresh gap with no room doesn't divide a run either" {
+test "a fresh gap with no room doesn't divide a run" {
   old_page = Page { ..page(1, 30, [], time: 1), range: Range { from: :before(1), to: :before(31) } }
   ended = Page { ..page(1, 1, [], time: 5), range: Range { from: :after(30), to: :after(30) } }
   feed = Feed.of([old_page, Page { ..ended, reached_end: true }])

@@ -145,7 +145,7 @@ test "a late, older page doesn't bring back a deleted last message after a resta
   expect feed.rows() == [item(10, time: 5), item(20, time: 5), hole_after(30)]
 }
 
-test "nor does it show a message that only an empty poll ruled out" {
+test "after a restart, a late page doesn't show a message that only an empty poll ruled out" {
   pages = [answer(latest, [10, 20], time: 1), answer(ascending(:after(20), :end), [], time: 5)]
   var feed = restarted(restarted(Feed.of(pages)))
   feed.add(answer(ascending(:after(20), :end), [30], time: 3))
