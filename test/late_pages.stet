@@ -1,8 +1,8 @@
 // An app appends answers to its saved list as they arrive, so they may be of any ages and in any
 // order. This checks that rebuilding from such a list is quick, and right.
-import patchwork { Feed, Item, Page, PageError, Range, Request }
+import patchwork { Feed, Item, Page, Range, Request }
 import random
-import tasks
+import ./support/time_limit { is_right_in_time }
 
 const stretch_count = 200_000
 const stretch_size = 5
@@ -29,25 +29,6 @@ fn stretch(index: Int, time: Int) -> Page<Int, Int> {
 fn empty_poll(after: Int, time: Int) -> Page<Int, Int> {
   request = Request { range: Range { from: :after(after), to: :end }, direction: :ascending }
   request.page(List<Item<Int, Int>>(), at(time), has_more: false, can_grow: true)
-}
-
-// Returns false, and says why, if rebuilding takes too long or gives the wrong feed.
-fn rebuilds(
-  name: Str,
-  pages: [Page<Int, Int>],
-  is_right: fn(Feed<Int, Int>) -> Bool fails PageError,
-) -> Bool {
-  limits = tasks.Limits { cpu: :total(cpu_limit) }
-  was_right = tasks.isolated(
-    limits: limits,
-    () => is_right(Feed.of(pages)),
-  ) catch tasks.StopReport(stop) {
-    Console.print("{name}: {stop}")
-    return false
-  }
-
-  if not was_right { Console.print("{name}: it's the wrong feed") }
-  was_right
 }
 
 // How a saved list's times go as its keys rise. They're from 1 to `stretch_count`.
@@ -102,7 +83,8 @@ fn rebuilds_with_drawn(times: Times, kinds: [Kind], ages: [Age], edit rng: rando
     pages.push(kind.draw_page(age, edit rng))
   }
 
-  rebuilds("{times} times, then {kinds}, {ages}", pages, feed => is_right_in_samples(feed, pages))
+  name = "{times} times, then {kinds}, {ages}"
+  is_right_in_time(name, cpu_limit, () => is_right_in_samples(Feed.of(pages), pages))
 }
 
 fn main() -> u8 {
@@ -110,10 +92,12 @@ fn main() -> u8 {
   crossed = [empty_poll(key_count - 1, time: 200_011), page(Range.inclusive(0, 1), [0], 200_010)]
   late = [page(Range.inclusive(0, 1), [0], time: 199_999)]
   var passed: List<Bool> = [
-    rebuilds("a poll and an earlier refresh", saved + crossed, feed => {
+    is_right_in_time("a poll and an earlier refresh", cpu_limit, () => {
+      feed = Feed.of(saved + crossed)
       feed.item_count() == 999_999 and feed.status(1) == :deleted
     }),
-    rebuilds("a page that's a second late", saved + late, feed => {
+    is_right_in_time("a page that's a second late", cpu_limit, () => {
+      feed = Feed.of(saved + late)
       feed.item_count() == 1_000_000 and feed.status(1) == :present
     }),
   ]

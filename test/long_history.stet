@@ -1,9 +1,9 @@
 // A reader adds a page for each poll, so a feed's history gets long even if the feed stays small.
 // This checks that a page costs no more for having such a history behind it, and that the
 // history can be loaded in any order, or replaced by the pages to save.
-import patchwork { Edge, Feed, Item, Page, PageError, Range, Request, Row }
+import patchwork { Edge, Feed, Item, Page, Range, Request, Row }
 import random
-import tasks
+import ./support/time_limit { in_time, is_right_in_time }
 
 const page_count = 100_000
 const page_size = 3
@@ -95,33 +95,21 @@ fn add_in_turn(pages: [Page<Int, Int>]) -> Feed<Int, Int> {
 // What a reader gets when they open a feed.
 data Opened { rows: List<Row<Int, Int>>, requests: List<Request<Int>> }
 
-// Returns none, and says so, if making the feed takes too long.
-fn open_in_time(name: Str, make: fn() -> Feed<Int, Int> fails PageError) -> Opened? {
-  tasks.isolated(limits: tasks.Limits { cpu: :total(cpu_limit) }, () => {
-    feed = make()
-    Opened { rows: feed.rows(), requests: feed.next_requests(:end) }
-  }) catch tasks.StopReport(stop) {
-    Console.print("{name}: {stop}")
-    return none
-  }
+fn open(feed: Feed<Int, Int>) -> Opened {
+  Opened { rows: feed.rows(), requests: feed.next_requests(:end) }
 }
 
 // Whether following a routine is quick, and rebuilding from its pages is too, with the same result.
 fn is_quick(routine: [Step], edit rng: random.Rng) -> Bool {
   pages = pages_of(routine)
-  live = open_in_time("adding the pages of {routine}", () => add_in_turn(pages)) else return false
-  short = open_in_time("saving {routine}", () => Feed.of(add_in_turn(pages).to_pages()))
-  if short != live {
-    Console.print("saving {routine}: it isn't the same feed")
-    return false
-  }
+  live = in_time("adding {routine}", cpu_limit, () => open(add_in_turn(pages))) else return false
+  is_saved = is_right_in_time("saving {routine}", cpu_limit, () => {
+    open(Feed.of(add_in_turn(pages).to_pages())) == live
+  })
 
-  Order.all.all(order => {
-    name = "rebuilding {routine}, {order}"
+  is_saved and Order.all.all(order => {
     saved = order.arrange(pages, edit rng)
-    rebuilt = open_in_time(name, () => Feed.of(saved)) else return false
-    if rebuilt != live { Console.print("{name}: it isn't the same feed") }
-    rebuilt == live
+    is_right_in_time("rebuilding {routine}, {order}", cpu_limit, () => open(Feed.of(saved)) == live)
   })
 }
 
