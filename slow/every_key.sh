@@ -1,8 +1,10 @@
 #!/bin/sh
-# Runs the scripts that try one kind of key with each of the kinds that README.md lists. Run it from
-# the package's folder.
+# Releases all the calls, each call alone and a program with claims of its own, with each kind of
+# key that README.md lists. Run it from the package's folder after any change to a proof, since one
+# that holds for Int keys may be lost for Texts.
 set -e
 
-for script in test/any_program.sh test/own_claims.sh; do
+test/all_calls.sh int/record u64/record text/record moment/record pair/record record/record
+for script in test/each_call.sh test/own_claims.sh; do
   "$script" int u64 text moment pair record
 done

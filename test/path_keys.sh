@@ -46,6 +46,4 @@ END
 expect_success 'deleting a reply, saving and rebuilding' \
   release_prints 'removed [[4, 1, 2]]' ... '[4]' '[4, 1]' '[5]' ...
 
-expect_all_calls list-of-int text
-
 exit $status

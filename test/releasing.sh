@@ -62,6 +62,4 @@ expect_catching_up int int
 for kind in u64 text moment record; do expect_catching_up "$kind" text; done
 expect_catching_up pair record
 
-expect_all_calls int int
-
 exit $status

@@ -90,31 +90,6 @@ pub fn page(take from: patchwork.Edge<Id>, last: Int, listed: [Int]) -> Page {
 END
 }
 
-# Releases a program that makes every call in README.md's table, for a kind of key and of value.
-expect_all_calls() {
-  preamble "$1" "$2" > src/main.stet
-  cat >> src/main.stet <<'END'
-fn main() {
-  var feed = Feed.of([page(:start, 5, [1, 5])])
-  for request in feed.next_requests(:end) {
-    feed.add(request.page([item(40)], Moment.from_ms(7), has_more: false, can_grow: true))
-  }
-
-  Console.print("{Feed.new().item_count()} {feed.item_count()} {feed.deleted_keys().size}")
-  Console.print("{feed.rows().size} {feed.holes().size} {feed.status(id(2)).name}")
-  key = id(40)
-  Console.print("{feed.get(key) == item(40).value} {feed.fetched_at(key) == Moment.from_ms(7)}")
-  cutoff = Moment.from_ms(8)
-  refreshes = feed.next_requests(:end, 9, include_end: false, cutoff: cutoff)
-  Console.print("{feed.stale_ranges(cutoff).size} {refreshes.size}")
-  Console.print("{Feed.of(feed.to_pages()).rows() == feed.rows()}")
-  Console.print("{Feed.of(feed.to_pages(cutoff)).rows() == feed.rows()}")
-}
-END
-  expect_success "all the calls, with $1 keys and $2 values" \
-    release_prints '0 3 0' '4 1 absent' 'true true' '1 1' true true
-}
-
 stet new "$scratch/app" tool > /dev/null
 cd "$scratch/app"
 rm src/* test/*

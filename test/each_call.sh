@@ -1,21 +1,8 @@
 #!/bin/sh
 # A release checks the package again, for just the calls and types that the program uses. So this
-# releases all the calls together with each kind of key, and then each call alone. Those have the
-# kinds of key that are given as arguments, or else pairs.
+# releases each call in README.md's table alone, with the kinds of key that are its arguments, or
+# else with pairs.
 . test/support/new_project.sh
-
-# No test can try every type, and a search for a proof may succeed for one and fail for the next. So
-# a program with no claims mustn't need any of the package's. It does if the package has a `proved
-# require`, or a guard that `stet check -v patchwork.stet` leaves to the prover of claims.
-for kind in int u64 text moment pair; do
-  rm -rf out
-  expect_all_calls "$kind" record
-  expect_success "releasing without the package's claims, with $kind keys" \
-    grep 'not proved here, because they all belong to packages' out/main.report
-done
-
-# A `FeedKey` line gives a program claims of its own.
-expect_all_calls record record
 
 # Prints a statement that makes a call, and only as many others as it takes to make that one.
 statement() {
