@@ -25,7 +25,7 @@
 **Saving**
 
 11. A feed that's rebuilt from `to_pages` shows the same items, holes and fetch times as the one that I saved, and still does once the same pages are added to both. If I saved it with a moment, that goes for pages dated at or after the moment, and so does rule 2 for what the list left out.
-12. The list from `to_pages` has no deleted item, and no value that was overruled. With a moment, each of its pages is for a stretch or is newer than the moment.
+12. The list from `to_pages` has no deleted item, and no value that was overruled. With a moment, each of its pages is either newer than the moment, or for a *stretch* of neighboring covered keys that share a fetch time.
 
 **Using the package**
 
@@ -33,15 +33,32 @@
 14. No index or sum in the package can fail.
 
 ## Other rules
+
+**Pages**
 - Of two pages with the same fetch time, neither is newer, so neither deletes the other's items. If both list a key, the value that was supplied last is kept.
-- "Nearest" goes by the number of rows, both items and holes, that the reader would scroll past. A stale range isn't a row. In a tie, ascending requests come first, and those on one side keep their order going away from the reader. The last hole takes its place by distance, like any other.
-- Fetch times are believed, with no margin, even when a clock goes back or requests cross. So a message counts as deleted by any page with a later time that reached the end below it. Polling doesn't find it again, though the latest page does.
-- A page that's dated far in the future overrules every page until then, and the only cure is to combine the pages again without it. If it reached the end, later messages count as deleted. A list from `to_pages` no longer has what it overruled, so leaving out that list's future pages leaves holes, to be fetched again.
-- A new message whose key is already covered, as when a source reuses its deleted last key, is in no hole. Polling misses it until its key is fetched again, as by the latest page.
-- A gap with no room for a key, such as the one between pages of 1 to 50 and 51 to 100, isn't a hole. If the key type doesn't say that a gap has no room, it's a hole until a page covers it, and can then be stale or fresh like any other range.
+- If several pages are refused, `Feed.of` fails with the oldest one's error, or in a tie the first one's.
 - A page whose range has no keys is accepted, unless it's backward, as `Range.inclusive(5, 4)` is. If the key type says that the range has no room, the page changes nothing unless it reached the end.
-- If several pages are refused, `Feed.of` fails with the oldest one's error.
 - A deleted item's value is dropped, but its key is remembered for as long as the feed is. It comes back if a page lists it and no newer page covers it.
-- Each request begins on the reader's side of its hole, or with a cutoff, its run of due keys. A reader who's inside one gets a request in each direction.
-- A stale range, a request for one, or a page from `to_pages` may take in a gap with no room at either end. So one that ends at 50 may end after 50 or before 51.
-- The feed doesn't know which requests are under way, and proposes each until its page is added.
+- The only cure for a page that's dated far in the future is to combine the pages again without it. A list from `to_pages` no longer has what it overruled, so leaving out that list's future pages leaves holes, to be fetched again.
+
+**The source's end**
+- An answer from a growing source reached the end if its request runs to `:end`, and it's either descending, or ascending with no more to come. That includes an empty answer. `reached_end` is false by default, and in pages that were saved without it.
+- Such a page gives its time to the keys above its range that an older page covers, whichever is added first. It closes no hole above its range, and overrules no page with the same time or a later one. So if the latest page had 10, 20 and 30, and now has 10 and 20, then 30 is removed, and the last hole still begins after 30.
+- Fetch times are believed with no margin, so a message counts as deleted by any page with a later time that reached the end below it. Polling doesn't find it again.
+- A new message whose key is already covered, as when a source reuses its deleted last key, is in no hole. Polling misses it until its key is fetched again, as by the latest page.
+
+**Requests**
+- Each request is for one whole *run* of neighboring keys that are stale or in a hole, as far as that's in the window and on one side of the reader. It begins on the reader's side, and a reader who's inside a run gets a request in each direction. If nothing is stale, the requests are the same as without a cutoff.
+- A run's distance counts the items and holes that the reader would scroll past, and a stale range isn't a row. In a tie, ascending requests come first, and those on one side keep their order going away from the reader. The last hole takes its place by distance, like any other.
+- When a request runs on to `:end`, as it does for any source, the window still decides that there is one, its lower edge and its place. So a window that reaches above a growing source's newest message keeps being offered the poll.
+- With `include_end: false`, such a request stops where the last hole begins. If that leaves no key, it's left out and doesn't use up `count`. Stale keys are never left out, so a stale range that itself runs to `:end`, as a fixed source's can, is still requested.
+- The feed remembers no cutoff, and doesn't know which requests are under way. It proposes each until its page is added.
+
+**Gaps with no room for a key**
+- Such a gap, like the one between pages of 1 to 50 and 51 to 100, is never a hole, a stale range or a request by itself, and never divides a stale range, a run or a stretch. If the key type doesn't say that a gap has no room, it's a hole until a page covers it, and can then be stale or fresh like any other range.
+- A stale range, a request for one, or a page from `to_pages` may take in such a gap at either end. So one that ends at 50 may end after 50 or before 51.
+
+**The saved list**
+- Each stretch is one page, with its fetch time and its present items in key order.
+- If a hole was found to be beyond the source's end and no stretch's page says so, as after an empty poll, the list has a page for that, whose range has no keys. Repeating the same poll only changes that page's time, but each that begins higher than the last adds a page.
+- A moment leaves out those of these pages whose time is at or before it. The other pages, and their order, are as without it.

@@ -2,6 +2,8 @@
 // that deletes half of them. Then it runs as many through a growing source's polls and through
 // catching up, rebuilds a feed from the polls, refreshes one by a cutoff in each direction, and
 // saves and rebuilds one with few stretches and with many.
+//
+// Built by `stet build`, it takes about 18 seconds and 300 MB.
 import patchwork { Edge, Feed, Item, Page, Range, Request }
 
 const page_size = 50

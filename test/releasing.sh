@@ -1,23 +1,51 @@
 #!/bin/sh
-# Adds the package to a new project, and releases and runs programs that use it there.
+# Adds the package to a new project, and releases and runs programs that use it there: README.md's
+# examples, the demo, and a loop that catches up with each kind of key.
 . test/support/new_project.sh
 
-# Prints the first example below a heading of README.md.
-example_under() {
-  awk -v heading="$1" '$0 == heading { found = 1 } inside && /^```$/ { exit } inside { print }
-    found && /^```stet$/ { inside = 1 }' "$package/README.md"
+# block_under HEADING LANGUAGE prints the first such block of code below a heading of README.md.
+block_under() {
+  awk -v heading="$1" -v fence="\`\`\`$2" '$0 == heading { found = 1 } inside && /^```$/ { exit }
+    inside { print } found && $0 == fence { inside = 1 }' "$package/README.md"
 }
 
-example_under '# patchwork' > src/main.stet
+example=$(block_under '## Catching up with a source' stet)
+shown=$(block_under '## Catching up with a source' text)
+printf '%s\n' "$example" > src/main.stet
 expect_success "proving README.md's example" stet prove
-expect_success "README.md's example" \
-  release_prints ... 'post 1' 'post 5' 'post 8' 'post 13' ... 'post 99' ...
+expect_success "README.md's example" release_prints "$shown"
 
-example_under '## Saving and rebuilding' > src/main.stet
+# The loop goes before the brace that closes `main`.
+loop=$(block_under '## Finding edits and deletions' stet | sed 's/^/  /')
+printf '%s%s\n}\n' "${example%?}" "$loop" > src/main.stet
+expect_success "README.md's example of refreshing" release_prints "$shown"
+
+block_under '## Saving and rebuilding' stet > src/main.stet
 expect_success "README.md's example of saving" release_prints '1 page, edit 1000'
 
-example_under '### Saving with a moment' > src/main.stet
-expect_success "README.md's example of saving with a moment" release_prints '3 pages'
+cat > src/main.stet <<'END'
+import feeds/patchwork { Feed, Item, Range }
+
+fn main() {
+  var feed = Feed<Moment, Text>.new(), now = Clock.now()
+  nothing = List<Item<Moment, Text>>()
+
+  // The reader shows the last hour, and polls a quiet feed every ten seconds for a day.
+  for _ in 0..8640 {
+    now += 10s
+    window = Range<Moment> { from: :before(now - 1h), to: :end }
+    for request in feed.next_requests(:end, window: window) {
+      feed.add(request.page(nothing, now, has_more: false, can_grow: true))
+    }
+  }
+
+  // One request is still unanswered. Only the 3 polls since it was sent are saved, and not 8,640.
+  unanswered_sent_at = [now - 30s]
+  saved = feed.to_pages(oldest_to_come: unanswered_sent_at.min() else now)
+  Console.print("{saved.size} pages")
+}
+END
+expect_success 'saving a day of quiet polls with a moment' release_prints '3 pages'
 
 sed 's|^import patchwork|import feeds/patchwork|' "$package/demo/main.stet" > src/main.stet
 expect_success 'the demo' release_prints \
