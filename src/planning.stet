@@ -283,30 +283,17 @@ fn Feed.nearest(
     invariant chosen.size == up + down <= count
     invariant (up_distance is none) == (up == above.requests.size)
     invariant (down_distance is none) == (down == below.requests.size)
-    invariant if are_sides and up < above.requests.size {
-      up_distance == @distance(above.requests[up], query)
-    }
-
-    invariant if are_sides and down < below.requests.size {
-      down_distance == @distance(below.requests[down], query)
-    }
-
     invariant every request in chosen {
       above.requests[..up].has(request) or below.requests[..down].has(request)
     }
 
-    invariant every at in 0..up { chosen.has(above.requests[at]) }
-    invariant every at in 0..down { chosen.has(below.requests[at]) }
-    invariant if are_sides { @are_nearest_first(chosen, query) }
     invariant if are_sides {
-      every request in chosen {
-        (every at in up..above.requests.size { @comes_first(request, above.requests[at], query) })
-          and every at in down..below.requests.size {
-            @comes_first(request, below.requests[at], query)
-          }
-      }
+      @are_nearest_first(chosen, query)
+        and @is_merged_up_to(above.requests, up, up_distance, chosen, query)
+        and @is_merged_up_to(below.requests, down, down_distance, chosen, query)
     }
 
+    // A request from above wins a tie.
     if up_distance is some(distance) and distance <= (down_distance else distance) {
       chosen.push(above.requests[up])
       up += 1

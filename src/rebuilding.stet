@@ -32,11 +32,12 @@ pub fn Feed.of<K: FeedKey, V: Owned + Copy>(pages: [Page<K, V>]) -> Feed<K, V> f
   feed
 }
 
-// How many of the first pages to leave unsorted, because they're in key order already. A
-// list from `to_pages` is like that, but its times may be scattered. Sorting it by them would
-// scatter its keys, and rebuilding would take two or three times as long.
+// How many of the first pages to leave unsorted, because they're in key order already. A list from
+// `to_pages` is like that, but its times may be scattered. Sorting it by them would scatter its
+// keys, and rebuilding would take two or three times as long.
 //
-// It's 0 if as many older pages follow, since the list is then more like a shuffled history.
+// They have to outnumber the pages that follow them and are older than their newest. Otherwise the
+// list is more like a shuffled history, and all of it is sorted.
 fn presorted_count<K: FeedKey, V: Owned>(pages: [Page<K, V>]) -> Int {
   claim 0 <= result <= pages.size
 

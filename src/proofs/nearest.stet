@@ -18,6 +18,24 @@ spec fn Feed.are_nearest_first(self, requests: [Request<K>], query: Query<K>) ->
   }
 }
 
+// Whether a side's requests before `next` have been chosen, the rest are farther than all that
+// have, and the next one has been measured.
+spec fn Feed.is_merged_up_to(
+  self,
+  side: [Request<K>],
+  next: Int,
+  distance: Int?,
+  chosen: [Request<K>],
+  query: Query<K>,
+) -> Bool {
+  0 <= next <= side.size
+    and (next == side.size or distance == @distance(side[next], query))
+    and (every at in 0..next { chosen.has(side[at]) })
+    and every request in chosen {
+      every at in next..side.size { @comes_first(request, side[at], query) }
+    }
+}
+
 // Whether each of a side's requests was chosen, or lost to `count` others. A side that has `count`
 // requests could fill the list, so none that's chosen is beyond its last.
 spec fn Feed.is_merged_into(
@@ -57,9 +75,8 @@ proof fn one_left_out_is_farther<K: FeedKey, V: Owned>(
   other: Request<K>,
   query: Query<K>,
 ) {
-  require not chosen.has(other),
-    chosen.size <= count,
-    feed.is_merged_into(side, chosen, count, query)
+  require not chosen.has(other), chosen.size <= count
+  require feed.is_merged_into(side, chosen, count, query)
   require side.has(other)
     or (side.size == count and every each in side { feed.comes_first(each, other, query) })
   claim chosen.size == count
