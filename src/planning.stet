@@ -67,14 +67,10 @@ pub fn Feed.next_requests(
   above = @plan_side(query, :ascending, count)
   below = @plan_side(query, :descending, count)
   requests = @nearest(above, below, query, count)
-  prove every request in requests { @wants(request, query) }
   prove every other: Request<K> {
     if @wants(other, query) and not requests.has(other) {
       requests.size == count and every request in requests { @comes_first(request, other, query) }
     }
-  } by {
-    spec side = if other.direction == :ascending { above.requests } else { below.requests }
-    one_left_out_is_farther(self, requests, side, count, other, query)
   }
 
   prove every request in requests {

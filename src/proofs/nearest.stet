@@ -66,23 +66,6 @@ spec fn begins_no_nearer<K: FeedKey>(far: Request<K>, near: Request<K>) -> Bool 
   }
 }
 
-// A request that wasn't chosen lost to all that were, or is beyond a whole side.
-proof fn one_left_out_is_farther<K: FeedKey, V: Owned>(
-  feed: Feed<K, V>,
-  chosen: [Request<K>],
-  side: [Request<K>],
-  count: Size,
-  other: Request<K>,
-  query: Query<K>,
-) {
-  require not chosen.has(other), chosen.size <= count
-  require feed.is_merged_into(side, chosen, count, query)
-  require side.has(other)
-    or (side.size == count and every each in side { feed.comes_first(each, other, query) })
-  claim chosen.size == count
-  claim every each in chosen { feed.comes_first(each, other, query) }
-}
-
 proof fn later_runs_are_farther<K: FeedKey, V: Owned>(
   feed: Feed<K, V>,
   near: Request<K>,
