@@ -120,6 +120,7 @@ type Side<K: FeedKey> { requests: List<Request<K>>, holes: List<Range<K>> }
 fn Feed.plan_side(self, query: Query<K>, direction: Direction, count: Size) -> Side<K> {
   claim @due_runs(query.side(direction), query.cutoff) returns _
   claim @is_side(result, query, direction)
+  claim result.requests.size <= count
   claim every request in result.requests { @wants(request, query) }
   claim every other: Request<K> {
     if other.direction == direction and @wants(other, query) {
