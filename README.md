@@ -140,7 +140,7 @@ fn main() {
 ## Speed
 - `add` takes time in proportion to the pages above the new one, which matters when you scroll back. Adding 25,000 such pages takes under a second in all, but 200,000 take from 15 seconds to a minute.
 - `Feed.of` doesn't have that cost, in whatever order the pages are. It's only slowed by tens of thousands of pages that all overlap, and that end lower the newer they are.
-- `next_requests` takes time in proportion to the pages in its window. Refreshing a million items in 20,000 pages, 50 at a time and with no window, takes one or two seconds in all.
+- `next_requests` takes time in proportion to the pages in its window. Refreshing a million items in 20,000 pages, 50 at a time and with no window, takes about two seconds in all.
 - Saving and rebuilding a million items takes under a second, or up to three if each has a fetch time of its own.
 
 ## Releasing a program
