@@ -8,3 +8,6 @@ test/all_calls.sh int/record u64/record text/record moment/record pair/record re
 for script in test/each_call.sh test/own_claims.sh; do
   "$script" int u64 text moment pair record
 done
+
+test/caught_up.sh int/int int/record u64/text text/text moment/text pair/text record/text \
+  list-of-int/text

@@ -24,6 +24,11 @@ expect_success() {
   }
 }
 
+# Forgets what earlier releases proved, so that the next has to find every proof for itself.
+forget_proofs() {
+  rm -rf "$STET_CACHE" proofs out
+}
+
 # Releases src/main.stet, and compares what the released program prints with the given lines.
 release_prints() {
   stet release && out/main > "$scratch/output" && printf '%s\n' "$@" | diff - "$scratch/output"
