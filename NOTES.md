@@ -29,7 +29,7 @@
 
 **Using the package**
 
-13. From a clean checkout, I can add the package to a new project, prove its claims there, and release a program that makes any of its calls, with any kind of key that README.md lists, including a record whose fields are lists or arrays of those. That takes no extra options, no edit to the installed copy, and no proofs of my own.
+13. From a clean checkout, I can add the package to a new project, prove its claims there, and release a program that makes any of its calls, with any kind of key that README.md lists, including a record whose fields are lists or arrays of those. That goes for a program whose claims repeat what the package claims of a call, too. It takes no extra options, no edit to the installed copy, and no proofs of my own.
 14. No index or sum in the package can fail.
 
 ## Other rules

@@ -1,5 +1,5 @@
 #!/bin/sh
-# Releases all the calls, each call alone and a program with claims of its own, with each kind of
+# Releases all the calls, each call alone and programs with claims of their own, with each kind of
 # key that README.md lists. Run it from the package's folder after any change to a proof, since one
 # that holds for Int keys may be lost for Texts.
 set -e
@@ -11,3 +11,6 @@ done
 
 test/caught_up.sh int/int int/record u64/text text/text moment/text pair/text record/text \
   list-of-int/text
+
+test/every_claim.sh int/text int/int u64/text text/text moment/text pair/text record/text \
+  int+int/record text+int/record moment+text/record

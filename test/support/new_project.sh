@@ -36,7 +36,7 @@ release_prints() {
 
 # Sets `key_type` to a kind of key, and `key` to an expression that makes one from the number n.
 # Besides those here, a kind may be a record with one field, such as list-of-int or array-of-text.
-# Those can nest, so each record's name has its kind's length.
+# Those can nest, so each record's name has its kind's length. A kind such as text+int is a pair.
 choose_key() {
   case $1 in
     int) key_type='Int' key='n' ;;
@@ -49,6 +49,11 @@ choose_key() {
       declare_key Mixed \
         'a: List<Text>, b: [u64; 2], c: List<Moment>, d: Int, e: Text, f: List<Int>' \
         'a: [], b: [0, 0], c: [], d: n, e: "", f: []' ;;
+    *+*)
+      choose_key "${1%%+*}"
+      set -- "$1" "$key_type" "$key"
+      choose_key "${1#*+}"
+      key_type="($2, $key_type)" key="($3, $key)" ;;
     list-of-*)
       choose_key "${1#list-of-}"
       declare_key "Path${#1}" "path: List<$key_type>" "path: [$key]" ;;
