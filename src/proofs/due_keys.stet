@@ -1,4 +1,7 @@
 // The lemmas that say that requests have only due keys, and overlook none.
+//
+// A release may prove these again for its own key type. So what `request_for` adds to a run or
+// drops from it has small lemmas of its own, whose searches can't get lost in `due_runs`.
 part of feed
 
 // The run that a wanted request is for.
@@ -18,24 +21,35 @@ proof fn a_wanted_request_is_due<K: FeedKey, V: Owned>(
     if request.range.has(key) { feed.may_ask_for(key, request, query) }
   }
 
-  // A key of the request is in its run, or else in the last hole. Text keys need these steps.
-  spec side = query.side(request.direction)
-  spec last_hole_from = feed.coverage.last_hole_from()
   if feed.run_of(request, query) is some(run) {
-    prove run.is_within(side) and not run.from.precedes(query.window.from)
-    prove request.range.to == run.to or last_hole_from.precedes(run.to)
+    prove run.is_within(query.side(request.direction)) and not run.from.precedes(query.window.from)
     prove every key: K {
       if run.has(key) { query.window.has(key) and feed.is_due(key, query.cutoff) }
     }
 
     prove every key: K {
-      if request.range.has(key) and not run.has(key) {
-        request.range.to is :end
-          and last_hole_from.is_below(key)
-          and query.window.from.is_below(key)
-      }
+      if request.range.has(key) and not run.has(key) { feed.may_ask_for(key, request, query) }
+    } by {
+      an_added_key_may_be_asked_for(feed, run, key, query, request.direction)
     }
   }
+}
+
+proof fn an_added_key_may_be_asked_for<K: FeedKey, V: Owned>(
+  feed: Feed<K, V>,
+  run: Range<K>,
+  key: K,
+  query: Query<K>,
+  direction: Direction,
+) {
+  spec request = feed.request_for(run, query, direction)
+
+  require request.range.has(key), not run.has(key), not run.from.precedes(query.window.from)
+
+  claim feed.may_ask_for(key, request, query)
+
+  prove request.range.to is :end and query.window.from.is_below(key)
+  no_higher_key_is_known(feed, key)
 }
 
 pub proof fn a_due_key_is_wanted<K: FeedKey, V: Owned>(feed: Feed<K, V>, key: K, query: Query<K>) {
@@ -51,19 +65,34 @@ pub proof fn a_due_key_is_wanted<K: FeedKey, V: Owned>(feed: Feed<K, V>, key: K,
   if feed.due_runs(query.side(direction), query.cutoff).first_where(run => run.has(key))
       is some(run) {
     spec request = feed.request_for(run, query, direction)
-    spec last_hole_from = feed.coverage.last_hole_from()
-    prove request.range.has(key)
-      or (not query.include_end
-        and (query.position is :end or query.position.is_below(key))
-        and last_hole_from.is_below(key))
-    prove every higher: K {
-      if last_hole_from.is_below(key) { higher < key or last_hole_from.is_below(higher) }
-    } by {
-      prove Edge<K>.after(higher).precedes(:after(key)) == (higher < key)
+    if request.range.has(key) {
+      prove feed.wants(request, query)
+    } else {
+      a_dropped_key_is_left_for_the_poll(feed, run, key, query, direction)
     }
+  }
+}
 
-    prove feed.is_left_for_the_poll(key, query)
-      or (request.range.has(key) and feed.wants(request, query))
+proof fn a_dropped_key_is_left_for_the_poll<K: FeedKey, V: Owned>(
+  feed: Feed<K, V>,
+  run: Range<K>,
+  key: K,
+  query: Query<K>,
+  direction: Direction,
+) {
+  require run.has(key), not feed.request_for(run, query, direction).range.has(key)
+  require query.position.is_below(key) == (direction == :ascending)
+  claim feed.is_left_for_the_poll(key, query)
+
+  no_higher_key_is_known(feed, key)
+}
+
+// From a key in the last hole upward, every key is unknown.
+proof fn no_higher_key_is_known<K: FeedKey, V: Owned>(feed: Feed<K, V>, key: K) {
+  require feed.coverage.last_hole_from().is_below(key)
+  claim every higher: K { higher < key or feed.status(higher) == :unknown } by {
+    prove Edge<K>.after(higher).precedes(:after(key)) == (higher < key)
+    prove feed.coverage.last_hole_from().is_below(higher)
   }
 }
 
