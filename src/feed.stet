@@ -9,7 +9,9 @@ import ./coverage {
 }
 import ./keys { FeedKey }
 import ./page { Item, Page, PageError }
-import ./range { Edge, Range, append_joining, are_apart, are_in_order, are_within }
+import ./range {
+  Edge, Range, append_joining, are_apart, are_in_order, are_within, keys_can_be_sorted,
+}
 import ./request { Direction, Request }
 
 // What the pages say about a key.
@@ -113,7 +115,7 @@ pub fn Feed.deleted_keys(self) -> List<K> {
     every j in 0..i { deleted[j] != key }
   }
 
-  prove is_strict_weak_order(deleted, (a, b) => a < b)
+  proof keys_can_be_sorted(deleted)
   in_order = deleted.sorted()
   prove every i, key in in_order {
     every j in 0..i { in_order[j] != key }

@@ -49,3 +49,23 @@ proof fn edges_follow_their_keys<K: FeedKey>(a: K, b: K) {
 
   unfold is_lower(:after(a), :after(b))
 }
+
+// With lists of lists in the keys, the prover doesn't find this from how they're compared.
+pub proof fn keys_can_be_sorted<K: FeedKey>(keys: [K]) {
+  claim is_strict_weak_order(keys, (a, b) => a < b)
+
+  prove every a in keys {
+    every b in keys {
+      every c in keys { not (a < b and b < a) and (not a < c or a < b or b < c) }
+    }
+  } by {
+    keys_are_comparable(a, b, c)
+  }
+}
+
+proof fn keys_are_comparable<K: FeedKey>(a: K, b: K, c: K) {
+  claim not (a < b and b < a)
+  claim not a < c or a < b or b < c
+
+  keys_are_in_order(c, b, a)
+}
