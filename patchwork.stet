@@ -12,8 +12,6 @@ import ./src/page
 import ./src/range
 import ./src/request
 
-pub type Query<K: FeedKey> = feed.Query<K>
-
 pub type Feed<K: FeedKey, V: Owned> = feed.Feed<K, V>
 pub type Row<K: FeedKey, V: Owned> = feed.Row<K, V>
 pub type Status = feed.Status

@@ -86,7 +86,8 @@ pub fn Feed.next_requests(
   requests
 }
 
-// The arguments of `next_requests` that decide which requests there are, and in what order.
+// The arguments of `next_requests` that decide which requests there are, and in what order. It's
+// `pub` only for the laws in laws/, and patchwork.stet doesn't offer it to programs.
 pub data Query<K: FeedKey> {
   position: read Edge<K>,
   window: read Range<K>,
