@@ -45,6 +45,7 @@ choose_key() {
     moment) key_type='Moment' key='Moment.from_ms(n)' ;;
     pair) key_type='(Moment, Int)' key='(Moment.from_ms(n), n)' ;;
     record) declare_key Serial 'shard: Int, serial: Int' 'shard: 0, serial: n' ;;
+    texts) declare_key Texts 'a: [Text; 2], b: Text' 'a: ["", ""], b: "{100 + n}"' ;;
     mixed)
       declare_key Mixed \
         'a: List<Text>, b: [u64; 2], c: List<Moment>, d: Int, e: Text, f: List<Int>' \
