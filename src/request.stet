@@ -1,7 +1,7 @@
 // What to ask the source for, and what its answer covers.
 import ./keys { FeedKey }
 import ./page { Item, Page, PageError }
-import ./range { Range }
+import ./range { Range, edges_are_beside_their_key }
 
 pub type Direction = ascending | descending
 
@@ -103,6 +103,7 @@ pub fn Request.page<K: FeedKey, V: Owned>(
       covered.has(key) == @answer_reaches(key, items[..index], has_more)
     }
 
+    proof @one_more_item(items, index, has_more)
     if @direction == :ascending and covered.to.is_below(item.key) { covered.to = :after(item.key) }
     if @direction == :descending and not covered.from.is_below(item.key) {
       covered.from = :before(item.key)
@@ -146,5 +147,28 @@ pub spec fn Request.answer_reaches<K: FeedKey, V: Owned>(
   match @direction {
     :ascending => @range.from.is_below(key) and any item in items { key <= item.key }
     :descending => not @range.to.is_below(key) and any item in items { item.key <= key }
+  }
+}
+
+// What one more item adds to an answer, in terms of edges. With arrays in the keys, the proof of
+// `page` gets lost if it has to compare keys itself.
+proof fn Request.one_more_item<K: FeedKey, V: Owned>(
+  self,
+  items: [Item<K, V>],
+  index: Int,
+  has_more: Bool,
+) {
+  require 0 <= index < items.size
+
+  spec way = match @direction {
+    :ascending => Range { from: @range.from, to: :after(items[index].key) }
+    :descending => Range { from: :before(items[index].key), to: @range.to }
+  }
+
+  claim every key: K {
+    @answer_reaches(key, items[..index + 1], has_more)
+      == (@answer_reaches(key, items[..index], has_more) or way.has(key))
+  } by {
+    edges_are_beside_their_key(items[index].key, key)
   }
 }

@@ -69,3 +69,8 @@ proof fn keys_are_comparable<K: FeedKey>(a: K, b: K, c: K) {
 
   keys_are_in_order(c, b, a)
 }
+
+pub proof fn edges_are_beside_their_key<K: FeedKey>(own: K, key: K) {
+  claim Edge<K>.before(own).is_below(key) == (own <= key)
+  claim Edge<K>.after(own).is_below(key) != (key <= own)
+}
