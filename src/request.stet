@@ -103,6 +103,7 @@ pub fn Request.page<K: FeedKey, V: Owned>(
       covered.has(key) == @answer_reaches(key, items[..index], has_more)
     }
 
+    // With arrays in the keys, the proof gets lost if it has to compare keys here.
     proof @one_more_item(items, index, has_more)
     if @direction == :ascending and covered.to.is_below(item.key) { covered.to = :after(item.key) }
     if @direction == :descending and not covered.from.is_below(item.key) {
@@ -150,8 +151,7 @@ pub spec fn Request.answer_reaches<K: FeedKey, V: Owned>(
   }
 }
 
-// What one more item adds to an answer, in terms of edges. With arrays in the keys, the proof of
-// `page` gets lost if it has to compare keys itself.
+// What one more item adds to an answer, in terms of edges.
 proof fn Request.one_more_item<K: FeedKey, V: Owned>(
   self,
   items: [Item<K, V>],

@@ -23,6 +23,8 @@ proof fn a_wanted_request_is_due<K: FeedKey, V: Owned>(
 
   if feed.run_of(request, query) is some(run) {
     prove run.is_within(query.side(request.direction)) and not run.from.precedes(query.window.from)
+
+    // A key of the request is in its run, or else in the last hole. Text keys need these steps.
     prove every key: K {
       if run.has(key) { query.window.has(key) and feed.is_due(key, query.cutoff) }
     }
@@ -84,6 +86,7 @@ proof fn a_dropped_key_is_left_for_the_poll<K: FeedKey, V: Owned>(
   require query.position.is_below(key) == (direction == :ascending)
   claim feed.is_left_for_the_poll(key, query)
 
+  // Only `include_end: false` drops a key, and only one that's in the last hole.
   no_higher_key_is_known(feed, key)
 }
 
@@ -91,7 +94,10 @@ proof fn a_dropped_key_is_left_for_the_poll<K: FeedKey, V: Owned>(
 proof fn no_higher_key_is_known<K: FeedKey, V: Owned>(feed: Feed<K, V>, key: K) {
   require feed.coverage.last_hole_from().is_below(key)
   claim every higher: K { higher < key or feed.status(higher) == :unknown } by {
+    // This compares edges and not keys, so that the proof is alike for every key type.
     prove Edge<K>.after(higher).precedes(:after(key)) == (higher < key)
+
+    // The higher key is in the last hole too.
     prove feed.coverage.last_hole_from().is_below(higher)
   }
 }

@@ -50,10 +50,10 @@ proof fn edges_follow_their_keys<K: FeedKey>(a: K, b: K) {
   unfold is_lower(:after(a), :after(b))
 }
 
-// With lists of lists in the keys, the prover doesn't find this from how they're compared.
 pub proof fn keys_can_be_sorted<K: FeedKey>(keys: [K]) {
   claim is_strict_weak_order(keys, (a, b) => a < b)
 
+  // With lists of lists in the keys, the prover doesn't find this from how they're compared.
   prove every a in keys {
     every b in keys {
       every c in keys { not (a < b and b < a) and (not a < c or a < b or b < c) }
@@ -67,6 +67,7 @@ proof fn keys_are_comparable<K: FeedKey>(a: K, b: K, c: K) {
   claim not (a < b and b < a)
   claim not a < c or a < b or b < c
 
+  // If b is neither above a nor below c, then c <= b <= a.
   keys_are_in_order(c, b, a)
 }
 
