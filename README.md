@@ -169,5 +169,5 @@ These hold for any key type whose `FeedKey` line keeps that trait's claims, as t
 - **The saved list is short.** No claim limits how many of its pages have no keys, unless they're at or before `oldest_to_come`. It's also only tested that pages read back from JSON, including those from before there was a `reached_end`, and that a rebuilt feed's holes have the very same edges.
 - **The details of answers are right.** Those are `item_count`, the order of the keys that `add` returns, which error you get, and which value is kept when times tie. With a cutoff, they're that neighboring stale keys and holes share a request, and that the requests are the same as without one if nothing is stale.
 - **Pages of neighboring keys leave no hole between them,** for u64s, Texts, Moments, and pairs whose first parts are equal. For Ints, that's proved.
-- **A program can be released** with each call and each kind of key. No record is known to fail as a key, but a release searches for its own proofs, so no test can cover them all.
+- **A program can be released** with each call and each kind of key, and with claims that repeat each claim of those calls. No record is known to fail as a key, but a release searches for its own proofs, so no test can cover them all.
 - **It's quick** with a million items, and with histories of 100,000 pages.
